@@ -1,0 +1,92 @@
+// What a crew asks for: the listed rhythm, what counts as keeping to it, and how its sensor
+// samples.
+import ./rhythm { Length, Rhythm, seconds }
+
+pub const max_brightness = 0xffff_ffff
+
+pub type Rate = Int where 10 <= it <= 1000
+pub type Contrast = Int where 1 <= it <= max_brightness
+
+// It takes two cycles to see that anything repeats.
+pub type CycleCount = Int where 2 <= it <= 1000
+
+pub data Tolerance {
+  timing: Length,  // for each flash and each eclipse
+  period: Length,  // for a whole cycle
+}
+
+pub data Order {
+  listed: Rhythm,
+  tolerance: Tolerance,
+  cycles: CycleCount,  // how many complete cycles have to be within tolerance
+  rate: Rate,          // samples per second
+  contrast: Contrast,  // the smallest jump in brightness that is the light, and not noise
+}
+
+pub data Refusal { reason: Text }
+
+const setting_names: List<Text> = ["rhythm", "timing", "period", "cycles", "rate", "contrast"]
+
+// Reads the settings that follow the word `check`, each of which is NAME=VALUE.
+pub fn parse(words: [Str]) -> Order {
+  settings = read_settings(words)
+  order = Order {
+    listed: rhythm.parse(settings["rhythm"])
+      else refuse("rhythm must be like 0.5+(1)+0.5+(8), with at most {rhythm.max_beats} flashes"),
+    tolerance: Tolerance {
+      timing: rhythm.parse_seconds(settings["timing"])
+        else refuse("timing must be in seconds, like 0.1"),
+      period: rhythm.parse_seconds(settings["period"])
+        else refuse("period must be in seconds, like 0.1"),
+    },
+    cycles: CycleCount.of(whole_number(settings, "cycles"))
+      else refuse("cycles must be from 2 to 1000"),
+    rate: Rate.of(whole_number(settings, "rate")) else refuse("rate must be from 10 to 1000"),
+    contrast: Contrast.of(whole_number(settings, "contrast"))
+      else refuse("contrast must be from 1 to {max_brightness}"),
+  }
+
+  order.refuse_if_unmeasurable()
+  order
+}
+
+// Returns the value of each of `setting_names`.
+fn read_settings(words: [Str]) -> Map<Text, Text> {
+  var settings = Map<Text, Text>()
+  for word in words {
+    (name, some(value)) = word.cut('=') else refuse("each setting must be NAME=VALUE")
+    if not setting_names.has(name) { refuse("the settings are {setting_names.join(", ")}") }
+    if settings.has(name) { refuse("{name} is given twice") }
+    settings[name] = value
+  }
+
+  for name in setting_names {
+    if not settings.has(name) { refuse("{name} is missing") }
+  }
+
+  settings
+}
+
+fn whole_number(settings: Map<Text, Text>, name: Str) -> Int {
+  settings[name].to_int() else refuse("{name} must be a whole number")
+}
+
+// Refuses an order under which a perfect light could fail.
+fn Order.refuse_if_unmeasurable(self) {
+  finest = (2 * 1000).ceil_div(@rate)
+  if min(@tolerance.timing, @tolerance.period) < finest {
+    refuse("at this rate a tolerance must be at least {seconds(finest)} s")
+  }
+
+  shortest = (3 * 1000).ceil_div(@rate)
+  if @listed.any(beat => min(beat.flash, beat.eclipse) < shortest) {
+    refuse("at this rate each flash and eclipse must last at least {seconds(shortest)} s")
+  }
+
+  // Two beats that are this close are both within tolerance of the one halfway between them.
+  if rhythm.repeats_itself(@listed, min(2 * @tolerance.timing, rhythm.max_time)) {
+    refuse("within this timing tolerance the rhythm repeats a shorter one")
+  }
+}
+
+fn refuse(reason: Str) -> never { fail Refusal { reason } }
