@@ -1,6 +1,34 @@
 // What the tests of several modules share.
+import ./detector { Brightness, Flash }
 import ./rhythm { Rhythm }
 
 pub const three_flashes = "0.5+(1)+0.5+(1)+0.5+(6.5)"
 
 pub fn rhythm_of(notation: Str) -> Rhythm { rhythm.parse(notation) else panic("a bad rhythm") }
+
+// Returns the flashes of a perfect light, whose first cycle begins at `start`, that lie wholly
+// within a recording of this duration.
+pub fn shine(notation: Str, start: Int, duration: Int) -> List<Flash> {
+  beats = rhythm_of(notation)
+  var flashes = List<Flash>(), time = start
+  loop {
+    for beat in beats {
+      if time + beat.flash >= duration { return flashes }
+      if time > 0 { flashes.push(Flash { start: time, end: time + beat.flash }) }
+      time += beat.flash + beat.eclipse
+    }
+  }
+}
+
+// Returns what a sensor reads when these flashes add 400 to a steady daylight of 1,000.
+pub fn samples_of(flashes: [Flash], duration: Int, rate: Int) -> List<Brightness> {
+  var samples = List<Brightness>()
+  samples.grow_to(duration * rate / 1000, 1000)
+  for flash in flashes {
+    for at in (flash.start * rate).ceil_div(1000)..(flash.end * rate).ceil_div(1000) {
+      if at < samples.size { samples[at] += 400 }
+    }
+  }
+
+  samples
+}

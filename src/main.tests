@@ -1,6 +1,6 @@
 // These tests run the real main on a simulated network and clock.
 import server/scenarios { checkpoint, send_sigterm, wait, write_bytes }
-import ./helpers { three_flashes }
+import ./helpers { samples_of, shine, three_flashes }
 
 const check_line =
   "check rhythm={three_flashes} timing=0.1 period=0.2 cycles=3 rate=20 contrast=200\n"

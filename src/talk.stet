@@ -2,13 +2,17 @@
 import net
 import tasks
 import server/listener { Connection }
-import ./order { Order, Refusal }
+import ./detector { Brightness }
+import ./order { Order, Refusal, max_brightness }
+import ./recording { Recording }
+import ./rhythm { seconds }
 
 const max_line_size = 64 << 10
 
 pub const options: listener.Options = listener.Options {
   shutdown_timeout: 4s,
   files_per_connection: 0,
+  memory_per_connection: 512 << 10,
   limits: tasks.Limits { cpu: :per_slice(10s), memory: 32 << 20 },
 }
 
@@ -20,9 +24,32 @@ pub fn handle_connection(edit connection: Connection) {
 }
 
 fn check_light(edit connection: Connection) {
-  _ = read_order(edit connection)
+  order = read_order(edit connection)
   connection.send("ready\n")
+
+  var recording = Recording(order)
+  while not recording.is_full() {
+    line = read_line(edit connection)
+    if line.trim() == "end" { return }
+    add_samples(edit connection, edit recording, line)
+  }
+
+  connection.send("full the recording has reached its limit\n")
 }
+
+// Adds a line's samples, as far as the recording has room, and sends each flash that they end.
+fn add_samples(edit connection: Connection, edit recording: Recording, line: Str) {
+  for word in line.words() {
+    if recording.is_full() { return }
+    sample = parse_sample(word)
+      else fail Refusal { reason: "a sample must be a whole number from 0 to {max_brightness}" }
+    if recording.add(sample) is some(flash) {
+      connection.send("flash {seconds(flash.start)} {seconds(flash.length())}\n")
+    }
+  }
+}
+
+fn parse_sample(word: Str) -> Brightness? { Brightness.of(try word.to_int()) }
 
 fn read_order(edit connection: Connection) -> Order {
   line = read_line(edit connection)

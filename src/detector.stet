@@ -1,0 +1,138 @@
+// Finds flashes in a stream of brightness samples.
+//
+// Daylight changes slowly and a lamp switches fast. So the detector follows the brightness at a
+// limited pace, and whatever gets a whole `contrast` ahead of it is a step. A flash is a step up
+// whose next step is down. That needs no idea of how bright "dark" is, so it doesn't matter whether
+// the recording starts in a flash, or whether the light is on for most of its cycle.
+import ./order { Contrast, Rate, max_brightness }
+import ./rhythm { max_time }
+
+pub type Brightness = Int where 0 <= it <= max_brightness
+
+// Milliseconds since the first sample.
+pub type Time = Int where 0 <= it <= max_time
+
+pub data Flash { start: Time, end: Time } where start < end
+
+pub fn Flash.length(self) -> Int { @end - @start }
+
+// The fastest change of daylight that is followed, in contrasts per second.
+const daylight_pace = 2
+
+// A step is over when it hasn't gained half a contrast for this long, or has lasted `longest_step`.
+const settling_time = 100
+pub const longest_step = 1000
+
+type Direction = up | down
+
+// A jump in brightness that may not be over yet.
+type Step {
+  direction: Direction,
+  from: Int,  // the brightness before it
+  first_sample: Size,
+  heights: List<Int> = [],  // how far each of its samples is from `from`, in its direction
+  peak: Int = 0,            // the greatest of those
+  last_gain: Size = 0,      // the position in `heights` at which it last gained half a contrast
+}
+
+pub type Detector {
+  rate: Rate,
+  contrast: Contrast,
+  sample_count: Size = 0,
+  last_two: (Brightness, Brightness) = (0, 0),
+  level: Int = 0,  // the brightness that is being followed, times `rate`
+  step: Step? = none,
+  lit_since: Time? = none,
+}
+
+pub fn Detector.new(rate: Rate, contrast: Contrast) -> Detector { Detector { rate, contrast } }
+
+// How long the recording is so far.
+pub fn Detector.duration(self) -> Time { @time_of(@sample_count) }
+
+// Takes the next sample, and returns a flash if one is now known to have ended.
+pub fn Detector.add(edit self, sample: Brightness) -> Flash? {
+  require @sample_count < max_time / 1000 * @rate
+
+  // The median of three drops a glint or a dropout of one sample, and leaves edges sharp.
+  (older, newer) = @last_two
+  median = max(min(older, newer), min(max(older, newer), sample))
+  @last_two = (newer, sample)
+  @sample_count += 1
+  if @sample_count < 3 { return none }
+  if @sample_count == 3 { @level = median * @rate }
+
+  @advance(median, @sample_count - 2)
+}
+
+fn Detector.advance(edit self, brightness: Brightness, sample_number: Size) -> Flash? {
+  if edit @step is some(step) {
+    if step.height_of(brightness) > step.peak - @contrast {
+      step.add(brightness, @contrast)
+      return if step.is_over(@rate) { @finish_step() } else { none }
+    }
+  }
+
+  // Either no step is under way, or this sample turns back from one, and so begins the next.
+  flash = @finish_step()
+  @follow(brightness, sample_number)
+  flash
+}
+
+// Moves the level toward the brightness, or begins a step if it's too far away.
+fn Detector.follow(edit self, brightness: Brightness, sample_number: Size) {
+  lead = brightness * @rate - @level
+  if lead.abs() < @contrast * @rate {
+    @level += lead.clamp(-daylight_pace * @contrast, daylight_pace * @contrast)
+    return
+  }
+
+  direction: Direction = if lead > 0 { :up } else { :down }
+  var step = Step { direction, from: @level / @rate, first_sample: sample_number }
+  step.add(brightness, @contrast)
+  @step = step
+}
+
+fn Detector.finish_step(edit self) -> Flash? {
+  step = try @step.take()
+  time = @time_of(step.halfway_sample())
+  match step.direction {
+    // If the last step was up too, that one was the daylight, or its flash faded behind a wave.
+    :up => {
+      @level = (step.from + step.peak) * @rate
+      @lit_since = time
+      none
+    }
+    :down => {
+      @level = (step.from - step.peak) * @rate
+      Flash { start: try @lit_since.take(), end: time }
+    }
+  }
+}
+
+fn Detector.time_of(self, sample_number: Size) -> Time { sample_number * 1000 / @rate }
+
+fn Step.height_of(self, brightness: Brightness) -> Int {
+  match @direction {
+    :up => brightness - @from
+    :down => @from - brightness
+  }
+}
+
+fn Step.add(edit self, brightness: Brightness, contrast: Contrast) {
+  height = @height_of(brightness)
+  @heights.push(height)
+  @peak = max(@peak, height)
+  if 2 * (height - @heights[@last_gain]) >= contrast { @last_gain = @heights.size - 1 }
+}
+
+fn Step.is_over(self, rate: Rate) -> Bool {
+  samples_since_gain = @heights.size - 1 - @last_gain
+  samples_since_gain * 1000 >= settling_time * rate or @heights.size * 1000 >= longest_step * rate
+}
+
+// Timing a step at half its height gives a slow lamp the same length however bright it looks.
+fn Step.halfway_sample(self) -> Size {
+  at = @heights.find_where(height => 2 * height >= @peak) else panic("the peak is one of them")
+  @first_sample + at
+}

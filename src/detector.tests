@@ -1,0 +1,91 @@
+import math { tau }
+import random
+import ./helpers { samples_of, shine, three_flashes }
+
+fn detect(samples: [Brightness], rate: Rate = 100) -> List<Flash> {
+  var detector = Detector(rate, 200), flashes = List<Flash>()
+  for sample in samples {
+    if detector.add(sample) is some(flash) { flashes.push(flash) }
+  }
+
+  flashes
+}
+
+fn expect_within(slack: Int, found: [Flash], real: [Flash]) {
+  expect found.size == real.size
+  for at, flash in found {
+    expect (flash.start - real[at].start).abs() <= slack
+    expect (flash.end - real[at].end).abs() <= slack
+  }
+}
+
+test "flashes are timed to the sample, at any rate" {
+  rate = each(10, 30, 100, 1000)
+  flashes = shine(each(three_flashes, "5.5+(0.5)", "0.3+(0.3)"), 713, 20_000)
+  expect_within(1000 / rate, detect(samples_of(flashes, 21_000, rate), rate), flashes)
+}
+
+test "the shortest flashes and eclipses that may be listed are seen" {
+  flashes = shine("0.003+(0.003)", 10, 100)
+  expect detect(samples_of(flashes, 500, 1000), 1000) == flashes
+}
+
+test "a flash that the recording starts in isn't measured" {
+  flashes = [Flash { start: 0, end: 300 }, Flash { start: 1000, end: 1500 }]
+  expect detect(samples_of(flashes, 2000, 100)) == flashes[1..]
+}
+
+test "a glint or a dropout of one sample is ignored" {
+  flashes = [Flash { start: 1000, end: 1500 }]
+  var samples = samples_of(flashes, 2000, 100)
+  samples[each(0, 1, 50, 170)] = 9000
+  samples[120] = 0
+  expect detect(samples) == flashes
+}
+
+// The daylight swings by ten times a flash's height, and a long flash has to ride out the change.
+test "noise and changing daylight neither add a flash nor hide one" (seed: u64) {
+  flashes = shine(each(three_flashes, "8+(2)"), 700, 60_000)
+  var samples = samples_of(flashes, 61_000, 100), rng = random.new(seed)
+  for at in 0..samples.size {
+    daylight = 2000.0 + 2000.0 * (tau * F64(at) / 4000.0).sin()
+    samples[at] += daylight.to_int_clamped(0, 4000) + rng.between(-40, 40)
+  }
+
+  expect detect(samples) == flashes
+}
+
+test "daylight alone has no flashes, however fast it rises or falls" {
+  change = each(1, 5, 30, 300)
+  dawn: List<Brightness> = List.filled_by(3000, at => at * change)
+  expect detect(dawn).is_empty() and detect(dawn.reversed()).is_empty()
+}
+
+test "the sun coming out or going in between flashes doesn't lengthen one" {
+  flashes = shine("0.5+(2)", 700, 8000)
+  change = each(5000, -900)
+  var samples = samples_of(flashes, 9000, 100)
+  for at in 200..samples.size { samples[at] += change }
+
+  expect detect(samples) == flashes
+}
+
+test "a slow lamp's flash has the same length whether it looks dim or bright" {
+  height = each(500.0, 50_000.0)
+  var samples = List<Brightness>(), glow = 0.0
+  for at in 0..400 {
+    glow += ((if 100 <= at < 200 { height } else { 0.0 }) - glow) / 8.0
+    samples.push(1000 + glow.to_int_clamped(0, 50_000))
+  }
+
+  expect_within(10, detect(samples), [Flash { start: 1050, end: 2050 }])
+}
+
+test "any samples give flashes in order, with darkness between them" (
+  levels: [(Brightness, u8)],
+  rate: Rate,
+) {
+  samples: List<Brightness> = levels.flat_map(((level, count)) => List.filled(count % 8, level))
+  flashes = detect(samples, rate)
+  for at in 1..flashes.size { expect flashes[at - 1].end < flashes[at].start }
+}

@@ -1,0 +1,25 @@
+// The flashes that one crew has recorded so far.
+import ./detector { Brightness, Detector, Flash, Time }
+import ./order { Order }
+import ./rhythm { max_time }
+
+pub const max_flashes = 10_000
+
+pub type Recording { detector: Detector, pub readonly flashes: List<Flash> = [] }
+
+pub fn Recording.new(order: Order) -> Recording {
+  Recording { detector: Detector(order.rate, order.contrast) }
+}
+
+pub fn Recording.duration(self) -> Time { @detector.duration() }
+
+pub fn Recording.is_full(self) -> Bool { @flashes.size >= max_flashes or @duration() >= max_time }
+
+// Takes the next sample, and returns a flash if one is now known to have ended.
+pub fn Recording.add(edit self, sample: Brightness) -> Flash? {
+  require not @is_full()
+
+  flash = try @detector.add(sample)
+  @flashes.push(flash)
+  flash
+}
