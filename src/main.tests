@@ -5,6 +5,8 @@ import ./helpers { samples_of, shine, three_flashes }
 const check_line =
   "check rhythm={three_flashes} timing=0.1 period=0.2 cycles=3 rate=20 contrast=200\n"
 
+const ready_line = "ready three flashes every 10 seconds\n"
+
 fn with_server(scenario: fn()) {
   scenarios.run(main, settings: ["--listen", "127.0.0.1:8090"], scenario)
 }
@@ -15,7 +17,7 @@ fn send(connection: Str, text: Str) -> Text {
 }
 
 test "a check is accepted" with scenarios {
-  with_server(() => { expect send("crew", check_line) == "ready\n" })
+  with_server(() => { expect send("crew", check_line) == ready_line })
 }
 
 test "a bad first line closes the connection" with scenarios {

@@ -7,6 +7,7 @@ pub type Length = Int where 1 <= it <= max_time
 
 // A flash, and the darkness that follows it.
 pub data Beat { flash: Length, eclipse: Length }
+pub Beat is Ordered
 
 pub type Rhythm = List<Beat> where 1 <= it.size <= max_beats
 

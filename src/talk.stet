@@ -6,6 +6,7 @@ import ./detector { Brightness }
 import ./order { Order, Refusal, max_brightness }
 import ./recording { Recording }
 import ./rhythm { seconds }
+import ./wording
 
 const max_line_size = 64 << 10
 
@@ -25,7 +26,7 @@ pub fn handle_connection(edit connection: Connection) {
 
 fn check_light(edit connection: Connection) {
   order = read_order(edit connection)
-  connection.send("ready\n")
+  connection.send("ready {wording.describe(order.listed)}\n")
 
   var recording = Recording(order)
   while not recording.is_full() {
