@@ -32,3 +32,23 @@ pub fn samples_of(flashes: [Flash], duration: Int, rate: Int) -> List<Brightness
 
   samples
 }
+
+// Returns what is left of the flashes when a wave hides the light from `from` until `to`.
+pub fn behind_wave(flashes: [Flash], from: Int, to: Int) -> List<Flash> {
+  var left = List<Flash>()
+  for flash in flashes {
+    if flash.start < from {
+      left.push(Flash { start: flash.start, end: min(flash.end, from) })
+    }
+
+    if flash.end > to {
+      left.push(Flash { start: max(flash.start, to), end: flash.end })
+    }
+  }
+
+  left
+}
+
+pub fn with_extra(flashes: [Flash], start: Int, end: Int) -> List<Flash> {
+  (flashes + [Flash { start, end }]).sorted_by(flash => flash.start)
+}

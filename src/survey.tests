@@ -1,0 +1,66 @@
+import ./helpers { behind_wave, rhythm_of, shine, three_flashes, with_extra }
+
+const tolerance = Tolerance { timing: 100, period: 200 }
+
+// Cycles begin at 2 s, 12 s and so on. Five are whole, and the recording ends in the sixth.
+fn calm() -> List<Flash> { shine(three_flashes, 2000, 55_000) }
+
+// Returns the first letter of each cycle's kind.
+fn kinds(flashes: [Flash]) -> Text {
+  found = survey(flashes, 55_000, rhythm_of(three_flashes), tolerance) else return "none"
+  letters: List<Text> = found.cycles.map(cycle => match cycle.kind {
+    :complete(_) => "c"
+    :hidden => "h"
+    :irregular => "i"
+  })
+
+  letters.join("")
+}
+
+test "the cycles that the recording cuts short are left out" {
+  found = survey(shine(three_flashes, -1000, 35_000), 35_000, rhythm_of(three_flashes), tolerance)
+  expect found?.cycles
+    == [Cycle { start: 9000, kind: :complete(2) }, Cycle { start: 19_000, kind: :complete(5) }]
+}
+
+test "a wave that hides, clips or splits a flash hides its cycle" {
+  (from, to) = each((23_000, 24_500), (23_000, 23_700), (23_800, 26_000), (23_700, 23_800))
+  expect kinds(behind_wave(calm(), from, to)) == "cchcc"
+}
+
+test "a wave over a cycle's first flash also hides where the cycle before it ends" {
+  expect kinds(behind_wave(calm(), 21_000, 23_000)) == "chhcc"
+  expect kinds(behind_wave(calm(), 21_000, 23_000 - 700)) == "chhcc"
+}
+
+test "cycles are hidden at the start and the end of a recording too" {
+  expect kinds(behind_wave(calm(), 0, 14_000)) == "hhccc"
+  expect kinds(behind_wave(calm(), 35_000, 55_000)) == "ccchh"
+}
+
+test "an extra flash makes its cycle irregular, even if a wave hides another" {
+  start = each(22_800, 27_000, 31_500)
+  expect kinds(with_extra(calm(), start, start + 200)) == "ccicc"
+  expect kinds(with_extra(behind_wave(calm(), 23_300, 24_200), start, start + 200)) == "ccicc"
+}
+
+test "an extra flash counts in a cycle that the recording cuts short" {
+  expect kinds(with_extra(calm(), 500, 700)) == "iccccc"
+}
+
+test "a flash that's too long makes its cycle irregular" {
+  var flashes = calm()
+  flashes[7].end += 101
+  expect kinds(flashes) == "ccicc"
+}
+
+test "a light that loses time behind a wave is irregular" {
+  flashes = shine(three_flashes, 2000, 23_000) + shine(three_flashes, 33_000, 55_000)
+  expect kinds(flashes) == "ccicc"
+}
+
+test "a pattern has to be seen twice" {
+  expect kinds(behind_wave(calm(), 23_000, 55_000)) == "cchhh"
+  expect kinds(behind_wave(calm(), 21_000, 55_000)) == "none"
+  expect kinds([]) == "none"
+}
