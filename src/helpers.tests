@@ -1,8 +1,29 @@
 // What the tests of several modules share.
+import random
 import ./detector { Brightness, Flash }
 import ./rhythm { Rhythm }
 
 pub const three_flashes = "0.5+(1)+0.5+(1)+0.5+(6.5)"
+pub const nine_quick_flashes = "0.3+(0.7)+".repeat(8) + "0.3+(1.7)"
+pub const quick_flashes = "0.3+(0.7)"
+
+// A light of each common kind, each written from its first flash.
+pub const lights: List<Text> = [
+  "0.5+(4.5)",
+  "2+(8)",
+  quick_flashes,
+  "0.2+(0.3)",
+  "1+(2)+1+(6)",
+  three_flashes,
+  "0.5+(1)+0.5+(3)+0.5+(9.5)",
+  "0.3+(0.7)+".repeat(6) + "2+(7)",
+  nine_quick_flashes,
+  "0.5+(0.5)+1.5+(5.5)",
+  "2+(3)+0.5+(3)",
+  "2+(2)",
+  "4.5+(1.5)",
+  "6+(1)+2+(1)",
+]
 
 pub fn rhythm_of(notation: Str) -> Rhythm { rhythm.parse(notation) else panic("a bad rhythm") }
 
@@ -51,4 +72,19 @@ pub fn behind_wave(flashes: [Flash], from: Int, to: Int) -> List<Flash> {
 
 pub fn with_extra(flashes: [Flash], start: Int, end: Int) -> List<Flash> {
   (flashes + [Flash { start, end }]).sorted_by(flash => flash.start)
+}
+
+// Returns what is left after a swell of about seven seconds, in which one wave in four is high
+// enough to hide the light, for up to a second and a half.
+pub fn in_swell(flashes: [Flash], duration: Int, seed: u64) -> List<Flash> {
+  var rng = random.new(seed), left = copy flashes, crest = rng.below(7000)
+  while crest < duration {
+    if rng.chance(0.25) {
+      left = behind_wave(left, crest, crest + rng.between(200, 1500))
+    }
+
+    crest += rng.between(5000, 9000)
+  }
+
+  left
 }

@@ -1,0 +1,112 @@
+// Finds the pattern that a recording repeats, without looking at the listed rhythm.
+//
+// Any run of beats that recurs is a candidate. Three flashes and a pause could also be a steady
+// beat that waves keep hiding, so the winner is the candidate that leaves the least to chance.
+import ./detector { Flash, Time }
+import ./order { Tolerance }
+import ./rhythm { Beat, Length, Rhythm, max_beats, repeats_itself }
+import ./rotation { canonical }
+import ./survey { Survey, beats_of, find_runs, survey }
+
+// These bound the search in a long recording. For each number of beats, runs from `max_starts`
+// places are looked for in the `lookahead` beats that follow, and the commonest few are surveyed.
+const max_starts = 128
+const lookahead = 10 * max_beats
+const candidates_per_size = 3
+const max_refinements = 6
+
+// An oddity is taken to be as unlikely as this many tosses of a coin.
+const bits_per_oddity = 8.0
+
+// Returns none if no pattern is seen twice.
+pub fn find(flashes: [Flash], duration: Time, tolerance: Tolerance) -> Survey? {
+  beats = beats_of(flashes)
+  var best: Survey? = none, least = F64.infinity()
+  for size in 1..=min(max_beats, beats.size / 2) {
+    for run in commonest_runs(beats, size, tolerance.timing) {
+      pattern = refined(beats, run, tolerance.timing) else continue
+      found = survey(flashes, duration, pattern, tolerance) else continue
+      bits = surprise(found)
+      if bits < least {
+        least = bits
+        best = found
+      }
+    }
+  }
+
+  best
+}
+
+// Returns a few different rhythms of `size` beats that recur.
+fn commonest_runs(beats: [Beat], size: Size, slack: Length) -> List<Rhythm> {
+  places = beats.size - 2 * size + 1
+  starts = min(places, max_starts)
+  var recurring = List<(Rhythm, Size)>()
+  for number in 0..starts {
+    rest = beats[number * places / starts..]
+    run: Rhythm = copy rest[..size]
+    if repeats_itself(run, slack) { continue }
+    count = find_runs(rest.first_items(lookahead), run, slack).size
+    if count >= 2 { recurring.push((run, count)) }
+  }
+
+  recurring.sort_by(((_, count)) => -count)
+  var chosen = List<Rhythm>()
+  for (run, _) in recurring {
+    if chosen.size == candidates_per_size { break }
+    if not chosen.any(other => is_same_rhythm(run, other, slack)) { chosen.push(run) }
+  }
+
+  chosen
+}
+
+fn is_same_rhythm(run: Rhythm, other: Rhythm, slack: Length) -> Bool {
+  not find_runs(other + other, run, slack).is_empty()
+}
+
+// Replaces one run with the average of all the cycles that are like it. Each average can be like
+// more cycles than the last, as when a wave had clipped the run, so this goes on until it settles.
+fn refined(beats: [Beat], run: Rhythm, slack: Length) -> Rhythm? {
+  var pattern = run
+  for _ in 0..max_refinements {
+    next = canonical(try average(beats, pattern, slack))
+    if next == pattern { break }
+    pattern = next
+  }
+
+  if repeats_itself(pattern, slack) { none } else { pattern }
+}
+
+fn average(beats: [Beat], pattern: Rhythm, slack: Length) -> Rhythm? {
+  runs = find_runs(beats, pattern, slack)
+  if runs.is_empty() { return none }
+
+  // Each edge's time is rounded, and not each length, so that rounding doesn't add up in the
+  // period.
+  var mean = List<Beat>(), total = runs.size / 2
+  for at in 0..pattern.size {
+    start = total / runs.size
+    total += runs.sum(run => beats[run + at].flash)
+    end = total / runs.size
+    total += runs.sum(run => beats[run + at].eclipse)
+    mean.push(Beat { flash: end - start, eclipse: total / runs.size - end })
+  }
+
+  mean
+}
+
+// How many bits it takes to describe the recording by this pattern. The pattern's own share is
+// small, so that a gap which returns on time three times is part of the rhythm and not three waves.
+fn surprise(found: Survey) -> F64 {
+  missed = found.sightings.count(sighting => sighting is :missed)
+  whole = found.sightings.count(sighting => sighting is :whole(_))
+  2.0 * F64(found.pattern.size).log2()
+    + bits_to_name(missed, missed + whole)
+    + bits_to_name(whole, missed + whole)
+    + bits_per_oddity * F64(found.oddities)
+}
+
+// How many bits it takes to say `count` times that a slot is of a kind that `count` of `total` are.
+fn bits_to_name(count: Size, total: Size) -> F64 {
+  if count == 0 { 0.0 } else { F64(count) * (F64(total) / F64(count)).log2() }
+}

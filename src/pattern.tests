@@ -1,0 +1,55 @@
+import ./helpers { behind_wave, in_swell, lights, rhythm_of, shine, three_flashes, with_extra }
+import ./rhythm { notation, period }
+
+const tolerance = Tolerance { timing: 100, period: 100 }
+
+fn pattern_in(flashes: [Flash], duration: Time) -> Text {
+  notation((find(flashes, duration, tolerance) else return "none").pattern)
+}
+
+test "the pattern is the same wherever in the cycle the recording starts" {
+  light = each(lights)
+  length = period(rhythm_of(light))
+
+  // This is just long enough to hold two whole cycles and the flash that closes them.
+  duration = 3 * length + rhythm_of(light)[0].flash + 1
+  for start in 0..length by 100 {
+    expect pattern_in(shine(light, -start, duration), duration) == light
+  }
+}
+
+test "the pattern is found through a swell" {
+  light = each(lights)
+  seed = each(0..8)
+  flashes = in_swell(shine(light, -1234 * seed, 240_000), 240_000, u64(seed))
+  found = find(flashes, 240_000, tolerance) else panic("no pattern")
+  expect found.pattern.size == rhythm_of(light).size
+  expect find_runs(found.pattern, rhythm_of(light), 20) == [0]
+}
+
+test "the longest rhythm is found, though only one beat in it differs" {
+  light = "0.1+(0.15)+".repeat(63) + "0.1+(0.4)"
+  expect pattern_in(shine(light, -3000, 50_000), 50_000) == light
+}
+
+test "a wave in the first cycle, or a glint, doesn't become part of the pattern" {
+  flashes = shine(three_flashes, 2000, 55_000)
+  expect pattern_in(behind_wave(flashes, 3000, 4500), 55_000) == three_flashes
+  expect pattern_in(with_extra(flashes, 8000, 8200), 55_000) == three_flashes
+}
+
+test "the pattern is the average of its cycles" {
+  expect pattern_in(shine("0.48+(4.5)+0.52+(4.52)", 2000, 44_000), 44_000) == "0.5+(4.51)"
+}
+
+test "flashes that don't repeat have no pattern" {
+  flashes = List.filled_by(20, at => Flash { start: 200 * at * at + at, end: 200 * at * at + 100 })
+  expect pattern_in(flashes, 80_000) == "none"
+  expect pattern_in([], 80_000) == "none"
+}
+
+// In this swell, three beats that a wave had clipped once fitted better than the light's own one.
+test "a clipped run isn't taken for a longer pattern" {
+  flashes = in_swell(shine("0.3+(0.7)", 0, 240_000), 240_000, 10)
+  expect pattern_in(flashes, 240_000) == "0.3+(0.7)"
+}
