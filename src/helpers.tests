@@ -1,6 +1,7 @@
 // What the tests of several modules share.
 import random
 import ./detector { Brightness, Flash }
+import ./order { Order, Tolerance }
 import ./rhythm { Rhythm }
 
 pub const three_flashes = "0.5+(1)+0.5+(1)+0.5+(6.5)"
@@ -26,6 +27,12 @@ pub const lights: List<Text> = [
 ]
 
 pub fn rhythm_of(notation: Str) -> Rhythm { rhythm.parse(notation) else panic("a bad rhythm") }
+
+// Asks for three cycles, with every tolerance at a tenth of a second.
+pub fn order_for(notation: Str) -> Order {
+  tolerance = Tolerance { timing: 100, period: 100 }
+  Order { listed: rhythm_of(notation), tolerance, cycles: 3, rate: 100, contrast: 200 }
+}
 
 // Returns the flashes of a perfect light, whose first cycle begins at `start`, that lie wholly
 // within a recording of this duration.

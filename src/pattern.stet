@@ -67,7 +67,7 @@ fn is_same_rhythm(run: Rhythm, other: Rhythm, slack: Length) -> Bool {
 // Replaces one run with the average of all the cycles that are like it. Each average can be like
 // more cycles than the last, as when a wave had clipped the run, so this goes on until it settles.
 fn refined(beats: [Beat], run: Rhythm, slack: Length) -> Rhythm? {
-  var pattern = run
+  var pattern: Rhythm = run
   for _ in 0..max_refinements {
     next = canonical(try average(beats, pattern, slack))
     if next == pattern { break }

@@ -1,0 +1,185 @@
+// Compares the pattern that was found, and each of its cycles, with the listed rhythm.
+import ./detector { Flash }
+import ./order { Order, Tolerance }
+import ./rhythm { Rhythm, period }
+import ./rotation { rotated }
+import ./survey { Survey }
+
+pub type Difference =
+  | flash_count(found: Size, listed: Size)
+  | period(found: Int, listed: Int)
+  | flash(found: Int, listed: Int)
+  | eclipse(found: Int, listed: Int)
+
+pub type Grade =
+  | good(first_flash: Size)  // complete, and within tolerance
+  | hidden                   // set aside
+  | faulty                   // out of tolerance in a way that a wave doesn't explain
+
+pub data GradedCycle { start: Int, grade: Grade }
+
+// Whether the flashes from `first` on, up to the start of the one that begins the next cycle, are
+// the listed rhythm within tolerance.
+pub spec fn is_in_tolerance(
+  flashes: [Flash],
+  first: Int,
+  listed: Rhythm,
+  tolerance: Tolerance,
+) -> Bool {
+  0 <= first
+    and first + listed.size < flashes.size
+    and (
+      flashes[first + listed.size].start
+        - flashes[first].start
+        - listed.sum(beat => beat.flash + beat.eclipse)
+    ).abs() <= tolerance.period
+    and every at in 0..listed.size {
+      (flashes[first + at].end - flashes[first + at].start - listed[at].flash).abs()
+          <= tolerance.timing
+        and (flashes[first + at + 1].start - flashes[first + at].end - listed[at].eclipse).abs()
+          <= tolerance.timing
+    }
+}
+
+// Whether each good cycle really is within tolerance, and no two of them share a flash.
+pub spec fn are_honest(
+  cycles: [GradedCycle],
+  flashes: [Flash],
+  listed: Rhythm,
+  tolerance: Tolerance,
+) -> Bool {
+  every at in 0..cycles.size {
+    if cycles[at].grade is :good(first) {
+      is_in_tolerance(flashes, first, listed, tolerance) and every before in 0..at {
+        if cycles[before].grade is :good(earlier) { earlier + listed.size <= first }
+      }
+    }
+  }
+}
+
+// Returns which flash of the listed rhythm lines up best with the pattern's first.
+pub fn best_turn(pattern: Rhythm, listed: Rhythm) -> Size {
+  claim result < listed.size
+
+  if pattern.size != listed.size { return 0 }
+  errors = List.filled_by(listed.size, turn => worst_error(pattern, rotated(listed, turn)))
+  errors.find_min_by(error => error) else panic("a rhythm has a beat")
+}
+
+fn worst_error(pattern: Rhythm, listed: Rhythm) -> Int {
+  var worst = 0
+  for at, beat in pattern {
+    worst = max(worst, (beat.flash - listed[at].flash).abs())
+    worst = max(worst, (beat.eclipse - listed[at].eclipse).abs())
+  }
+
+  worst
+}
+
+// Returns the plainest way in which the pattern is out of tolerance, if it is.
+pub fn difference(pattern: Rhythm, listed: Rhythm, tolerance: Tolerance) -> Difference? {
+  if pattern.size != listed.size { return :flash_count(pattern.size, listed.size) }
+  if (period(pattern) - period(listed)).abs() > tolerance.period {
+    return :period(period(pattern), period(listed))
+  }
+
+  for at, beat in pattern {
+    if (beat.flash - listed[at].flash).abs() > tolerance.timing {
+      return :flash(beat.flash, listed[at].flash)
+    }
+  }
+
+  for at, beat in pattern {
+    if (beat.eclipse - listed[at].eclipse).abs() > tolerance.timing {
+      return :eclipse(beat.eclipse, listed[at].eclipse)
+    }
+  }
+
+  none
+}
+
+// `listed` is the order's rhythm, turned to line up with the pattern.
+pub fn grade_cycles(
+  found: Survey,
+  flashes: [Flash],
+  listed: Rhythm,
+  order: Order,
+) -> List<GradedCycle> {
+  claim are_honest(result, flashes, listed, order.tolerance)
+
+  var graded = List<GradedCycle>(), next_unused = 0
+  for cycle in found.cycles {
+    invariant are_honest(graded, flashes, listed, order.tolerance)
+    invariant every each in graded {
+      if each.grade is :good(first) { first + listed.size <= next_unused }
+    }
+
+    grade: Grade = match cycle.kind {
+      :hidden => :hidden
+      :irregular => :faulty
+      :complete(_) if found.pattern.size != listed.size => :faulty
+      :complete(first) => {
+        if first < next_unused { panic("a survey's cycles don't overlap") }
+        next_unused = first + listed.size
+        grade_complete(flashes, first, found.pattern, listed, order)
+      }
+    }
+
+    graded.push(GradedCycle { start: cycle.start, grade })
+  }
+
+  graded
+}
+
+fn grade_complete(
+  flashes: [Flash],
+  first: Size,
+  pattern: Rhythm,
+  listed: Rhythm,
+  order: Order,
+) -> Grade {
+  claim (result is :good(_)) == is_in_tolerance(flashes, first, listed, order.tolerance)
+  claim if result is :good(named) { named == first }
+
+  // No wave is blamed for too much light.
+  claim if result is :hidden {
+    every at in 0..listed.size {
+      flashes[first + at].end - flashes[first + at].start
+        <= listed[at].flash + order.tolerance.timing
+    }
+  }
+
+  cycle = flashes[first..first + listed.size + 1]
+  if fits(cycle, listed, order.tolerance, 0) { return :good(first) }
+
+  // A wave that only grazes a flash leaves its cycle complete, but can tip it out of tolerance.
+  lost = light_lost(cycle, pattern, sample_time: 1000.ceil_div(order.rate))
+  if fits(cycle, listed, order.tolerance, lost) { :hidden } else { :faulty }
+}
+
+// Whether the cycle would be within tolerance if it got back up to `lost` milliseconds of light.
+// That can excuse a short flash or a long eclipse, but never a long flash or a short eclipse.
+fn fits(cycle: [Flash], listed: Rhythm, tolerance: Tolerance, lost: Int) -> Bool {
+  require cycle.size == listed.size + 1
+  claim if lost == 0 { result == is_in_tolerance(cycle, 0, listed, tolerance) }
+
+  for at, beat in listed {
+    flash_excess = cycle[at].length() - beat.flash
+    eclipse_excess = cycle[at + 1].start - cycle[at].end - beat.eclipse
+    if not -tolerance.timing - lost <= flash_excess <= tolerance.timing { return false }
+    if not -tolerance.timing <= eclipse_excess <= tolerance.timing + lost { return false }
+  }
+
+  (cycle[listed.size].start - cycle[0].start - period(listed)).abs() <= tolerance.period + lost
+}
+
+// How much shorter the flashes are than this light's usual ones, beyond what sampling explains.
+fn light_lost(cycle: [Flash], pattern: Rhythm, sample_time: Int) -> Int {
+  var lost = 0
+  for at, flash in cycle {
+    shortfall = pattern[at % pattern.size].flash - flash.length()
+    if shortfall > sample_time { lost += shortfall }
+  }
+
+  lost
+}

@@ -1,0 +1,58 @@
+import ./helpers { behind_wave, order_for, rhythm_of, shine, three_flashes, with_extra }
+
+const tolerance = Tolerance { timing: 100, period: 200 }
+
+fn compare(found: Str, listed: Str) -> Difference? {
+  turn = best_turn(rhythm_of(found), rhythm_of(listed))
+  difference(rhythm_of(found), rotated(rhythm_of(listed), turn), tolerance)
+}
+
+test "a rhythm may be listed from any of its flashes" {
+  expect compare("1+(1)+2+(3)+1+(9)", each("2+(3)+1+(9)+1+(1)", "1+(9)+1+(1)+2+(3)")) is none
+}
+
+test "a tolerance includes its limit" {
+  expect compare(each("1.1+(4.1)", "0.9+(3.9)"), "1+(4)") is none
+  expect compare("1.101+(4)", "1+(4)") == :flash(1101, 1000)
+  expect compare("1+(3.899)", "1+(4)") == :eclipse(3899, 4000)
+  expect compare("1.1+(1.1)+1.001+(6)", "1+(1)+1+(6)") == :period(9201, 9000)
+  expect compare("0.5+(1)+0.5+(8)", three_flashes) == :flash_count(2, 3)
+}
+
+// Returns the first letter of each cycle's grade, with the period's tolerance at 50 ms.
+fn grades(flashes: [Flash]) -> Text {
+  order = Order { ..order_for(three_flashes), tolerance: Tolerance { timing: 100, period: 50 } }
+  found = survey.survey(flashes, 55_000, order.listed, order.tolerance) else panic("no survey")
+  letters: List<Text> = grade_cycles(found, flashes, order.listed, order)
+    .map(cycle => match cycle.grade {
+      :good(_) => "g"
+      :hidden => "h"
+      :faulty => "f"
+    })
+
+  letters.join("")
+}
+
+fn calm() -> List<Flash> { shine(three_flashes, 2000, 55_000) }
+
+test "hidden cycles are set aside, and irregular ones are faulty" {
+  expect grades(with_extra(behind_wave(calm(), 13_000, 14_500), 38_000, 38_300)) == "ghgfg"
+}
+
+test "a wave that grazes a flash doesn't make two periods faulty" {
+  expect grades(behind_wave(calm(), 21_000, 22_080)) == "ghhgg"
+}
+
+test "a flash that is late by as much, and has lost nothing, does" {
+  var flashes = calm()
+  flashes[6] = Flash { start: 22_080, end: 22_580 }
+  expect grades(flashes) == "gffgg"
+}
+
+test "lost light doesn't excuse a long flash or a short eclipse" {
+  listed = rhythm_of("1+(4)")
+  closing = Flash { start: 5000, end: 5100 }
+  expect fits([Flash { start: 0, end: 500 }, closing], listed, tolerance, 900)
+  expect not fits([Flash { start: 0, end: 1101 }, closing], listed, tolerance, 900)
+  expect not fits([Flash { start: 500, end: 1101 }, closing], listed, tolerance, 900)
+}
