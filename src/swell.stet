@@ -1,0 +1,72 @@
+// The limits on what may be blamed on waves.
+import ./rhythm { max_beats, period }
+import ./survey { Sighting, Survey }
+
+// A gap is looked for in rhythms of up to this many flashes, counting the missing ones.
+const max_span = 2 * max_beats
+
+// Whether some flash of the pattern was missed more often than it was seen whole.
+pub fn is_mostly_hidden(found: Survey) -> Bool {
+  for slot in 0..found.pattern.size {
+    seen = tally(found.sightings, slot, found.pattern.size)
+    if seen.missed > seen.whole { return true }
+  }
+
+  false
+}
+
+// Returns how often a flash goes missing, if it does so on time and too often to be chance. The
+// light may then have a longer rhythm, of which the swell never let a complete cycle through.
+pub fn regular_gap(found: Survey) -> Int? {
+  all = tally(found.sightings, 0, 1)
+  for cycles in 2..=max_span / found.pattern.size {
+    span = cycles * found.pattern.size
+    for slot in 0..span {
+      seen = tally(found.sightings, slot, span)
+      if seen.whole == 0 and is_beyond_chance(seen.missed, span, all) {
+        return cycles * period(found.pattern)
+      }
+    }
+  }
+
+  none
+}
+
+// Whether waves, at the rate that they hid the other flashes, would hardly hide the same one
+// `misses` times running. They had `span` flashes to do it to, and about as many spans.
+fn is_beyond_chance(misses: Size, span: Size, all: Tally) -> Bool {
+  miss_rate = F64(all.missed - misses + 1) / F64(all.missed - misses + all.whole + 2)
+  misses >= 3 and F64(span * span) * miss_rate.pow(F64(misses)) < 0.5
+}
+
+// Returns the longest time for which every cycle was complete.
+pub fn longest_clear_view(found: Survey) -> Int {
+  var longest = 0, streak = 0
+  for cycle in found.cycles {
+    streak = if cycle.kind is :complete(_) { streak + 1 } else { 0 }
+    longest = max(longest, streak)
+  }
+
+  longest * period(found.pattern)
+}
+
+// Whether it has been so long since the last flash that the light may have failed.
+pub fn is_too_long_dark(found: Survey, since_last_flash: Int) -> Bool {
+  since_last_flash > 2 * period(found.pattern) + 10_000
+}
+
+type Tally { whole: Size = 0, missed: Size = 0 }
+
+// Counts every `step`th sighting from `first` on.
+fn tally(sightings: [Sighting], first: Size, step: Size) -> Tally {
+  var seen = Tally {}
+  for at in first..sightings.size by step {
+    match sightings[at] {
+      :whole(_) => seen.whole += 1
+      :missed => seen.missed += 1
+      :out_of_view => {}
+    }
+  }
+
+  seen
+}
