@@ -24,8 +24,7 @@ pub fn find(flashes: [Flash], duration: Time, tolerance: Tolerance) -> Survey? {
   var best: Survey? = none, least = F64.infinity()
   for size in 1..=min(max_beats, beats.size / 2) {
     for run in commonest_runs(beats, size, tolerance.timing) {
-      pattern = refined(beats, run, tolerance.timing) else continue
-      found = survey(flashes, duration, pattern, tolerance) else continue
+      found = refined_survey(flashes, duration, run, tolerance) else continue
       bits = surprise(found)
       if bits < least {
         least = bits
@@ -64,32 +63,34 @@ fn is_same_rhythm(run: Rhythm, other: Rhythm, slack: Length) -> Bool {
   not find_runs(other + other, run, slack).is_empty()
 }
 
-// Replaces one run with the average of all the cycles that are like it. Each average can be like
-// more cycles than the last, as when a wave had clipped the run, so this goes on until it settles.
-fn refined(beats: [Beat], run: Rhythm, slack: Length) -> Rhythm? {
-  var pattern: Rhythm = run
+// Surveys the recording by one run, and then by the average of the complete cycles that were found,
+// until that settles. So the pattern isn't left with the marks of a wave that clipped the run.
+fn refined_survey(flashes: [Flash], duration: Time, run: Rhythm, tolerance: Tolerance) -> Survey? {
+  beats = beats_of(flashes)
+  var found = try survey(flashes, duration, canonical(run), tolerance)
   for _ in 0..max_refinements {
-    next = canonical(try average(beats, pattern, slack))
-    if next == pattern { break }
-    pattern = next
+    pattern = canonical(try average(beats, found))
+    if pattern == found.pattern { break }
+    found = try survey(flashes, duration, pattern, tolerance)
   }
 
-  if repeats_itself(pattern, slack) { none } else { pattern }
+  if repeats_itself(found.pattern, tolerance.timing) { none } else { found }
 }
 
-fn average(beats: [Beat], pattern: Rhythm, slack: Length) -> Rhythm? {
-  runs = find_runs(beats, pattern, slack)
-  if runs.is_empty() { return none }
+fn average(beats: [Beat], found: Survey) -> Rhythm? {
+  firsts =
+    found.cycles.filter_map(cycle => if cycle.kind is :complete(first) { first } else { none })
+  if firsts.is_empty() { return none }
 
   // Each edge's time is rounded, and not each length, so that rounding doesn't add up in the
   // period.
-  var mean = List<Beat>(), total = runs.size / 2
-  for at in 0..pattern.size {
-    start = total / runs.size
-    total += runs.sum(run => beats[run + at].flash)
-    end = total / runs.size
-    total += runs.sum(run => beats[run + at].eclipse)
-    mean.push(Beat { flash: end - start, eclipse: total / runs.size - end })
+  var mean = List<Beat>(), total = firsts.size / 2
+  for at in 0..found.pattern.size {
+    start = total / firsts.size
+    total += firsts.sum(first => beats[first + at].flash)
+    end = total / firsts.size
+    total += firsts.sum(first => beats[first + at].eclipse)
+    mean.push(Beat { flash: end - start, eclipse: total / firsts.size - end })
   }
 
   mean

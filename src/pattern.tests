@@ -53,3 +53,10 @@ test "a clipped run isn't taken for a longer pattern" {
   flashes = in_swell(shine("0.3+(0.7)", 0, 240_000), 240_000, 10)
   expect pattern_in(flashes, 240_000) == "0.3+(0.7)"
 }
+
+test "two cycles that waves clipped alike don't set the pattern for the rest" {
+  var flashes = shine(three_flashes, 2000, 125_000)
+  flashes = behind_wave(behind_wave(flashes, 23_940, 25_120), 83_950, 85_080)
+  found = find(flashes, 125_000, tolerance) else panic("no pattern")
+  expect find_runs(found.pattern, rhythm_of(three_flashes), 20) == [0]
+}

@@ -153,7 +153,10 @@ fn Grid.place(edit self, flashes: [Flash]) {
 
     slot = @slots[at]
     lit_from = first_piece else flash.start
-    if slot.overhang(flash) > slack or flash.end - lit_from > slot.end - slot.start + slack {
+    is_too_long = flash.end - lit_from > slot.end - slot.start + slack
+
+    // The slot was timed from another flash, which may itself be out by the slack.
+    if is_too_long or slot.overhang(flash) > 2 * slack {
       is_in_eclipse_before = at > 0 and flash.end <= slot.start
       @oddities[(if is_in_eclipse_before { at - 1 } else { at }) / @pattern.size] += 1
       continue

@@ -64,3 +64,10 @@ test "a pattern has to be seen twice" {
   expect kinds(behind_wave(calm(), 21_000, 55_000)) == "none"
   expect kinds([]) == "none"
 }
+
+test "a wave that grazes the first complete cycle doesn't put the ones before it out of place" {
+  var flashes = behind_wave(behind_wave(calm(), 13_000, 14_500), 21_000, 22_095)
+  flashes = behind_wave(flashes, 3000, 4500)
+  flashes[0] = Flash { start: 1990, end: 2490 }
+  expect kinds(flashes) == "hhccc"
+}

@@ -33,10 +33,11 @@ pub fn regular_gap(found: Survey) -> Int? {
 }
 
 // Whether waves, at the rate that they hid the other flashes, would hardly hide the same one
-// `misses` times running. They had `span` flashes to do it to, and about as many spans.
+// `misses` times running. They had `span` flashes to do it to, and about as many spans. A rhythm of
+// more than ten flashes is also less likely the longer it is, so it takes more evidence.
 fn is_beyond_chance(misses: Size, span: Size, all: Tally) -> Bool {
   miss_rate = F64(all.missed - misses + 1) / F64(all.missed - misses + all.whole + 2)
-  misses >= 3 and F64(span * span) * miss_rate.pow(F64(misses)) < 0.5
+  misses >= 3 and F64(span * span) * miss_rate.pow(F64(misses)) < 5.0 / F64(max(span, 10))
 }
 
 // Returns the longest time for which every cycle was complete.

@@ -1,0 +1,119 @@
+// Decides whether a light passes.
+import ./detector { Flash, Time }
+import ./grading { Difference, GradedCycle, are_honest }
+import ./order { Order }
+import ./pattern
+import ./rhythm { Rhythm, period }
+import ./rotation { canonical, rotated }
+import ./survey { Survey }
+import ./swell
+
+// At most one in this many of the cycles that aren't set aside may be out of tolerance.
+const cycles_per_fault = 10
+
+pub type Fault = no_flashes | differs(Difference) | erratic
+
+pub type Doubt =
+  | no_pattern
+  | too_few_cycles
+  | some_faulty
+  | unconfirmed(Difference)
+  | mostly_hidden
+  | regular_gap(every_ms: Int)
+  | gone_dark(since: Time)
+
+pub type Verdict = passed | failed(Fault) | unclear(Doubt)
+
+pub data Report { pattern: Rhythm?, cycles: List<GradedCycle>, verdict: Verdict }
+
+pub fn good_count(cycles: [GradedCycle]) -> Size { cycles.count(cycle => cycle.grade is :good(_)) }
+
+pub fn faulty_count(cycles: [GradedCycle]) -> Size { cycles.count(cycle => cycle.grade is :faulty) }
+
+pub fn judge(order: Order, flashes: [Flash], duration: Time) -> Report {
+  // A light passes only after the agreed number of complete cycles fall within tolerance.
+  claim if result.verdict is :passed {
+    result.cycles.count(cycle => cycle.grade is :good(_)) >= order.cycles
+      and any turn in 0..order.listed.size {
+        are_honest(result.cycles, flashes, rotated(order.listed, turn), order.tolerance)
+      }
+  }
+
+  // A light that's always a flash short takes too long to show as many as are listed. It never
+  // passes.
+  claim if is_always_short_of_flashes(flashes, order) { result.verdict is not :passed }
+
+  found = pattern.find(flashes, duration, order.tolerance) else return Report {
+    pattern: none,
+    cycles: [],
+    verdict: without_pattern(order, flashes, duration),
+  }
+
+  turn = grading.best_turn(found.pattern, order.listed)
+  listed = rotated(order.listed, turn)
+  cycles = grading.grade_cycles(found, flashes, listed, order)
+  verdict = match grading.difference(found.pattern, listed, order.tolerance) {
+    some(difference) => with_other_pattern(order, found, difference)
+    none => with_listed_pattern(order, cycles, swell_doubt(found, flashes, duration))
+  }
+
+  Report { pattern: canonical(found.pattern), cycles, verdict }
+}
+
+spec fn is_always_short_of_flashes(flashes: [Flash], order: Order) -> Bool {
+  every at in 0..flashes.size - order.listed.size {
+    flashes[at + order.listed.size].start - flashes[at].start
+      > order.listed.sum(beat => beat.flash + beat.eclipse) + order.tolerance.period
+  }
+}
+
+fn without_pattern(order: Order, flashes: [Flash], duration: Time) -> Verdict {
+  if flashes.is_empty() and duration >= order.cycles * period(order.listed) {
+    :failed(:no_flashes)
+  } else {
+    :unclear(:no_pattern)
+  }
+}
+
+// A swell can make a good light look like another, so it takes a steady pattern to fail one. It
+// also takes a clear view of a whole listed period, or a group of flashes could look endless.
+fn with_other_pattern(order: Order, found: Survey, difference: Difference) -> Verdict {
+  complete = found.cycles.count(cycle => cycle.kind is :complete(_))
+  irregular = found.cycles.count(cycle => cycle.kind is :irregular)
+  is_confirmed = complete >= order.cycles
+    and are_few(irregular, complete)
+    and not swell.is_mostly_hidden(found)
+    and swell.longest_clear_view(found) >= period(order.listed) - order.tolerance.period
+  if is_confirmed { :failed(:differs(difference)) } else { :unclear(:unconfirmed(difference)) }
+}
+
+fn with_listed_pattern(order: Order, cycles: [GradedCycle], doubt: Doubt?) -> Verdict {
+  claim (result is :passed)
+    == (good_count(cycles) >= order.cycles
+      and 9 * faulty_count(cycles) <= good_count(cycles)
+      and doubt is none)
+
+  // Cycles that are set aside never fail a light.
+  claim if result is :failed(_) { faulty_count(cycles) >= order.cycles }
+
+  // Far from any complete cycle the timing is a guess, so a doubt about the swell comes first.
+  if doubt is some(reason) { return :unclear(reason) }
+
+  good = good_count(cycles)
+  faulty = faulty_count(cycles)
+  if not are_few(faulty, good) {
+    return if faulty >= order.cycles { :failed(:erratic) } else { :unclear(:some_faulty) }
+  }
+
+  if good >= order.cycles { :passed } else { :unclear(:too_few_cycles) }
+}
+
+fn are_few(bad: Size, others: Size) -> Bool { bad * cycles_per_fault <= bad + others }
+
+// Returns a reason not to blame the missing light on waves, if there is one.
+fn swell_doubt(found: Survey, flashes: [Flash], duration: Time) -> Doubt? {
+  last = flashes.last() else panic("a pattern is made of flashes")
+  if swell.is_too_long_dark(found, duration - last.end) { return :gone_dark(last.end) }
+  if swell.is_mostly_hidden(found) { return :mostly_hidden }
+  :regular_gap(try swell.regular_gap(found))
+}

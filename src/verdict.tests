@@ -1,0 +1,114 @@
+import ./helpers {
+  behind_wave, in_swell, lights, nine_quick_flashes, order_for, quick_flashes, rhythm_of, shine,
+  three_flashes, with_extra,
+}
+import ./rhythm { Beat, notation }
+
+fn verdict_on(listed: Str, flashes: [Flash], duration: Time) -> Verdict {
+  judge(order_for(listed), flashes, duration).verdict
+}
+
+// The verdict on a light that shines as `real` says, in calm water.
+fn in_calm(listed: Str, real: Str, duration: Time = 60_000) -> Verdict {
+  verdict_on(listed, shine(real, 2000, duration), duration)
+}
+
+test "a light passes once its third cycle is complete, and not before" {
+  expect in_calm(three_flashes, three_flashes, 32_500) == :unclear(:too_few_cycles)
+  expect in_calm(three_flashes, three_flashes, 32_501) == :passed
+}
+
+test "a hidden cycle doesn't count toward a pass, or against one" {
+  flashes = behind_wave(shine(three_flashes, 2000, 44_000), 13_000, 14_500)
+  expect verdict_on(three_flashes, flashes[..9], 34_000) == :unclear(:too_few_cycles)
+  expect verdict_on(three_flashes, flashes, 44_000) == :passed
+}
+
+test "each light passes as itself, and fails as any other" {
+  listed = each(lights)
+  real = each(lights)
+  verdict = in_calm(listed, real, 65_000)
+  expect if listed == real { verdict is :passed } else { verdict is :failed(:differs(_)) }
+}
+
+test "a good light passes through a swell" {
+  light = each(lights)
+  seed = each(0..5)
+  flashes = in_swell(shine(light, -777 * seed, 240_000), 240_000, u64(100 + seed))
+  expect verdict_on(light, flashes, 240_000) == :passed
+}
+
+test "a light that always lacks one of its flashes fails, in calm water or a swell" {
+  light = each(lights.filter(light => rhythm_of(light).size > 1))
+  beats = rotated(rhythm_of(light), each(0..rhythm_of(light).size))
+  dark = beats[0].eclipse + beats[1].flash + beats[1].eclipse
+  real = notation([Beat { flash: beats[0].flash, eclipse: dark }] + beats[2..])
+  expect in_calm(light, real, 75_000) is :failed(:differs(:flash_count(_, _)))
+  flashes = in_swell(shine(real, 500, 180_000), 180_000, 7)
+  expect verdict_on(light, flashes, 180_000) is :failed(:differs(:flash_count(_, _)))
+}
+
+test "a light that skips every second or tenth flash isn't the listed one behind waves" {
+  expect in_calm("0.5+(4.5)", "0.5+(9.5)") == :failed(:differs(:period(10_000, 5000)))
+  expect in_calm(quick_flashes, nine_quick_flashes) == :failed(:differs(:flash_count(9, 1)))
+}
+
+test "if a wave breaks up every group of nine, the light neither passes as continuous nor fails" {
+  waves = [4, 16, 23, 37, 45, 58, 64, 77]
+  flashes =
+    shine(nine_quick_flashes, 2000, 80_000).filter(flash => not waves.has(flash.start / 1000))
+  expect verdict_on(quick_flashes, flashes, 80_000) == :unclear(:regular_gap(10_000))
+  expect verdict_on(nine_quick_flashes, flashes, 80_000) is :unclear(:unconfirmed(_))
+}
+
+test "a recording that ends within the first group doesn't fail a good light" {
+  expect in_calm(nine_quick_flashes, nine_quick_flashes, 10_500) is :unclear(:unconfirmed(_))
+}
+
+test "a flash that is short in every cycle isn't excused either" {
+  expect in_calm(three_flashes, "0.5+(1)+0.2+(1.3)+0.5+(6.5)")
+    == :failed(:differs(:flash(200, 500)))
+}
+
+test "a light that never flashes fails, once it has had time for the agreed cycles" {
+  expect verdict_on(three_flashes, [], 29_999) == :unclear(:no_pattern)
+  expect verdict_on(three_flashes, [], 30_000) == :failed(:no_flashes)
+}
+
+test "a light that dies, or that is hidden most of the time, doesn't pass" {
+  flashes = shine(three_flashes, 2000, 200_000)
+  expect verdict_on(three_flashes, flashes, 230_000) == :unclear(:gone_dark(195_500))
+  expect verdict_on(three_flashes, behind_wave(flashes, 50_000, 190_000), 200_000)
+    == :unclear(:mostly_hidden)
+}
+
+test "one faulty cycle in ten is forgiven, and the agreed number of them fails a light" {
+  var flashes = with_extra(shine(three_flashes, 2000, 103_000), 18_000, 18_300)
+  expect verdict_on(three_flashes, flashes, 103_000) == :passed
+  expect verdict_on(three_flashes, flashes[..29], 93_000) == :unclear(:some_faulty)
+
+  flashes = with_extra(with_extra(flashes, 37_000, 37_200), 80_500, 80_900)
+  expect verdict_on(three_flashes, flashes, 103_000) == :failed(:erratic)
+}
+
+// Few lengths are drawn, so that patterns turn up. They range from far below the tolerance to far
+// above.
+type Scale = Int where 0 <= it <= 5
+
+test "any flashes get a verdict, and their cycles come in order" (
+  beats: [(Scale, Scale)],
+  timing: Scale,
+) {
+  lengths = [1, 90, 300, 500, 1000, 60_000]
+  var flashes = List<Flash>(), time = 0
+  for (flash, eclipse) in beats.first_items(200)
+      + beats.first_items(200).reversed()
+      + beats.first_items(200) {
+    flashes.push(Flash { start: time, end: time + lengths[flash] })
+    time += lengths[flash] + lengths[eclipse]
+  }
+
+  var order = order_for("0.3+(0.5)")
+  order.tolerance.timing = lengths[timing]
+  expect judge(order, flashes, time).cycles.map(cycle => cycle.start).is_sorted()
+}
