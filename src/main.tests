@@ -1,6 +1,7 @@
 // These tests run the real main on a simulated network and clock.
+import tasks
 import server/scenarios { checkpoint, send_sigterm, wait, write_bytes }
-import ./helpers { samples_of, shine, three_flashes }
+import ./helpers { behind_wave, samples_of, shine, three_flashes }
 
 const check_line =
   "check rhythm={three_flashes} timing=0.1 period=0.2 cycles=3 rate=20 contrast=200\n"

@@ -1,12 +1,13 @@
 // Handles one connection, which is one crew's check of one light.
+import cores
 import net
 import tasks
 import server/listener { Connection }
 import ./detector { Brightness }
 import ./order { Order, Refusal, max_brightness }
 import ./recording { Recording }
-import ./rhythm { seconds }
-import ./wording
+import ./reply
+import ./verdict
 
 const max_line_size = 64 << 10
 
@@ -26,16 +27,29 @@ pub fn handle_connection(edit connection: Connection) {
 
 fn check_light(edit connection: Connection) {
   order = read_order(edit connection)
-  connection.send("ready {wording.describe(order.listed)}\n")
+  connection.send("{reply.ready(order)}\n")
 
   var recording = Recording(order)
   while not recording.is_full() {
     line = read_line(edit connection)
-    if line.trim() == "end" { return }
-    add_samples(edit connection, edit recording, line)
+    match line.trim() {
+      "end" => return send_report(edit connection, order, recording)
+      "report" => send_report(edit connection, order, recording)
+      else => add_samples(edit connection, edit recording, line)
+    }
   }
 
   connection.send("full the recording has reached its limit\n")
+  send_report(edit connection, order, recording)
+}
+
+fn send_report(edit connection: Connection, order: Order, recording: Recording) {
+  connection.flush()
+
+  // The search runs on another thread, so that other crews go on getting their flashes.
+  outcome = cores.compute(() => verdict.judge(order, recording.flashes, recording.duration()))
+    else fail listener.EndReason.draining
+  connection.send("{reply.report(outcome, order).join("\n")}\n")
 }
 
 // Adds a line's samples, as far as the recording has room, and sends each flash that they end.
@@ -44,9 +58,7 @@ fn add_samples(edit connection: Connection, edit recording: Recording, line: Str
     if recording.is_full() { return }
     sample = parse_sample(word)
       else fail Refusal { reason: "a sample must be a whole number from 0 to {max_brightness}" }
-    if recording.add(sample) is some(flash) {
-      connection.send("flash {seconds(flash.start)} {seconds(flash.length())}\n")
-    }
+    if recording.add(sample) is some(flash) { connection.send("{reply.flash(flash)}\n") }
   }
 }
 
