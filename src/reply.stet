@@ -38,7 +38,8 @@ fn cycle_line(cycle: GradedCycle) -> Text {
 fn verdict_line(outcome: Report, order: Order) -> Text {
   good = good_count(outcome.cycles)
   faulty = faulty_count(outcome.cycles)
-  progress = "{good.with_noun("cycle", "cycles")} within tolerance, of {order.cycles} needed"
+  progress =
+    "{good} {if good == 1 { "cycle" } else { "cycles" }} within tolerance, of {order.cycles} needed"
   faults = "{faulty} of {good + faulty} cycles out of tolerance"
   match outcome.verdict {
     :passed => "verdict pass {progress}"
