@@ -22,7 +22,8 @@ test "a tolerance includes its limit" {
 // Returns the first letter of each cycle's grade, with the period's tolerance at 50 ms.
 fn grades(flashes: [Flash]) -> Text {
   order = Order { ..order_for(three_flashes), tolerance: Tolerance { timing: 100, period: 50 } }
-  found = survey.survey(flashes, 55_000, order.listed, order.tolerance) else panic("no survey")
+  found =
+    survey.survey(flashes, 55_000, order.listed, order.tolerance.timing) else panic("no survey")
   letters: List<Text> = grade_cycles(found, flashes, order.listed, order)
     .map(cycle => match cycle.grade {
       :good(_) => "g"

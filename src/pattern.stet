@@ -3,7 +3,6 @@
 // Any run of beats that recurs is a candidate. Three flashes and a pause could also be a steady
 // beat that waves keep hiding, so the winner is the candidate that leaves the least to chance.
 import ./detector { Flash, Time }
-import ./order { Tolerance }
 import ./rhythm { Beat, Length, Rhythm, max_beats, repeats_itself }
 import ./rotation { canonical }
 import ./survey { Survey, beats_of, find_runs, survey }
@@ -18,13 +17,13 @@ const max_refinements = 6
 // An oddity is taken to be as unlikely as this many tosses of a coin.
 const bits_per_oddity = 8.0
 
-// Returns none if no pattern is seen twice.
-pub fn find(flashes: [Flash], duration: Time, tolerance: Tolerance) -> Survey? {
+// Returns none if no pattern is seen twice. Lengths that are within `slack` count as the same.
+pub fn find(flashes: [Flash], duration: Time, slack: Length) -> Survey? {
   beats = beats_of(flashes)
   var best: Survey? = none, least = F64.infinity()
   for size in 1..=min(max_beats, beats.size / 2) {
-    for run in commonest_runs(beats, size, tolerance.timing) {
-      found = refined_survey(flashes, duration, run, tolerance) else continue
+    for run in commonest_runs(beats, size, slack) {
+      found = refined_survey(flashes, duration, run, slack) else continue
       bits = surprise(found)
       if bits < least {
         least = bits
@@ -65,16 +64,16 @@ fn is_same_rhythm(run: Rhythm, other: Rhythm, slack: Length) -> Bool {
 
 // Surveys the recording by one run, and then by the average of the complete cycles that were found,
 // until that settles. So the pattern isn't left with the marks of a wave that clipped the run.
-fn refined_survey(flashes: [Flash], duration: Time, run: Rhythm, tolerance: Tolerance) -> Survey? {
+fn refined_survey(flashes: [Flash], duration: Time, run: Rhythm, slack: Length) -> Survey? {
   beats = beats_of(flashes)
-  var found = try survey(flashes, duration, canonical(run), tolerance)
+  var found = try survey(flashes, duration, canonical(run), slack)
   for _ in 0..max_refinements {
     pattern = canonical(try average(beats, found))
     if pattern == found.pattern { break }
-    found = try survey(flashes, duration, pattern, tolerance)
+    found = try survey(flashes, duration, pattern, slack)
   }
 
-  if repeats_itself(found.pattern, tolerance.timing) { none } else { found }
+  if repeats_itself(found.pattern, slack) { none } else { found }
 }
 
 fn average(beats: [Beat], found: Survey) -> Rhythm? {

@@ -5,7 +5,6 @@
 // pattern expects one. Every run fixes the timing afresh, so errors don't add up in a long
 // recording.
 import ./detector { Flash, Time, longest_step }
-import ./order { Tolerance }
 import ./rhythm { Beat, Length, Rhythm, period }
 
 // A pattern that expects more flashes than this is nearly all missing from any recording.
@@ -62,11 +61,11 @@ fn starts_with(beats: [Beat], pattern: Rhythm, slack: Length) -> Bool {
 }
 
 // Returns none unless the flashes run through the pattern at least twice.
-pub fn survey(flashes: [Flash], duration: Time, pattern: Rhythm, tolerance: Tolerance) -> Survey? {
-  runs = find_runs(beats_of(flashes), pattern, tolerance.timing)
+pub fn survey(flashes: [Flash], duration: Time, pattern: Rhythm, slack: Length) -> Survey? {
+  runs = find_runs(beats_of(flashes), pattern, slack)
   if runs.size < 2 or duration / period(pattern) * pattern.size > max_slots { return none }
 
-  var grid = Grid { pattern, tolerance }
+  var grid = Grid { pattern, slack, wander: wander(flashes, runs, pattern) }
   grid.lay_out(flashes, runs, duration)
   grid.place(flashes)
   Survey {
@@ -77,6 +76,13 @@ pub fn survey(flashes: [Flash], duration: Time, pattern: Rhythm, tolerance: Tole
   }
 }
 
+// How far one of this light's cycles may differ from its period, judging by the runs.
+fn wander(flashes: [Flash], runs: [Size], pattern: Rhythm) -> Int {
+  length = period(pattern)
+  total = runs.sum(run => (flashes[run + pattern.size].start - flashes[run].start - length).abs())
+  (2 * total).ceil_div(runs.size)
+}
+
 // When a flash is expected, and what was seen then.
 type Slot { start: Int, end: Int, sighting: Sighting = :missed }
 
@@ -85,7 +91,8 @@ fn Slot.overhang(self, flash: Flash) -> Int { max(@start - flash.start, flash.en
 
 type Grid {
   pattern: Rhythm,
-  tolerance: Tolerance,
+  slack: Length,
+  wander: Int,
   slots: List<Slot> = [],     // one for each flash of the pattern, cycle after cycle
   oddities: List<Size> = [],  // a count for each cycle
 }
@@ -108,7 +115,7 @@ fn Grid.lay_out(edit self, flashes: [Flash], runs: [Size], duration: Time) {
 
   for ahead in 0..(duration - time).ceil_div(length) { @add_cycle(time + ahead * length, length) }
 
-  margin = @tolerance.timing + longest_step
+  margin = @slack + longest_step
   for edit slot in @slots {
     if slot.start < margin or slot.end > duration - margin { slot.sighting = :out_of_view }
   }
@@ -120,8 +127,9 @@ fn Grid.fill_stretch(edit self, start: Int, stretch: Int) {
   count = max((stretch + length / 2) / length, 1)
   for at in 0..count { @add_cycle(start + at * stretch / count, stretch / count) }
 
-  // A light keeps time behind a wave, so the stretch should be a whole number of cycles.
-  allowed = count * max(@tolerance.period, @tolerance.timing) + @tolerance.timing
+  // A light keeps time behind a wave, so the stretch should be a whole number of cycles. Its ends
+  // are flashes that a wave may have grazed.
+  allowed = count * @wander + 3 * @slack / 2
   if (stretch - count * length).abs() > allowed { @oddities[@oddities.size - count] += 1 }
 }
 
@@ -143,7 +151,6 @@ fn Grid.add_cycle(edit self, start: Int, length: Int) {
 
 // Matches each flash with the slot that fits it best. A wave may leave several pieces in one slot.
 fn Grid.place(edit self, flashes: [Flash]) {
-  slack = @tolerance.timing
   var at: Size = 0, first_piece: Time? = none
   for number, flash in flashes {
     while @slots.get(at + 1) is some(next) and next.overhang(flash) <= @slots[at].overhang(flash) {
@@ -153,17 +160,17 @@ fn Grid.place(edit self, flashes: [Flash]) {
 
     slot = @slots[at]
     lit_from = first_piece else flash.start
-    is_too_long = flash.end - lit_from > slot.end - slot.start + slack
+    is_too_long = flash.end - lit_from > slot.end - slot.start + @slack
 
     // The slot was timed from another flash, which may itself be out by the slack.
-    if is_too_long or slot.overhang(flash) > 2 * slack {
+    if is_too_long or slot.overhang(flash) > 2 * @slack {
       is_in_eclipse_before = at > 0 and flash.end <= slot.start
       @oddities[(if is_in_eclipse_before { at - 1 } else { at }) / @pattern.size] += 1
       continue
     }
 
     first_piece = lit_from
-    if flash.length() >= slot.end - slot.start - slack { @slots[at].sighting = :whole(number) }
+    if flash.length() >= slot.end - slot.start - @slack { @slots[at].sighting = :whole(number) }
   }
 }
 

@@ -1,13 +1,13 @@
 import ./helpers { behind_wave, rhythm_of, shine, three_flashes, with_extra }
 
-const tolerance = Tolerance { timing: 100, period: 200 }
+const slack = 100
 
 // Cycles begin at 2 s, 12 s and so on. Five are whole, and the recording ends in the sixth.
 fn calm() -> List<Flash> { shine(three_flashes, 2000, 55_000) }
 
 // Returns the first letter of each cycle's kind.
 fn kinds(flashes: [Flash]) -> Text {
-  found = survey(flashes, 55_000, rhythm_of(three_flashes), tolerance) else return "none"
+  found = survey(flashes, 55_000, rhythm_of(three_flashes), slack) else return "none"
   letters: List<Text> = found.cycles.map(cycle => match cycle.kind {
     :complete(_) => "c"
     :hidden => "h"
@@ -18,7 +18,7 @@ fn kinds(flashes: [Flash]) -> Text {
 }
 
 test "the cycles that the recording cuts short are left out" {
-  found = survey(shine(three_flashes, -1000, 35_000), 35_000, rhythm_of(three_flashes), tolerance)
+  found = survey(shine(three_flashes, -1000, 35_000), 35_000, rhythm_of(three_flashes), slack)
   expect found?.cycles
     == [Cycle { start: 9000, kind: :complete(2) }, Cycle { start: 19_000, kind: :complete(5) }]
 }

@@ -43,7 +43,7 @@ pub fn judge(order: Order, flashes: [Flash], duration: Time) -> Report {
   // passes.
   claim if is_always_short_of_flashes(flashes, order) { result.verdict is not :passed }
 
-  found = pattern.find(flashes, duration, order.tolerance) else return Report {
+  found = pattern.find(flashes, duration, order.tolerance.timing) else return Report {
     pattern: none,
     cycles: [],
     verdict: without_pattern(order, flashes, duration),

@@ -1,3 +1,4 @@
+import random
 import ./helpers {
   behind_wave, in_swell, lights, nine_quick_flashes, order_for, quick_flashes, rhythm_of, shine,
   three_flashes, with_extra,
@@ -111,4 +112,31 @@ test "any flashes get a verdict, and their cycles come in order" (
   var order = order_for("0.3+(0.5)")
   order.tolerance.timing = lengths[timing]
   expect judge(order, flashes, time).cycles.map(cycle => cycle.start).is_sorted()
+}
+
+// Each long eclipse could be two short cycles with a hidden flash, but this light has no short
+// cycles.
+test "a light that stumbles isn't excused by a wide tolerance" {
+  var flashes = List<Flash>(), time = 2000
+  for at in 0..60 {
+    flashes.push(Flash { start: time, end: time + 300 })
+    time += if at is 4 | 11 | 13 | 22 | 27 | 35 | 38 | 46 | 51 | 57 { 1600 } else { 1000 }
+  }
+
+  var order = order_for(quick_flashes)
+  order.tolerance.timing = 200
+  order.tolerance.period = 200
+
+  // It has no true pattern, so either of the other verdicts is fair.
+  expect judge(order, flashes, time).verdict is not :passed
+}
+
+test "a light whose period wanders within tolerance passes through a swell" {
+  var rng = random.new(u64(each(0..10))), flashes = List<Flash>(), time = 2000
+  for _ in 0..60 {
+    flashes.push(Flash { start: time, end: time + 500 })
+    time += 3000 + rng.between(-90, 90)
+  }
+
+  expect verdict_on("0.5+(2.5)", in_swell(flashes, time, rng.next()), time) == :passed
 }
