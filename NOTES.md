@@ -14,3 +14,19 @@
 4. A wave only takes light away. It doesn't count against a good light, and it doesn't excuse an extra flash or a long one.
 5. Changing daylight isn't taken for a flash, and doesn't hide one.
 6. One crew's samples never affect another crew's verdict.
+
+## Other rules that a crew would notice
+
+- A cycle begins after the pattern's longest eclipse. It's complete when each of its flashes, and the first of the next cycle, was seen whole. So three cycles can take over four periods to record.
+- The good cycles needn't be consecutive.
+- A cycle that the recording cuts short isn't reported, unless it has a fault.
+- A light fails for its pattern only after the agreed number of complete cycles of that other pattern, with a clear view for one whole listed period. Until then the verdict is `unclear`.
+- A light with the listed pattern fails once the agreed number of its cycles are faulty, if that's more than one in ten.
+- A light that shows no flash at all fails once it has had time for the agreed cycles. That includes one that's stuck on.
+- If a recording ends with no flash for two periods and ten seconds, the light doesn't pass.
+- If the same flash of every few periods is missing at least three times running, and more regularly than the other waves make likely, the light doesn't pass. A real swell sometimes does that by chance, until that flash is seen.
+- Daylight is followed at up to twice the `contrast` per second. A faster change can cost a cycle, and a fast rise that's followed by a fast fall is a flash.
+- A glint or a dropout of a single sample is ignored. A flash is timed at half its height.
+- A flash that the recording starts in isn't reported, and nor is one that ends in about its last tenth of a second.
+- A check is refused if a tolerance is under two samples, if a listed flash or eclipse is under three, or if the rhythm repeats a shorter one to within twice the timing tolerance.
+- A pattern isn't found if it has over 64 flashes, or would have over 100,000 in the whole recording.
