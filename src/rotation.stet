@@ -4,6 +4,8 @@ import ./rhythm { Beat, Length, Rhythm }
 // Returns the same rhythm, begun `turn` beats later.
 pub fn rotated(beats: Rhythm, turn: Size) -> Rhythm {
   require turn < beats.size
+  claim result.size == beats.size
+  claim every at in 0..beats.size { result[at] == beats[(at + turn) % beats.size] }
 
   beats[turn..] + beats[..turn]
 }
