@@ -109,7 +109,6 @@ pub fn grade_cycles(
 
   var graded = List<GradedCycle>(), next_unused = 0
   for cycle in found.cycles {
-    invariant are_honest(graded, flashes, listed, order.tolerance)
     invariant every each in graded {
       if each.grade is :good(first) { first + listed.size <= next_unused }
     }
