@@ -1,7 +1,8 @@
 // These tests run the real main on a simulated network and clock.
 import tasks
-import server/scenarios { checkpoint, send_sigterm, wait, write_bytes }
-import ./helpers { behind_wave, samples_of, shine, three_flashes }
+import server/scenarios { checkpoint, close, send_sigterm, wait, write_bytes }
+import ./detector { Flash }
+import ./helpers { behind_wave, samples_of, shine, three_flashes, with_extra }
 
 const check_line =
   "check rhythm={three_flashes} timing=0.1 period=0.2 cycles=3 rate=20 contrast=200\n"
@@ -17,6 +18,37 @@ fn send(connection: Str, text: Str) -> Text {
   write_bytes(connection, text, 1s).bytes().utf8_lossy()
 }
 
+// Sends text on the named connection, and expects this reply and then the end of the connection.
+fn expect_last_reply(connection: Str, text: Text, expected: Str) {
+  reply = write_bytes(connection, text, 1s)
+  expect reply.bytes().utf8_lossy() == expected
+  expect reply.is_closed()
+}
+
+fn begin_check(connection: Str) { expect send(connection, check_line) == ready_line }
+
+// The listed light, whose cycles begin at 2 s, 12 s and so on.
+fn calm() -> List<Flash> { shine(three_flashes, 2000, 100_000) }
+
+// The samples from second `from` until second `to`, as one line without its end.
+fn words(flashes: [Flash], from: Int, to: Int) -> Text {
+  samples_of(flashes, to * 1000, 20)[from * 20..].map(sample => "{sample}").join(" ")
+}
+
+fn line(flashes: [Flash], from: Int, to: Int) -> Text { "{words(flashes, from, to)}\n" }
+
+fn without_flashes(reply: Str) -> Text {
+  reply.lines().filter(each => not each.starts_with("flash ")).map(each => "{each}\n").join("")
+}
+
+const no_pattern = "pattern none\nverdict unclear no pattern was seen twice\n"
+
+const pattern_lines = "measured {three_flashes} period 10\npattern three flashes every 10 seconds\n"
+
+// The report on the first 34 seconds of `calm`.
+const passing_report = "cycle 2 good\ncycle 12 good\ncycle 22 good\n{pattern_lines}"
+  + "verdict pass 3 cycles within tolerance, of 3 needed\n"
+
 test "a check is accepted" with scenarios {
   with_server(() => { expect send("crew", check_line) == ready_line })
 }
@@ -30,5 +62,163 @@ test "a bad first line closes the connection" with scenarios {
     expect send("b", "check rate=20\n") == "error rhythm is missing\n"
     expect send("c", "check {"x".repeat(65_536)}\n")
       == "error a line may have at most 65536 bytes\n"
+  })
+}
+
+test "each flash is sent as soon as it has ended" with scenarios {
+  with_server(() => {
+    begin_check("crew")
+    expect send("crew", line(calm(), 0, 2)) == ""
+    expect send("crew", line(calm(), 2, 3)) == "flash 2 0.5\n"
+
+    // This line stops at the very end of the second flash, which only the next one shows.
+    expect send("crew", line(calm(), 3, 4)) == ""
+
+    // Nor is a flash held back by a line that has only partly arrived.
+    next = line(calm(), 6, 13)
+    expect send("crew", line(calm(), 4, 6) + next[..7]) == "flash 3.5 0.5\nflash 5 0.5\n"
+    expect send("crew", next[7..]) == "flash 12 0.5\n"
+  })
+}
+
+test "the recording goes on after a report, which leaves no mark on it" with scenarios {
+  with_server(() => {
+    begin_check("crew")
+    expect send("crew", "report\n") == no_pattern
+    _ = send("crew", line(calm(), 0, 24))
+
+    // This is asked for while the flash at 23.5 s is still being measured.
+    so_far = "cycle 2 good\ncycle 12 good\n{pattern_lines}"
+      + "verdict unclear only 2 cycles within tolerance, of 3 needed\n"
+    expect send("crew", "report\nreport\n") == so_far + so_far
+
+    expect send("crew", line(calm(), 24, 34)) == "flash 23.5 0.5\nflash 25 0.5\nflash 32 0.5\n"
+    expect send("crew", "report\n") == passing_report
+    expect_last_reply("crew", "end\nreport\n", passing_report)
+  })
+}
+
+test "a report names each cycle's grade" with scenarios {
+  flashes = with_extra(behind_wave(calm(), 13_000, 14_500), 28_000, 28_300)
+  with_server(() => {
+    begin_check("crew")
+    expect without_flashes(send("crew", "{line(flashes, 0, 44)}end\n"))
+      == "cycle 2 good\ncycle 12 hidden\ncycle 22 faulty\ncycle 32 good\n{pattern_lines}"
+        + "verdict unclear 1 of 3 cycles out of tolerance\n"
+  })
+}
+
+test "the replies don't depend on how the samples are split into lines or packets" with scenarios {
+  samples = words(calm(), 0, 34)
+  (space, line_end) = each(("\n", "\n"), ("\r\n", "\r\n"), ("  ", " \n\n"))
+  text = "{check_line.trim()}{line_end}{samples.replace(" ", space)}{line_end}end{line_end}"
+  with_server(() => {
+    expected = send("whole", "{check_line}{samples}\nend\n")
+    expect without_flashes(expected) == ready_line + passing_report
+
+    var replies = ""
+    for packet in text.bytes.chunks(61) { replies.add(send("split", packet.utf8_lossy())) }
+    expect replies == expected
+  })
+}
+
+test "a bad sample gets an error after the flashes before it, and no verdict" with scenarios {
+  bad = each("-1", "4294967296", "1.5", "1,2", "END", "report", "end", "check", "9".repeat(30))
+  with_server(() => {
+    begin_check("crew")
+    expect_last_reply(
+      "crew",
+      "{words(calm(), 0, 3)} {bad} {line(calm(), 3, 6)}end\n",
+      "flash 2 0.5\nerror a sample must be a whole number from 0 to 4294967295\n",
+    )
+  })
+}
+
+test "the darkest and the brightest samples are accepted" with scenarios {
+  with_server(() => {
+    begin_check("crew")
+    dark = "0 ".repeat(10)
+    expect send("crew", "{dark}{"4294967295 ".repeat(10)}{dark}\n") == "flash 0.5 0.5\n"
+  })
+}
+
+test "a line of samples may have 64 KiB, and no more" with scenarios {
+  longest = "7 ".repeat(32_768)
+  with_server(() => {
+    begin_check("crew")
+    expect send("crew", "{longest}{each("\n", "\r\n")}report\n")
+      == "pattern none\nverdict fail no flash was seen\n"
+    expect_last_reply("crew", "{longest}7\n", "error a line may have at most 65536 bytes\n")
+  })
+}
+
+test "a minute's silence ends a check, at any stage" with scenarios {
+  said = each("", "check ", check_line, "{check_line}1000 1000\n", "{check_line}1000 10")
+  with_server(() => {
+    _ = send("crew", said)
+    wait(57s)
+    expect send("crew", "") == ""
+    wait(3s)
+    expect_last_reply("crew", "", "error nothing arrived for too long\n")
+  })
+}
+
+test "a crew that keeps sending isn't cut off" with scenarios {
+  with_server(() => {
+    begin_check("crew")
+    for second in 0..34 by 2 {
+      _ = send("crew", line(calm(), second, second + 2))
+      wait(50s, jumps: 2)
+    }
+
+    expect_last_reply("crew", "end\n", passing_report)
+  })
+}
+
+test "a shutdown tells each crew, and gives none of them a verdict" with scenarios {
+  with_server(() => {
+    before = checkpoint()
+    for crew in ["ready", "recording", "mid-line"] { begin_check(crew) }
+    _ = send("recording", line(calm(), 0, 34))
+    _ = send("mid-line", "1000 10")
+
+    send_sigterm()
+    for crew in ["ready", "recording", "mid-line"] {
+      expect_last_reply(crew, "", "error the server is shutting down\n")
+    }
+
+    expect before.exit_codes() == [0]
+  })
+}
+
+test "crews that record at once get their own flashes and verdicts" with scenarios {
+  lights = [calm(), shine("0.5+(1)+0.5+(8)", 2000, 34_000), List<Flash>()]
+  with_server(() => {
+    alone = List.filled_by(lights.size, crew => {
+      send("alone {crew}", "{check_line}{line(lights[crew], 0, 34)}end\n")
+    })
+
+    expect without_flashes(alone[0]) == ready_line + passing_report
+    expect alone[1].ends_with("verdict fail a cycle has 2 flashes, not 3\n")
+    expect alone[2].ends_with("verdict fail no flash was seen\n")
+
+    together = tasks.map_index(lights.size, crew => {
+      var replies = send("crew {crew}", check_line)
+      for second in 0..34 {
+        replies.add(send("crew {crew}", line(lights[crew], second, second + 1)))
+      }
+
+      replies + send("crew {crew}", "end\n")
+    })
+
+    expect together == alone
+  })
+}
+
+test "a crew that hangs up leaves nothing for the next one" with scenarios {
+  with_server(() => {
+    _ = send("crew", "{check_line}{line(calm(), 0, 34)}1000 14")
+    close("crew")
+    expect_last_reply("crew", "{check_line}end\n", ready_line + no_pattern)
   })
 }
