@@ -28,5 +28,5 @@
 - Daylight is followed at up to twice the `contrast` per second. A faster change can cost a cycle, and a fast rise that's followed by a fast fall is a flash.
 - A glint or a dropout of a single sample is ignored. A flash is timed at half its height.
 - A flash that the recording starts in isn't reported, and nor is one that ends in about its last tenth of a second.
-- A check is refused if a tolerance is under two samples, if a listed flash or eclipse is under three, or if the rhythm repeats a shorter one to within twice the timing tolerance.
+- A check is refused if a tolerance is under two samples, if a listed flash or eclipse is under three, or if the rhythm repeats a shorter one to within twice the timing tolerance and two samples.
 - A pattern isn't found if it has over 64 flashes, or would have over 100,000 in the whole recording.

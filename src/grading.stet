@@ -152,7 +152,7 @@ fn grade_complete(
   if fits(cycle, listed, order.tolerance, 0) { return :good(first) }
 
   // A wave that only grazes a flash leaves its cycle complete, but can tip it out of tolerance.
-  lost = light_lost(cycle, pattern, sample_time: 1000.ceil_div(order.rate))
+  lost = light_lost(cycle, pattern, order.sample_time())
   if fits(cycle, listed, order.tolerance, lost) { :hidden } else { :faulty }
 }
 

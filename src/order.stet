@@ -23,6 +23,9 @@ pub data Order {
   contrast: Contrast,  // the smallest jump in brightness that is the light, and not noise
 }
 
+// The time between samples, rounded up. A length is measured to within this.
+pub fn Order.sample_time(self) -> Length { 1000.ceil_div(@rate) }
+
 pub data Refusal { reason: Text }
 
 const setting_names: List<Text> = ["rhythm", "timing", "period", "cycles", "rate", "contrast"]
@@ -83,8 +86,10 @@ fn Order.refuse_if_unmeasurable(self) {
     refuse("at this rate each flash and eclipse must last at least {seconds(shortest)} s")
   }
 
-  // Two beats that are this close are both within tolerance of the one halfway between them.
-  if rhythm.repeats_itself(@listed, min(2 * @tolerance.timing, rhythm.max_time)) {
+  // Two beats that are this close are both within tolerance of the one halfway between them, once
+  // each has been measured a sample nearer to it.
+  closeness = 2 * (@tolerance.timing + @sample_time())
+  if rhythm.repeats_itself(@listed, min(closeness, rhythm.max_time)) {
     refuse("within this timing tolerance the rhythm repeats a shorter one")
   }
 }

@@ -50,7 +50,7 @@ test "what the sensor is too slow to measure is refused" {
 }
 
 test "a rhythm that can't be told from a shorter one is refused" {
-  expect refusal("(8)", "(1.201)") == "accepted"
-  expect refusal("(8)", each("(1)", "(1.2)"))
+  expect refusal("(8)", "(1.241)") == "accepted"
+  expect refusal("(8)", each("(1)", "(1.2)", "(1.24)"))
     == "within this timing tolerance the rhythm repeats a shorter one"
 }
