@@ -17,6 +17,10 @@ const max_refinements = 6
 // An oddity is taken to be as unlikely as this many tosses of a coin.
 const bits_per_oddity = 8.0
 
+// A beat that's out of step is far likelier, since waves may have grazed the flashes at its ends.
+// At 3 or more, a longer pattern can win just by taking in a few of those.
+const bits_per_misfit = 2.0
+
 // Returns none if no pattern is seen twice. Lengths that are within `slack` count as the same.
 pub fn find(flashes: [Flash], duration: Time, slack: Length) -> Survey? {
   beats = beats_of(flashes)
@@ -24,7 +28,7 @@ pub fn find(flashes: [Flash], duration: Time, slack: Length) -> Survey? {
   for size in 1..=min(max_beats, beats.size / 2) {
     for run in commonest_runs(beats, size, slack) {
       found = refined_survey(flashes, duration, run, slack) else continue
-      bits = surprise(found)
+      bits = surprise(found, misfits(beats, found, slack))
       if bits < least {
         least = bits
         best = found
@@ -97,13 +101,29 @@ fn average(beats: [Beat], found: Survey) -> Rhythm? {
 
 // How many bits it takes to describe the recording by this pattern. The pattern's own share is
 // small, so that a gap which returns on time three times is part of the rhythm and not three waves.
-fn surprise(found: Survey) -> F64 {
+fn surprise(found: Survey, misfit_count: Size) -> F64 {
   missed = found.sightings.count(sighting => sighting is :missed)
   whole = found.sightings.count(sighting => sighting is :whole(_))
   2.0 * F64(found.pattern.size).log2()
     + bits_to_name(missed, missed + whole)
     + bits_to_name(whole, missed + whole)
     + bits_per_oddity * F64(found.oddities)
+    + bits_per_misfit * F64(misfit_count)
+}
+
+// Counts the beats that were seen from one whole flash to the next, and aren't like the pattern's.
+// A flash may be well off its slot and still be whole, so without these a steady beat could explain
+// an uneven rhythm at no cost.
+fn misfits(beats: [Beat], found: Survey, slack: Length) -> Size {
+  var count: Size = 0
+  for at in 1..found.sightings.size {
+    :whole(first) = found.sightings[at - 1] else continue
+    :whole(next) = found.sightings[at] else continue
+    expected = found.pattern[(at - 1) % found.pattern.size]
+    if next != first + 1 or not beats[first].is_like(expected, slack) { count += 1 }
+  }
+
+  count
 }
 
 // How many bits it takes to say `count` times that a slot is of a kind that `count` of `total` are.

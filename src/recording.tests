@@ -26,9 +26,11 @@ fn report_from(start: Int, light: Str, asked: Order) -> List<Text> {
   reply.report(verdict.judge(asked, recording.flashes, recording.duration()), asked)
 }
 
+fn verdict_line(report: [Text]) -> Text { report[report.size - 1] }
+
 fn expect_pass_from_every_start(light: Str, asked: Order) {
   for start in 0..period(rhythm_of(light)) by 137 {
-    expect report_from(start, light, asked).last_items(1)[0].starts_with("verdict pass ")
+    expect verdict_line(report_from(start, light, asked)).starts_with("verdict pass ")
   }
 }
 
@@ -55,4 +57,29 @@ test "a perfect light that only just differs from a shorter one passes from ever
   }
 
   panic("every check was refused")
+}
+
+// From some starts, each of these once failed as a light with a single flash.
+test "an uneven rhythm isn't taken for a steady one whose flashes are early or late" {
+  (light, timing, rate) = each(
+    ("0.65+(0.15)+0.65+(0.5)+0.65+(0.5)+0.65+(0.5)+0.65+(1)", 192, 20),
+    ("0.95+(0.65)+0.95+(0.9)+0.95+(0.65)+1.2+(0.65)+1+(1.6)", 200, 10),
+    ("0.4+(0.452)+0.4+(0.598)+0.4+(0.521)", 40, 50),
+  )
+  expect_pass_from_every_start(light, accepted_order(light, timing, rate) else panic("refused"))
+}
+
+test "a perfect light passes, however near its beats are to being steady" (seed: u64) {
+  var rng = random.new(seed)
+  rate: Rate = rng.between(10, 30)
+  timing = 2000.ceil_div(rate) + rng.below(100)
+  beats = List.filled_by(rng.between(2, 8), _ => Beat {
+    flash: 400 + rng.below(2) * rng.below(2 * timing),
+    eclipse: 300 + rng.below(4 * timing),
+  })
+
+  light = notation(beats)
+  asked = accepted_order(light, timing, rate) else return
+  expect verdict_line(report_from(rng.below(period(beats)), light, asked))
+    .starts_with("verdict pass ")
 }
