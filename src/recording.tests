@@ -1,10 +1,12 @@
 // These tests go all the way from samples to the lines of a report.
 import random
-import ./helpers { rhythm_of, samples_of, shine }
+import ./helpers { lights, rhythm_of, samples_of, shine }
 import ./order { Rate }
 import ./reply
 import ./rhythm { Beat, Rhythm, notation, period, seconds }
+import ./rotation { canonical }
 import ./verdict
+import ./wording
 
 // Returns none if the server would refuse the check.
 fn accepted_order(light: Str, timing: Int, rate: Rate) -> Order? {
@@ -82,4 +84,70 @@ test "a perfect light passes, however near its beats are to being steady" (seed:
   asked = accepted_order(light, timing, rate) else return
   expect verdict_line(report_from(rng.below(period(beats)), light, asked))
     .starts_with("verdict pass ")
+}
+
+// Expects the words that the light would get if it were listed, and its own lengths to within a
+// sample, from the same flash.
+fn expect_own_pattern(report: [Text], light: Str, sample_time: Int) {
+  [measured, words, _] = report.last_items(3) else panic("no pattern")
+  expect words == "pattern {wording.describe(rhythm_of(light))}"
+  lengths = rhythm_of(measured.words().list()[1])
+  real = canonical(rhythm_of(light))
+  expect lengths.size == real.size
+  for at, beat in real {
+    expect (lengths[at].flash - beat.flash).abs() <= sample_time
+    expect (lengths[at].eclipse - beat.eclipse).abs() <= sample_time
+  }
+}
+
+// The words for the first two once depended on the start, and so did the third's first flash.
+const borderline_lights: List<Text> = [
+  "0.5+(0.75)", "0.25+(0.7)+1.5+(0.75)", "0.65+(0.5)+0.65+(1.25)+0.65+(2.9)+0.65+(2.55)",
+]
+
+test "from samples, the pattern is the same wherever the recording starts, whatever is listed" {
+  light = each(lights + borderline_lights)
+  asked = accepted_order(each(light, "0.7+(0.9)"), 60, 50) else panic("refused")
+
+  // These starts fall all through the cycle, and at each millisecond between two samples.
+  step = period(rhythm_of(light)) / 400 * 20 + 1
+  for at in 0..20 {
+    expect_own_pattern(report_from(at * step, light, asked), light, 20)
+  }
+}
+
+// Each length is a multiple of `step`. Many are equal, as a real light's are.
+fn random_light(edit rng: random.Rng, step: Int) -> Text {
+  lengths = List.filled_by(4, _ => step * rng.between(300 / step, 2500 / step))
+  beats = List.filled_by(rng.between(1, 5), _ => Beat {
+    flash: lengths[rng.below(2)],
+    eclipse: lengths[rng.below(4)],
+  })
+
+  notation(beats)
+}
+
+test "any light that's as listed has its own pattern, at any rate and from any start" (seed: u64) {
+  var rng = random.new(seed)
+  light = random_light(edit rng, each(1, 50))
+  rate: Rate = rng.between(10, 120)
+  asked = accepted_order(light, 2000.ceil_div(rate) + rng.below(50), rate) else return
+
+  report = report_from(rng.below(period(rhythm_of(light))), light, asked)
+  expect_own_pattern(report, light, asked.sample_time())
+  expect verdict_line(report).starts_with("verdict pass ")
+}
+
+test "so has any other light of round lengths, at 50 samples a second or more" (seed: u64) {
+  var rng = random.new(seed)
+  light = random_light(edit rng, 50)
+  rate: Rate = rng.between(50, 120)
+
+  // The server leaves open whether a light that nearly repeats a shorter one is that one.
+  own = accepted_order(light, 40 + rng.below(50), rate) else return
+  asked = Order { ..own, listed: rhythm_of("0.1+(0.1)") }
+
+  report = report_from(rng.below(period(rhythm_of(light))), light, asked)
+  expect_own_pattern(report, light, asked.sample_time())
+  expect verdict_line(report).starts_with("verdict fail ")
 }

@@ -15,8 +15,8 @@ pub fn flash(seen: Flash) -> Text { "flash {seconds(seen.start)} {seconds(seen.l
 pub fn report(outcome: Report, order: Order) -> List<Text> {
   var lines = outcome.cycles.map(cycle => cycle_line(cycle))
   if outcome.pattern is some(pattern) {
-    lines.push("measured {notation(pattern)} period {seconds(period(pattern))}")
-    lines.push("pattern {describe(pattern)}")
+    lines.push("measured {notation(pattern.measured)} period {seconds(period(pattern.measured))}")
+    lines.push("pattern {describe(pattern.nominal)}")
   } else {
     lines.push("pattern none")
   }

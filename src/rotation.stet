@@ -15,6 +15,16 @@ pub fn canonical(beats: Rhythm) -> Rhythm {
   claim any turn in 0..beats.size { result == rotated(beats, turn) }
   claim every turn in 0..beats.size { not is_preferred(rotated(beats, turn), result) }
 
+  rotated(beats, first_turn(beats))
+}
+
+// Returns which beat `canonical` begins with.
+pub fn first_turn(beats: Rhythm) -> Size {
+  claim result < beats.size
+  claim every turn in 0..beats.size {
+    not is_preferred(rotated(beats, turn), rotated(beats, result))
+  }
+
   var best: Size = 0
   for turn in 0..beats.size {
     invariant best < beats.size
@@ -31,7 +41,7 @@ pub fn canonical(beats: Rhythm) -> Rhythm {
     if is_preferred(rotated(beats, turn), rotated(beats, best)) { best = turn }
   }
 
-  rotated(beats, best)
+  best
 }
 
 // The outline comes first, so that a few milliseconds of measuring error don't choose between

@@ -1,10 +1,11 @@
 // Decides whether a light passes.
 import ./detector { Flash, Time }
 import ./grading { Difference, GradedCycle, are_honest }
+import ./nominal { Pattern }
 import ./order { Order }
 import ./pattern
-import ./rhythm { Rhythm, period }
-import ./rotation { canonical, rotated }
+import ./rhythm { period }
+import ./rotation { rotated }
 import ./survey { Survey }
 import ./swell
 
@@ -24,7 +25,7 @@ pub type Doubt =
 
 pub type Verdict = passed | failed(Fault) | unclear(Doubt)
 
-pub data Report { pattern: Rhythm?, cycles: List<GradedCycle>, verdict: Verdict }
+pub data Report { pattern: Pattern?, cycles: List<GradedCycle>, verdict: Verdict }
 
 pub fn good_count(cycles: [GradedCycle]) -> Size { cycles.count(cycle => cycle.grade is :good(_)) }
 
@@ -57,7 +58,7 @@ pub fn judge(order: Order, flashes: [Flash], duration: Time) -> Report {
     none => with_listed_pattern(order, cycles, swell_doubt(found, flashes, duration))
   }
 
-  Report { pattern: canonical(found.pattern), cycles, verdict }
+  Report { pattern: nominal.identify(found.pattern, order), cycles, verdict }
 }
 
 spec fn is_always_short_of_flashes(flashes: [Flash], order: Order) -> Bool {

@@ -3,7 +3,7 @@
 // Each threshold here lies between the values that real lights are set to, so that measuring error
 // doesn't change the words.
 import ./rhythm { Beat, Rhythm, period, seconds }
-import ./rotation { canonical }
+import ./rotation { canonical, rotated }
 
 // By convention a long flash lasts two seconds or more.
 const long_flash = 1850
@@ -23,6 +23,20 @@ pub fn describe(beats: Rhythm) -> Text {
   }
 
   "{what} every {describe_period(period(beats))}"
+}
+
+// A rhythm has the same words from whichever of its flashes it's written.
+pub proof fn words_ignore_start(beats: Rhythm, turn: Size) {
+  require turn < beats.size
+
+  claim describe(rotated(beats, turn)) == describe(beats)
+
+  turned = rotated(beats, turn)
+  prove period(turned) == period(beats)
+  prove turned.sum(beat => beat.flash) == beats.sum(beat => beat.flash)
+  prove inverted(turned) == rotated(inverted(beats), turn)
+  rotation.start_is_ignored(beats, turn)
+  rotation.start_is_ignored(inverted(beats), turn)
 }
 
 // Swaps light and dark, so that an occulting light's eclipses can be counted as flashes are.
