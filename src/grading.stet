@@ -107,21 +107,20 @@ pub fn grade_cycles(
 ) -> List<GradedCycle> {
   claim are_honest(result, flashes, listed, order.tolerance)
 
-  var graded = List<GradedCycle>(), next_unused = 0
-  for cycle in found.cycles {
-    invariant every each in graded {
-      if each.grade is :good(first) { first + listed.size <= next_unused }
+  var graded = List<GradedCycle>()
+  for at, cycle in found.cycles {
+    invariant graded.size == at
+    invariant every before, each in graded {
+      if each.grade is :good(first) {
+        found.cycles[before].kind == :complete(first) and found.pattern.size == listed.size
+      }
     }
 
     grade: Grade = match cycle.kind {
       :hidden => :hidden
       :irregular => :faulty
       :complete(_) if found.pattern.size != listed.size => :faulty
-      :complete(first) => {
-        if first < next_unused { panic("a survey's cycles don't overlap") }
-        next_unused = first + listed.size
-        grade_complete(flashes, first, found.pattern, listed, order)
-      }
+      :complete(first) => grade_complete(flashes, first, found.pattern, listed, order)
     }
 
     graded.push(GradedCycle { start: cycle.start, grade })

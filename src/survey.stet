@@ -22,11 +22,40 @@ pub type CycleKind =
 
 pub data Cycle { start: Int, kind: CycleKind }
 
-pub data Survey {
-  pattern: Rhythm,
-  cycles: List<Cycle>,  // without those that the recording cuts short, unless they're irregular
-  sightings: List<Sighting>,  // one for each flash of the pattern, cycle after cycle
-  oddities: Size,  // flashes that the pattern has no place for, and breaks in its timing
+pub type Survey {
+  pub readonly pattern: Rhythm,
+
+  // Without those that the recording cuts short, unless they're irregular.
+  pub readonly cycles: List<Cycle>,
+
+  // One for each flash of the pattern, cycle after cycle.
+  pub readonly sightings: List<Sighting>,
+
+  // Flashes that the pattern has no place for, and breaks in its timing.
+  pub readonly oddities: Size,
+}
+  claim share_no_flash(@cycles, @pattern.size)
+
+// Whether each complete cycle begins after the `size` flashes of every complete one before it.
+pub spec fn share_no_flash(cycles: [Cycle], size: Int) -> Bool {
+  every at in 0..cycles.size {
+    if cycles[at].kind is :complete(first) {
+      every before in 0..at {
+        if cycles[before].kind is :complete(earlier) { earlier + size <= first }
+      }
+    }
+  }
+}
+
+// Whether a later slot always has a later flash.
+spec fn are_in_order(sightings: [Sighting]) -> Bool {
+  every at in 0..sightings.size {
+    if sightings[at] is :whole(flash) {
+      every before in 0..at {
+        if sightings[before] is :whole(earlier) { earlier < flash }
+      }
+    }
+  }
 }
 
 // Returns a beat for each flash but the last, whose eclipse has no known end.
@@ -67,13 +96,8 @@ pub fn survey(flashes: [Flash], duration: Time, pattern: Rhythm, slack: Length) 
 
   var grid = Grid { pattern, slack, wander: wander(flashes, runs, pattern) }
   grid.lay_out(flashes, runs, duration)
-  grid.place(flashes)
-  Survey {
-    pattern,
-    cycles: grid.cycles(),
-    sightings: grid.slots.map(slot => slot.sighting),
-    oddities: grid.oddities.sum(),
-  }
+  sightings = grid.place(flashes, duration)
+  Survey { pattern, cycles: grid.cycles(sightings), sightings, oddities: grid.oddities.sum() }
 }
 
 // How far one of this light's cycles may differ from its period, judging by the runs.
@@ -83,8 +107,8 @@ fn wander(flashes: [Flash], runs: [Size], pattern: Rhythm) -> Int {
   (2 * total).ceil_div(runs.size)
 }
 
-// When a flash is expected, and what was seen then.
-type Slot { start: Int, end: Int, sighting: Sighting = :missed }
+// When a flash is expected.
+type Slot { start: Int, end: Int }
 
 // How far the flash sticks out of the slot, at whichever end is worse.
 fn Slot.overhang(self, flash: Flash) -> Int { max(@start - flash.start, flash.end - @end) }
@@ -114,11 +138,6 @@ fn Grid.lay_out(edit self, flashes: [Flash], runs: [Size], duration: Time) {
   }
 
   for ahead in 0..(duration - time).ceil_div(length) { @add_cycle(time + ahead * length, length) }
-
-  margin = @slack + longest_step
-  for edit slot in @slots {
-    if slot.start < margin or slot.end > duration - margin { slot.sighting = :out_of_view }
-  }
 }
 
 // Divides the time between two runs into cycles.
@@ -149,10 +168,22 @@ fn Grid.add_cycle(edit self, start: Int, length: Int) {
   @oddities.push(0)
 }
 
-// Matches each flash with the slot that fits it best. A wave may leave several pieces in one slot.
-fn Grid.place(edit self, flashes: [Flash]) {
+// Matches each flash with the slot that fits it best, and returns what was seen in each slot. A
+// wave may leave several pieces in one.
+fn Grid.place(edit self, flashes: [Flash], duration: Time) -> List<Sighting> {
+  claim are_in_order(result)
+
+  margin = @slack + longest_step
+  var sightings: List<Sighting> = @slots.map(slot => {
+    if slot.start < margin or slot.end > duration - margin { :out_of_view } else { :missed }
+  })
+
   var at: Size = 0, first_piece: Time? = none
   for number, flash in flashes {
+    invariant every slot, sighting in sightings {
+      if sighting is :whole(seen) { slot <= at and seen < number }
+    }
+
     while @slots.get(at + 1) is some(next) and next.overhang(flash) <= @slots[at].overhang(flash) {
       at += 1
       first_piece = none
@@ -170,30 +201,47 @@ fn Grid.place(edit self, flashes: [Flash]) {
     }
 
     first_piece = lit_from
-    if flash.length() >= slot.end - slot.start - @slack { @slots[at].sighting = :whole(number) }
+    if flash.length() >= slot.end - slot.start - @slack { sightings[at] = :whole(number) }
   }
+
+  sightings
 }
 
-fn Grid.cycles(self) -> List<Cycle> {
+fn Grid.cycles(self, sightings: [Sighting]) -> List<Cycle> {
+  proved require are_in_order(sightings)
+  claim share_no_flash(result, @pattern.size)
+
   var cycles = List<Cycle>()
   for number, oddities in @oddities {
-    // The cycle's own slots, and the one that closes it.
-    slots = @slots[number * @pattern.size..].first_items(@pattern.size + 1)
-    start = max(slots[0].start, 0)
+    invariant every cycle in cycles {
+      if cycle.kind is :complete(first) {
+        every at in number * @pattern.size..sightings.size {
+          if sightings[at] is :whole(flash) { first + @pattern.size <= flash }
+        }
+      }
+    }
+
+    // What was seen in the cycle's own slots, and in the one that closes it.
+    seen = sightings[number * @pattern.size..].first_items(@pattern.size + 1)
+    start = max(@slots[number * @pattern.size].start, 0)
     if oddities > 0 {
       cycles.push(Cycle { start, kind: :irregular })
-    } else if slots.size > @pattern.size and not slots.any(slot => slot.sighting is :out_of_view) {
-      cycles.push(Cycle { start, kind: complete_or_hidden(slots) })
+    } else if seen.size > @pattern.size and not seen.has(:out_of_view) {
+      cycles.push(Cycle { start, kind: complete_or_hidden(seen) })
     }
   }
 
   cycles
 }
 
-fn complete_or_hidden(slots: [Slot]) -> CycleKind {
-  :whole(first) = slots[0].sighting else return :hidden
-  for at, slot in slots {
-    if slot.sighting != :whole(first + at) { return :hidden }
+fn complete_or_hidden(seen: [Sighting]) -> CycleKind {
+  claim if result is :complete(first) {
+    every at, sighting in seen { sighting is :whole(flash) and flash == first + at }
+  }
+
+  :whole(first) = seen[0] else return :hidden
+  for at, sighting in seen {
+    if sighting != :whole(first + at) { return :hidden }
   }
 
   :complete(first)
