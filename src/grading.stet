@@ -15,6 +15,7 @@ pub type Grade =
   | good(first_flash: Size)  // complete, and within tolerance
   | hidden                   // set aside
   | faulty                   // out of tolerance in a way that a wave doesn't explain
+  | cut_short                // partly out of view, and not faulty
 
 pub data GradedCycle { start: Int, grade: Grade }
 
@@ -118,6 +119,7 @@ pub fn grade_cycles(
 
     grade: Grade = match cycle.kind {
       :hidden => :hidden
+      :cut_short => :cut_short
       :irregular => :faulty
       :complete(_) if found.pattern.size != listed.size => :faulty
       :complete(first) => grade_complete(flashes, first, found.pattern, listed, order)

@@ -25,10 +25,11 @@ fn grades(flashes: [Flash]) -> Text {
   found =
     survey.survey(flashes, 55_000, order.listed, order.tolerance.timing) else panic("no survey")
   letters: List<Text> = grade_cycles(found, flashes, order.listed, order)
-    .map(cycle => match cycle.grade {
+    .filter_map(cycle => match cycle.grade {
       :good(_) => "g"
       :hidden => "h"
       :faulty => "f"
+      :cut_short => none
     })
 
   letters.join("")

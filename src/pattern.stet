@@ -5,7 +5,7 @@
 import ./detector { Flash, Time }
 import ./rhythm { Beat, Length, Rhythm, max_beats, repeats_itself }
 import ./rotation { canonical }
-import ./survey { Survey, beats_of, find_runs, survey }
+import ./survey { Survey, accounts_for, beats_of, find_runs, survey }
 
 // These bound the search in a long recording. For each number of beats, runs from `max_starts`
 // places are looked for in the `lookahead` beats that follow, and the commonest few are surveyed.
@@ -23,6 +23,8 @@ const bits_per_misfit = 2.0
 
 // Returns none if no pattern is seen twice. Lengths that are within `slack` count as the same.
 pub fn find(flashes: [Flash], duration: Time, slack: Length) -> Survey? {
+  claim if result is some(found) { accounts_for(found, flashes, slack) }
+
   beats = beats_of(flashes)
   var best: Survey? = none, least = F64.infinity()
   for size in 1..=min(max_beats, beats.size / 2) {
@@ -69,6 +71,8 @@ fn is_same_rhythm(run: Rhythm, other: Rhythm, slack: Length) -> Bool {
 // Surveys the recording by one run, and then by the average of the complete cycles that were found,
 // until that settles. So the pattern isn't left with the marks of a wave that clipped the run.
 fn refined_survey(flashes: [Flash], duration: Time, run: Rhythm, slack: Length) -> Survey? {
+  claim if result is some(found) { accounts_for(found, flashes, slack) }
+
   beats = beats_of(flashes)
   var found = try survey(flashes, duration, canonical(run), slack)
   for _ in 0..max_refinements {

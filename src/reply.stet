@@ -13,7 +13,7 @@ pub fn flash(seen: Flash) -> Text { "flash {seconds(seen.start)} {seconds(seen.l
 
 // The verdict is always the last line.
 pub fn report(outcome: Report, order: Order) -> List<Text> {
-  var lines = outcome.cycles.map(cycle => cycle_line(cycle))
+  var lines = outcome.cycles.filter_map(cycle => cycle_line(cycle))
   if outcome.pattern is some(pattern) {
     lines.push("measured {notation(pattern.measured)} period {seconds(period(pattern.measured))}")
     lines.push("pattern {describe(pattern.nominal)}")
@@ -25,11 +25,12 @@ pub fn report(outcome: Report, order: Order) -> List<Text> {
   lines
 }
 
-fn cycle_line(cycle: GradedCycle) -> Text {
+fn cycle_line(cycle: GradedCycle) -> Text? {
   grade = match cycle.grade {
     :good(_) => "good"
     :hidden => "hidden"
     :faulty => "faulty"
+    :cut_short => return none
   }
 
   "cycle {seconds(cycle.start)} {grade}"

@@ -5,7 +5,7 @@
 // pattern expects one. Every run fixes the timing afresh, so errors don't add up in a long
 // recording.
 import ./detector { Flash, Time, longest_step }
-import ./rhythm { Beat, Length, Rhythm, period }
+import ./rhythm { Beat, Length, Rhythm, max_time, period }
 
 // A pattern that expects more flashes than this is nearly all missing from any recording.
 const max_slots = 100_000
@@ -19,20 +19,25 @@ pub type CycleKind =
   | complete(first_flash: Size)  // each flash was seen whole, and so was the next cycle's first
   | hidden                       // some light is missing, and nothing else is wrong
   | irregular                    // something that no wave could cause
+  | cut_short                    // partly out of view, and not irregular
 
+// A cycle lasts until the next one starts.
 pub data Cycle { start: Int, kind: CycleKind }
+
+// When a flash is expected.
+pub data Slot { start: Int, end: Int }
+
+// A flash that may be all or part of what a slot expects. `lit` is the time to its end from the
+// start of the slot's first piece.
+pub data Piece { slot: Size, lit: Int }
 
 pub type Survey {
   pub readonly pattern: Rhythm,
-
-  // Without those that the recording cuts short, unless they're irregular.
   pub readonly cycles: List<Cycle>,
-
-  // One for each flash of the pattern, cycle after cycle.
-  pub readonly sightings: List<Sighting>,
-
-  // Flashes that the pattern has no place for, and breaks in its timing.
-  pub readonly oddities: Size,
+  pub readonly slots: List<Slot>,          // one for each flash of the pattern, cycle after cycle
+  pub readonly sightings: List<Sighting>,  // one for each slot
+  pub readonly pieces: List<Piece?>,       // one for each flash, which is none if it fits no slot
+  pub readonly oddities: Size,             // flashes that fit no slot, and breaks in the timing
 }
   claim share_no_flash(@cycles, @pattern.size)
 
@@ -47,6 +52,55 @@ pub spec fn share_no_flash(cycles: [Cycle], size: Int) -> Bool {
   }
 }
 
+// Whether each flash is a piece of a slot, or else makes the cycle that it ends in irregular.
+pub spec fn accounts_for(found: Survey, flashes: [Flash], slack: Int) -> Bool {
+  are_placed(found.pieces, found.slots, flashes, slack)
+    and found.pieces.size == flashes.size
+    and strays_are_blamed(found.pieces, found.cycles, flashes)
+}
+
+pub spec fn are_placed(pieces: [Piece?], slots: [Slot], flashes: [Flash], slack: Int) -> Bool {
+  pieces.size <= flashes.size and every number in 0..pieces.size {
+    if pieces[number] is some(piece) {
+      piece.slot < slots.size
+        and slots[piece.slot].start - 2 * slack <= flashes[number].start
+        and flashes[number].end <= slots[piece.slot].end + 2 * slack
+        and every earlier in 0..=number {
+          if pieces[earlier] is some(other) and other.slot == piece.slot {
+            flashes[number].end - flashes[earlier].start <= piece.lit
+          }
+        }
+    }
+  }
+}
+
+pub spec fn strays_are_blamed(pieces: [Piece?], cycles: [Cycle], flashes: [Flash]) -> Bool {
+  pieces.size <= flashes.size and every number in 0..pieces.size {
+    if pieces[number] is none {
+      any at in 0..cycles.size {
+        ends_in(flashes[number], cycles, at) and cycles[at].kind is :irregular
+      }
+    }
+  }
+}
+
+pub spec fn ends_in(flash: Flash, cycles: [Cycle], at: Int) -> Bool {
+  0 <= at < cycles.size
+    and (at == 0 or cycles[at].start < flash.end)
+    and (at == cycles.size - 1 or flash.end <= cycles[at + 1].start)
+}
+
+// Whether a later flash never has an earlier slot.
+spec fn pieces_are_in_order(pieces: [Piece?]) -> Bool {
+  every number in 0..pieces.size {
+    if pieces[number] is some(piece) {
+      every earlier in 0..number {
+        if pieces[earlier] is some(other) { other.slot <= piece.slot }
+      }
+    }
+  }
+}
+
 // Whether a later slot always has a later flash.
 spec fn are_in_order(sightings: [Sighting]) -> Bool {
   every at in 0..sightings.size {
@@ -56,6 +110,14 @@ spec fn are_in_order(sightings: [Sighting]) -> Bool {
       }
     }
   }
+}
+
+// Returns the cycle that a flash ends in.
+pub fn cycle_of(flash: Flash, cycles: [Cycle]) -> Size {
+  require not cycles.is_empty()
+  claim ends_in(flash, cycles, result)
+
+  cycles[1..].partition_point(cycle => cycle.start < flash.end)
 }
 
 // Returns a beat for each flash but the last, whose eclipse has no known end.
@@ -91,13 +153,17 @@ fn starts_with(beats: [Beat], pattern: Rhythm, slack: Length) -> Bool {
 
 // Returns none unless the flashes run through the pattern at least twice.
 pub fn survey(flashes: [Flash], duration: Time, pattern: Rhythm, slack: Length) -> Survey? {
+  claim if result is some(found) { accounts_for(found, flashes, slack) }
+
   runs = find_runs(beats_of(flashes), pattern, slack)
   if runs.size < 2 or duration / period(pattern) * pattern.size > max_slots { return none }
 
   var grid = Grid { pattern, slack, wander: wander(flashes, runs, pattern) }
   grid.lay_out(flashes, runs, duration)
-  sightings = grid.place(flashes, duration)
-  Survey { pattern, cycles: grid.cycles(sightings), sightings, oddities: grid.oddities.sum() }
+  pieces = grid.place(flashes)
+  sightings = grid.sightings(pieces, flashes, duration)
+  cycles = grid.classified_cycles(sightings)
+  Survey { pattern, cycles, slots: take grid.slots, sightings, pieces, oddities: grid.oddities }
 }
 
 // How far one of this light's cycles may differ from its period, judging by the runs.
@@ -107,9 +173,6 @@ fn wander(flashes: [Flash], runs: [Size], pattern: Rhythm) -> Int {
   (2 * total).ceil_div(runs.size)
 }
 
-// When a flash is expected.
-type Slot { start: Int, end: Int }
-
 // How far the flash sticks out of the slot, at whichever end is worse.
 fn Slot.overhang(self, flash: Flash) -> Int { max(@start - flash.start, flash.end - @end) }
 
@@ -117,8 +180,18 @@ type Grid {
   pattern: Rhythm,
   slack: Length,
   wander: Int,
-  slots: List<Slot> = [],     // one for each flash of the pattern, cycle after cycle
-  oddities: List<Size> = [],  // a count for each cycle
+  slots: List<Slot> = [],
+  cycles: List<Cycle> = [],  // each is :hidden until it's blamed for something
+  oddities: Size = 0,
+}
+
+fn Grid.begin_cycle(edit self, start: Int) {
+  @cycles.push(Cycle { start: max(start, 0), kind: :hidden })
+}
+
+fn Grid.blame(edit self, cycle: Size) {
+  @cycles[cycle].kind = :irregular
+  @oddities += 1
 }
 
 // Covers the whole recording with cycles.
@@ -129,11 +202,11 @@ fn Grid.lay_out(edit self, flashes: [Flash], runs: [Size], duration: Time) {
 
   for run in runs {
     if flashes[run].start > time { @fill_stretch(time, flashes[run].start - time) }
+    @begin_cycle(flashes[run].start)
     for flash in flashes[run..run + @pattern.size] {
       @slots.push(Slot { start: flash.start, end: flash.end })
     }
 
-    @oddities.push(0)
     time = flashes[run + @pattern.size].start
   }
 
@@ -149,11 +222,12 @@ fn Grid.fill_stretch(edit self, start: Int, stretch: Int) {
   // A light keeps time behind a wave, so the stretch should be a whole number of cycles. Its ends
   // are flashes that a wave may have grazed.
   allowed = count * @wander + 3 * @slack / 2
-  if (stretch - count * length).abs() > allowed { @oddities[@oddities.size - count] += 1 }
+  if (stretch - count * length).abs() > allowed { @blame(@cycles.size - count) }
 }
 
 // Adds the pattern's slots, stretched or squeezed to last `length`.
 fn Grid.add_cycle(edit self, start: Int, length: Int) {
+  @begin_cycle(start)
   natural = period(@pattern)
   var offset = 0
   for beat in @pattern {
@@ -164,13 +238,50 @@ fn Grid.add_cycle(edit self, start: Int, length: Int) {
 
     offset += beat.flash + beat.eclipse
   }
-
-  @oddities.push(0)
 }
 
-// Matches each flash with the slot that fits it best, and returns what was seen in each slot. A
-// wave may leave several pieces in one.
-fn Grid.place(edit self, flashes: [Flash], duration: Time) -> List<Sighting> {
+// Matches each flash with the slot that fits it best. A wave may leave several pieces in one slot.
+fn Grid.place(edit self, flashes: [Flash]) -> List<Piece?> {
+  claim result.size == flashes.size and pieces_are_in_order(result)
+  claim are_placed(result, @slots, flashes, @slack)
+  claim strays_are_blamed(result, @cycles, flashes)
+
+  var pieces = List<Piece?>(), at: Size = 0, first_start: Time = max_time
+  for number, flash in flashes {
+    invariant pieces.size == number and pieces_are_in_order(pieces)
+    invariant are_placed(pieces, @slots, flashes, @slack)
+    invariant strays_are_blamed(pieces, @cycles, flashes)
+    invariant every earlier, placed in pieces {
+      if placed is some(piece) {
+        piece.slot < at or (piece.slot == at and first_start <= flashes[earlier].start)
+      }
+    }
+
+    while @slots.get(at + 1) is some(next) and next.overhang(flash) <= @slots[at].overhang(flash) {
+      at += 1
+      first_start = max_time
+    }
+
+    slot = @slots[at]
+    lit_from = min(first_start, flash.start)
+    is_too_long = flash.end - lit_from > slot.end - slot.start + @slack
+
+    // The slot was timed from another flash, which may itself be out by the slack.
+    if is_too_long or slot.overhang(flash) > 2 * @slack {
+      @blame(cycle_of(flash, @cycles))
+      pieces.push(none)
+    } else {
+      first_start = lit_from
+      pieces.push(Piece { slot: at, lit: flash.end - lit_from })
+    }
+  }
+
+  pieces
+}
+
+// Returns what was seen in each slot.
+fn Grid.sightings(self, pieces: [Piece?], flashes: [Flash], duration: Time) -> List<Sighting> {
+  proved require pieces_are_in_order(pieces)
   claim are_in_order(result)
 
   margin = @slack + longest_step
@@ -178,43 +289,36 @@ fn Grid.place(edit self, flashes: [Flash], duration: Time) -> List<Sighting> {
     if slot.start < margin or slot.end > duration - margin { :out_of_view } else { :missed }
   })
 
-  var at: Size = 0, first_piece: Time? = none
-  for number, flash in flashes {
-    invariant every slot, sighting in sightings {
-      if sighting is :whole(seen) { slot <= at and seen < number }
+  for number, placed in pieces {
+    invariant every at, sighting in sightings {
+      if sighting is :whole(flash) {
+        flash < number and pieces[flash] is some(piece) and piece.slot == at
+      }
     }
 
-    while @slots.get(at + 1) is some(next) and next.overhang(flash) <= @slots[at].overhang(flash) {
-      at += 1
-      first_piece = none
+    piece = placed else continue
+    slot = @slots[piece.slot]
+    if flashes[number].length() >= slot.end - slot.start - @slack {
+      sightings[piece.slot] = :whole(number)
     }
-
-    slot = @slots[at]
-    lit_from = first_piece else flash.start
-    is_too_long = flash.end - lit_from > slot.end - slot.start + @slack
-
-    // The slot was timed from another flash, which may itself be out by the slack.
-    if is_too_long or slot.overhang(flash) > 2 * @slack {
-      is_in_eclipse_before = at > 0 and flash.end <= slot.start
-      @oddities[(if is_in_eclipse_before { at - 1 } else { at }) / @pattern.size] += 1
-      continue
-    }
-
-    first_piece = lit_from
-    if flash.length() >= slot.end - slot.start - @slack { sightings[at] = :whole(number) }
   }
 
   sightings
 }
 
-fn Grid.cycles(self, sightings: [Sighting]) -> List<Cycle> {
+// Returns the cycles, with a kind for each of those that weren't blamed.
+fn Grid.classified_cycles(self, sightings: [Sighting]) -> List<Cycle> {
   proved require are_in_order(sightings)
   claim share_no_flash(result, @pattern.size)
+  claim result.size == @cycles.size and every at, cycle in result {
+    cycle.start == @cycles[at].start
+      and (cycle.kind is :irregular) == (@cycles[at].kind is :irregular)
+  }
 
   var cycles = List<Cycle>()
-  for number, oddities in @oddities {
-    invariant every cycle in cycles {
-      if cycle.kind is :complete(first) {
+  for number, cycle in @cycles {
+    invariant every earlier in cycles {
+      if earlier.kind is :complete(first) {
         every at in number * @pattern.size..sightings.size {
           if sightings[at] is :whole(flash) { first + @pattern.size <= flash }
         }
@@ -223,12 +327,15 @@ fn Grid.cycles(self, sightings: [Sighting]) -> List<Cycle> {
 
     // What was seen in the cycle's own slots, and in the one that closes it.
     seen = sightings[number * @pattern.size..].first_items(@pattern.size + 1)
-    start = max(@slots[number * @pattern.size].start, 0)
-    if oddities > 0 {
-      cycles.push(Cycle { start, kind: :irregular })
-    } else if seen.size > @pattern.size and not seen.has(:out_of_view) {
-      cycles.push(Cycle { start, kind: complete_or_hidden(seen) })
+    kind: CycleKind = if cycle.kind is :irregular {
+      :irregular
+    } else if seen.size <= @pattern.size or seen.has(:out_of_view) {
+      :cut_short
+    } else {
+      complete_or_hidden(seen)
     }
+
+    cycles.push(Cycle { start: cycle.start, kind })
   }
 
   cycles
@@ -238,6 +345,8 @@ fn complete_or_hidden(seen: [Sighting]) -> CycleKind {
   claim if result is :complete(first) {
     every at, sighting in seen { sighting is :whole(flash) and flash == first + at }
   }
+
+  claim result is not :irregular
 
   :whole(first) = seen[0] else return :hidden
   for at, sighting in seen {

@@ -5,22 +5,27 @@ const slack = 100
 // Cycles begin at 2 s, 12 s and so on. Five are whole, and the recording ends in the sixth.
 fn calm() -> List<Flash> { shine(three_flashes, 2000, 55_000) }
 
-// Returns the first letter of each cycle's kind.
+// Returns the first letter of each cycle's kind, unless the recording cuts it short.
 fn kinds(flashes: [Flash]) -> Text {
   found = survey(flashes, 55_000, rhythm_of(three_flashes), slack) else return "none"
-  letters: List<Text> = found.cycles.map(cycle => match cycle.kind {
+  letters: List<Text> = found.cycles.filter_map(cycle => match cycle.kind {
     :complete(_) => "c"
     :hidden => "h"
     :irregular => "i"
+    :cut_short => none
   })
 
   letters.join("")
 }
 
-test "the cycles that the recording cuts short are left out" {
+test "the cycles that the recording cuts short are neither complete nor hidden" {
   found = survey(shine(three_flashes, -1000, 35_000), 35_000, rhythm_of(three_flashes), slack)
-  expect found?.cycles
-    == [Cycle { start: 9000, kind: :complete(2) }, Cycle { start: 19_000, kind: :complete(5) }]
+  expect found?.cycles == [
+    Cycle { start: 0, kind: :cut_short },
+    Cycle { start: 9000, kind: :complete(2) },
+    Cycle { start: 19_000, kind: :complete(5) },
+    Cycle { start: 29_000, kind: :cut_short },
+  ]
 }
 
 test "a wave that hides, clips or splits a flash hides its cycle" {
