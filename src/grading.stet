@@ -1,9 +1,9 @@
 // Compares the pattern that was found, and each of its cycles, with the listed rhythm.
 import ./detector { Flash }
 import ./order { Order, Tolerance }
-import ./rhythm { Rhythm, period }
+import ./rhythm { Length, Rhythm, period }
 import ./rotation { rotated }
-import ./survey { Survey }
+import ./survey { Survey, accounts_for, cycle_of }
 
 pub type Difference =
   | flash_count(found: Size, listed: Size)
@@ -58,6 +58,45 @@ pub spec fn are_honest(
   }
 }
 
+// Whether each flash is light that the listed rhythm has a place for, or else ends in a faulty
+// cycle.
+pub spec fn excuse_no_extra_light(
+  cycles: [GradedCycle],
+  flashes: [Flash],
+  found: Survey,
+  listed: Rhythm,
+  timing: Int,
+) -> Bool {
+  every number in 0..flashes.size {
+    is_listed_light(flashes, number, found, listed, timing) or any at in 0..cycles.size {
+      cycles[at].grade is :faulty
+        and (at == 0 or cycles[at].start < flashes[number].end)
+        and (at == cycles.size - 1 or flashes[number].end <= cycles[at + 1].start)
+    }
+  }
+}
+
+// Whether the flash is where one is expected, and it's no longer than the listed one allows, even
+// together with the other pieces before it in that place.
+pub spec fn is_listed_light(
+  flashes: [Flash],
+  number: Int,
+  found: Survey,
+  listed: Rhythm,
+  timing: Int,
+) -> Bool {
+  found.pieces.get(number) is some(some(piece))
+    and found.slots.get(piece.slot) is some(slot)
+    and flashes.get(number) is some(flash)
+    and slot.start - 2 * timing <= flash.start
+    and flash.end <= slot.end + 2 * timing
+    and every earlier in 0..=number {
+      if found.pieces[earlier] is some(other) and other.slot == piece.slot {
+        flash.end - flashes[earlier].start <= listed[piece.slot % listed.size].flash + timing
+      }
+    }
+}
+
 // Returns which flash of the listed rhythm lines up best with the pattern's first.
 pub fn best_turn(pattern: Rhythm, listed: Rhythm) -> Size {
   claim result < listed.size
@@ -107,10 +146,19 @@ pub fn grade_cycles(
   order: Order,
 ) -> List<GradedCycle> {
   claim are_honest(result, flashes, listed, order.tolerance)
+  claim if found.pattern.size == listed.size
+      and accounts_for(found, flashes, order.tolerance.timing) {
+    excuse_no_extra_light(result, flashes, found, listed, order.tolerance.timing)
+  }
 
   var graded = List<GradedCycle>()
   for at, cycle in found.cycles {
     invariant graded.size == at
+    invariant every before, each in graded {
+      each.start == found.cycles[before].start
+        and if found.cycles[before].kind is :irregular { each.grade is :faulty }
+    }
+
     invariant every before, each in graded {
       if each.grade is :good(first) {
         found.cycles[before].kind == :complete(first) and found.pattern.size == listed.size
@@ -128,7 +176,40 @@ pub fn grade_cycles(
     graded.push(GradedCycle { start: cycle.start, grade })
   }
 
+  if found.pattern.size == listed.size {
+    blame_long_flashes(edit graded, found, flashes, listed, order.tolerance.timing)
+  }
+
   graded
+}
+
+// The survey only held each flash to the pattern's, which may itself be longer than the listed one.
+fn blame_long_flashes(
+  edit graded: List<GradedCycle>,
+  found: Survey,
+  flashes: [Flash],
+  listed: Rhythm,
+  timing: Length,
+) {
+  require found.pieces.size == flashes.size, graded.size == found.cycles.size > 0
+
+  claim graded.size == (old graded).size and every at, cycle in graded {
+    cycle.start == (old graded)[at].start
+      and (cycle.grade == (old graded)[at].grade or cycle.grade is :faulty)
+  }
+
+  claim every number, placed in found.pieces {
+    if placed is some(piece) and piece.lit > listed[piece.slot % listed.size].flash + timing {
+      graded[cycle_of(flashes[number], found.cycles)].grade is :faulty
+    }
+  }
+
+  for number, placed in found.pieces {
+    piece = placed else continue
+    if piece.lit > listed[piece.slot % listed.size].flash + timing {
+      graded[cycle_of(flashes[number], found.cycles)].grade = :faulty
+    }
+  }
 }
 
 fn grade_complete(

@@ -20,10 +20,10 @@ test "a tolerance includes its limit" {
 }
 
 // Returns the first letter of each cycle's grade, with the period's tolerance at 50 ms.
-fn grades(flashes: [Flash]) -> Text {
+fn grades(flashes: [Flash], pattern: Str = three_flashes) -> Text {
   order = Order { ..order_for(three_flashes), tolerance: Tolerance { timing: 100, period: 50 } }
-  found =
-    survey.survey(flashes, 55_000, order.listed, order.tolerance.timing) else panic("no survey")
+  found = survey.survey(flashes, 55_000, rhythm_of(pattern), order.tolerance.timing)
+    else panic("no survey")
   letters: List<Text> = grade_cycles(found, flashes, order.listed, order)
     .filter_map(cycle => match cycle.grade {
       :good(_) => "g"
@@ -57,4 +57,23 @@ test "lost light doesn't excuse a long flash or a short eclipse" {
   expect fits([Flash { start: 0, end: 500 }, closing], listed, tolerance, 900)
   expect not fits([Flash { start: 0, end: 1101 }, closing], listed, tolerance, 900)
   expect not fits([Flash { start: 500, end: 1101 }, closing], listed, tolerance, 900)
+}
+
+// Each of this light's flashes is 90 ms longer than listed, which is within tolerance.
+const generous = "0.59+(0.91)+0.59+(0.91)+0.59+(6.41)"
+
+test "a flash in a hidden cycle is held to its listed length, and not to the light's usual one" {
+  var flashes = behind_wave(shine(generous, 2000, 55_000), 23_000, 24_500)
+  flashes[7].end = 25_600
+  expect grades(flashes, generous) == "gghgg"
+
+  flashes[7].end = 25_601
+  expect grades(flashes, generous) == "ggfgg"
+  expect grades(behind_wave(flashes, 25_200, 25_400), generous) == "ggfgg"
+}
+
+test "so is a flash in a cycle that the recording cuts short" {
+  var flashes = shine(generous, 2000, 55_000)
+  flashes[16].end = 54_101
+  expect grades(flashes, generous) == "gggggf"
 }

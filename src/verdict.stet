@@ -1,6 +1,6 @@
 // Decides whether a light passes.
 import ./detector { Flash, Time }
-import ./grading { Difference, GradedCycle, are_honest }
+import ./grading { Difference, GradedCycle, are_honest, excuse_no_extra_light }
 import ./nominal { Pattern }
 import ./order { Order }
 import ./pattern
@@ -40,9 +40,29 @@ pub fn judge(order: Order, flashes: [Flash], duration: Time) -> Report {
       }
   }
 
+  // Nor does it pass with another number of flashes, or with more than one cycle in ten faulty.
+  claim if result.verdict is :passed {
+    pattern.find(flashes, duration, order.tolerance.timing) is some(seen)
+      and seen.pattern.size == order.listed.size
+      and 9 * result.cycles.count(cycle => cycle.grade is :faulty)
+        <= result.cycles.count(cycle => cycle.grade is :good(_))
+  }
+
   // A light that's always a flash short takes too long to show as many as are listed. It never
   // passes.
   claim if is_always_short_of_flashes(flashes, order) { result.verdict is not :passed }
+
+  // A wave doesn't excuse an extra flash or a long one, whether or not its cycle is complete.
+  claim if pattern.find(flashes, duration, order.tolerance.timing) is some(seen)
+      and seen.pattern.size == order.listed.size {
+    excuse_no_extra_light(
+      result.cycles,
+      flashes,
+      seen,
+      rotated(order.listed, grading.best_turn(seen.pattern, order.listed)),
+      order.tolerance.timing,
+    )
+  }
 
   found = pattern.find(flashes, duration, order.tolerance.timing) else return Report {
     pattern: none,

@@ -140,3 +140,49 @@ test "a light whose period wanders within tolerance passes through a swell" {
 
   expect verdict_on("0.5+(2.5)", in_swell(flashes, time, rng.next()), time) == :passed
 }
+
+// The light's flashes are up to the tolerance longer than listed. A wave then hides one flash of a
+// cycle, and another in that cycle is too long, or has an extra one in the eclipse after it.
+test "a wave doesn't excuse a long flash or an extra one, in any cycle of any light" (seed: u64) {
+  var rng = random.new(seed)
+  light = each(lights)
+  listed = rhythm_of(light)
+  excess = rng.between(0, 100)
+  real = listed.map(beat => Beat { flash: beat.flash + excess, eclipse: beat.eclipse - excess })
+  duration = 2000 + 12 * period(listed)
+  var flashes = shine(notation(real), 2000, duration)
+
+  // With one flash to a cycle, it's the one that closes the cycle that's hidden.
+  first = rng.below(11) * listed.size
+  wrong = first + rng.below(listed.size)
+  hidden = first + (wrong - first + rng.between(1, listed.size)) % (listed.size + 1)
+  beat = listed[wrong - first]
+  listed_end = flashes[wrong].start + beat.flash
+
+  // Light within twice the tolerance of the hidden flash may be a piece of that flash.
+  room = beat.eclipse - 200
+  var fault_time = listed_end + rng.between(101, 200)
+  if room > 120 and each(false, true) {
+    fault_time = listed_end + rng.between(120, room)
+    flashes = with_extra(flashes, fault_time - 10, fault_time)
+    flashes.remove(if hidden > wrong { hidden + 1 } else { hidden })
+  } else {
+    flashes[wrong].end = fault_time
+    flashes.remove(hidden)
+  }
+
+  report = judge(order_for(light), flashes, duration)
+  expect report.cycles.last_where(cycle => cycle.start < fault_time)?.grade == :faulty
+}
+
+test "a light doesn't pass if its flashes are too long whenever a wave hides another" {
+  var flashes = shine("0.59+(0.91)+0.59+(0.91)+0.59+(6.41)", 2000, 85_000)
+  for cycle in [1, 3, 6] {
+    flashes = behind_wave(flashes, 10_000 * cycle + 3000, 10_000 * cycle + 4500)
+    for edit flash in flashes {
+      if flash.start == 10_000 * cycle + 5000 { flash.end = flash.start + 680 }
+    }
+  }
+
+  expect verdict_on(three_flashes, flashes, 85_000) == :failed(:erratic)
+}
