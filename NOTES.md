@@ -20,6 +20,7 @@
 
 - A cycle begins after the pattern's longest eclipse. It's complete when each of its flashes, and the first of the next cycle, was seen whole. So three cycles can take over four periods to record.
 - The pattern's words, and the flash that `measured` begins with, are those of the listed rhythm if each length and the period were measured within a sample of it. Otherwise lengths are rounded to 0.05 s for this purpose, if that's within a sample, and within half a sample for the period. The `measured` lengths and the verdict are never rounded.
+- However wide the tolerances are, a cycle is faulty if its flashes take a whole listed period or more, from the start of the first to the end of the last.
 - The good cycles needn't be consecutive.
 - A flash that's longer than the listed one and its tolerance makes its cycle faulty, even if a wave hid others. So do pieces that together span that long.
 - Light within twice the timing tolerance of where a flash is expected is taken for a piece of that flash. Anywhere else it's an extra flash, and makes the cycle that it ends in faulty.

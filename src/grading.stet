@@ -42,7 +42,17 @@ pub spec fn is_in_tolerance(
     }
 }
 
-// Whether each good cycle really is within tolerance, and no two of them share a flash.
+// Whether one listed period is enough for the listed number of flashes, from `first` on. It never
+// is for a light that lacks one, which has to begin its next cycle to make up the count.
+pub spec fn come_in_one_period(flashes: [Flash], first: Int, listed: Rhythm) -> Bool {
+  0 <= first
+    and first + listed.size <= flashes.size
+    and flashes[first + listed.size - 1].end - flashes[first].start
+      < listed.sum(beat => beat.flash + beat.eclipse)
+}
+
+// Whether each good cycle really is within tolerance and has all of its flashes, and no two of them
+// share a flash.
 pub spec fn are_honest(
   cycles: [GradedCycle],
   flashes: [Flash],
@@ -51,9 +61,11 @@ pub spec fn are_honest(
 ) -> Bool {
   every at in 0..cycles.size {
     if cycles[at].grade is :good(first) {
-      is_in_tolerance(flashes, first, listed, tolerance) and every before in 0..at {
-        if cycles[before].grade is :good(earlier) { earlier + listed.size <= first }
-      }
+      is_in_tolerance(flashes, first, listed, tolerance)
+        and come_in_one_period(flashes, first, listed)
+        and every before in 0..at {
+          if cycles[before].grade is :good(earlier) { earlier + listed.size <= first }
+        }
     }
   }
 }
@@ -219,7 +231,9 @@ fn grade_complete(
   listed: Rhythm,
   order: Order,
 ) -> Grade {
-  claim (result is :good(_)) == is_in_tolerance(flashes, first, listed, order.tolerance)
+  claim (result is :good(_))
+    == (is_in_tolerance(flashes, first, listed, order.tolerance)
+      and come_in_one_period(flashes, first, listed))
   claim if result is :good(named) { named == first }
 
   // No wave is blamed for too much light.
@@ -231,6 +245,9 @@ fn grade_complete(
   }
 
   cycle = flashes[first..first + listed.size + 1]
+
+  // Wide tolerances could otherwise let the next cycle's flash stand in for a missing one.
+  if cycle[listed.size - 1].end - cycle[0].start >= period(listed) { return :faulty }
   if fits(cycle, listed, order.tolerance, 0) { return :good(first) }
 
   // A wave that only grazes a flash leaves its cycle complete, but can tip it out of tolerance.

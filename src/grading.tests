@@ -77,3 +77,20 @@ test "so is a flash in a cycle that the recording cuts short" {
   flashes[16].end = 54_101
   expect grades(flashes, generous) == "gggggf"
 }
+
+test "the next cycle's flash doesn't stand in for a missing one, though it's within tolerance" {
+  var order = order_for("0.1+(0.2)+0.1+(0.3)+0.1+(0.4)+0.1+(0.5)+0.1+(0.2)")
+  order.tolerance.period = 400
+
+  // The listed light's first flash is missing, and each eclipse is 0.1 s from the one before it.
+  flashes = shine("0.1+(0.3)+0.1+(0.4)+0.1+(0.5)+0.1+(0.5)", 1000, 5000)
+  expect fits(flashes[..6], order.listed, order.tolerance, 0)
+  expect grade_complete(flashes, 0, order.listed, order.listed, order) == :faulty
+}
+
+test "a slow light is good while one listed period still holds all of its flashes" {
+  var order = order_for("1+(1)+2+(1)")
+  order.tolerance = Tolerance { timing: 400, period: 2000 }
+  (light, grade) = each(("1.3+(1.3)+2.399+(1)", Grade.good(0)), ("1.3+(1.3)+2.4+(1)", Grade.faulty))
+  expect grade_complete(shine(light, 1000, 9000), 0, rhythm_of(light), order.listed, order) == grade
+}

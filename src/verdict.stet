@@ -1,6 +1,8 @@
 // Decides whether a light passes.
+part proofs/verdict
+
 import ./detector { Flash, Time }
-import ./grading { Difference, GradedCycle, are_honest, excuse_no_extra_light }
+import ./grading { Difference, GradedCycle, are_honest, come_in_one_period, excuse_no_extra_light }
 import ./nominal { Pattern }
 import ./order { Order }
 import ./pattern
@@ -73,6 +75,10 @@ pub fn judge(order: Order, flashes: [Flash], duration: Time) -> Report {
   turn = grading.best_turn(found.pattern, order.listed)
   listed = rotated(order.listed, turn)
   cycles = grading.grade_cycles(found, flashes, listed, order)
+
+  // Without this lemma, the search for a proof takes ten times as long.
+  proof slow_light_has_no_good_cycle(cycles, flashes, order, turn)
+
   verdict = match grading.difference(found.pattern, listed, order.tolerance) {
     some(difference) => with_other_pattern(order, found, difference)
     none => with_listed_pattern(order, cycles, swell_doubt(found, flashes, duration))
@@ -86,6 +92,51 @@ spec fn is_always_short_of_flashes(flashes: [Flash], order: Order) -> Bool {
     flashes[at + order.listed.size].start - flashes[at].start
       > order.listed.sum(beat => beat.flash + beat.eclipse) + order.tolerance.period
   }
+}
+
+// A flash that's missing from every cycle is never excused, however wide the tolerances are. A
+// glint can make up the count, but it takes one that's as long as a listed flash in each agreed
+// cycle. `glints` has their positions in `flashes`.
+pub proof fn missing_flash_is_never_excused(
+  order: Order,
+  flashes: [Flash],
+  duration: Time,
+  glints: [Int],
+) {
+  require glints.size < order.cycles
+  require lacks_a_flash(flashes, glints, order)
+
+  claim if judge(order, flashes, duration) returns report { report.verdict is not :passed }
+
+  if judge(order, flashes, duration) returns report {
+    prove every turn in 0..order.listed.size {
+      if are_honest(report.cycles, flashes, rotated(order.listed, turn), order.tolerance) {
+        report.cycles.count(cycle => cycle.grade is :good(_)) <= glints.size
+      }
+    } by {
+      glints_limit_good_cycles(report.cycles, flashes, glints, order, turn)
+    }
+  }
+}
+
+// Whether the light never seems to show all of its flashes, except with the help of a glint.
+pub spec fn lacks_a_flash(flashes: [Flash], glints: [Int], order: Order) -> Bool {
+  every first in 0..flashes.size {
+    if looks_like_every_flash(flashes, first, order) {
+      any glint in glints { first <= glint < first + order.listed.size }
+    }
+  }
+}
+
+// Whether the listed number of flashes come in one listed period, from `first` on, and each is as
+// long as some listed flash.
+pub spec fn looks_like_every_flash(flashes: [Flash], first: Int, order: Order) -> Bool {
+  come_in_one_period(flashes, first, order.listed)
+    and every at in first..first + order.listed.size {
+      any beat in order.listed {
+        (flashes[at].end - flashes[at].start - beat.flash).abs() <= order.tolerance.timing
+      }
+    }
 }
 
 fn without_pattern(order: Order, flashes: [Flash], duration: Time) -> Verdict {

@@ -3,7 +3,7 @@ import ./helpers {
   behind_wave, in_swell, lights, nine_quick_flashes, order_for, quick_flashes, rhythm_of, shine,
   three_flashes, with_extra,
 }
-import ./rhythm { Beat, notation }
+import ./rhythm { Beat, Rhythm, notation }
 
 fn verdict_on(listed: Str, flashes: [Flash], duration: Time) -> Verdict {
   judge(order_for(listed), flashes, duration).verdict
@@ -39,14 +39,50 @@ test "a good light passes through a swell" {
   expect verdict_on(light, flashes, 240_000) == :passed
 }
 
+fn without_second_flash(beats: Rhythm) -> Text {
+  dark = beats[0].eclipse + beats[1].flash + beats[1].eclipse
+  notation([Beat { flash: beats[0].flash, eclipse: dark }] + beats[2..])
+}
+
 test "a light that always lacks one of its flashes fails, in calm water or a swell" {
   light = each(lights.filter(light => rhythm_of(light).size > 1))
-  beats = rotated(rhythm_of(light), each(0..rhythm_of(light).size))
-  dark = beats[0].eclipse + beats[1].flash + beats[1].eclipse
-  real = notation([Beat { flash: beats[0].flash, eclipse: dark }] + beats[2..])
+  real = without_second_flash(rotated(rhythm_of(light), each(0..rhythm_of(light).size)))
   expect in_calm(light, real, 75_000) is :failed(:differs(:flash_count(_, _)))
   flashes = in_swell(shine(real, 500, 180_000), 180_000, 7)
   expect verdict_on(light, flashes, 180_000) is :failed(:differs(:flash_count(_, _)))
+}
+
+// Returns the flashes with one more, unless it would touch another.
+fn with_glint(flashes: [Flash], start: Int, length: Int) -> List<Flash> {
+  is_clear = flashes.all(flash => flash.end < start or start + length < flash.start)
+  if is_clear { with_extra(flashes, start, start + length) } else { copy flashes }
+}
+
+test "nor does it pass with wide tolerances, and glints that make up the count" (seed: u64) {
+  var rng = random.new(seed)
+  light = each(lights.filter(light => rhythm_of(light).size > 1))
+  beats = rotated(rhythm_of(light), rng.below(rhythm_of(light).size))
+  var order = order_for(light)
+  order.tolerance.timing = rng.between(20, 450)
+  order.tolerance.period = rng.between(20, 2 * period(beats))
+
+  cycles = rng.between(4, 10)
+  duration = 2000 + cycles * period(beats)
+  var flashes = shine(without_second_flash(beats), 2000, duration)
+
+  // Fewer than the agreed number of these are just like the missing flash. The others are anywhere,
+  // and too short to be taken for it.
+  for cycle in 0..cycles {
+    start = 2000 + cycle * period(beats)
+    if cycle is 1 | 2 {
+      flashes = with_glint(flashes, start + beats[0].flash + beats[0].eclipse, beats[1].flash)
+    } else if order.tolerance.timing < 250 {
+      flashes = with_glint(flashes, start + rng.below(period(beats) - 50), rng.between(20, 50))
+    }
+  }
+
+  if rng.chance(0.5) { flashes = in_swell(flashes, duration, rng.next()) }
+  expect judge(order, flashes, duration).verdict is not :passed
 }
 
 test "a light that skips every second or tenth flash isn't the listed one behind waves" {
