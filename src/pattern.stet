@@ -5,7 +5,7 @@
 import ./detector { Flash, Time }
 import ./rhythm { Beat, Length, Rhythm, max_beats, repeats_itself }
 import ./rotation { canonical }
-import ./survey { Survey, accounts_for, beats_of, find_runs, survey }
+import ./survey { Survey, accounts_for, are_sighted, beats_of, find_runs, survey }
 
 // These bound the search in a long recording. For each number of beats, runs from `max_starts`
 // places are looked for in the `lookahead` beats that follow, and the commonest few are surveyed.
@@ -23,7 +23,10 @@ const bits_per_misfit = 2.0
 
 // Returns none if no pattern is seen twice. Lengths that are within `slack` count as the same.
 pub fn find(flashes: [Flash], duration: Time, slack: Length) -> Survey? {
-  claim if result is some(found) { accounts_for(found, flashes, slack) }
+  claim if result is some(found) {
+    accounts_for(found, flashes, slack)
+      and are_sighted(found.sightings, found.slots, flashes, duration, slack)
+  }
 
   beats = beats_of(flashes)
   var best: Survey? = none, least = F64.infinity()
@@ -71,7 +74,10 @@ fn is_same_rhythm(run: Rhythm, other: Rhythm, slack: Length) -> Bool {
 // Surveys the recording by one run, and then by the average of the complete cycles that were found,
 // until that settles. So the pattern isn't left with the marks of a wave that clipped the run.
 fn refined_survey(flashes: [Flash], duration: Time, run: Rhythm, slack: Length) -> Survey? {
-  claim if result is some(found) { accounts_for(found, flashes, slack) }
+  claim if result is some(found) {
+    accounts_for(found, flashes, slack)
+      and are_sighted(found.sightings, found.slots, flashes, duration, slack)
+  }
 
   beats = beats_of(flashes)
   var found = try survey(flashes, duration, canonical(run), slack)

@@ -59,6 +59,36 @@ pub spec fn accounts_for(found: Survey, flashes: [Flash], slack: Int) -> Bool {
     and strays_are_blamed(found.pieces, found.cycles, flashes)
 }
 
+// Whether each slot that's called whole really has a flash, and none that's in view is let off.
+pub spec fn are_sighted(
+  sightings: [Sighting],
+  slots: [Slot],
+  flashes: [Flash],
+  duration: Int,
+  slack: Int,
+) -> Bool {
+  sightings.size == slots.size and every at in 0..slots.size {
+    match sightings[at] {
+      :whole(_) => is_filled(slots[at], flashes, slack)
+      :missed => true
+      :out_of_view => not is_in_view(slots[at], duration, slack)
+    }
+  }
+}
+
+// Whether some flash is where the slot expects one, and is nearly as long.
+pub spec fn is_filled(slot: Slot, flashes: [Flash], slack: Int) -> Bool {
+  any flash in flashes {
+    slot.start - 2 * slack <= flash.start
+      and flash.end <= slot.end + 2 * slack
+      and flash.end - flash.start >= slot.end - slot.start - slack
+  }
+}
+
+pub spec fn is_in_view(slot: Slot, duration: Int, slack: Int) -> Bool {
+  slot.start >= 1000 + slack and slot.end <= duration - 1000 - slack
+}
+
 pub spec fn are_placed(pieces: [Piece?], slots: [Slot], flashes: [Flash], slack: Int) -> Bool {
   pieces.size <= flashes.size and every number in 0..pieces.size {
     if pieces[number] is some(piece) {
@@ -153,7 +183,10 @@ fn starts_with(beats: [Beat], pattern: Rhythm, slack: Length) -> Bool {
 
 // Returns none unless the flashes run through the pattern at least twice.
 pub fn survey(flashes: [Flash], duration: Time, pattern: Rhythm, slack: Length) -> Survey? {
-  claim if result is some(found) { accounts_for(found, flashes, slack) }
+  claim if result is some(found) {
+    accounts_for(found, flashes, slack)
+      and are_sighted(found.sightings, found.slots, flashes, duration, slack)
+  }
 
   runs = find_runs(beats_of(flashes), pattern, slack)
   if runs.size < 2 or duration / period(pattern) * pattern.size > max_slots { return none }
@@ -282,7 +315,9 @@ fn Grid.place(edit self, flashes: [Flash]) -> List<Piece?> {
 // Returns what was seen in each slot.
 fn Grid.sightings(self, pieces: [Piece?], flashes: [Flash], duration: Time) -> List<Sighting> {
   proved require pieces_are_in_order(pieces)
+  proved require are_placed(pieces, @slots, flashes, @slack)
   claim are_in_order(result)
+  claim are_sighted(result, @slots, flashes, duration, @slack)
 
   margin = @slack + longest_step
   var sightings: List<Sighting> = @slots.map(slot => {
@@ -290,6 +325,7 @@ fn Grid.sightings(self, pieces: [Piece?], flashes: [Flash], duration: Time) -> L
   })
 
   for number, placed in pieces {
+    invariant are_sighted(sightings, @slots, flashes, duration, @slack)
     invariant every at, sighting in sightings {
       if sighting is :whole(flash) {
         flash < number and pieces[flash] is some(piece) and piece.slot == at

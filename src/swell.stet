@@ -7,6 +7,11 @@ const max_span = 2 * max_beats
 
 // Whether some flash of the pattern was missed more often than it was seen whole.
 pub fn is_mostly_hidden(found: Survey) -> Bool {
+  claim result == any slot in 0..found.pattern.size {
+    times_missed(found.sightings, slot, found.pattern.size)
+      > times_whole(found.sightings, slot, found.pattern.size)
+  }
+
   for slot in 0..found.pattern.size {
     seen = tally(found.sightings, slot, found.pattern.size)
     if seen.missed > seen.whole { return true }
@@ -60,8 +65,18 @@ type Tally { whole: Size = 0, missed: Size = 0 }
 
 // Counts every `step`th sighting from `first` on.
 fn tally(sightings: [Sighting], first: Size, step: Size) -> Tally {
+  require first < step
+  claim result.whole == times_whole(sightings, first, step)
+  claim result.missed == times_missed(sightings, first, step)
+
   var seen = Tally {}
-  for at in first..sightings.size by step {
+  for turn in 0..(sightings.size - first).ceil_div(step) {
+    invariant seen.whole
+      == range_list(0, turn).count(each => sightings.get(first + each * step) is some(:whole(_)))
+    invariant seen.missed
+      == range_list(0, turn).count(each => sightings.get(first + each * step) is some(:missed))
+
+    at = first + turn * step
     match sightings[at] {
       :whole(_) => seen.whole += 1
       :missed => seen.missed += 1
@@ -70,4 +85,19 @@ fn tally(sightings: [Sighting], first: Size, step: Size) -> Tally {
   }
 
   seen
+}
+
+pub spec fn times_whole(sightings: [Sighting], first: Int, step: Int) -> Int {
+  turns(sightings.size, first, step)
+    .count(each => sightings.get(first + each * step) is some(:whole(_)))
+}
+
+pub spec fn times_missed(sightings: [Sighting], first: Int, step: Int) -> Int {
+  turns(sightings.size, first, step)
+    .count(each => sightings.get(first + each * step) is some(:missed))
+}
+
+// The numbers of steps from `first` that stay below `size`.
+pub spec fn turns(size: Int, first: Int, step: Int) -> List<Int> {
+  range_list(0, (size - first).ceil_div(max(step, 1)))
 }

@@ -8,7 +8,7 @@ import ./order { Order }
 import ./pattern
 import ./rhythm { period }
 import ./rotation { rotated }
-import ./survey { Survey }
+import ./survey { Survey, are_sighted, is_filled, is_in_view }
 import ./swell
 
 // At most one in this many of the cycles that aren't set aside may be out of tolerance.
@@ -54,6 +54,14 @@ pub fn judge(order: Order, flashes: [Flash], duration: Time) -> Report {
   // passes.
   claim if is_always_short_of_flashes(flashes, order) { result.verdict is not :passed }
 
+  // However many glints there are, a flash that's missing more often than not is never excused.
+  claim if result.verdict is :passed
+      and pattern.find(flashes, duration, order.tolerance.timing) is some(seen) {
+    every flash in 0..order.listed.size {
+      is_seen_half_the_time(flash, seen, flashes, duration, order.tolerance.timing)
+    }
+  }
+
   // A wave doesn't excuse an extra flash or a long one, whether or not its cycle is complete.
   claim if pattern.find(flashes, duration, order.tolerance.timing) is some(seen)
       and seen.pattern.size == order.listed.size {
@@ -79,12 +87,37 @@ pub fn judge(order: Order, flashes: [Flash], duration: Time) -> Report {
   // Without this lemma, the search for a proof takes ten times as long.
   proof slow_light_has_no_good_cycle(cycles, flashes, order, turn)
 
+  proof sightings_stand_for_flashes(found, flashes, duration, order.tolerance.timing)
+
   verdict = match grading.difference(found.pattern, listed, order.tolerance) {
     some(difference) => with_other_pattern(order, found, difference)
     none => with_listed_pattern(order, cycles, swell_doubt(found, flashes, duration))
   }
 
   Report { pattern: nominal.identify(found.pattern, order), cycles, verdict }
+}
+
+// Whether, of the times when this flash of the pattern is due, it's filled at least as often as
+// it's in view and not filled.
+pub spec fn is_seen_half_the_time(
+  flash: Int,
+  found: Survey,
+  flashes: [Flash],
+  duration: Int,
+  timing: Int,
+) -> Bool {
+  size = found.pattern.size
+  cycles = swell.turns(found.slots.size, flash, size)
+  filled = cycles.count(
+    cycle => found.slots.get(flash + cycle * size) is some(slot)
+      and is_filled(slot, flashes, timing)
+  )
+  empty = cycles.count(
+    cycle => found.slots.get(flash + cycle * size) is some(slot)
+      and is_in_view(slot, duration, timing)
+      and not is_filled(slot, flashes, timing)
+  )
+  filled >= empty
 }
 
 spec fn is_always_short_of_flashes(flashes: [Flash], order: Order) -> Bool {

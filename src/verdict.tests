@@ -222,3 +222,10 @@ test "a light doesn't pass if its flashes are too long whenever a wave hides ano
 
   expect verdict_on(three_flashes, flashes, 85_000) == :failed(:erratic)
 }
+
+test "glints that stand in for a missing flash in the agreed cycles don't make up for the rest" {
+  var flashes = shine("0.5+(1)+0.5+(8)", 2000, 75_000)
+  for start in [5000, 25_000, 35_000] { flashes = with_extra(flashes, start, start + 500) }
+  report = judge(order_for(three_flashes), flashes, 75_000)
+  expect good_count(report.cycles) == 3 and report.verdict == :unclear(:mostly_hidden)
+}

@@ -93,3 +93,14 @@ proof fn slow_light_has_no_good_cycle(
   prove rotated(order.listed, turn).sum(beat => beat.flash + beat.eclipse)
     == order.listed.sum(beat => beat.flash + beat.eclipse)
 }
+
+proof fn sightings_stand_for_flashes(found: Survey, flashes: [Flash], duration: Int, timing: Int) {
+  require are_sighted(found.sightings, found.slots, flashes, duration, timing)
+
+  claim every flash in 0..found.pattern.size {
+    if swell.times_missed(found.sightings, flash, found.pattern.size)
+        <= swell.times_whole(found.sightings, flash, found.pattern.size) {
+      is_seen_half_the_time(flash, found, flashes, duration, timing)
+    }
+  }
+}
