@@ -151,3 +151,24 @@ test "so has any other light of round lengths, at 50 samples a second or more" (
   expect_own_pattern(report, light, asked.sample_time())
   expect verdict_line(report).starts_with("verdict fail ")
 }
+
+// The light repeats a few steps of any size, which are now and then cut short. The tolerances run
+// from the finest that's accepted to a whole day.
+test "any samples get a report, under any check" (seed: u64, rate: Rate) {
+  var rng = random.new(seed)
+  timing = [2000.ceil_div(rate), 200, 3000, rhythm.max_time][rng.below(4)]
+  asked = accepted_order(["0.3+(0.3)", "0.3+(0.3)+0.3+(9)"][rng.below(2)], timing, rate) else return
+  steps = List.filled_by(rng.between(2, 8), _ => (rng.below(4) * 250, rng.between(1, 30)))
+
+  var recording = Recording(asked)
+  for turn in 0..rng.below(200) {
+    (brightness, count) = steps[turn % steps.size]
+    for _ in 0..(if rng.chance(0.1) { rng.below(count) } else { count }) {
+      _ = recording.add(brightness + rng.below(60))
+    }
+  }
+
+  outcome = verdict.judge(asked, recording.flashes, recording.duration())
+  expect outcome.cycles.map(cycle => cycle.start).is_sorted()
+  expect verdict_line(reply.report(outcome, asked)).starts_with("verdict ")
+}

@@ -11,8 +11,11 @@ pub fn ready(order: Order) -> Text { "ready {describe(order.listed)}" }
 
 pub fn flash(seen: Flash) -> Text { "flash {seconds(seen.start)} {seconds(seen.length())}" }
 
-// The verdict is always the last line.
 pub fn report(outcome: Report, order: Order) -> List<Text> {
+  // The verdict is always the last line, and only a pass is called a pass.
+  claim result.last() is some(line)
+    and line.starts_with("verdict pass ") == (outcome.verdict is :passed)
+
   var lines = outcome.cycles.filter_map(cycle => cycle_line(cycle))
   if outcome.pattern is some(pattern) {
     lines.push("measured {notation(pattern.measured)} period {seconds(period(pattern.measured))}")

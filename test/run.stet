@@ -57,6 +57,21 @@ fn record_the_most_flashes_of_a_stumbling_light(port: net.Port) {
   expect_line(replies, "pattern one flash every second")
 }
 
+// Two quick rhythms that are nearly always hidden make surveys and a report with the most cycles,
+// which take the most memory.
+fn record_the_most_cycles(port: net.Port) {
+  var rng = random.new(1), samples = ""
+  for _ in 0..2000 {
+    flash = if rng.chance(0.5) { 2 } else { 6 }
+    samples.add(beat(flash, 9 - flash).repeat(5) + beat(0, 9 * rng.between(30, 62)))
+  }
+
+  replies = check(port, "0.3+(0.6)", samples)
+  if replies.count(line => line.starts_with("cycle ")) < 95_000 { panic("too few cycles") }
+  expect_line(replies, "full ")
+  expect_line(replies, "verdict unclear ")
+}
+
 fn record_many_lights_at_once(port: net.Port) {
   _ = tasks.map_index(50, crew => {
     replies = check(port, "1+(9)", beat(10, 90 + 10 * crew).repeat(6))
@@ -76,6 +91,7 @@ fn main() {
   record_for_a_whole_day(port)
   record_the_most_flashes_of_the_longest_rhythm(port)
   record_the_most_flashes_of_a_stumbling_light(port)
+  record_the_most_cycles(port)
   record_many_lights_at_once(port)
 
   if exec.stop(server, :term, 10s) is not :exited(0) { panic("the server didn't stop cleanly") }
