@@ -58,7 +58,7 @@ At 24 hours or 10,000 flashes, the server sends a line that begins with `full`, 
 The proofs start from the flashes that were measured, whatever those are, and end at the report's last line.
 
 - **What a pass takes.** The agreed number of cycles have every flash, every eclipse and their period within tolerance of the listed rhythm. No two of them overlap. At most one in ten of the good and faulty cycles is faulty.
-- **A missing flash.** A light that never shows the listed number of flashes within one listed period doesn't pass, however wide the tolerances are. Glints that make up the count don't change that, unless the agreed number of them are as long as a listed flash, to within tolerance. However many there are, each flash has to be seen whole where it's expected at least half of the time.
+- **A missing flash.** A light that never shows the listed number of flashes within one listed period doesn't pass, however wide the tolerances are. That covers a light that keeps the listed period and lacks a flash. Glints that make up the count don't change that, unless the agreed number of them are as long as a listed flash, to within tolerance. However many there are, each flash has to be seen whole where it's expected at least half of the time.
 - **An extra flash or a long one.** If the pattern has the listed number of flashes, which a pass needs, then each measured flash is within twice the timing tolerance of where one is expected, and no longer than the listed one and its tolerance. If it isn't, the cycle that it ends in is faulty. That includes the cycles that a wave hid or the recording cut short, and pieces that are only too long together.
 - **Where the recording starts.** A rhythm has the same words, and is written the same way, from whichever of its flashes it was found. If it was measured within a sample of the listed one, the listed one is chosen for the words. The rhythm that's chosen is never more than a sample from what was measured.
 - **The last line** of a report begins with `verdict pass` for a pass, and for nothing else.

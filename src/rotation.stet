@@ -28,6 +28,8 @@ pub fn first_turn(beats: Rhythm) -> Size {
   var best: Size = 0
   for turn in 0..beats.size {
     invariant best < beats.size
+
+    // No turn so far is preferred to the best one, which is what the step below carries forward.
     invariant every earlier in 0..turn {
       not is_preferred(rotated(beats, earlier), rotated(beats, best))
     }

@@ -282,8 +282,6 @@ fn Grid.place(edit self, flashes: [Flash]) -> List<Piece?> {
   var pieces = List<Piece?>(), at: Size = 0, first_start: Time = max_time
   for number, flash in flashes {
     invariant pieces.size == number and pieces_are_in_order(pieces)
-    invariant are_placed(pieces, @slots, flashes, @slack)
-    invariant strays_are_blamed(pieces, @cycles, flashes)
     invariant every earlier, placed in pieces {
       if placed is some(piece) {
         piece.slot < at or (piece.slot == at and first_start <= flashes[earlier].start)
@@ -325,7 +323,6 @@ fn Grid.sightings(self, pieces: [Piece?], flashes: [Flash], duration: Time) -> L
   })
 
   for number, placed in pieces {
-    invariant are_sighted(sightings, @slots, flashes, duration, @slack)
     invariant every at, sighting in sightings {
       if sighting is :whole(flash) {
         flash < number and pieces[flash] is some(piece) and piece.slot == at

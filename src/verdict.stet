@@ -84,7 +84,7 @@ pub fn judge(order: Order, flashes: [Flash], duration: Time) -> Report {
   listed = rotated(order.listed, turn)
   cycles = grading.grade_cycles(found, flashes, listed, order)
 
-  // Without this lemma, the search for a proof takes ten times as long.
+  // The prover is slow to find this by itself.
   proof slow_light_has_no_good_cycle(cycles, flashes, order, turn)
 
   proof sightings_stand_for_flashes(found, flashes, duration, order.tolerance.timing)

@@ -15,27 +15,9 @@ proof fn glints_limit_good_cycles(
 
   prove every at in 0..cycles.size {
     if cycles[at].grade is :good(first) { looks_like_every_flash(flashes, first, order) }
-  } by {
-    if cycles[at].grade is :good(first) { good_cycle_has_every_flash(flashes, first, order, turn) }
   }
 
   each_good_cycle_takes_a_glint(cycles, order.listed.size, glints, flashes.size)
-}
-
-proof fn good_cycle_has_every_flash(flashes: [Flash], first: Int, order: Order, turn: Size) {
-  require turn < order.listed.size
-  require grading.is_in_tolerance(flashes, first, rotated(order.listed, turn), order.tolerance)
-  require come_in_one_period(flashes, first, rotated(order.listed, turn))
-
-  claim looks_like_every_flash(flashes, first, order)
-
-  turned = rotated(order.listed, turn)
-  prove period(turned) == period(order.listed)
-  prove every at in first..first + order.listed.size {
-    order.listed.has(turned[at - first])
-      and (flashes[at].end - flashes[at].start - turned[at - first].flash).abs()
-        <= order.tolerance.timing
-  }
 }
 
 // Good cycles don't overlap, so those that end by `limit` each take a different glint before it.
@@ -61,19 +43,9 @@ proof fn each_good_cycle_takes_a_glint(
     rest = cycles[..cycles.size - 1]
     if last.grade is :good(first) {
       each_good_cycle_takes_a_glint(rest, size, glints, first)
-      more_glints_come_before(glints, first, limit)
     } else {
       each_good_cycle_takes_a_glint(rest, size, glints, limit)
     }
-  }
-}
-
-proof fn more_glints_come_before(glints: [Int], low: Int, high: Int) {
-  require low <= high
-
-  claim glints.count(glint => glint < low) <= glints.count(glint => glint < high)
-  claim if any glint in glints { low <= glint < high } {
-    glints.count(glint => glint < low) < glints.count(glint => glint < high)
   }
 }
 
@@ -89,9 +61,6 @@ proof fn slow_light_has_no_good_cycle(
   claim if is_always_short_of_flashes(flashes, order) {
     cycles.count(cycle => cycle.grade is :good(_)) == 0
   }
-
-  prove rotated(order.listed, turn).sum(beat => beat.flash + beat.eclipse)
-    == order.listed.sum(beat => beat.flash + beat.eclipse)
 }
 
 proof fn sightings_stand_for_flashes(found: Survey, flashes: [Flash], duration: Int, timing: Int) {
