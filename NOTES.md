@@ -5,7 +5,7 @@
 - **May a light pass if some complete cycles were out of tolerance?** The spec only says what a pass needs. Here one in ten may be, so that a glint doesn't spoil a long recording, and a short one has to be faultless.
 - **How much may be blamed on waves?** The spec only rules out a flash that's missing from every cycle. Here each flash has to be seen whole at least half of the time, or the verdict is `unclear`.
 - **What if a flash is missing from exactly every third cycle, or every tenth?** That may be a very regular swell, or a light with a longer rhythm, such as nine quick flashes and a pause where continuous ones are listed. The samples are the same, so such a light doesn't pass.
-- **How exactly is the pattern "the same" from every start?** Each length is measured up to a sample off, and two lights that differ by less can give the same samples, so no wording is steady for every light. Here it's steady for a light that shines as listed, and at 50 samples a second or more, for any light whose lengths are multiples of 0.05 s. Another light that's within a sample of a threshold may get either wording. One that isn't as listed, and repeats a shorter rhythm to within about twice the timing tolerance, may be found as either rhythm.
+- **How exactly is the pattern "the same" from every start?** Each length is measured up to a sample off, and two lights that differ by less can give the same samples, so no wording is steady for every light. Here it's steady for a light that shines as listed, and at 50 samples a second or more, for any light whose lengths are multiples of 0.05 s. Another light that's within a few samples of a threshold may get either wording, or be written from either of two flashes. One that isn't as listed, and repeats a shorter rhythm to within about twice the timing tolerance, may be found as either rhythm.
 
 ## Rules that must always hold
 
