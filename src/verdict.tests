@@ -229,3 +229,9 @@ test "glints that stand in for a missing flash in the agreed cycles don't make u
   report = judge(order_for(three_flashes), flashes, 75_000)
   expect good_count(report.cycles) == 3 and report.verdict == :unclear(:mostly_hidden)
 }
+
+test "a lamp that sticks on for eight periods isn't hidden by a wave, and doesn't pass" {
+  flashes = behind_wave(shine(three_flashes, 2000, 225_000), 62_000, 142_500)
+  expect verdict_on(three_flashes, with_extra(flashes, 62_000, 142_500), 225_000)
+    == :failed(:erratic)
+}
