@@ -70,8 +70,9 @@ pub spec fn are_honest(
   }
 }
 
-// Whether each flash is light that the listed rhythm has a place for, or else ends in a faulty
-// cycle.
+// Whether each flash is light that the listed rhythm has a place for, or else every cycle that it
+// shines in is faulty. It may begin up to twice the tolerance early without counting against the
+// cycle before.
 pub spec fn excuse_no_extra_light(
   cycles: [GradedCycle],
   flashes: [Flash],
@@ -80,11 +81,20 @@ pub spec fn excuse_no_extra_light(
   timing: Int,
 ) -> Bool {
   every number in 0..flashes.size {
-    is_listed_light(flashes, number, found, listed, timing) or any at in 0..cycles.size {
-      cycles[at].grade is :faulty
-        and (at == 0 or cycles[at].start < flashes[number].end)
-        and (at == cycles.size - 1 or flashes[number].end <= cycles[at + 1].start)
-    }
+    is_listed_light(flashes, number, found, listed, timing)
+      or are_faulty_throughout(cycles, flashes[number].start + 2 * timing, flashes[number].end)
+  }
+}
+
+// Whether there's an unbroken row of faulty cycles that begins by `from` and lasts until `to`.
+pub spec fn are_faulty_throughout(cycles: [GradedCycle], from: Int, to: Int) -> Bool {
+  any last in 0..cycles.size {
+    (last == 0 or cycles[last].start < to)
+      and (last == cycles.size - 1 or to <= cycles[last + 1].start)
+      and any first in 0..=last {
+        (first == 0 or cycles[first].start <= from)
+          and every at in first..=last { cycles[at].grade is :faulty }
+      }
   }
 }
 
