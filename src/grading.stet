@@ -3,7 +3,7 @@ import ./detector { Flash }
 import ./order { Order, Tolerance }
 import ./rhythm { Length, Rhythm, period }
 import ./rotation { rotated }
-import ./survey { Survey, accounts_for, cycle_of }
+import ./survey { Piece, Survey, accounts_for }
 
 pub type Difference =
   | flash_count(found: Size, listed: Size)
@@ -199,38 +199,64 @@ pub fn grade_cycles(
   }
 
   if found.pattern.size == listed.size {
-    blame_long_flashes(edit graded, found, flashes, listed, order.tolerance.timing)
+    blame_extra_light(edit graded, found, flashes, listed, order.tolerance.timing)
   }
 
   graded
 }
 
 // The survey only held each flash to the pattern's, which may itself be longer than the listed one.
-fn blame_long_flashes(
+// And it only blamed the cycle that a flash ends in, though a lamp may stick on for many.
+fn blame_extra_light(
   edit graded: List<GradedCycle>,
   found: Survey,
   flashes: [Flash],
   listed: Rhythm,
   timing: Length,
 ) {
-  require found.pieces.size == flashes.size, graded.size == found.cycles.size > 0
+  require found.pieces.size == flashes.size, graded.size > 0
 
-  claim graded.size == (old graded).size and every at, cycle in graded {
-    cycle.start == (old graded)[at].start
-      and (cycle.grade == (old graded)[at].grade or cycle.grade is :faulty)
-  }
-
+  claim only_gains_faults(old graded, graded)
   claim every number, placed in found.pieces {
-    if placed is some(piece) and piece.lit > listed[piece.slot % listed.size].flash + timing {
-      graded[cycle_of(flashes[number], found.cycles)].grade is :faulty
+    if is_extra(placed, listed, timing) {
+      are_faulty_throughout(graded, flashes[number].start + 2 * timing, flashes[number].end)
     }
   }
 
   for number, placed in found.pieces {
-    piece = placed else continue
-    if piece.lit > listed[piece.slot % listed.size].flash + timing {
-      graded[cycle_of(flashes[number], found.cycles)].grade = :faulty
+    if is_extra(placed, listed, timing) {
+      blame_throughout(edit graded, flashes[number].start + 2 * timing, flashes[number].end)
     }
+  }
+}
+
+fn is_extra(placed: Piece?, listed: Rhythm, timing: Length) -> Bool {
+  piece = placed else return true
+  piece.lit > listed[piece.slot % listed.size].flash + timing
+}
+
+fn blame_throughout(edit graded: List<GradedCycle>, from: Int, to: Int) {
+  require graded.size > 0
+
+  claim only_gains_faults(old graded, graded) and are_faulty_throughout(graded, from, to)
+
+  last = graded[1..].partition_point(cycle => cycle.start < to)
+  first = graded[1..last + 1].partition_point(cycle => cycle.start <= from)
+  for at in first..last + 1 {
+    invariant every done in first..at { graded[done].grade is :faulty }
+
+    graded[at].grade = :faulty
+  }
+
+  prove last == 0 or graded[last].start < to
+  prove last == graded.size - 1 or to <= graded[last + 1].start
+  prove first == 0 or graded[first].start <= from
+  prove every at in first..=last { graded[at].grade is :faulty }
+}
+
+spec fn only_gains_faults(before: [GradedCycle], after: [GradedCycle]) -> Bool {
+  after.size == before.size and every at, cycle in after {
+    cycle.start == before[at].start and (cycle.grade == before[at].grade or cycle.grade is :faulty)
   }
 }
 

@@ -94,3 +94,9 @@ test "a slow light is good while one listed period still holds all of its flashe
   (light, grade) = each(("1.3+(1.3)+2.399+(1)", Grade.good(0)), ("1.3+(1.3)+2.4+(1)", Grade.faulty))
   expect grade_complete(shine(light, 1000, 9000), 0, rhythm_of(light), order.listed, order) == grade
 }
+
+test "a long flash is a fault of each cycle that it shines in, unless it's only a little early" {
+  (start, end, expected) =
+    each((15_000, 32_500, "gfffg"), (21_800, 22_500, "ghfgg"), (21_799, 22_500, "gffgg"))
+  expect grades(with_extra(behind_wave(calm(), start, end), start, end)) == expected
+}

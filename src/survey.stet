@@ -143,7 +143,7 @@ spec fn are_in_order(sightings: [Sighting]) -> Bool {
 }
 
 // Returns the cycle that a flash ends in.
-pub fn cycle_of(flash: Flash, cycles: [Cycle]) -> Size {
+fn cycle_of(flash: Flash, cycles: [Cycle]) -> Size {
   require not cycles.is_empty()
   claim ends_in(flash, cycles, result)
 
