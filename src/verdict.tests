@@ -235,3 +235,14 @@ test "a lamp that sticks on for eight periods isn't hidden by a wave, and doesn'
   expect verdict_on(three_flashes, with_extra(flashes, 62_000, 142_500), 225_000)
     == :failed(:erratic)
 }
+
+test "flashes at both ends of the tolerance are all good" {
+  longer = [3, 7, 8, 14, 19, 22, 27]
+  flashes = List.filled_by(30, at => Flash {
+    start: 2000 + 5000 * at,
+    end: 2000 + 5000 * at + if longer.has(at) { 580 } else { 420 },
+  })
+
+  report = judge(order_for("0.5+(4.5)"), flashes, 150_000)
+  expect report.verdict == :passed and good_count(report.cycles) == 29
+}
