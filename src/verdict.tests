@@ -246,3 +246,33 @@ test "flashes at both ends of the tolerance are all good" {
   report = judge(order_for("0.5+(4.5)"), flashes, 150_000)
   expect report.verdict == :passed and good_count(report.cycles) == 29
 }
+
+// Each length is usually near one end of its tolerance, and now and then anywhere within it.
+test "in calm water, every cycle that's within tolerance is good, however they vary" (seed: u64) {
+  var rng = random.new(seed)
+  light = each(lights)
+  listed = rhythm_of(light)
+  var order = order_for(light)
+  order.tolerance.period = 200 * listed.size
+
+  usual = List.filled_by(2 * listed.size, _ => rng.between(-100, 100))
+  cycles = rng.between(3, 12)
+  var flashes = List<Flash>(), time = 200
+  for at in 0..=cycles * listed.size {
+    turn = at % listed.size
+    (flash_error, eclipse_error) = if rng.chance(0.3) {
+      (rng.between(-100, 100), rng.between(-100, 100))
+    } else {
+      (usual[2 * turn], usual[2 * turn + 1])
+    }
+
+    // The last flash only closes a cycle, and is of the listed length.
+    end = time + listed[turn].flash + if at < cycles * listed.size { flash_error } else { 0 }
+    flashes.push(Flash { start: time, end })
+    time = end + listed[turn].eclipse + eclipse_error
+  }
+
+  report = judge(order, flashes, flashes[flashes.size - 1].end + 100)
+  expect report.verdict == :passed
+  expect good_count(report.cycles) >= cycles - 1 and faulty_count(report.cycles) == 0
+}
