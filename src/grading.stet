@@ -119,25 +119,6 @@ pub spec fn is_listed_light(
     }
 }
 
-// Returns which flash of the listed rhythm lines up best with the pattern's first.
-pub fn best_turn(pattern: Rhythm, listed: Rhythm) -> Size {
-  claim result < listed.size
-
-  if pattern.size != listed.size { return 0 }
-  errors = List.filled_by(listed.size, turn => worst_error(pattern, rotated(listed, turn)))
-  errors.find_min_by(error => error) else panic("a rhythm has a beat")
-}
-
-fn worst_error(pattern: Rhythm, listed: Rhythm) -> Int {
-  var worst = 0
-  for at, beat in pattern {
-    worst = max(worst, (beat.flash - listed[at].flash).abs())
-    worst = max(worst, (beat.eclipse - listed[at].eclipse).abs())
-  }
-
-  worst
-}
-
 // Returns the plainest way in which the pattern is out of tolerance, if it is.
 pub fn difference(pattern: Rhythm, listed: Rhythm, tolerance: Tolerance) -> Difference? {
   if pattern.size != listed.size { return :flash_count(pattern.size, listed.size) }

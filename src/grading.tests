@@ -3,7 +3,7 @@ import ./helpers { behind_wave, order_for, rhythm_of, shine, three_flashes, with
 const tolerance = Tolerance { timing: 100, period: 200 }
 
 fn compare(found: Str, listed: Str) -> Difference? {
-  turn = best_turn(rhythm_of(found), rhythm_of(listed))
+  turn = rotation.best_turn(rhythm_of(found), rhythm_of(listed))
   difference(rhythm_of(found), rotated(rhythm_of(listed), turn), tolerance)
 }
 
@@ -22,8 +22,7 @@ test "a tolerance includes its limit" {
 // Returns the first letter of each cycle's grade, with the period's tolerance at 50 ms.
 fn grades(flashes: [Flash], pattern: Str = three_flashes) -> Text {
   order = Order { ..order_for(three_flashes), tolerance: Tolerance { timing: 100, period: 50 } }
-  found = survey.survey(flashes, 55_000, rhythm_of(pattern), order.tolerance.timing)
-    else panic("no survey")
+  found = survey.survey(flashes, 55_000, rhythm_of(pattern), order) else panic("no survey")
   letters: List<Text> = grade_cycles(found, flashes, order.listed, order)
     .filter_map(cycle => match cycle.grade {
       :good(_) => "g"

@@ -1,11 +1,12 @@
-// Finds the pattern that a recording repeats, without looking at the listed rhythm.
+// Finds the pattern that a recording repeats, which needn't be the listed rhythm.
 //
 // Any run of beats that recurs is a candidate. Three flashes and a pause could also be a steady
 // beat that waves keep hiding, so the winner is the candidate that leaves the least to chance.
 import ./detector { Flash, Time }
+import ./order { Order }
 import ./rhythm { Beat, Length, Rhythm, max_beats, repeats_itself }
 import ./rotation { canonical }
-import ./survey { Survey, accounts_for, are_sighted, beats_of, find_runs, survey }
+import ./survey { Gauge, Survey, accounts_for, are_sighted, beats_of, find_runs, survey }
 
 // These bound the search in a long recording. For each number of beats, runs from `max_starts`
 // places are looked for in the `lookahead` beats that follow, and the commonest few are surveyed.
@@ -21,39 +22,48 @@ const bits_per_oddity = 8.0
 // At 3 or more, a longer pattern can win just by taking in a few of those.
 const bits_per_misfit = 2.0
 
-// Returns none if no pattern is seen twice. Lengths that are within `slack` count as the same.
-pub fn find(flashes: [Flash], duration: Time, slack: Length) -> Survey? {
+// Returns none if no pattern is seen twice. Lengths that are within the timing tolerance count as
+// the same.
+pub fn find(flashes: [Flash], duration: Time, order: Order) -> Survey? {
   claim if result is some(found) {
-    accounts_for(found, flashes, slack)
-      and are_sighted(found.sightings, found.slots, flashes, duration, slack)
+    accounts_for(found, flashes, order.tolerance.timing)
+      and are_sighted(found.sightings, found.slots, flashes, duration, order.tolerance.timing)
   }
 
   beats = beats_of(flashes)
   var best: Survey? = none, least = F64.infinity()
-  for size in 1..=min(max_beats, beats.size / 2) {
-    for run in commonest_runs(beats, size, slack) {
-      found = refined_survey(flashes, duration, run, slack) else continue
-      bits = surprise(found, misfits(beats, found, slack))
-      if bits < least {
-        least = bits
-        best = found
-      }
+  for run in candidates(beats, order) {
+    found = refined_survey(flashes, duration, run, order) else continue
+    bits = surprise(found, misfits(beats, found, order))
+    if bits < least {
+      least = bits
+      best = found
     }
   }
 
   best
 }
 
+// The listed rhythm is one of them, since cycles that are each within tolerance of it needn't be
+// like each other.
+fn candidates(beats: [Beat], order: Order) -> List<Rhythm> {
+  var runs = List<Rhythm>()
+  for size in 1..=min(max_beats, beats.size / 2) { runs.append(commonest_runs(beats, size, order)) }
+
+  runs.push(order.listed)
+  runs
+}
+
 // Returns a few different rhythms of `size` beats that recur.
-fn commonest_runs(beats: [Beat], size: Size, slack: Length) -> List<Rhythm> {
+fn commonest_runs(beats: [Beat], size: Size, order: Order) -> List<Rhythm> {
   places = beats.size - 2 * size + 1
   starts = min(places, max_starts)
   var recurring = List<(Rhythm, Size)>()
   for number in 0..starts {
     rest = beats[number * places / starts..]
     run: Rhythm = copy rest[..size]
-    if repeats_itself(run, slack) { continue }
-    count = find_runs(rest.first_items(lookahead), run, slack).size
+    if repeats_itself(run, order.tolerance.timing) { continue }
+    count = find_runs(rest.first_items(lookahead), Gauge(run, order)).size
     if count >= 2 { recurring.push((run, count)) }
   }
 
@@ -61,33 +71,33 @@ fn commonest_runs(beats: [Beat], size: Size, slack: Length) -> List<Rhythm> {
   var chosen = List<Rhythm>()
   for (run, _) in recurring {
     if chosen.size == candidates_per_size { break }
-    if not chosen.any(other => is_same_rhythm(run, other, slack)) { chosen.push(run) }
+    if not chosen.any(other => is_same_rhythm(run, other, order)) { chosen.push(run) }
   }
 
   chosen
 }
 
-fn is_same_rhythm(run: Rhythm, other: Rhythm, slack: Length) -> Bool {
-  not find_runs(other + other, run, slack).is_empty()
+fn is_same_rhythm(run: Rhythm, other: Rhythm, order: Order) -> Bool {
+  not find_runs(other + other, Gauge(run, order)).is_empty()
 }
 
 // Surveys the recording by one run, and then by the average of the complete cycles that were found,
 // until that settles. So the pattern isn't left with the marks of a wave that clipped the run.
-fn refined_survey(flashes: [Flash], duration: Time, run: Rhythm, slack: Length) -> Survey? {
+fn refined_survey(flashes: [Flash], duration: Time, run: Rhythm, order: Order) -> Survey? {
   claim if result is some(found) {
-    accounts_for(found, flashes, slack)
-      and are_sighted(found.sightings, found.slots, flashes, duration, slack)
+    accounts_for(found, flashes, order.tolerance.timing)
+      and are_sighted(found.sightings, found.slots, flashes, duration, order.tolerance.timing)
   }
 
   beats = beats_of(flashes)
-  var found = try survey(flashes, duration, canonical(run), slack)
+  var found = try survey(flashes, duration, canonical(run), order)
   for _ in 0..max_refinements {
     pattern = canonical(try average(beats, found))
     if pattern == found.pattern { break }
-    found = try survey(flashes, duration, pattern, slack)
+    found = try survey(flashes, duration, pattern, order)
   }
 
-  if repeats_itself(found.pattern, slack) { none } else { found }
+  if repeats_itself(found.pattern, order.tolerance.timing) { none } else { found }
 }
 
 fn average(beats: [Beat], found: Survey) -> Rhythm? {
@@ -124,13 +134,14 @@ fn surprise(found: Survey, misfit_count: Size) -> F64 {
 // Counts the beats that were seen from one whole flash to the next, and aren't like the pattern's.
 // A flash may be well off its slot and still be whole, so without these a steady beat could explain
 // an uneven rhythm at no cost.
-fn misfits(beats: [Beat], found: Survey, slack: Length) -> Size {
+fn misfits(beats: [Beat], found: Survey, order: Order) -> Size {
+  gauge = Gauge(found.pattern, order)
   var count: Size = 0
   for at in 1..found.sightings.size {
     :whole(first) = found.sightings[at - 1] else continue
     :whole(next) = found.sightings[at] else continue
-    expected = found.pattern[(at - 1) % found.pattern.size]
-    if next != first + 1 or not beats[first].is_like(expected, slack) { count += 1 }
+    is_in_step = next == first + 1 and gauge.admits(beats[first], (at - 1) % found.pattern.size)
+    if not is_in_step { count += 1 }
   }
 
   count

@@ -1,10 +1,18 @@
-import ./helpers { behind_wave, in_swell, lights, rhythm_of, shine, three_flashes, with_extra }
+import ./helpers {
+  behind_wave, in_swell, lights, order_for, rhythm_of, shine, three_flashes, with_extra,
+}
 import ./rhythm { notation, period }
 
-const slack = 100
+// None of these lights is the listed one, so the search gets no help from it.
+fn unrelated() -> Order { order_for("9+(90)") }
+
+fn is_within_20_ms(pattern: Rhythm, light: Str) -> Bool {
+  real = rhythm_of(light)
+  pattern.size == real.size and rotation.worst_error(pattern, real) <= 20
+}
 
 fn pattern_in(flashes: [Flash], duration: Time) -> Text {
-  notation((find(flashes, duration, slack) else return "none").pattern)
+  notation((find(flashes, duration, unrelated()) else return "none").pattern)
 }
 
 test "the pattern is the same wherever in the cycle the recording starts" {
@@ -22,9 +30,8 @@ test "the pattern is found through a swell" {
   light = each(lights)
   seed = each(0..8)
   flashes = in_swell(shine(light, -1234 * seed, 240_000), 240_000, u64(seed))
-  found = find(flashes, 240_000, slack) else panic("no pattern")
-  expect found.pattern.size == rhythm_of(light).size
-  expect find_runs(found.pattern, rhythm_of(light), 20) == [0]
+  found = find(flashes, 240_000, unrelated()) else panic("no pattern")
+  expect is_within_20_ms(found.pattern, light)
 }
 
 test "the longest rhythm is found, though only one beat in it differs" {
@@ -57,6 +64,6 @@ test "a clipped run isn't taken for a longer pattern" {
 test "two cycles that waves clipped alike don't set the pattern for the rest" {
   var flashes = shine(three_flashes, 2000, 125_000)
   flashes = behind_wave(behind_wave(flashes, 23_940, 25_120), 83_950, 85_080)
-  found = find(flashes, 125_000, slack) else panic("no pattern")
-  expect find_runs(found.pattern, rhythm_of(three_flashes), 20) == [0]
+  found = find(flashes, 125_000, unrelated()) else panic("no pattern")
+  expect is_within_20_ms(found.pattern, three_flashes)
 }

@@ -111,3 +111,22 @@ spec fn is_consistent(a: Rhythm, b: Rhythm, c: Rhythm) -> Bool {
 }
 
 proof fn preference_is_an_order(a: Rhythm, b: Rhythm, c: Rhythm) { claim is_consistent(a, b, c) }
+
+// Returns which flash of the listed rhythm lines up best with the pattern's first.
+pub fn best_turn(pattern: Rhythm, listed: Rhythm) -> Size {
+  claim result < listed.size
+
+  if pattern.size != listed.size { return 0 }
+  errors = List.filled_by(listed.size, turn => worst_error(pattern, rotated(listed, turn)))
+  errors.find_min_by(error => error) else panic("a rhythm has a beat")
+}
+
+pub fn worst_error(pattern: Rhythm, listed: Rhythm) -> Int {
+  var worst = 0
+  for at, beat in pattern {
+    worst = max(worst, (beat.flash - listed[at].flash).abs())
+    worst = max(worst, (beat.eclipse - listed[at].eclipse).abs())
+  }
+
+  worst
+}

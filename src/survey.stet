@@ -5,7 +5,9 @@
 // pattern expects one. Every run fixes the timing afresh, so errors don't add up in a long
 // recording.
 import ./detector { Flash, Time, longest_step }
+import ./order { Order }
 import ./rhythm { Beat, Length, Rhythm, max_time, period }
+import ./rotation { best_turn, rotated, worst_error }
 
 // A pattern that expects more flashes than this is nearly all missing from any recording.
 const max_slots = 100_000
@@ -158,13 +160,38 @@ pub fn beats_of(flashes: [Flash]) -> List<Beat> {
   })
 }
 
+// What counts as a beat of a pattern. A light whose average is near one end of the tolerance may
+// have a cycle near the other. So if the pattern is within tolerance, a length may be like either
+// the pattern's or the listed one.
+pub type Gauge { pattern: Rhythm, listed: Rhythm, slack: Length } where pattern.size == listed.size
+
+pub fn Gauge.new(pattern: Rhythm, order: Order) -> Gauge {
+  slack = order.tolerance.timing
+  if pattern.size == order.listed.size {
+    listed = rotated(order.listed, best_turn(pattern, order.listed))
+    if worst_error(pattern, listed) <= slack { return Gauge { pattern, listed, slack } }
+  }
+
+  Gauge { pattern, listed: pattern, slack }
+}
+
+// Whether the beat could be the pattern's beat at this position.
+pub fn Gauge.admits(self, beat: Beat, at: Size) -> Bool {
+  @is_near(beat.flash, @pattern[at].flash, @listed[at].flash)
+    and @is_near(beat.eclipse, @pattern[at].eclipse, @listed[at].eclipse)
+}
+
+fn Gauge.is_near(self, length: Length, usual: Length, listed: Length) -> Bool {
+  min(usual, listed) - @slack <= length <= max(usual, listed) + @slack
+}
+
 // Returns where the beats run through the whole pattern. The runs don't overlap.
-pub fn find_runs(beats: [Beat], pattern: Rhythm, slack: Length) -> List<Size> {
+pub fn find_runs(beats: [Beat], gauge: Gauge) -> List<Size> {
   var runs = List<Size>(), at: Size = 0
-  while at + pattern.size <= beats.size {
-    if starts_with(beats[at..], pattern, slack) {
+  while at + gauge.pattern.size <= beats.size {
+    if begins_run(beats[at..], gauge) {
       runs.push(at)
-      at += pattern.size
+      at += gauge.pattern.size
     } else {
       at += 1
     }
@@ -173,25 +200,32 @@ pub fn find_runs(beats: [Beat], pattern: Rhythm, slack: Length) -> List<Size> {
   runs
 }
 
-fn starts_with(beats: [Beat], pattern: Rhythm, slack: Length) -> Bool {
-  for at, beat in pattern {
-    if not beats[at].is_like(beat, slack) { return false }
+fn begins_run(beats: [Beat], gauge: Gauge) -> Bool {
+  for at in 0..gauge.pattern.size {
+    if not gauge.admits(beats[at], at) { return false }
   }
 
   true
 }
 
 // Returns none unless the flashes run through the pattern at least twice.
-pub fn survey(flashes: [Flash], duration: Time, pattern: Rhythm, slack: Length) -> Survey? {
+pub fn survey(flashes: [Flash], duration: Time, pattern: Rhythm, order: Order) -> Survey? {
   claim if result is some(found) {
-    accounts_for(found, flashes, slack)
-      and are_sighted(found.sightings, found.slots, flashes, duration, slack)
+    accounts_for(found, flashes, order.tolerance.timing)
+      and are_sighted(found.sightings, found.slots, flashes, duration, order.tolerance.timing)
   }
 
-  runs = find_runs(beats_of(flashes), pattern, slack)
+  gauge = Gauge(pattern, order)
+  runs = find_runs(beats_of(flashes), gauge)
   if runs.size < 2 or duration / period(pattern) * pattern.size > max_slots { return none }
 
-  var grid = Grid { pattern, slack, wander: wander(flashes, runs, pattern) }
+  var grid = Grid {
+    pattern,
+    listed: gauge.listed,
+    slack: order.tolerance.timing,
+    wander: wander(flashes, runs, pattern),
+  }
+
   grid.lay_out(flashes, runs, duration)
   pieces = grid.place(flashes)
   sightings = grid.sightings(pieces, flashes, duration)
@@ -211,6 +245,7 @@ fn Slot.overhang(self, flash: Flash) -> Int { max(@start - flash.start, flash.en
 
 type Grid {
   pattern: Rhythm,
+  listed: Rhythm,  // as in Gauge
   slack: Length,
   wander: Int,
   slots: List<Slot> = [],
@@ -295,7 +330,8 @@ fn Grid.place(edit self, flashes: [Flash]) -> List<Piece?> {
 
     slot = @slots[at]
     lit_from = min(first_start, flash.start)
-    is_too_long = flash.end - lit_from > slot.end - slot.start + @slack
+    expected = max(slot.end - slot.start, @listed[at % @listed.size].flash)
+    is_too_long = flash.end - lit_from > expected + @slack
 
     // The slot was timed from another flash, which may itself be out by the slack.
     if is_too_long or slot.overhang(flash) > 2 * @slack {

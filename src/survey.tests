@@ -1,13 +1,12 @@
-import ./helpers { behind_wave, rhythm_of, shine, three_flashes, with_extra }
-
-const slack = 100
+import ./helpers { behind_wave, order_for, rhythm_of, shine, three_flashes, with_extra }
 
 // Cycles begin at 2 s, 12 s and so on. Five are whole, and the recording ends in the sixth.
 fn calm() -> List<Flash> { shine(three_flashes, 2000, 55_000) }
 
 // Returns the first letter of each cycle's kind, unless the recording cuts it short.
 fn kinds(flashes: [Flash]) -> Text {
-  found = survey(flashes, 55_000, rhythm_of(three_flashes), slack) else return "none"
+  found =
+    survey(flashes, 55_000, rhythm_of(three_flashes), order_for(three_flashes)) else return "none"
   letters: List<Text> = found.cycles.filter_map(cycle => match cycle.kind {
     :complete(_) => "c"
     :hidden => "h"
@@ -19,7 +18,12 @@ fn kinds(flashes: [Flash]) -> Text {
 }
 
 test "the cycles that the recording cuts short are neither complete nor hidden" {
-  found = survey(shine(three_flashes, -1000, 35_000), 35_000, rhythm_of(three_flashes), slack)
+  found = survey(
+    shine(three_flashes, -1000, 35_000),
+    35_000,
+    rhythm_of(three_flashes),
+    order_for(three_flashes),
+  )
   expect found?.cycles == [
     Cycle { start: 0, kind: :cut_short },
     Cycle { start: 9000, kind: :complete(2) },

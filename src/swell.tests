@@ -4,7 +4,7 @@ import ./helpers { order_for, quick_flashes, shine, three_flashes }
 fn hidden_in(light: Str, seconds: [Int]) -> Survey {
   flashes = shine(light, 100, 60_000).filter(flash => not seconds.has(flash.start / 1000))
   order = order_for(light)
-  survey.survey(flashes, 60_000, order.listed, order.tolerance.timing) else panic("no survey")
+  survey.survey(flashes, 60_000, order.listed, order) else panic("no survey")
 }
 
 test "each flash has to be seen at least half of the time" {

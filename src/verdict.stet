@@ -7,7 +7,7 @@ import ./nominal { Pattern }
 import ./order { Order }
 import ./pattern
 import ./rhythm { period }
-import ./rotation { rotated }
+import ./rotation { best_turn, rotated }
 import ./survey { Survey, are_sighted, is_filled, is_in_view }
 import ./swell
 
@@ -44,7 +44,7 @@ pub fn judge(order: Order, flashes: [Flash], duration: Time) -> Report {
 
   // Nor does it pass with another number of flashes, or with more than one cycle in ten faulty.
   claim if result.verdict is :passed {
-    pattern.find(flashes, duration, order.tolerance.timing) is some(seen)
+    pattern.find(flashes, duration, order) is some(seen)
       and seen.pattern.size == order.listed.size
       and 9 * result.cycles.count(cycle => cycle.grade is :faulty)
         <= result.cycles.count(cycle => cycle.grade is :good(_))
@@ -55,32 +55,31 @@ pub fn judge(order: Order, flashes: [Flash], duration: Time) -> Report {
   claim if is_always_short_of_flashes(flashes, order) { result.verdict is not :passed }
 
   // However many glints there are, a flash that's missing more often than not is never excused.
-  claim if result.verdict is :passed
-      and pattern.find(flashes, duration, order.tolerance.timing) is some(seen) {
+  claim if result.verdict is :passed and pattern.find(flashes, duration, order) is some(seen) {
     every flash in 0..order.listed.size {
       is_seen_half_the_time(flash, seen, flashes, duration, order.tolerance.timing)
     }
   }
 
   // A wave doesn't excuse an extra flash or a long one, whether or not its cycle is complete.
-  claim if pattern.find(flashes, duration, order.tolerance.timing) is some(seen)
+  claim if pattern.find(flashes, duration, order) is some(seen)
       and seen.pattern.size == order.listed.size {
     excuse_no_extra_light(
       result.cycles,
       flashes,
       seen,
-      rotated(order.listed, grading.best_turn(seen.pattern, order.listed)),
+      rotated(order.listed, best_turn(seen.pattern, order.listed)),
       order.tolerance.timing,
     )
   }
 
-  found = pattern.find(flashes, duration, order.tolerance.timing) else return Report {
+  found = pattern.find(flashes, duration, order) else return Report {
     pattern: none,
     cycles: [],
     verdict: without_pattern(order, flashes, duration),
   }
 
-  turn = grading.best_turn(found.pattern, order.listed)
+  turn = best_turn(found.pattern, order.listed)
   listed = rotated(order.listed, turn)
   cycles = grading.grade_cycles(found, flashes, listed, order)
 
