@@ -276,3 +276,18 @@ test "in calm water, every cycle that's within tolerance is good, however they v
   expect report.verdict == :passed
   expect good_count(report.cycles) >= cycles - 1 and faulty_count(report.cycles) == 0
 }
+
+test "a light that keeps bad time isn't excused by a wave over the middle of each bad cycle" {
+  var flashes = List<Flash>(), time = 2000
+  for at in 0..20 {
+    error = if at is 2 | 6 | 13 { 180 } else if at is 5 | 11 | 17 { -180 } else { 0 }
+    flashes.push(Flash { start: time, end: time + 500 })
+    flashes.push(Flash { start: time + 1500, end: time + if error == 0 { 2000 } else { 1850 } })
+    flashes.push(Flash { start: time + 3000, end: time + 3500 })
+    time += 10_000 + error
+  }
+
+  var order = order_for(three_flashes)
+  order.tolerance.timing = 200
+  expect judge(order, flashes, time).verdict == :failed(:erratic)
+}
