@@ -51,6 +51,27 @@ pub spec fn come_in_one_period(flashes: [Flash], first: Int, listed: Rhythm) -> 
       < listed.sum(beat => beat.flash + beat.eclipse)
 }
 
+// Whether each length of the cycle is within tolerance, or would be if the flashes at its own ends
+// were as long as usual. So no wave is blamed for too much light, or for an error elsewhere.
+spec fn could_be_grazed(
+  flashes: [Flash],
+  first: Int,
+  usual: Rhythm,
+  listed: Rhythm,
+  tolerance: Tolerance,
+) -> Bool {
+  lack = range_list(0, listed.size + 1)
+    .map(at => max(usual[at % usual.size].flash - flashes[first + at].length(), 0))
+  period_excess = flashes[first + listed.size].start - flashes[first].start - period(listed)
+  -tolerance.period - lack[0] <= period_excess <= tolerance.period + lack[listed.size]
+    and every at in 0..listed.size {
+      flash_excess = flashes[first + at].length() - listed[at].flash
+      eclipse_excess = flashes[first + at + 1].start - flashes[first + at].end - listed[at].eclipse
+      -tolerance.timing - lack[at] <= flash_excess <= tolerance.timing
+        and -tolerance.timing <= eclipse_excess <= tolerance.timing + lack[at] + lack[at + 1]
+    }
+}
+
 // Whether each good cycle really is within tolerance and has all of its flashes, and no two of them
 // share a flash.
 pub spec fn are_honest(
@@ -253,12 +274,8 @@ fn grade_complete(
       and come_in_one_period(flashes, first, listed))
   claim if result is :good(named) { named == first }
 
-  // No wave is blamed for too much light.
   claim if result is :hidden {
-    every at in 0..listed.size {
-      flashes[first + at].end - flashes[first + at].start
-        <= listed[at].flash + order.tolerance.timing
-    }
+    could_be_grazed(flashes, first, pattern, listed, order.tolerance)
   }
 
   cycle = flashes[first..first + listed.size + 1]
