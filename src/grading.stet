@@ -282,36 +282,36 @@ fn grade_complete(
 
   // Wide tolerances could otherwise let the next cycle's flash stand in for a missing one.
   if cycle[listed.size - 1].end - cycle[0].start >= period(listed) { return :faulty }
-  if fits(cycle, listed, order.tolerance, 0) { return :good(first) }
+  if fits(cycle, listed, order.tolerance, List.filled(cycle.size, 0)) { return :good(first) }
 
   // A wave that only grazes a flash leaves its cycle complete, but can tip it out of tolerance.
   lost = light_lost(cycle, pattern, order.sample_time())
   if fits(cycle, listed, order.tolerance, lost) { :hidden } else { :faulty }
 }
 
-// Whether the cycle would be within tolerance if it got back up to `lost` milliseconds of light.
-// That can excuse a short flash or a long eclipse, but never a long flash or a short eclipse.
-fn fits(cycle: [Flash], listed: Rhythm, tolerance: Tolerance, lost: Int) -> Bool {
-  require cycle.size == listed.size + 1
-  claim if lost == 0 { result == is_in_tolerance(cycle, 0, listed, tolerance) }
+// Whether the cycle would be within tolerance if each flash got back up to its `lost` milliseconds
+// of light. That can excuse a short flash or a long eclipse, but never the reverse.
+fn fits(cycle: [Flash], listed: Rhythm, tolerance: Tolerance, lost: [Int]) -> Bool {
+  require cycle.size == listed.size + 1, lost.size == cycle.size
+  claim if lost.all(time => time == 0) { result == is_in_tolerance(cycle, 0, listed, tolerance) }
 
   for at, beat in listed {
     flash_excess = cycle[at].length() - beat.flash
     eclipse_excess = cycle[at + 1].start - cycle[at].end - beat.eclipse
-    if not -tolerance.timing - lost <= flash_excess <= tolerance.timing { return false }
-    if not -tolerance.timing <= eclipse_excess <= tolerance.timing + lost { return false }
+    if not -tolerance.timing - lost[at] <= flash_excess <= tolerance.timing { return false }
+    if not -tolerance.timing <= eclipse_excess <= tolerance.timing + lost[at] + lost[at + 1] {
+      return false
+    }
   }
 
-  (cycle[listed.size].start - cycle[0].start - period(listed)).abs() <= tolerance.period + lost
+  period_excess = cycle[listed.size].start - cycle[0].start - period(listed)
+  -tolerance.period - lost[0] <= period_excess <= tolerance.period + lost[listed.size]
 }
 
-// How much shorter the flashes are than this light's usual ones, beyond what sampling explains.
-fn light_lost(cycle: [Flash], pattern: Rhythm, sample_time: Int) -> Int {
-  var lost = 0
-  for at, flash in cycle {
-    shortfall = pattern[at % pattern.size].flash - flash.length()
-    if shortfall > sample_time { lost += shortfall }
-  }
-
-  lost
+// How much shorter each flash is than this light's usual one, if sampling doesn't explain it.
+fn light_lost(cycle: [Flash], pattern: Rhythm, sample_time: Int) -> List<Int> {
+  List.filled_by(cycle.size, at => {
+    shortfall = pattern[at % pattern.size].flash - cycle[at].length()
+    if shortfall > sample_time { shortfall } else { 0 }
+  })
 }

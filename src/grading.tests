@@ -53,9 +53,9 @@ test "a flash that is late by as much, and has lost nothing, does" {
 test "lost light doesn't excuse a long flash or a short eclipse" {
   listed = rhythm_of("1+(4)")
   closing = Flash { start: 5000, end: 5100 }
-  expect fits([Flash { start: 0, end: 500 }, closing], listed, tolerance, 900)
-  expect not fits([Flash { start: 0, end: 1101 }, closing], listed, tolerance, 900)
-  expect not fits([Flash { start: 500, end: 1101 }, closing], listed, tolerance, 900)
+  expect fits([Flash { start: 0, end: 500 }, closing], listed, tolerance, [900, 900])
+  expect not fits([Flash { start: 0, end: 1101 }, closing], listed, tolerance, [900, 900])
+  expect not fits([Flash { start: 500, end: 1101 }, closing], listed, tolerance, [900, 900])
 }
 
 // Each of this light's flashes is 90 ms longer than listed, which is within tolerance.
@@ -83,7 +83,7 @@ test "the next cycle's flash doesn't stand in for a missing one, though it's wit
 
   // The listed light's first flash is missing, and each eclipse is 0.1 s from the one before it.
   flashes = shine("0.1+(0.3)+0.1+(0.4)+0.1+(0.5)+0.1+(0.5)", 1000, 5000)
-  expect fits(flashes[..6], order.listed, order.tolerance, 0)
+  expect fits(flashes[..6], order.listed, order.tolerance, [0; 6])
   expect grade_complete(flashes, 0, order.listed, order.listed, order) == :faulty
 }
 
