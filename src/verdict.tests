@@ -3,6 +3,7 @@ import ./helpers {
   behind_wave, in_swell, lights, nine_quick_flashes, order_for, quick_flashes, rhythm_of, shine,
   three_flashes, with_extra,
 }
+import ./order { Tolerance }
 import ./rhythm { Beat, Rhythm, notation }
 
 fn verdict_on(listed: Str, flashes: [Flash], duration: Time) -> Verdict {
@@ -290,4 +291,24 @@ test "a light that keeps bad time isn't excused by a wave over the middle of eac
   var order = order_for(three_flashes)
   order.tolerance.timing = 200
   expect judge(order, flashes, time).verdict == :failed(:erratic)
+}
+
+// A light of one flash, which loses this many milliseconds from the start of each in turn.
+fn grazed_by(light: Str, grazes: [Int]) -> List<Flash> {
+  var flashes = shine(light, 2000, 2000 + grazes.size * period(rhythm_of(light)))
+  for at, graze in grazes { flashes[at].start += graze }
+  flashes.filter(flash => flash.length() > 1)
+}
+
+test "waves that graze a perfect light don't make it fail" {
+  var order = order_for("2+(8)")
+  order.tolerance = Tolerance { timing: 200, period: 20 }
+
+  // The flash that closes each complete cycle is late, so the average period is too long.
+  flashes = grazed_by("2+(8)", [0, 0, 60, 1999, 0, 60, 1999, 1999, 0, 0, 1999, 0, 60])
+  expect judge(order, flashes, 130_000).verdict is not :failed(_)
+
+  // The deep grazes shorten the average flash, so that it's no longer than a lightly grazed one.
+  others = grazed_by("2+(8)", [0, 150, 0, 0, 40, 0, 150, 0, 0, 0, 40, 0, 150, 0, 0])
+  expect judge(order, others, 150_000).verdict == :passed
 }
