@@ -50,6 +50,11 @@ pub fn judge(order: Order, flashes: [Flash], duration: Time) -> Report {
         <= result.cycles.count(cycle => cycle.grade is :good(_))
   }
 
+  // Cycles that are set aside never fail a light, whatever they do to its average.
+  claim if result.verdict is :failed(_) and not flashes.is_empty() {
+    result.cycles.count(cycle => cycle.grade is :faulty) >= order.cycles
+  }
+
   // A light that's always a flash short takes too long to show as many as are listed. It never
   // passes.
   claim if is_always_short_of_flashes(flashes, order) { result.verdict is not :passed }

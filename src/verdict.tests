@@ -312,3 +312,29 @@ test "waves that graze a perfect light don't make it fail" {
   others = grazed_by("2+(8)", [0, 150, 0, 0, 40, 0, 150, 0, 0, 0, 40, 0, 150, 0, 0])
   expect judge(order, others, 150_000).verdict == :passed
 }
+
+// Under half of the cycles are grazed, each at either end of any of its flashes.
+test "no cycle of a perfect light is faulty, however waves graze it" (seed: u64) {
+  var rng = random.new(seed)
+  light = each(lights)
+  listed = rhythm_of(light)
+  var order = order_for(light)
+  order.tolerance = Tolerance { timing: rng.between(50, 150), period: rng.between(20, 100) }
+
+  cycles = rng.between(5, 20)
+  duration = 2000 + cycles * period(listed)
+  var flashes = shine(light, 2000, duration), numbers = List.filled_by(cycles, at => at)
+  rng.shuffle(edit numbers)
+  for cycle in numbers[..(cycles - 1) / 2] {
+    for edit flash in flashes[cycle * listed.size..(cycle + 1) * listed.size] {
+      graze = rng.below(order.tolerance.timing)
+      match rng.below(3) {
+        0 => flash.start += graze
+        1 => flash.end -= graze
+        else => {}
+      }
+    }
+  }
+
+  expect faulty_count(judge(order, flashes, duration).cycles) == 0
+}
