@@ -23,10 +23,11 @@
 - However wide the tolerances are, a cycle is faulty if its flashes take a whole listed period or more, from the start of the first to the end of the last.
 - The good cycles needn't be consecutive.
 - A flash that's longer than the listed one and its tolerance makes its cycle faulty, even if a wave hid others. So do pieces that together span that long.
+- A complete cycle that's out of tolerance is set aside if a wave could have grazed it: that is, if each wrong length would be right with the flashes at its own ends as long as they usually are. "Usually" means at least half of the times that they're seen whole.
 - Light within twice the timing tolerance of where a flash is expected is taken for a piece of that flash. Anywhere else it's an extra flash.
 - An extra or long flash makes every cycle that it shines in faulty, as when a lamp sticks on. If it only begins up to twice the timing tolerance before a cycle does, the cycle before isn't blamed.
 - A cycle that the recording cuts short isn't reported, unless it has a fault.
-- A light fails for its pattern only after the agreed number of complete cycles of that other pattern, with a clear view for one whole listed period. Until then the verdict is `unclear`.
+- A light fails for its pattern only after the agreed number of complete cycles of that other pattern, and as many faulty ones, with a clear view for one whole listed period. Until then the verdict is `unclear`.
 - A light with the listed pattern fails once the agreed number of its cycles are faulty, if that's more than one in ten.
 - A light that shows no flash at all fails once it has had time for the agreed cycles. That includes one that's stuck on.
 - If a recording ends with no flash for two periods and ten seconds, the light doesn't pass.

@@ -4,6 +4,7 @@ import ./order { Order, Tolerance }
 import ./rhythm { Length, Rhythm, period }
 import ./rotation { rotated }
 import ./survey { Piece, Survey, accounts_for }
+import ./swell
 
 pub type Difference =
   | flash_count(found: Size, listed: Size)
@@ -56,12 +57,12 @@ pub spec fn come_in_one_period(flashes: [Flash], first: Int, listed: Rhythm) -> 
 spec fn could_be_grazed(
   flashes: [Flash],
   first: Int,
-  usual: Rhythm,
+  usual: [Int],
   listed: Rhythm,
   tolerance: Tolerance,
 ) -> Bool {
   lack = range_list(0, listed.size + 1)
-    .map(at => max(usual[at % usual.size].flash - flashes[first + at].length(), 0))
+    .map(at => max(usual[at % usual.size] - flashes[first + at].length(), 0))
   period_excess = flashes[first + listed.size].start - flashes[first].start - period(listed)
   -tolerance.period - lack[0] <= period_excess <= tolerance.period + lack[listed.size]
     and every at in 0..listed.size {
@@ -175,6 +176,7 @@ pub fn grade_cycles(
     excuse_no_extra_light(result, flashes, found, listed, order.tolerance.timing)
   }
 
+  usual = swell.usual_lengths(found, flashes)
   var graded = List<GradedCycle>()
   for at, cycle in found.cycles {
     invariant graded.size == at
@@ -194,7 +196,7 @@ pub fn grade_cycles(
       :cut_short => :cut_short
       :irregular => :faulty
       :complete(_) if found.pattern.size != listed.size => :faulty
-      :complete(first) => grade_complete(flashes, first, found.pattern, listed, order)
+      :complete(first) => grade_complete(flashes, first, usual, listed, order)
     }
 
     graded.push(GradedCycle { start: cycle.start, grade })
@@ -265,7 +267,7 @@ spec fn only_gains_faults(before: [GradedCycle], after: [GradedCycle]) -> Bool {
 fn grade_complete(
   flashes: [Flash],
   first: Size,
-  pattern: Rhythm,
+  usual: [Int],
   listed: Rhythm,
   order: Order,
 ) -> Grade {
@@ -275,7 +277,7 @@ fn grade_complete(
   claim if result is :good(named) { named == first }
 
   claim if result is :hidden {
-    could_be_grazed(flashes, first, pattern, listed, order.tolerance)
+    could_be_grazed(flashes, first, usual, listed, order.tolerance)
   }
 
   cycle = flashes[first..first + listed.size + 1]
@@ -285,7 +287,7 @@ fn grade_complete(
   if fits(cycle, listed, order.tolerance, List.filled(cycle.size, 0)) { return :good(first) }
 
   // A wave that only grazes a flash leaves its cycle complete, but can tip it out of tolerance.
-  lost = light_lost(cycle, pattern, order.sample_time())
+  lost = light_lost(cycle, usual, order.sample_time())
   if fits(cycle, listed, order.tolerance, lost) { :hidden } else { :faulty }
 }
 
@@ -309,9 +311,9 @@ fn fits(cycle: [Flash], listed: Rhythm, tolerance: Tolerance, lost: [Int]) -> Bo
 }
 
 // How much shorter each flash is than this light's usual one, if sampling doesn't explain it.
-fn light_lost(cycle: [Flash], pattern: Rhythm, sample_time: Int) -> List<Int> {
+fn light_lost(cycle: [Flash], usual: [Int], sample_time: Int) -> List<Int> {
   List.filled_by(cycle.size, at => {
-    shortfall = pattern[at % pattern.size].flash - cycle[at].length()
+    shortfall = usual[at % usual.size] - cycle[at].length()
     if shortfall > sample_time { shortfall } else { 0 }
   })
 }

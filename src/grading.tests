@@ -84,14 +84,15 @@ test "the next cycle's flash doesn't stand in for a missing one, though it's wit
   // The listed light's first flash is missing, and each eclipse is 0.1 s from the one before it.
   flashes = shine("0.1+(0.3)+0.1+(0.4)+0.1+(0.5)+0.1+(0.5)", 1000, 5000)
   expect fits(flashes[..6], order.listed, order.tolerance, [0; 6])
-  expect grade_complete(flashes, 0, order.listed, order.listed, order) == :faulty
+  expect grade_complete(flashes, 0, [100; 5], order.listed, order) == :faulty
 }
 
 test "a slow light is good while one listed period still holds all of its flashes" {
   var order = order_for("1+(1)+2+(1)")
   order.tolerance = Tolerance { timing: 400, period: 2000 }
   (light, grade) = each(("1.3+(1.3)+2.399+(1)", Grade.good(0)), ("1.3+(1.3)+2.4+(1)", Grade.faulty))
-  expect grade_complete(shine(light, 1000, 9000), 0, rhythm_of(light), order.listed, order) == grade
+  usual: List<Int> = rhythm_of(light).map(beat => beat.flash)
+  expect grade_complete(shine(light, 1000, 9000), 0, usual, order.listed, order) == grade
 }
 
 test "a long flash is a fault of each cycle that it shines in, unless it's only a little early" {

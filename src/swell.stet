@@ -1,4 +1,5 @@
 // The limits on what may be blamed on waves.
+import ./detector { Flash }
 import ./rhythm { max_beats, period }
 import ./survey { Sighting, Survey }
 
@@ -43,6 +44,20 @@ pub fn regular_gap(found: Survey) -> Int? {
 fn is_beyond_chance(misses: Size, span: Size, all: Tally) -> Bool {
   miss_rate = F64(all.missed - misses + 1) / F64(all.missed - misses + all.whole + 2)
   misses >= 3 and F64(span * span) * miss_rate.pow(F64(misses)) < 5.0 / F64(max(span, 10))
+}
+
+// Returns the length that each flash of the pattern reaches at least half of the times that it's
+// whole. The pattern's own lengths are averages, which every wave that grazes a flash pulls down.
+pub fn usual_lengths(found: Survey, flashes: [Flash]) -> List<Int> {
+  List.filled_by(found.pattern.size, slot => {
+    var lengths = List<Int>()
+    for at in slot..found.sightings.size by found.pattern.size {
+      if found.sightings[at] is :whole(number) { lengths.push(flashes[number].length()) }
+    }
+
+    lengths.sort()
+    lengths.get(lengths.size / 2) else found.pattern[slot].flash
+  })
 }
 
 // Returns the longest time for which every cycle was complete.

@@ -94,7 +94,7 @@ pub fn judge(order: Order, flashes: [Flash], duration: Time) -> Report {
   proof sightings_stand_for_flashes(found, flashes, duration, order.tolerance.timing)
 
   verdict = match grading.difference(found.pattern, listed, order.tolerance) {
-    some(difference) => with_other_pattern(order, found, difference)
+    some(difference) => with_other_pattern(order, found, cycles, difference)
     none => with_listed_pattern(order, cycles, swell_doubt(found, flashes, duration))
   }
 
@@ -186,10 +186,19 @@ fn without_pattern(order: Order, flashes: [Flash], duration: Time) -> Verdict {
 
 // A swell can make a good light look like another, so it takes a steady pattern to fail one. It
 // also takes a clear view of a whole listed period, or a group of flashes could look endless.
-fn with_other_pattern(order: Order, found: Survey, difference: Difference) -> Verdict {
+fn with_other_pattern(
+  order: Order,
+  found: Survey,
+  cycles: [GradedCycle],
+  difference: Difference,
+) -> Verdict {
+  claim result is not :passed
+  claim if result is :failed(_) { faulty_count(cycles) >= order.cycles }
+
   complete = found.cycles.count(cycle => cycle.kind is :complete(_))
   irregular = found.cycles.count(cycle => cycle.kind is :irregular)
   is_confirmed = complete >= order.cycles
+    and faulty_count(cycles) >= order.cycles
     and are_few(irregular, complete)
     and not swell.is_mostly_hidden(found)
     and swell.longest_clear_view(found) >= period(order.listed) - order.tolerance.period
@@ -202,7 +211,6 @@ fn with_listed_pattern(order: Order, cycles: [GradedCycle], doubt: Doubt?) -> Ve
       and 9 * faulty_count(cycles) <= good_count(cycles)
       and doubt is none)
 
-  // Cycles that are set aside never fail a light.
   claim if result is :failed(_) { faulty_count(cycles) >= order.cycles }
 
   // Far from any complete cycle the timing is a guess, so a doubt about the swell comes first.
