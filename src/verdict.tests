@@ -338,3 +338,12 @@ test "no cycle of a perfect light is faulty, however waves graze it" (seed: u64)
 
   expect faulty_count(judge(order, flashes, duration).cycles) == 0
 }
+
+test "a graze at the end of a calm spell doesn't put the hidden cycles after it out of step" {
+  var flashes = shine(three_flashes, 2000, 142_000)
+  flashes[9].start += 90
+  for number in reverse [10, 14, 17, 19, 22, 26, 28, 32, 35, 38, 40] { flashes.remove(number) }
+
+  report = judge(order_for(three_flashes), flashes, 142_000)
+  expect faulty_count(report.cycles) == 0 and report.verdict == :passed
+}
