@@ -1,3 +1,4 @@
+import random
 import ./helpers {
   behind_wave, in_swell, lights, order_for, rhythm_of, shine, three_flashes, with_extra,
 }
@@ -66,4 +67,38 @@ test "two cycles that waves clipped alike don't set the pattern for the rest" {
   flashes = behind_wave(behind_wave(flashes, 23_940, 25_120), 83_950, 85_080)
   found = find(flashes, 125_000, unrelated()) else panic("no pattern")
   expect is_within_20_ms(found.pattern, three_flashes)
+}
+
+// The light's clock is a little off, and each edge is timed to a sample. In a rough spell every
+// flash loses its middle, and every other one may be lost altogether.
+test "a light that keeps time has no irregular cycle, however far from a calm spell" (seed: u64) {
+  var rng = random.new(seed)
+  light = each(lights)
+  listed = rhythm_of(light)
+  var order = order_for(light)
+  order.rate = 50
+  order.tolerance.timing = rng.between(40, 100)
+
+  cycles = 40
+  calm = List.filled_by(rng.between(1, 2), _ => rng.between(1, cycles - 4))
+  drift = rng.between(-19, 19)
+  duration = 2000 + cycles * period(listed)
+  var flashes = List<Flash>()
+  for at, real in shine(light, 1000, 1000 + cycles * period(listed)) {
+    cycle = at / listed.size
+    flash = Flash {
+      start: (real.start + cycle * drift).round_up(20),
+      end: (real.end + cycle * drift).round_up(20),
+    }
+
+    if calm.any(first => first <= cycle <= first + 3) {
+      flashes.push(flash)
+    } else if at % 2 == 0 or rng.chance(0.5) {
+      flashes.append(behind_wave([flash], flash.start + 60, flash.end - 60))
+    }
+  }
+
+  // The pieces may make a better pattern than the light's own, so this doesn't search.
+  found = refined_survey(flashes, duration, listed, order) else panic("no survey")
+  expect found.cycles.count(cycle => cycle.kind is :irregular) == 0
 }

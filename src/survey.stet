@@ -2,8 +2,8 @@
 //
 // Wherever the flashes run through the whole pattern, that run is a cycle. The stretches between
 // runs are divided into cycles by time, and each flash there is matched with a slot in which the
-// pattern expects one. Every run fixes the timing afresh, so errors don't add up in a long
-// recording.
+// pattern expects one. Every run fixes the timing afresh, and so do the flashes before the first
+// run and after the last, so errors don't add up in a long recording.
 import ./detector { Flash, Time, longest_step }
 import ./order { Order }
 import ./rhythm { Beat, Length, Rhythm, max_time, period }
@@ -223,7 +223,7 @@ pub fn survey(flashes: [Flash], duration: Time, pattern: Rhythm, order: Order) -
     pattern,
     listed: gauge.listed,
     slack: order.tolerance.timing,
-    wander: wander(flashes, runs, pattern),
+    wander: wander(flashes, runs, pattern, order.sample_time()),
   }
 
   grid.lay_out(flashes, runs, duration)
@@ -233,11 +233,12 @@ pub fn survey(flashes: [Flash], duration: Time, pattern: Rhythm, order: Order) -
   Survey { pattern, cycles, slots: take grid.slots, sightings, pieces, oddities: grid.oddities }
 }
 
-// How far one of this light's cycles may differ from its period, judging by the runs.
-fn wander(flashes: [Flash], runs: [Size], pattern: Rhythm) -> Int {
+// How far one of this light's cycles may differ from its period, judging by the runs. Even if
+// they all agree, together they may have been measured a sample off.
+fn wander(flashes: [Flash], runs: [Size], pattern: Rhythm, sample_time: Length) -> Int {
   length = period(pattern)
   total = runs.sum(run => (flashes[run + pattern.size].start - flashes[run].start - length).abs())
-  (2 * total).ceil_div(runs.size)
+  (2 * (total + sample_time)).ceil_div(runs.size)
 }
 
 // How far the flash sticks out of the slot, at whichever end is worse.
@@ -265,9 +266,15 @@ fn Grid.blame(edit self, cycle: Size) {
 // Covers the whole recording with cycles.
 fn Grid.lay_out(edit self, flashes: [Flash], runs: [Size], duration: Time) {
   length = period(@pattern)
-  var time: Int = flashes[runs[0]].start
-  for back in reverse 1..=time.ceil_div(length) { @add_cycle(time - back * length, length) }
+  var time: Int = flashes[runs[0]].start, earlier = List<Int>()
+  while time > 0 {
+    time = @in_step(flashes, time - length)
+    earlier.push(time)
+  }
 
+  for _, start in reverse earlier { @add_cycle(start, length) }
+
+  time = flashes[runs[0]].start
   for run in runs {
     if flashes[run].start > time { @fill_stretch(time, flashes[run].start - time) }
     @begin_cycle(flashes[run].start)
@@ -278,7 +285,36 @@ fn Grid.lay_out(edit self, flashes: [Flash], runs: [Size], duration: Time) {
     time = flashes[run + @pattern.size].start
   }
 
-  for ahead in 0..(duration - time).ceil_div(length) { @add_cycle(time + ahead * length, length) }
+  while time < duration {
+    @add_cycle(time, length)
+    time = @in_step(flashes, time + length)
+  }
+}
+
+// Returns when a cycle began that was due at `start`. A wave only takes light away, so a flash that
+// sticks out of its slot shows which way the period's error has taken the timing.
+fn Grid.in_step(self, flashes: [Flash], start: Int) -> Int {
+  reach = 2 * @slack
+  near = within(flashes, start - reach, start + period(@pattern) + reach)
+  var early = 0, late = 0, due = start
+  for beat in @pattern {
+    for flash in within(near, due - reach, due + beat.flash + reach) {
+      early = max(early, due - flash.start)
+      late = max(late, flash.end - due - beat.flash)
+    }
+
+    due += beat.flash + beat.eclipse
+  }
+
+  // One cycle's slots must stay clear of the next one's.
+  limit = min(@slack, @pattern[@pattern.size - 1].eclipse / 2)
+  start + (late - early).clamp(-limit, limit)
+}
+
+// Returns the flashes that lie wholly between the two times.
+fn within(flashes: [Flash], from: Int, to: Int) -> [Flash] {
+  rest = flashes[flashes.partition_point(flash => flash.start < from)..]
+  rest[..rest.partition_point(flash => flash.end <= to)]
 }
 
 // Divides the time between two runs into cycles.

@@ -347,39 +347,3 @@ test "a graze at the end of a calm spell doesn't put the hidden cycles after it 
   report = judge(order_for(three_flashes), flashes, 142_000)
   expect faulty_count(report.cycles) == 0 and report.verdict == :passed
 }
-
-// The light's clock is a little off, and each edge is timed to a sample. In a rough spell every
-// flash loses its middle, and every other one may be lost altogether.
-test "a light that keeps time has no irregular cycle, however far from a calm spell" (seed: u64) {
-  var rng = random.new(seed)
-  light = each(lights)
-  listed = rhythm_of(light)
-  var order = order_for(light)
-  order.rate = 50
-  order.tolerance.timing = rng.between(40, 100)
-
-  cycles = 40
-  calm = List.filled_by(rng.between(1, 2), _ => rng.between(1, cycles - 4))
-  drift = rng.between(-19, 19)
-  duration = 2000 + cycles * period(listed)
-  var flashes = List<Flash>()
-  for at, real in shine(light, 1000, 1000 + cycles * period(listed)) {
-    cycle = at / listed.size
-    flash = Flash {
-      start: (real.start + cycle * drift).round_up(20),
-      end: (real.end + cycle * drift).round_up(20),
-    }
-
-    if calm.any(first => first <= cycle <= first + 3) {
-      flashes.push(flash)
-    } else if at % 2 == 0 or rng.chance(0.5) {
-      flashes.append(behind_wave([flash], flash.start + 60, flash.end - 60))
-    }
-  }
-
-  // The pieces may make a better pattern than the light's own, so this surveys by a calm cycle.
-  calm_cycle = flashes.filter(flash => flash.length() > 60)[..listed.size + 1]
-  found =
-    survey.survey(flashes, duration, survey.beats_of(calm_cycle), order) else panic("no survey")
-  expect found.cycles.count(cycle => cycle.kind is :irregular) == 0
-}
