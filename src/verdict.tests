@@ -347,3 +347,14 @@ test "a graze at the end of a calm spell doesn't put the hidden cycles after it 
   report = judge(order_for(three_flashes), flashes, 142_000)
   expect faulty_count(report.cycles) == 0 and report.verdict == :passed
 }
+
+// In the last cycle or the first, each length is within tolerance, but the errors add up.
+test "a cycle that the recording cuts short isn't faulty while its lengths are within tolerance" {
+  slow_start = shine("0.58+(1.08)", 32_000, 36_000)
+  flashes = shine(three_flashes, 2000, 31_000) + slow_start
+  expect verdict_on(three_flashes, flashes, 36_000) == :passed
+
+  slow_end = shine("0.58+(1.08)", 500, 3000)
+  late_flashes = slow_end + shine(three_flashes, 9320, 41_000)
+  expect verdict_on(three_flashes, late_flashes, 41_000) == :passed
+}
