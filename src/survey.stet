@@ -185,6 +185,29 @@ fn Gauge.is_near(self, length: Length, usual: Length, listed: Length) -> Bool {
   min(usual, listed) - @slack <= length <= max(usual, listed) + @slack
 }
 
+// Returns the pattern, begun with as many of the first of these beats as it admits.
+fn Gauge.begun_with(self, beats: [Beat]) -> Rhythm {
+  var cycle = @pattern
+  for at, beat in beats.first_items(@pattern.size) {
+    if not @admits(beat, at) { break }
+    cycle[at] = beat
+  }
+
+  cycle
+}
+
+// Returns the pattern, ended with as many of the last of these beats as it admits.
+fn Gauge.ended_with(self, beats: [Beat]) -> Rhythm {
+  var cycle = @pattern
+  for back in 1..=min(beats.size, @pattern.size) {
+    beat = beats[beats.size - back]
+    if not @admits(beat, cycle.size - back) { break }
+    cycle[cycle.size - back] = beat
+  }
+
+  cycle
+}
+
 // Returns where the beats run through the whole pattern. The runs don't overlap.
 pub fn find_runs(beats: [Beat], gauge: Gauge) -> List<Size> {
   var runs = List<Size>(), at: Size = 0
@@ -216,7 +239,8 @@ pub fn survey(flashes: [Flash], duration: Time, pattern: Rhythm, order: Order) -
   }
 
   gauge = Gauge(pattern, order)
-  runs = find_runs(beats_of(flashes), gauge)
+  beats = beats_of(flashes)
+  runs = find_runs(beats, gauge)
   if runs.size < 2 or duration / period(pattern) * pattern.size > max_slots { return none }
 
   var grid = Grid {
@@ -226,7 +250,11 @@ pub fn survey(flashes: [Flash], duration: Time, pattern: Rhythm, order: Order) -
     wander: wander(flashes, runs, pattern, order.sample_time()),
   }
 
-  grid.lay_out(flashes, runs, duration)
+  grid.lay_out_before(flashes, runs[0], gauge.ended_with(beats[..runs[0]]))
+  grid.lay_out_runs(flashes, runs)
+  closing = runs[runs.size - 1] + pattern.size
+  grid.lay_out_after(flashes, closing, gauge.begun_with(beats[closing..]), duration)
+
   pieces = grid.place(flashes)
   sightings = grid.sightings(pieces, flashes, duration)
   cycles = grid.classified_cycles(sightings)
@@ -263,18 +291,25 @@ fn Grid.blame(edit self, cycle: Size) {
   @oddities += 1
 }
 
-// Covers the whole recording with cycles.
-fn Grid.lay_out(edit self, flashes: [Flash], runs: [Size], duration: Time) {
+// Covers the recording with cycles up to flash number `first`. The last of them is `nearest`.
+fn Grid.lay_out_before(edit self, flashes: [Flash], first: Size, nearest: Rhythm) {
+  if flashes[first].start == 0 { return }
+
   length = period(@pattern)
-  var time: Int = flashes[runs[0]].start, earlier = List<Int>()
+  nearest_start = flashes[first].start - period(nearest)
+  var time = nearest_start, earlier = List<Int>()
   while time > 0 {
     time = @in_step(flashes, time - length)
     earlier.push(time)
   }
 
-  for _, start in reverse earlier { @add_cycle(start, length) }
+  for _, start in reverse earlier { @add_cycle(@pattern, start, length) }
+  @add_cycle(nearest, nearest_start, period(nearest))
+}
 
-  time = flashes[runs[0]].start
+// Covers the recording with cycles from the first run to the end of the last.
+fn Grid.lay_out_runs(edit self, flashes: [Flash], runs: [Size]) {
+  var time = flashes[runs[0]].start
   for run in runs {
     if flashes[run].start > time { @fill_stretch(time, flashes[run].start - time) }
     @begin_cycle(flashes[run].start)
@@ -284,9 +319,16 @@ fn Grid.lay_out(edit self, flashes: [Flash], runs: [Size], duration: Time) {
 
     time = flashes[run + @pattern.size].start
   }
+}
 
+// Covers the recording with cycles from flash number `first` on. The first of them is `nearest`.
+fn Grid.lay_out_after(edit self, flashes: [Flash], first: Size, nearest: Rhythm, duration: Time) {
+  @add_cycle(nearest, flashes[first].start, period(nearest))
+
+  length = period(@pattern)
+  var time = @in_step(flashes, flashes[first].start + period(nearest))
   while time < duration {
-    @add_cycle(time, length)
+    @add_cycle(@pattern, time, length)
     time = @in_step(flashes, time + length)
   }
 }
@@ -321,7 +363,9 @@ fn within(flashes: [Flash], from: Int, to: Int) -> [Flash] {
 fn Grid.fill_stretch(edit self, start: Int, stretch: Int) {
   length = period(@pattern)
   count = max((stretch + length / 2) / length, 1)
-  for at in 0..count { @add_cycle(start + at * stretch / count, stretch / count) }
+  for at in 0..count {
+    @add_cycle(@pattern, start + at * stretch / count, stretch / count)
+  }
 
   // A light keeps time behind a wave, so the stretch should be a whole number of cycles. Its ends
   // are flashes that a wave may have grazed.
@@ -329,12 +373,12 @@ fn Grid.fill_stretch(edit self, start: Int, stretch: Int) {
   if (stretch - count * length).abs() > allowed { @blame(@cycles.size - count) }
 }
 
-// Adds the pattern's slots, stretched or squeezed to last `length`.
-fn Grid.add_cycle(edit self, start: Int, length: Int) {
+// Adds a slot for each beat, stretched or squeezed so that they last `length`.
+fn Grid.add_cycle(edit self, beats: [Beat], start: Int, length: Int) {
   @begin_cycle(start)
-  natural = period(@pattern)
+  natural = period(beats)
   var offset = 0
-  for beat in @pattern {
+  for beat in beats {
     @slots.push(Slot {
       start: start + offset * length / natural,
       end: start + (offset + beat.flash) * length / natural,
