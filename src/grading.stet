@@ -54,7 +54,7 @@ pub spec fn come_in_one_period(flashes: [Flash], first: Int, listed: Rhythm) -> 
 
 // Whether each length of the cycle is within tolerance, or would be if the flashes at its own ends
 // were as long as usual. So no wave is blamed for too much light, or for an error elsewhere.
-spec fn could_be_grazed(
+pub spec fn could_be_grazed(
   flashes: [Flash],
   first: Int,
   usual: [Int],
@@ -174,6 +174,12 @@ pub fn grade_cycles(
   claim if found.pattern.size == listed.size
       and accounts_for(found, flashes, order.tolerance.timing) {
     excuse_no_extra_light(result, flashes, found, listed, order.tolerance.timing)
+  }
+
+  claim result.size == found.cycles.size and every at, cycle in found.cycles {
+    if cycle.kind is :complete(first) and result[at].grade is :hidden {
+      could_be_grazed(flashes, first, swell.usual_lengths(found, flashes), listed, order.tolerance)
+    }
   }
 
   usual = swell.usual_lengths(found, flashes)
