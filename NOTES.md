@@ -3,8 +3,11 @@
 ## Open questions about the spec
 
 - **May a light pass if some complete cycles were out of tolerance?** The spec only says what a pass needs. Here one in ten may be, so that a glint doesn't spoil a long recording, and a short one has to be faultless.
-- **How much may be blamed on waves?** The spec only rules out a flash that's missing from every cycle. Here each flash has to be seen whole at least half of the time, or the verdict is `unclear`.
-- **What if a flash is missing from exactly every third cycle, or every tenth?** That may be a very regular swell, or a light with a longer rhythm, such as nine quick flashes and a pause where continuous ones are listed. The samples are the same, so such a light doesn't pass.
+- **How much may be blamed on waves?** The spec only rules out a flash that's missing from every cycle. Here each flash has to be seen whole at least half of the time, or the verdict is `unclear`. Nothing limits how many misses come in a row, so a light passes that's dark for 10 minutes of 22, or whose third flash dies for good just after halfway. So does one that dies or sticks on in the last two periods and ten seconds. A limit in seconds would stop these, but a crew could then not look away and carry on.
+- **Should a check be refused if `timing` is as long as a listed flash?** Here it isn't. Any glint in a flash's place is then within tolerance: with 0.3 s flashes and `timing=0.3`, a light that always lacks one passes on three glints of 0.04 s in four cycles.
+- **Should a check need a least time, as well as cycles?** Here it doesn't. Nine quick flashes and a pause pass as a continuous quick light in a recording of 19 s, since one pause may be a wave.
+- **Does a wave cut the light off, or fade it?** A fade that takes over about half a second has the same samples as changing daylight, and is taken for that. If it hides a whole eclipse, two flashes are measured as one long one, which is a fault. Of simulated good lights in such a swell, 1 in 25 didn't pass for that reason, and 1 in 190 failed. Only real recordings can say which reading is safer.
+- **What if a flash is missing from exactly every third cycle, or every tenth?** That may be a very regular swell, or a light with a longer rhythm, such as nine quick flashes and a pause where continuous ones are listed. The samples are the same, so such a light doesn't pass, and it fails once the longer rhythm is confirmed. The same goes for a flash that the swell clips on time, or more often than not. In a simulated swell whose every wave hid the light, about 1 good light in 125 failed.
 - **How exactly is the pattern "the same" from every start?** Each length is measured up to a sample off, and two lights that differ by less can give the same samples, so no wording is steady for every light. Here it's steady for a light that shines as listed, and at 50 samples a second or more, for any light whose lengths are multiples of 0.05 s. Another light that's within a few samples of a threshold may get either wording, or be written from either of two flashes. One that isn't as listed, and repeats a shorter rhythm to within about twice the timing tolerance, may be found as either rhythm.
 
 ## Rules that must always hold
@@ -21,18 +24,19 @@
 - A cycle begins after the pattern's longest eclipse. It's complete when each of its flashes, and the first of the next cycle, was seen whole. So three cycles can take over four periods to record.
 - The pattern's words, and the flash that `measured` begins with, are those of the listed rhythm if each length and the period were measured within a sample of it. Otherwise lengths are rounded to 0.05 s for this purpose, if that's within a sample, and within half a sample for the period. The `measured` lengths and the verdict are never rounded.
 - However wide the tolerances are, a cycle is faulty if its flashes take a whole listed period or more, from the start of the first to the end of the last.
-- The good cycles needn't be consecutive.
+- The good cycles needn't be consecutive, or within tolerance of each other.
+- A graze of a single sample can't be told from measuring error. So at the finest tolerances, a wave can now and then make a cycle faulty.
 - A flash that's longer than the listed one and its tolerance makes its cycle faulty, even if a wave hid others. So do pieces that together span that long.
 - A complete cycle that's out of tolerance is set aside if a wave could have grazed it: that is, if each wrong length would be right with the flashes at its own ends as long as they usually are. "Usually" means at least half of the times that they're seen whole.
 - Light within twice the timing tolerance of where a flash is expected is taken for a piece of that flash. Anywhere else it's an extra flash.
 - An extra or long flash makes every cycle that it shines in faulty, as when a lamp sticks on. If it only begins up to twice the timing tolerance before a cycle does, the cycle before isn't blamed.
 - A cycle that the recording cuts short isn't reported, unless it has a fault.
 - A light fails for its pattern only after the agreed number of complete cycles of that other pattern, and as many faulty ones, with a clear view for one whole listed period. Until then the verdict is `unclear`.
-- A light with the listed pattern fails once the agreed number of its cycles are faulty, if that's more than one in ten.
+- A light with the listed pattern fails once the agreed number of its cycles are faulty, if that's more than one in ten. But while one of the limits on waves keeps it from passing, it's `unclear`. A flash that's too long counts there as not seen whole.
 - A light that shows no flash at all fails once it has had time for the agreed cycles. That includes one that's stuck on.
 - If a recording ends with no flash for two periods and ten seconds, the light doesn't pass.
 - If the same flash of every few periods is missing at least three times running, and more regularly than the other waves make likely, the light doesn't pass. A real swell sometimes does that by chance, until that flash is seen.
-- Daylight is followed at up to twice the `contrast` per second. A faster change can cost a cycle, and a fast rise that's followed by a fast fall is a flash.
+- Daylight is followed at up to twice the `contrast` per second. A faster change can cost a cycle, and so can a slower one if the noise is over about a quarter of the `contrast` from peak to peak. A fast rise that's followed by a fast fall is a flash.
 - A glint or a dropout of a single sample is ignored. A flash is timed at half its height.
 - A flash that the recording starts in isn't reported, and nor is one that ends in about its last tenth of a second.
 - A check is refused if a tolerance is under two samples, if a listed flash or eclipse is under three, or if the rhythm repeats a shorter one to within twice the timing tolerance and two samples.
