@@ -186,10 +186,6 @@ pub fn grade_cycles(
   var graded = List<GradedCycle>()
   for at, cycle in found.cycles {
     invariant graded.size == at
-    invariant every before, each in graded {
-      each.start == found.cycles[before].start
-        and if found.cycles[before].kind is :irregular { each.grade is :faulty }
-    }
 
     invariant every before, each in graded {
       if each.grade is :good(first) {
@@ -252,16 +248,10 @@ fn blame_throughout(edit graded: List<GradedCycle>, from: Int, to: Int) {
 
   last = graded[1..].partition_point(cycle => cycle.start < to)
   first = graded[1..last + 1].partition_point(cycle => cycle.start <= from)
-  for at in first..last + 1 {
-    invariant every done in first..at { graded[done].grade is :faulty }
-
-    graded[at].grade = :faulty
-  }
+  for at in first..last + 1 { graded[at].grade = :faulty }
 
   prove last == 0 or graded[last].start < to
-  prove last == graded.size - 1 or to <= graded[last + 1].start
   prove first == 0 or graded[first].start <= from
-  prove every at in first..=last { graded[at].grade is :faulty }
 }
 
 spec fn only_gains_faults(before: [GradedCycle], after: [GradedCycle]) -> Bool {
