@@ -2,7 +2,7 @@
 import tasks
 import server/scenarios { checkpoint, close, send_sigterm, wait, write_bytes }
 import ./detector { Flash }
-import ./helpers { behind_wave, samples_of, shine, three_flashes, with_extra }
+import ./helpers { behind_wave, quick_flashes, samples_of, shine, three_flashes, with_extra }
 
 const check_line =
   "check rhythm={three_flashes} timing=0.1 period=0.2 cycles=3 rate=20 contrast=200\n"
@@ -220,5 +220,44 @@ test "a crew that hangs up leaves nothing for the next one" with scenarios {
     _ = send("crew", "{check_line}{line(calm(), 0, 34)}1000 14")
     close("crew")
     expect_last_reply("crew", "{check_line}end\n", ready_line + no_pattern)
+  })
+}
+
+fn check_for(listed: Str, timing: Str = "0.1") -> Text {
+  "check rhythm={listed} timing={timing} period=0.2 cycles=3 rate=50 contrast=200\n"
+}
+
+// The samples for `check_for`, from second `from` until second `to`, with a line for each second.
+// They're 3000 in the dark and 3400 in a flash.
+fn stream(flashes: [Flash], from: Int, to: Int) -> Text {
+  samples = samples_of(flashes, to * 1000, 50)[from * 50..].map(sample => "{sample + 2000}")
+  samples.chunks(50).map(second => "{second.join(" ")}\n").join("")
+}
+
+fn last_line(reply: Str) -> Text { reply.lines().last() else panic("no reply") }
+
+// The verdict on a whole check, which records these flashes for this many seconds.
+fn verdict_after(seconds: Int, listed: Str, flashes: [Flash]) -> Text {
+  reply = send("crew", "{check_for(listed)}{stream(flashes, 0, seconds)}end\n")
+  close("crew")
+  last_line(reply)
+}
+
+const too_brief = "verdict unclear record for at least 60 s from the first flash"
+
+test "half a minute of a west cardinal doesn't pass as a north one" with scenarios {
+  west = shine("0.3+(0.7)+".repeat(8) + "0.3+(6.7)", 2000, 32_000)
+  with_server(() => { expect verdict_after(32, quick_flashes, west) == too_brief })
+}
+
+test "a light of one flash needs a minute, and a light of more doesn't" with scenarios {
+  quick = shine(quick_flashes, 2000, 63_000)
+  with_server(() => {
+    expect last_line(send("quick", "{check_for(quick_flashes)}{stream(quick, 0, 61)}report\n"))
+      == too_brief
+    expect last_line(send("quick", "{stream(quick, 61, 63)}end\n"))
+      == "verdict pass 60 cycles within tolerance, of 3 needed"
+    expect verdict_after(34, three_flashes, calm())
+      == "verdict pass 3 cycles within tolerance, of 3 needed"
   })
 }
