@@ -66,6 +66,11 @@ pub fn judge(order: Order, flashes: [Flash], duration: Time) -> Report {
     }
   }
 
+  // A light that's listed with one flash per period never passes on less than a minute of it.
+  claim if result.verdict is :passed and order.listed.size == 1 {
+    flashes.first() is some(first) and duration - first.start >= 60_000
+  }
+
   // A wave doesn't excuse an extra flash or a long one, whether or not its cycle is complete.
   claim if pattern.find(flashes, duration, order) is some(seen)
       and seen.pattern.size == order.listed.size {

@@ -91,6 +91,22 @@ test "a light that skips every second or tenth flash isn't the listed one behind
   expect in_calm(quick_flashes, nine_quick_flashes) == :failed(:differs(:flash_count(9, 1)))
 }
 
+// The groups come every 5, 10 or 15 s, as a cardinal's do, and the pause is a whole number of
+// beats.
+test "a group of quick flashes never passes as continuous, from any start or at any time" (
+  seed: u64,
+) {
+  var rng = random.new(seed)
+  (listed, beat) = each((quick_flashes, 1000), ("0.2+(0.3)", 500))
+  length = 5000 * rng.between(1, 3)
+  count = rng.between(2, length / beat - 1)
+  duration = rng.between(5000, 90_000)
+  start = rng.below(length)
+  flashes =
+    shine(listed, -start, duration).filter(flash => (flash.start + start) % length < count * beat)
+  expect verdict_on(listed, flashes, duration) is not :passed
+}
+
 test "if a wave breaks up every group of nine, the light neither passes as continuous nor fails" {
   waves = [4, 16, 23, 37, 45, 58, 64, 77]
   flashes =
