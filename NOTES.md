@@ -5,7 +5,6 @@
 - **May a light pass if some complete cycles were out of tolerance?** The spec only says what a pass needs. Here one in ten may be, so that a glint doesn't spoil a long recording, and a short one has to be faultless.
 - **How much may be blamed on waves?** The spec only rules out a flash that's missing from every cycle. Here each flash has to be seen whole at least half of the time, or the verdict is `unclear`. Nothing limits how many misses come in a row, so a light passes that's dark for 10 minutes of 22, or whose third flash dies for good just after halfway. So does one that dies or sticks on in the last two periods and ten seconds. A limit in seconds would stop these, but a crew could then not look away and carry on.
 - **Should a check be refused if `timing` is as long as a listed flash?** Here it isn't. Any glint in a flash's place is then within tolerance: with 0.3 s flashes and `timing=0.3`, a light that always lacks one passes on three glints of 0.04 s in four cycles.
-- **Should a check need a least time, as well as cycles?** Here it doesn't. Nine quick flashes and a pause pass as a continuous quick light in a recording of 19 s, since one pause may be a wave.
 - **Does a wave cut the light off, or fade it?** A fade that takes over about half a second has the same samples as changing daylight, and is taken for that. If it hides a whole eclipse, two flashes are measured as one long one, which is a fault. Of simulated good lights in such a swell, 1 in 25 didn't pass for that reason, and 1 in 190 failed. Only real recordings can say which reading is safer.
 - **What if a flash is missing from exactly every third cycle, or every tenth?** That may be a very regular swell, or a light with a longer rhythm, such as nine quick flashes and a pause where continuous ones are listed. The samples are the same, so such a light doesn't pass, and it fails once the longer rhythm is confirmed. The same goes for a flash that the swell clips on time, or more often than not. In a simulated swell whose every wave hid the light, about 1 good light in 125 failed.
 - **How exactly is the pattern "the same" from every start?** Each length is measured up to a sample off, and two lights that differ by less can give the same samples, so no wording is steady for every light. Here it's steady for a light that shines as listed, and at 50 samples a second or more, for any light whose lengths are multiples of 0.05 s. Another light that's within a few samples of a threshold may get either wording, or be written from either of two flashes. One that isn't as listed, and repeats a shorter rhythm to within about twice the timing tolerance, may be found as either rhythm.
@@ -18,6 +17,7 @@
 4. A wave only takes light away. It doesn't count against a good light, and it doesn't excuse an extra flash or a long one.
 5. Changing daylight isn't taken for a flash, and doesn't hide one.
 6. One crew's samples never affect another crew's verdict.
+7. A light listed with one flash per period never passes on less than a minute of it.
 
 ## Other rules that a crew would notice
 

@@ -53,11 +53,22 @@ A report has a line for each cycle: `good` if it's complete and within tolerance
 
 At 24 hours or 10,000 flashes, the server sends a line that begins with `full`, then the report, and closes. A bad line, a minute's silence or a shutdown gets `error REASON`, and the connection closes. NOTES.md has the finer rules.
 
+## What the samples can't settle
+
+A wrong pass is the worst answer, so each of these gets one simple rule. A rule that gives `verdict unclear` only ever replaces a pass.
+
+**A pause can look like a wave.** So a light that's listed with one flash per period only passes once the recording runs at least 60 s past the start of its first measured flash. Until then the report ends:
+
+    verdict unclear record for at least 60 s from the first flash
+
+Lights that are listed with more flashes need no least time. In calm water, a minute shows up a pause that comes every 15 s or sooner, as a cardinal's does. One that comes less often than about every 20 s can still be taken for waves.
+
 ## What's proved, and what's only tested
 
 The proofs start from the flashes that were measured, whatever those are, and end at the report's last line.
 
 - **What a pass takes.** The agreed number of cycles have every flash, every eclipse and their period within tolerance of the listed rhythm. No two of them overlap. At most one in ten of the good and faulty cycles is faulty.
+- **A least time.** A light that's listed with one flash per period doesn't pass until 60 s after its first measured flash began.
 - **A missing flash.** A light that never shows the listed number of flashes within one listed period doesn't pass, however wide the tolerances are. That covers a light that keeps the listed period and lacks a flash. Glints that make up the count don't change that, unless the agreed number of them are as long as a listed flash, to within tolerance. However many there are, each flash has to be seen whole where it's expected at least half of the time.
 - **An extra flash or a long one.** If the pattern has the listed number of flashes, which a pass needs, then each measured flash is within twice the timing tolerance of where one is expected, and no longer than the listed one and its tolerance. If it isn't, each cycle that it shines in is faulty, not counting its first moments, up to twice that tolerance. That includes the cycles that a wave hid or the recording cut short, and pieces that are only too long together. A lamp that's still on when the recording ends hasn't been measured.
 - **What a graze excuses.** A complete cycle that's out of tolerance is only set aside if each wrong length would be right with the flashes at its own ends as long as usual.
@@ -71,7 +82,7 @@ Only tested:
 - Finding the pattern, working out where each flash is expected and how long it usually is, and lining those up with the listed ones. The proofs above take these as they come.
 - That the same pattern is found and sent wherever a recording starts. That's tested from samples, on random lights that shine as listed, and on others with round lengths. The `measured` lengths can differ by a sample, and NOTES.md says when more can.
 - That a wave doesn't make a cycle faulty, which is tested on waves that cut the light off sharply. NOTES.md has the exceptions.
-- Noticing a flash that's missing from every few listed periods.
+- Noticing a flash that's missing from every few listed periods, and that a minute is enough to tell groups of quick flashes from continuous ones.
 - That a good light does pass, in calm water and in a simulated swell, that its cycles may vary anywhere within tolerance, and that a wrong one fails.
 - That any samples get a report. The proofs are about the reports that are made, and a panic would close that crew's connection without one.
 - The protocol and its other wording: flashes as they occur, `report`, bad lines, silence, shutdown, the largest recordings, and that crews who record at once don't affect each other. The reply of a server that has no room for another crew isn't tested.

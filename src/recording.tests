@@ -135,7 +135,16 @@ test "any light that's as listed has its own pattern, at any rate and from any s
 
   report = report_from(rng.below(period(rhythm_of(light))), light, asked)
   expect_own_pattern(report, light, asked.sample_time())
-  expect verdict_line(report).starts_with("verdict pass ")
+
+  // Five periods of a light of one flash are under a minute, which is all that keeps it from
+  // passing.
+  expect verdict_line(report).starts_with(
+    if asked.listed.size == 1 {
+      "verdict unclear record for at least 60 s "
+    } else {
+      "verdict pass "
+    }
+  )
 }
 
 test "so has any other light of round lengths, at 50 samples a second or more" (seed: u64) {

@@ -4,7 +4,7 @@ import ./detector { Flash }
 import ./grading { Difference, GradedCycle }
 import ./order { Order }
 import ./rhythm { notation, period, seconds }
-import ./verdict { Report, faulty_count, good_count }
+import ./verdict { Report, faulty_count, good_count, least_time_for_one_flash }
 import ./wording { describe }
 
 pub fn ready(order: Order) -> Text { "ready {describe(order.listed)}" }
@@ -57,6 +57,10 @@ fn verdict_line(outcome: Report, order: Order) -> Text {
     :unclear(:mostly_hidden) => "verdict unclear a flash was hidden more often than it was seen"
     :unclear(:regular_gap(time)) => "verdict unclear a flash goes missing every {seconds(time)} s"
     :unclear(:gone_dark(time)) => "verdict unclear no flash was seen after {seconds(time)} s"
+    :unclear(:too_brief) => {
+      least = seconds(least_time_for_one_flash)
+      "verdict unclear record for at least {least} s from the first flash"
+    }
   }
 }
 

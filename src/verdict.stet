@@ -14,6 +14,9 @@ import ./swell
 // At most one in this many of the cycles that aren't set aside may be out of tolerance.
 const cycles_per_fault = 10
 
+// In less time than this, the pauses between groups of flashes could be waves over a steady beat.
+pub const least_time_for_one_flash = 60_000
+
 pub type Fault = no_flashes | differs(Difference) | erratic
 
 pub type Doubt =
@@ -24,6 +27,7 @@ pub type Doubt =
   | mostly_hidden
   | regular_gap(every_ms: Int)
   | gone_dark(since: Time)
+  | too_brief
 
 pub type Verdict = passed | failed(Fault) | unclear(Doubt)
 
@@ -98,9 +102,13 @@ pub fn judge(order: Order, flashes: [Flash], duration: Time) -> Report {
 
   proof sightings_stand_for_flashes(found, flashes, duration, order.tolerance.timing)
 
-  verdict = match grading.difference(found.pattern, listed, order.tolerance) {
+  var verdict = match grading.difference(found.pattern, listed, order.tolerance) {
     some(difference) => with_other_pattern(order, found, cycles, difference)
     none => with_listed_pattern(order, cycles, swell_doubt(found, flashes, duration))
+  }
+
+  if verdict is :passed and doubt_about_pass(order, flashes, duration) is some(doubt) {
+    verdict = :unclear(doubt)
   }
 
   Report { pattern: nominal.identify(found.pattern, order), cycles, verdict }
@@ -238,4 +246,11 @@ fn swell_doubt(found: Survey, flashes: [Flash], duration: Time) -> Doubt? {
   if swell.is_too_long_dark(found, duration - last.end) { return :gone_dark(last.end) }
   if swell.is_mostly_hidden(found) { return :mostly_hidden }
   :regular_gap(try swell.regular_gap(found))
+}
+
+// Returns a reason to hold back a pass that the cycles have earned, if there is one.
+fn doubt_about_pass(order: Order, flashes: [Flash], duration: Time) -> Doubt? {
+  first = flashes.first() else panic("a pattern is made of flashes")
+  is_too_brief = order.listed.size == 1 and duration - first.start < least_time_for_one_flash
+  if is_too_brief { :too_brief } else { none }
 }

@@ -20,6 +20,18 @@ test "a light passes once its third cycle is complete, and not before" {
   expect in_calm(three_flashes, three_flashes, 32_501) == :passed
 }
 
+test "a light of one flash passes a minute after the first that was measured, and not before" {
+  first = each(2000, 20_000)
+  flashes = shine(quick_flashes, first, first + 59_999)
+  expect verdict_on(quick_flashes, flashes, first + 59_999) == :unclear(:too_brief)
+  expect verdict_on(quick_flashes, flashes, first + 60_000) == :passed
+}
+
+test "its other verdicts don't wait for that minute" {
+  expect in_calm(quick_flashes, quick_flashes, 4500) == :unclear(:too_few_cycles)
+  expect in_calm(quick_flashes, "0.3+(1.2)", 20_000) == :failed(:differs(:period(1500, 1000)))
+}
+
 test "a hidden cycle doesn't count toward a pass, or against one" {
   flashes = behind_wave(shine(three_flashes, 2000, 44_000), 13_000, 14_500)
   expect verdict_on(three_flashes, flashes[..9], 34_000) == :unclear(:too_few_cycles)
@@ -289,8 +301,10 @@ test "in calm water, every cycle that's within tolerance is good, however they v
     time = end + listed[turn].eclipse + eclipse_error
   }
 
-  report = judge(order, flashes, flashes[flashes.size - 1].end + 100)
-  expect report.verdict == :passed
+  duration = flashes[flashes.size - 1].end + 100
+  report = judge(order, flashes, duration)
+  is_too_brief = listed.size == 1 and duration < 60_200
+  expect report.verdict == if is_too_brief { :unclear(:too_brief) } else { :passed }
   expect good_count(report.cycles) >= cycles - 1 and faulty_count(report.cycles) == 0
 }
 
