@@ -261,3 +261,48 @@ test "a light of one flash needs a minute, and a light of more doesn't" with sce
       == "verdict pass 3 cycles within tolerance, of 3 needed"
   })
 }
+
+// Returns the flashes without those that start in one of these seconds.
+fn without(flashes: [Flash], seconds: [Int]) -> List<Flash> {
+  flashes.filter(flash => not seconds.has(flash.start / 1000))
+}
+
+test "a light that loses a flash for good doesn't pass, and fails if it never had it"
+    with scenarios {
+  light = shine(three_flashes, 2000, 200_000)
+  thirds = List.filled_by(20, cycle => 5 + 10 * cycle)
+  with_server(() => {
+    expect verdict_after(200, three_flashes, without(light, thirds[11..]))
+      == "verdict unclear a flash was missed 9 times in a row from 115 s"
+    expect verdict_after(200, three_flashes, without(light, thirds))
+      == "verdict fail a cycle has 2 flashes, not 3"
+  })
+}
+
+test "a light that's dark for 10 minutes of 22 doesn't pass" with scenarios {
+  flashes = behind_wave(shine(three_flashes, 2000, 1_320_000), 360_000, 960_000)
+  with_server(() => {
+    expect verdict_after(1320, three_flashes, flashes)
+      == "verdict unclear a flash was missed 60 times in a row from 362 s"
+  })
+}
+
+test "four misses in a row may be waves, and five may not" with scenarios {
+  light = shine(three_flashes, 2000, 200_000)
+  with_server(() => {
+    expect verdict_after(200, three_flashes, without(light, [55, 65, 75, 85]))
+      == "verdict pass 15 cycles within tolerance, of 3 needed"
+    expect verdict_after(200, three_flashes, without(light, [55, 65, 75, 85, 95]))
+      == "verdict unclear a flash was missed 5 times in a row from 55 s"
+  })
+}
+
+test "a quick light may be hidden for 29 s, and not for 30" with scenarios {
+  light = shine(quick_flashes, 2000, 200_000)
+  with_server(() => {
+    expect verdict_after(200, quick_flashes, behind_wave(light, 50_000, 79_000))
+      == "verdict pass 167 cycles within tolerance, of 3 needed"
+    expect verdict_after(200, quick_flashes, behind_wave(light, 50_000, 80_000))
+      == "verdict unclear a flash was missed 30 times in a row from 50 s"
+  })
+}
