@@ -70,6 +70,18 @@ pub fn judge(order: Order, flashes: [Flash], duration: Time) -> Report {
     }
   }
 
+  // A light never passes once one of its flashes has been missed five times running, over 30 s or
+  // more.
+  claim if result.verdict is :passed and pattern.find(flashes, duration, order) is some(seen) {
+    every from in 0..seen.slots.size {
+      every times in 5..=seen.slots.size {
+        if is_missed_running(from, times, seen, flashes, duration, order.tolerance.timing) {
+          times * order.listed.sum(beat => beat.flash + beat.eclipse) < 30_000
+        }
+      }
+    }
+  }
+
   // A light that's listed with one flash per period never passes on less than a minute of it.
   claim if result.verdict is :passed and order.listed.size == 1 {
     flashes.first() is some(first) and duration - first.start >= 60_000
@@ -135,6 +147,25 @@ pub spec fn is_seen_half_the_time(
       and not is_filled(slot, flashes, timing)
   )
   filled >= empty
+}
+
+// Whether the flash that's due in slot `from` is in view and not filled, in that cycle and the next
+// ones, this many times in all. A slot that's over before the first flash begins doesn't count.
+pub spec fn is_missed_running(
+  from: Int,
+  times: Int,
+  found: Survey,
+  flashes: [Flash],
+  duration: Int,
+  timing: Int,
+) -> Bool {
+  every cycle in 0..times {
+    found.slots.get(from + cycle * found.pattern.size) is some(slot)
+      and flashes.first() is some(first)
+      and slot.end > first.start
+      and is_in_view(slot, duration, timing)
+      and not is_filled(slot, flashes, timing)
+  }
 }
 
 spec fn is_always_short_of_flashes(flashes: [Flash], order: Order) -> Bool {

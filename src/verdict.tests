@@ -4,7 +4,8 @@ import ./helpers {
   three_flashes, with_extra,
 }
 import ./order { Tolerance }
-import ./rhythm { Beat, Rhythm, notation }
+import ./reply
+import ./rhythm { Beat, Rhythm, notation, seconds }
 
 fn verdict_on(listed: Str, flashes: [Flash], duration: Time) -> Verdict {
   judge(order_for(listed), flashes, duration).verdict
@@ -146,6 +147,52 @@ test "a light that dies, or that is hidden most of the time, doesn't pass" {
   expect verdict_on(three_flashes, flashes, 230_000) == :unclear(:gone_dark(195_500))
   expect verdict_on(three_flashes, behind_wave(flashes, 50_000, 190_000), 200_000)
     == :unclear(:mostly_hidden)
+}
+
+// Each light first shows after a long dark spell. Then it has up to three outages of about the
+// length that matters, in which one of its flashes or all of them are lost, or cut to a quarter.
+test "the longest row of misses decides a pass, whichever flash it's of" (seed: u64) {
+  var rng = random.new(seed)
+  light = each(lights)
+  listed = rhythm_of(light)
+  enough = max(5, 30_000.ceil_div(period(listed)))
+  start = 2000 + rng.below((enough + 2) * period(listed))
+  duration = start + 9 * enough * period(listed) + 1000
+  due = shine(light, start, duration)
+
+  var is_missed = List.filled(due.size, false)
+  for _ in 0..rng.between(1, 3) {
+    from = rng.between(listed.size, 6 * enough * listed.size)
+    step = if rng.chance(0.5) { listed.size } else { 1 }
+    for at in from..from + (enough + rng.between(-2, 1)) * listed.size by step {
+      is_missed[at] = true
+    }
+  }
+
+  var flashes = List<Flash>(), longest = 0, longest_from = 0
+  for at, flash in due {
+    var row = 0
+    while is_missed.get(at + row * listed.size) is some(true) { row += 1 }
+    if row > longest {
+      longest = row
+      longest_from = flash.start
+    }
+
+    if row == 0 {
+      flashes.push(flash)
+    } else if rng.chance(0.2) {
+      flashes.push(Flash { start: flash.start, end: flash.start + flash.length() / 4 })
+    }
+  }
+
+  order = order_for(notation(rotated(listed, rng.below(listed.size))))
+  report = judge(order, flashes, duration)
+  if longest < enough {
+    expect report.verdict == :passed
+  } else {
+    expect reply.report(report, order).last()
+      == "verdict unclear a flash was missed {longest} times in a row from {seconds(longest_from)} s"
+  }
 }
 
 test "one faulty cycle in ten is forgiven, and the agreed number of them fails a light" {
