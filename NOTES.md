@@ -3,7 +3,7 @@
 ## Open questions about the spec
 
 - **May a light pass if some complete cycles were out of tolerance?** The spec only says what a pass needs. Here one in ten may be, so that a glint doesn't spoil a long recording, and a short one has to be faultless.
-- **How much may be blamed on waves?** The spec only rules out a flash that's missing from every cycle. Here each flash has to be seen whole at least half of the time, or the verdict is `unclear`. Nothing limits how many misses come in a row, so a light passes that's dark for 10 minutes of 22, or whose third flash dies for good just after halfway. So does one that dies or sticks on in the last two periods and ten seconds. A limit in seconds would stop these, but a crew could then not look away and carry on.
+- **How much may be blamed on waves?** The spec only rules out a flash that's missing from every cycle. Here each flash has to be seen whole at least half of the time, or the verdict is `unclear`. A light may pass that dies or sticks on in the last two periods and ten seconds.
 - **Should a check be refused if `timing` is as long as a listed flash?** Here it isn't. Any glint in a flash's place is then within tolerance: with 0.3 s flashes and `timing=0.3`, a light that always lacks one passes on three glints of 0.04 s in four cycles.
 - **Does a wave cut the light off, or fade it?** A fade that takes over about half a second has the same samples as changing daylight, and is taken for that. If it hides a whole eclipse, two flashes are measured as one long one, which is a fault. Of simulated good lights in such a swell, 1 in 25 didn't pass for that reason, and 1 in 190 failed. Only real recordings can say which reading is safer.
 - **What if a flash is missing from exactly every third cycle, or every tenth?** That may be a very regular swell, or a light with a longer rhythm, such as nine quick flashes and a pause where continuous ones are listed. The samples are the same, so such a light doesn't pass, and it fails once the longer rhythm is confirmed. The same goes for a flash that the swell clips on time, or more often than not. In a simulated swell whose every wave hid the light, about 1 good light in 125 failed.
@@ -18,6 +18,7 @@
 5. Changing daylight isn't taken for a flash, and doesn't hide one.
 6. One crew's samples never affect another crew's verdict.
 7. A light listed with one flash per period never passes on less than a minute of it.
+8. A light never passes once one of its flashes has been missed five times running, over 30 s or more.
 
 ## Other rules that a crew would notice
 
@@ -36,6 +37,7 @@
 - A light that shows no flash at all fails once it has had time for the agreed cycles. That includes one that's stuck on.
 - If a recording ends with no flash for two periods and ten seconds, the light doesn't pass.
 - If the same flash of every few periods is missing at least three times running, and more regularly than the other waves make likely, the light doesn't pass. A real swell sometimes does that by chance, until that flash is seen.
+- If the first measured flash is only a piece of one, it counts as a miss, and can begin a row of them.
 - Daylight is followed at up to twice the `contrast` per second. A faster change can cost a cycle, and so can a slower one if the noise is over about a quarter of the `contrast` from peak to peak. A fast rise that's followed by a fast fall is a flash.
 - A glint or a dropout of a single sample is ignored. A flash is timed at half its height.
 - A flash that the recording starts in isn't reported, and nor is one that ends in about its last tenth of a second.

@@ -49,7 +49,7 @@ Each later line, of up to 64 KiB, is one of these:
 | `report` | The report so far. The recording goes on |
 | `end` | The report, and the connection closes |
 
-A report has a line for each cycle: `good` if it's complete and within tolerance, `hidden` if it's set aside, or else `faulty`. Then come the `measured` rhythm and the `pattern` in words, or just `pattern none`. Its last line is `verdict pass`, `verdict fail` or `verdict unclear`, with the reason. If it's unclear, record for longer.
+A report has a line for each cycle: `good` if it's complete and within tolerance, `hidden` if it's set aside, or else `faulty`. Then come the `measured` rhythm and the `pattern` in words, or just `pattern none`. Its last line is `verdict pass`, `verdict fail` or `verdict unclear`, with the reason. If it's unclear, record for longer, unless a flash was missed too many times in a row (see below).
 
 At 24 hours or 10,000 flashes, the server sends a line that begins with `full`, then the report, and closes. A bad line, a minute's silence or a shutdown gets `error REASON`, and the connection closes. NOTES.md has the finer rules.
 
@@ -63,6 +63,12 @@ A wrong pass is the worst answer, so each of these gets one simple rule. A rule 
 
 Lights that are listed with more flashes need no least time. In calm water, a minute shows up a pause that comes every 15 s or sooner, as a cardinal's does. One that comes less often than about every 20 s can still be taken for waves.
 
+**A breakdown can look like a run of waves.** So a light doesn't pass if, anywhere in the recording, the same flash of its rhythm was missed at least five times in a row, and that count times the listed period is at least 30 s. Missed means due, in view and not seen whole. The time before the first measured flash doesn't count. The report ends with the longest such row, or the earliest of the longest, and when its first miss was due:
+
+    verdict unclear a flash was missed 9 times in a row from 115 s
+
+This reason comes before the least time. Recording for longer won't clear it, so **start a new check**, even if you only looked away. A flash that's lost fewer than five times in a row, or for under 30 s, can still be taken for waves.
+
 ## What's proved, and what's only tested
 
 The proofs start from the flashes that were measured, whatever those are, and end at the report's last line.
@@ -70,6 +76,7 @@ The proofs start from the flashes that were measured, whatever those are, and en
 - **What a pass takes.** The agreed number of cycles have every flash, every eclipse and their period within tolerance of the listed rhythm. No two of them overlap. At most one in ten of the good and faulty cycles is faulty.
 - **A least time.** A light that's listed with one flash per period doesn't pass until 60 s after its first measured flash began.
 - **A missing flash.** A light that never shows the listed number of flashes within one listed period doesn't pass, however wide the tolerances are. That covers a light that keeps the listed period and lacks a flash. Glints that make up the count don't change that, unless the agreed number of them are as long as a listed flash, to within tolerance. However many there are, each flash has to be seen whole where it's expected at least half of the time.
+- **Misses in a row.** A light doesn't pass if, after its first measured flash, one flash is missed where it's expected five or more times running, over listed periods that add up to 30 s or more.
 - **An extra flash or a long one.** If the pattern has the listed number of flashes, which a pass needs, then each measured flash is within twice the timing tolerance of where one is expected, and no longer than the listed one and its tolerance. If it isn't, each cycle that it shines in is faulty, not counting its first moments, up to twice that tolerance. That includes the cycles that a wave hid or the recording cut short, and pieces that are only too long together. A lamp that's still on when the recording ends hasn't been measured.
 - **What a graze excuses.** A complete cycle that's out of tolerance is only set aside if each wrong length would be right with the flashes at its own ends as long as usual.
 - **What a failure takes.** A light that flashed only fails with the agreed number of faulty cycles.
@@ -83,6 +90,7 @@ Only tested:
 - That the same pattern is found and sent wherever a recording starts. That's tested from samples, on random lights that shine as listed, and on others with round lengths. The `measured` lengths can differ by a sample, and NOTES.md says when more can.
 - That a wave doesn't make a cycle faulty, which is tested on waves that cut the light off sharply. NOTES.md has the exceptions.
 - Noticing a flash that's missing from every few listed periods, and that a minute is enough to tell groups of quick flashes from continuous ones.
+- Which row of misses a report names, and that the least time and the limit on misses in a row change no verdict but a pass.
 - That a good light does pass, in calm water and in a simulated swell, that its cycles may vary anywhere within tolerance, and that a wrong one fails.
 - That any samples get a report. The proofs are about the reports that are made, and a panic would close that crew's connection without one.
 - The protocol and its other wording: flashes as they occur, `report`, bad lines, silence, shutdown, the largest recordings, and that crews who record at once don't affect each other. The reply of a server that has no room for another crew isn't tested.

@@ -57,6 +57,9 @@ fn verdict_line(outcome: Report, order: Order) -> Text {
     :unclear(:mostly_hidden) => "verdict unclear a flash was hidden more often than it was seen"
     :unclear(:regular_gap(time)) => "verdict unclear a flash goes missing every {seconds(time)} s"
     :unclear(:gone_dark(time)) => "verdict unclear no flash was seen after {seconds(time)} s"
+    :unclear(:outage(misses, from)) => {
+      "verdict unclear a flash was missed {misses} times in a row from {seconds(from)} s"
+    }
     :unclear(:too_brief) => {
       least = seconds(least_time_for_one_flash)
       "verdict unclear record for at least {least} s from the first flash"

@@ -1,5 +1,5 @@
 // The limits on what may be blamed on waves.
-import ./detector { Flash }
+import ./detector { Flash, Time }
 import ./rhythm { max_beats, period }
 import ./survey { Sighting, Survey }
 
@@ -74,6 +74,35 @@ pub fn longest_clear_view(found: Survey) -> Int {
 // Whether it has been so long since the last flash that the light may have failed.
 pub fn is_too_long_dark(found: Survey, since_last_flash: Int) -> Bool {
   since_last_flash > 2 * period(found.pattern) + 10_000
+}
+
+// Returns, for each slot, how many times in a row its flash was missed from that slot on. A slot
+// that's over by `since` doesn't count.
+pub fn rows_of_misses(found: Survey, since: Time) -> List<Size> {
+  claim result.size == found.slots.size
+  claim every at in 0..result.size { is_counted(result, at, found, since) }
+
+  var rows = List.filled(found.slots.size, Size(0))
+  for at, slot in reverse found.slots {
+    invariant rows.size == found.slots.size
+    invariant every earlier in 0..at { rows[earlier] == 0 }
+    invariant every later in at..rows.size { is_counted(rows, later, found, since) }
+
+    if found.sightings[at] is :missed and slot.end > since {
+      rows[at] = 1 + (rows.get(at + found.pattern.size) else 0)
+    }
+  }
+
+  rows
+}
+
+// Whether the row from this slot on is empty, or else is a miss and the row from a cycle later.
+pub spec fn is_counted(rows: [Size], at: Int, found: Survey, since: Int) -> Bool {
+  is_miss = found.sightings.get(at) is some(:missed)
+    and found.slots.get(at) is some(slot)
+    and slot.end > since
+  rows.get(at) is some(misses)
+    and misses == if is_miss { 1 + (rows.get(at + found.pattern.size) else 0) } else { 0 }
 }
 
 type Tally { whole: Size = 0, missed: Size = 0 }

@@ -17,6 +17,10 @@ const cycles_per_fault = 10
 // In less time than this, the pauses between groups of flashes could be waves over a steady beat.
 pub const least_time_for_one_flash = 60_000
 
+// Waves aren't blamed for this many misses of one flash in a row, if their periods take this long.
+const outage_misses = 5
+const outage_time = 30_000
+
 pub type Fault = no_flashes | differs(Difference) | erratic
 
 pub type Doubt =
@@ -27,6 +31,7 @@ pub type Doubt =
   | mostly_hidden
   | regular_gap(every_ms: Int)
   | gone_dark(since: Time)
+  | outage(misses: Size, from: Int)
   | too_brief
 
 pub type Verdict = passed | failed(Fault) | unclear(Doubt)
@@ -73,13 +78,7 @@ pub fn judge(order: Order, flashes: [Flash], duration: Time) -> Report {
   // A light never passes once one of its flashes has been missed five times running, over 30 s or
   // more.
   claim if result.verdict is :passed and pattern.find(flashes, duration, order) is some(seen) {
-    every from in 0..seen.slots.size {
-      every times in 5..=seen.slots.size {
-        if is_missed_running(from, times, seen, flashes, duration, order.tolerance.timing) {
-          times * order.listed.sum(beat => beat.flash + beat.eclipse) < 30_000
-        }
-      }
-    }
+    has_no_outage(seen, flashes, duration, order)
   }
 
   // A light that's listed with one flash per period never passes on less than a minute of it.
@@ -119,7 +118,7 @@ pub fn judge(order: Order, flashes: [Flash], duration: Time) -> Report {
     none => with_listed_pattern(order, cycles, swell_doubt(found, flashes, duration))
   }
 
-  if verdict is :passed and doubt_about_pass(order, flashes, duration) is some(doubt) {
+  if verdict is :passed and doubt_about_pass(order, found, flashes, duration) is some(doubt) {
     verdict = :unclear(doubt)
   }
 
@@ -147,6 +146,16 @@ pub spec fn is_seen_half_the_time(
       and not is_filled(slot, flashes, timing)
   )
   filled >= empty
+}
+
+pub spec fn has_no_outage(found: Survey, flashes: [Flash], duration: Int, order: Order) -> Bool {
+  every from in 0..found.slots.size {
+    every times in 5..=found.slots.size {
+      if is_missed_running(from, times, found, flashes, duration, order.tolerance.timing) {
+        times * order.listed.sum(beat => beat.flash + beat.eclipse) < 30_000
+      }
+    }
+  }
 }
 
 // Whether the flash that's due in slot `from` is in view and not filled, in that cycle and the next
@@ -280,8 +289,34 @@ fn swell_doubt(found: Survey, flashes: [Flash], duration: Time) -> Doubt? {
 }
 
 // Returns a reason to hold back a pass that the cycles have earned, if there is one.
-fn doubt_about_pass(order: Order, flashes: [Flash], duration: Time) -> Doubt? {
+fn doubt_about_pass(order: Order, found: Survey, flashes: [Flash], duration: Time) -> Doubt? {
+  claim if result is none and order.listed.size == 1 {
+    flashes.first() is some(first) and duration - first.start >= 60_000
+  }
+
+  claim if result is none
+      and are_sighted(found.sightings, found.slots, flashes, duration, order.tolerance.timing) {
+    has_no_outage(found, flashes, duration, order)
+  }
+
   first = flashes.first() else panic("a pattern is made of flashes")
+  rows = swell.rows_of_misses(found, first.start)
+  prove every from in 0..found.slots.size {
+    every times in 5..=found.slots.size {
+      if are_sighted(found.sightings, found.slots, flashes, duration, order.tolerance.timing)
+          and is_missed_running(from, times, found, flashes, duration, order.tolerance.timing) {
+        times <= rows[from]
+      }
+    }
+  } by {
+    rows_count_every_miss(rows, from, times, found, flashes, duration, order.tolerance.timing)
+  }
+
+  longest = rows.find_max_by(misses => misses) else panic("each flash of a pattern has a slot")
+  if rows[longest] >= outage_misses and rows[longest] * period(order.listed) >= outage_time {
+    return :outage(rows[longest], found.slots[longest].start)
+  }
+
   is_too_brief = order.listed.size == 1 and duration - first.start < least_time_for_one_flash
   if is_too_brief { :too_brief } else { none }
 }

@@ -195,6 +195,32 @@ test "the longest row of misses decides a pass, whichever flash it's of" (seed: 
   }
 }
 
+test "the earliest of equal rows is named, and the darkness before the first flash isn't one" {
+  var flashes = shine(three_flashes, 102_000, 400_000)
+  expect verdict_on(three_flashes, flashes, 400_000) == :passed
+
+  flashes.retain(flash => not (200_000 < flash.start < 250_000 and flash.start % 10_000 == 5000))
+  flashes.retain(flash => not (300_000 < flash.start < 350_000 and flash.start % 10_000 == 2000))
+  expect verdict_on(three_flashes, flashes, 400_000) == :unclear(:outage(5, 205_000))
+}
+
+test "a row of misses is timed by the listed period, though the light runs a little fast" {
+  flashes = behind_wave(shine("0.3+(0.65)", 2000, 200_000), 49_500, 78_000)
+  expect verdict_on(quick_flashes, flashes, 200_000) == :unclear(:outage(30, 49_500))
+}
+
+test "a row of misses may begin with what's left of the first flash" {
+  flashes = behind_wave(shine("2+(8)", 2000, 200_000), 3000, 50_000)
+  expect verdict_on("2+(8)", behind_wave(flashes, 0, each(0, 2500)), 200_000)
+    == :unclear(:outage(5, 2000))
+}
+
+// This light runs fast, so that over half of its flashes are still seen within the minute.
+test "a row of misses is named before a recording that's too brief" {
+  flashes = behind_wave(shine("0.3+(0.61)", 500, 60_000), 9600, 36_900)
+  expect verdict_on(quick_flashes, flashes, 60_000) == :unclear(:outage(30, 9600))
+}
+
 test "one faulty cycle in ten is forgiven, and the agreed number of them fails a light" {
   var flashes = with_extra(shine(three_flashes, 2000, 103_000), 18_000, 18_300)
   expect verdict_on(three_flashes, flashes, 103_000) == :passed

@@ -73,3 +73,26 @@ proof fn sightings_stand_for_flashes(found: Survey, flashes: [Flash], duration: 
     }
   }
 }
+
+proof fn rows_count_every_miss(
+  rows: [Size],
+  from: Int,
+  times: Int,
+  found: Survey,
+  flashes: [Flash],
+  duration: Int,
+  timing: Int,
+) {
+  require not flashes.is_empty(), rows.size == found.slots.size
+  require every at in 0..rows.size { swell.is_counted(rows, at, found, flashes[0].start) }
+
+  claim if are_sighted(found.sightings, found.slots, flashes, duration, timing)
+      and is_missed_running(from, times, found, flashes, duration, timing) {
+    times <= (rows.get(from) else 0)
+  }
+
+  if times > 0 {
+    next = from + found.pattern.size
+    rows_count_every_miss(rows, next, times - 1, found, flashes, duration, timing)
+  }
+}
