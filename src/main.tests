@@ -306,3 +306,19 @@ test "a quick light may be hidden for 29 s, and not for 30" with scenarios {
       == "verdict unclear a flash was missed 30 times in a row from 50 s"
   })
 }
+
+test "a timing tolerance of over half a flash is refused" with scenarios {
+  with_server(() => {
+    expect send("half", check_for(three_flashes, "0.25")) == ready_line
+    expect_last_reply(
+      "more",
+      check_for(three_flashes, each("0.251", "0.45")),
+      "error timing may be at most half of the shortest flash\n",
+    )
+    expect_last_reply(
+      "repeats",
+      check_for("0.5+(1)+0.5+(1.2)", "0.3"),
+      "error within this timing tolerance the rhythm repeats a shorter one\n",
+    )
+  })
+}
