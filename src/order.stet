@@ -32,6 +32,15 @@ const setting_names: List<Text> = ["rhythm", "timing", "period", "cycles", "rate
 
 // Reads the settings that follow the word `check`, each of which is NAME=VALUE.
 pub fn parse(words: [Str]) -> Order {
+  // No accepted check counts a flash of under half its listed length as within tolerance.
+  claim if succeeds {
+    every beat in result.listed {
+      every length in 0..beat.flash {
+        if beat.flash - length <= result.tolerance.timing { 2 * length >= beat.flash }
+      }
+    }
+  }
+
   settings = read_settings(words)
   order = Order {
     listed: rhythm.parse(settings["rhythm"])
