@@ -4,7 +4,6 @@
 
 - **May a light pass if some complete cycles were out of tolerance?** The spec only says what a pass needs. Here one in ten may be, so that a glint doesn't spoil a long recording, and a short one has to be faultless.
 - **How much may be blamed on waves?** The spec only rules out a flash that's missing from every cycle. Here each flash has to be seen whole at least half of the time, or the verdict is `unclear`. A light may pass that dies or sticks on in the last two periods and ten seconds.
-- **Should a check be refused if `timing` is as long as a listed flash?** Here it isn't. Any glint in a flash's place is then within tolerance: with 0.3 s flashes and `timing=0.3`, a light that always lacks one passes on three glints of 0.04 s in four cycles.
 - **Does a wave cut the light off, or fade it?** A fade that takes over about half a second has the same samples as changing daylight, and is taken for that. If it hides a whole eclipse, two flashes are measured as one long one, which is a fault. Of simulated good lights in such a swell, 1 in 25 didn't pass for that reason, and 1 in 190 failed. Only real recordings can say which reading is safer.
 - **What if a flash is missing from exactly every third cycle, or every tenth?** That may be a very regular swell, or a light with a longer rhythm, such as nine quick flashes and a pause where continuous ones are listed. The samples are the same, so such a light doesn't pass, and it fails once the longer rhythm is confirmed. The same goes for a flash that the swell clips on time, or more often than not. In a simulated swell whose every wave hid the light, about 1 good light in 125 failed.
 - **How exactly is the pattern "the same" from every start?** Each length is measured up to a sample off, and two lights that differ by less can give the same samples, so no wording is steady for every light. Here it's steady for a light that shines as listed, and at 50 samples a second or more, for any light whose lengths are multiples of 0.05 s. Another light that's within a few samples of a threshold may get either wording, or be written from either of two flashes. One that isn't as listed, and repeats a shorter rhythm to within about twice the timing tolerance, may be found as either rhythm.
@@ -19,6 +18,7 @@
 6. One crew's samples never affect another crew's verdict.
 7. A light listed with one flash per period never passes on less than a minute of it.
 8. A light never passes once one of its flashes has been missed five times running, over 30 s or more.
+9. No accepted check counts a flash of under half its listed length as within tolerance.
 
 ## Other rules that a crew would notice
 
@@ -41,5 +41,5 @@
 - Daylight is followed at up to twice the `contrast` per second. A faster change can cost a cycle, and so can a slower one if the noise is over about a quarter of the `contrast` from peak to peak. A fast rise that's followed by a fast fall is a flash.
 - A glint or a dropout of a single sample is ignored. A flash is timed at half its height.
 - A flash that the recording starts in isn't reported, and nor is one that ends in about its last tenth of a second.
-- A check is refused if a tolerance is under two samples, if a listed flash or eclipse is under three, or if the rhythm repeats a shorter one to within twice the timing tolerance and two samples.
+- A check is refused if a tolerance is under two samples, if a listed flash or eclipse is under three, or if the rhythm repeats a shorter one to within twice the timing tolerance and two samples. Those reasons come before the one about half of the shortest flash.
 - A pattern isn't found if it has over 64 flashes, or would have over 100,000 in the whole recording.

@@ -35,7 +35,7 @@ The first line is `check`, with all of these settings in any order:
 | Setting | Meaning |
 |-|-|
 | `rhythm` | One period as listed: each flash, then its eclipse in brackets. Up to 64 flashes, from any one of them |
-| `timing` | How far each flash and each eclipse may be from its listed length |
+| `timing` | How far each flash and each eclipse may be from its listed length. At most half of the shortest flash |
 | `period` | How far a whole cycle may be from the listed period |
 | `cycles` | How many complete cycles have to be within tolerance, from 2 to 1000 |
 | `rate` | Samples per second, evenly spaced, from 10 to 1000 |
@@ -69,13 +69,20 @@ Lights that are listed with more flashes need no least time. In calm water, a mi
 
 This reason comes before the least time. Recording for longer won't clear it, so **start a new check**, even if you only looked away. A flash that's lost fewer than five times in a row, or for under 30 s, can still be taken for waves.
 
+**A glint can look like a short flash.** So a check is refused if its `timing` is more than half of its shortest listed flash:
+
+    error timing may be at most half of the shortest flash
+
+A tolerance has to be two samples or more, so a flash needs four: 0.3 s flashes take a `rate` of 14 or more. A glint that's in a flash's place, and within tolerance of its length, is still taken for that flash.
+
 ## What's proved, and what's only tested
 
-The proofs start from the flashes that were measured, whatever those are, and end at the report's last line.
+The proofs start from the check and the flashes that were measured, whatever those are, and end at the report's last line.
 
 - **What a pass takes.** The agreed number of cycles have every flash, every eclipse and their period within tolerance of the listed rhythm. No two of them overlap. At most one in ten of the good and faulty cycles is faulty.
 - **A least time.** A light that's listed with one flash per period doesn't pass until 60 s after its first measured flash began.
 - **A missing flash.** A light that never shows the listed number of flashes within one listed period doesn't pass, however wide the tolerances are. That covers a light that keeps the listed period and lacks a flash. Glints that make up the count don't change that, unless the agreed number of them are as long as a listed flash, to within tolerance. However many there are, each flash has to be seen whole where it's expected at least half of the time.
+- **Half a flash.** No accepted check has a tolerance that admits a flash of under half its listed length.
 - **Misses in a row.** A light doesn't pass if, after its first measured flash, one flash is missed where it's expected five or more times running, over listed periods that add up to 30 s or more.
 - **An extra flash or a long one.** If the pattern has the listed number of flashes, which a pass needs, then each measured flash is within twice the timing tolerance of where one is expected, and no longer than the listed one and its tolerance. If it isn't, each cycle that it shines in is faulty, not counting its first moments, up to twice that tolerance. That includes the cycles that a wave hid or the recording cut short, and pieces that are only too long together. A lamp that's still on when the recording ends hasn't been measured.
 - **What a graze excuses.** A complete cycle that's out of tolerance is only set aside if each wrong length would be right with the flashes at its own ends as long as usual.

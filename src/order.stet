@@ -59,6 +59,12 @@ pub fn parse(words: [Str]) -> Order {
   }
 
   order.refuse_if_unmeasurable()
+
+  // With more than this, a glint could pass for a flash.
+  if order.listed.any(beat => 2 * order.tolerance.timing > beat.flash) {
+    refuse("timing may be at most half of the shortest flash")
+  }
+
   order
 }
 

@@ -49,6 +49,17 @@ test "what the sensor is too slow to measure is refused" {
     == "at this rate each flash and eclipse must last at least 0.06 s"
 }
 
+test "timing may be half of the shortest flash, wherever that comes, and no more" {
+  (before, after) = each(("=0.5+(1)", "=X+(1)"), ("0.5+(8)", "X+(8)"))
+  expect refusal(before, after.replace("X", "0.2")) == "accepted"
+  expect refusal(before, after.replace("X", "0.199"))
+    == "timing may be at most half of the shortest flash"
+
+  // A flash that's too short to measure is refused for that.
+  expect refusal(before, after.replace("X", "0.059"))
+    == "at this rate each flash and eclipse must last at least 0.06 s"
+}
+
 test "a rhythm that can't be told from a shorter one is refused" {
   expect refusal("(8)", "(1.241)") == "accepted"
   expect refusal("(8)", each("(1)", "(1.2)", "(1.24)"))

@@ -50,7 +50,7 @@ test "a perfect light that only just differs from a shorter one passes from ever
   var rng = random.new(seed)
   rate: Rate = rng.between(10, 60)
   timing = 2000.ceil_div(rate) + rng.below(60)
-  beat = Beat { flash: rng.between(300, 900), eclipse: rng.between(300, 900) }
+  beat = Beat { flash: rng.between(max(300, 2 * timing), 900), eclipse: rng.between(300, 900) }
   for longer in 1..1000 {
     light = notation([beat, Beat { ..beat, eclipse: beat.eclipse + longer }])
     if accepted_order(light, timing, rate) is some(asked) {
@@ -76,7 +76,7 @@ test "a perfect light passes, however near its beats are to being steady" (seed:
   rate: Rate = rng.between(10, 30)
   timing = 2000.ceil_div(rate) + rng.below(100)
   beats = List.filled_by(rng.between(2, 8), _ => Beat {
-    flash: 400 + rng.below(2) * rng.below(2 * timing),
+    flash: max(400, 2 * timing) + rng.below(2) * rng.below(2 * timing),
     eclipse: 300 + rng.below(4 * timing),
   })
 
@@ -162,11 +162,13 @@ test "so has any other light of round lengths, at 50 samples a second or more" (
 }
 
 // The light repeats a few steps of any size, which are now and then cut short. The tolerances run
-// from the finest that's accepted to a whole day.
+// from the finest that's accepted to the widest, which is half a day.
 test "any samples get a report, under any check" (seed: u64, rate: Rate) {
   var rng = random.new(seed)
-  timing = [2000.ceil_div(rate), 200, 3000, rhythm.max_time][rng.below(4)]
-  asked = accepted_order(["0.3+(0.3)", "0.3+(0.3)+0.3+(9)"][rng.below(2)], timing, rate) else return
+  timing = [2000.ceil_div(rate), 200, 3000, rhythm.max_time / 2][rng.below(4)]
+  flash = seconds(max(300, 2 * timing))
+  light = ["{flash}+(0.3)", "{flash}+(0.3)+{flash}+(9)"][rng.below(2)]
+  asked = accepted_order(light, timing, rate) else return
   steps = List.filled_by(rng.between(2, 8), _ => (rng.below(4) * 250, rng.between(1, 30)))
 
   var recording = Recording(asked)

@@ -36,11 +36,11 @@ fn record_for_a_whole_day(port: net.Port) {
 }
 
 fn record_the_most_flashes_of_the_longest_rhythm(port: net.Port) {
-  cycle = beat(3, 3).repeat(63) + beat(3, 30)
-  replies = check(port, "0.3+(0.3)+".repeat(63) + "0.3+(3)", cycle.repeat(160))
+  cycle = beat(4, 3).repeat(63) + beat(4, 30)
+  replies = check(port, "0.4+(0.3)+".repeat(63) + "0.4+(3)", cycle.repeat(160))
   if replies.count(line => line.starts_with("flash ")) != 10_000 { panic("not 10,000 flashes") }
   expect_line(replies, "full ")
-  expect_line(replies, "pattern 64 flashes every 41.1 seconds")
+  expect_line(replies, "pattern 64 flashes every 47.5 seconds")
   expect_line(replies, "verdict pass 156 cycles")
 }
 
@@ -49,10 +49,10 @@ fn record_the_most_flashes_of_the_longest_rhythm(port: net.Port) {
 fn record_the_most_flashes_of_a_stumbling_light(port: net.Port) {
   var rng = random.new(1), samples = ""
   for _ in 0..10_000 {
-    samples.add(beat(3, if rng.chance(0.02) { 13 } else { 7 }))
+    samples.add(beat(4, if rng.chance(0.02) { 12 } else { 6 }))
   }
 
-  replies = check(port, "0.3+(0.7)", samples + beat(0, 20))
+  replies = check(port, "0.4+(0.6)", samples + beat(0, 20))
   expect_line(replies, "full ")
   expect_line(replies, "pattern one flash every second")
 }
@@ -66,7 +66,7 @@ fn record_the_most_cycles(port: net.Port) {
     samples.add(beat(flash, 9 - flash).repeat(5) + beat(0, 9 * rng.between(30, 62)))
   }
 
-  replies = check(port, "0.3+(0.6)", samples)
+  replies = check(port, "0.4+(0.5)", samples)
   if replies.count(line => line.starts_with("cycle ")) < 95_000 { panic("too few cycles") }
   expect_line(replies, "full ")
   expect_line(replies, "verdict unclear ")
