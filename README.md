@@ -51,7 +51,7 @@ Each later line, of up to 64 KiB, is one of these:
 
 A report has a line for each cycle: `good` if it's complete and within tolerance, `hidden` if it's set aside, or else `faulty`. Then come the `measured` rhythm and the `pattern` in words, or just `pattern none`. Its last line is `verdict pass`, `verdict fail` or `verdict unclear`, with the reason. If it's unclear, record for longer, unless a flash was missed too many times in a row (see below).
 
-At 24 hours or 10,000 flashes, the server sends a line that begins with `full`, then the report, and closes. A bad line, a minute's silence or a shutdown gets `error REASON`, and the connection closes. NOTES.md has the finer rules.
+At 24 hours or 10,000 flashes, the server sends a line that begins with `full`, then the report, and closes. A bad line, a minute's silence or a shutdown gets `error REASON`, and the connection closes. So does a crew that finds no room, with `error the server is full`. NOTES.md has the finer rules.
 
 ## What the samples can't settle
 
@@ -100,6 +100,6 @@ Only tested:
 - Which row of misses a report names, and that the least time and the limit on misses in a row change no verdict but a pass.
 - That a good light does pass, in calm water and in a simulated swell, that its cycles may vary anywhere within tolerance, and that a wrong one fails.
 - That any samples get a report. The proofs are about the reports that are made, and a panic would close that crew's connection without one.
-- The protocol and its other wording: flashes as they occur, `report`, bad lines, silence, shutdown, the largest recordings, and that crews who record at once don't affect each other. The reply of a server that has no room for another crew isn't tested.
+- The protocol and its other wording: flashes as they occur, `report`, bad lines, silence, shutdown, the largest recordings, a server that has no room for another crew, and that crews who record at once don't affect each other.
 
 All the test recordings are simulated. None came from a real sensor.
