@@ -2,11 +2,7 @@
 
 ## Open questions about the spec
 
-- **May a light pass if some complete cycles were out of tolerance?** The spec only says what a pass needs. Here one in ten may be, so that a glint doesn't spoil a long recording, and a short one has to be faultless.
-- **How much may be blamed on waves?** The spec only rules out a flash that's missing from every cycle. Here each flash has to be seen whole at least half of the time, or the verdict is `unclear`. A light may pass that dies or sticks on in the last two periods and ten seconds.
-- **Does a wave cut the light off, or fade it?** A fade that takes over about half a second has the same samples as changing daylight, and is taken for that. If it hides a whole eclipse, two flashes are measured as one long one, which is a fault. Of simulated good lights in such a swell, 1 in 25 didn't pass for that reason, and 1 in 190 failed. Only real recordings can say which reading is safer.
-- **What if a flash is missing from exactly every third cycle, or every tenth?** That may be a very regular swell, or a light with a longer rhythm, such as nine quick flashes and a pause where continuous ones are listed. The samples are the same, so such a light doesn't pass, and it fails once the longer rhythm is confirmed. The same goes for a flash that the swell clips on time, or more often than not. In a simulated swell whose every wave hid the light, about 1 good light in 125 failed.
-- **How exactly is the pattern "the same" from every start?** Each length is measured up to a sample off, and two lights that differ by less can give the same samples, so no wording is steady for every light. Here it's steady for a light that shines as listed, and at 50 samples a second or more, for any light whose lengths are multiples of 0.05 s. Another light that's within a few samples of a threshold may get either wording, or be written from either of two flashes. One that isn't as listed, and repeats a shorter rhythm to within about twice the timing tolerance, may be found as either rhythm.
+- **Should "seen whole" also take half of the listed length?** Here a flash is whole if it's no more than `timing` shorter than this light's average one, which may itself be `timing` shorter than listed. So with `timing=0.25`, a 0.5 s flash that usually lasts 0.3 s can shrink to a 0.06 s glint for the last 9 cycles of 60, and the light passes. Those cycles are set aside and never good, but they aren't misses. Asking for more would change verdicts that rest on the rule about half of the time.
 
 ## Rules that must always hold
 
@@ -26,6 +22,8 @@
 - The pattern's words, and the flash that `measured` begins with, are those of the listed rhythm if each length and the period were measured within a sample of it. Otherwise lengths are rounded to 0.05 s for this purpose, if that's within a sample, and within half a sample for the period. The `measured` lengths and the verdict are never rounded.
 - However wide the tolerances are, a cycle is faulty if its flashes take a whole listed period or more, from the start of the first to the end of the last.
 - The good cycles needn't be consecutive, or within tolerance of each other.
+- One in ten of the good and faulty cycles may be faulty, so a glint doesn't spoil a long recording, and a short one has to be faultless.
+- Each flash has to be seen whole at least half of the time, or the verdict is `unclear`.
 - A graze of a single sample can't be told from measuring error. So at the finest tolerances, a wave can now and then make a cycle faulty.
 - A flash that's longer than the listed one and its tolerance makes its cycle faulty, even if a wave hid others. So do pieces that together span that long.
 - A complete cycle that's out of tolerance is set aside if a wave could have grazed it: that is, if each wrong length would be right with the flashes at its own ends as long as they usually are. "Usually" means at least half of the times that they're seen whole.
@@ -36,7 +34,7 @@
 - A light with the listed pattern fails once the agreed number of its cycles are faulty, if that's more than one in ten. But while one of the limits on waves keeps it from passing, it's `unclear`. A flash that's too long counts there as not seen whole.
 - A light that shows no flash at all fails once it has had time for the agreed cycles. That includes one that's stuck on.
 - If a recording ends with no flash for two periods and ten seconds, the light doesn't pass.
-- If the same flash of every few periods is missing at least three times running, and more regularly than the other waves make likely, the light doesn't pass. A real swell sometimes does that by chance, until that flash is seen.
+- If the same flash of every few periods is missing at least three times running, and more regularly than the other waves make likely, the light doesn't pass. A real swell sometimes does that by chance, until that flash is seen. The samples are those of a light with a longer rhythm, so it fails once that rhythm is confirmed. The same goes for a flash that the swell clips on time, or more often than not.
 - If the first measured flash is only a piece of one, it counts as a miss, and can begin a row of them.
 - Daylight is followed at up to twice the `contrast` per second. A faster change can cost a cycle, and so can a slower one if the noise is over about a quarter of the `contrast` from peak to peak. A fast rise that's followed by a fast fall is a flash.
 - A glint or a dropout of a single sample is ignored. A flash is timed at half its height.

@@ -73,7 +73,14 @@ This reason comes before the least time. Recording for longer won't clear it, so
 
     error timing may be at most half of the shortest flash
 
-A tolerance has to be two samples or more, so a flash needs four: 0.3 s flashes take a `rate` of 14 or more. A glint that's in a flash's place, and within tolerance of its length, is still taken for that flash.
+A tolerance has to be two samples or more, so a flash needs four: 0.3 s flashes take a `rate` of 14 or more. A glint that's in a flash's place, and within tolerance of its length, is still taken for that flash. A shorter one never makes a good cycle, but it isn't a miss if it's within `timing` of that flash's average length.
+
+## Accepted limits
+
+- **A wave that fades the light slowly is taken for daylight.** A fade of over about half a second has the same samples. If it hides a whole eclipse, two flashes are measured as one long one, which is a fault. Of simulated good lights in such a swell, 1 in 25 didn't pass for that reason, and 1 in 190 failed.
+- **A lamp that dies or sticks on in the last two periods and ten seconds may go unnoticed.**
+- **The words for a light that isn't as listed may vary with the start, near a threshold.** Each length is measured up to a sample off, so such a light may get either wording, or be written from either of two flashes. If it repeats a shorter rhythm to within about twice the timing tolerance, it may be found as either. The words are steady for a light that shines as listed, and at 50 samples a second or more, for any light whose lengths are multiples of 0.05 s.
+- **A flash that's missing from exactly every Nth cycle blocks a pass,** even if a very regular swell hid it. In a simulated swell whose every wave hid the light, about 1 good light in 125 failed.
 
 ## What's proved, and what's only tested
 
@@ -94,8 +101,8 @@ Only tested:
 
 - Measuring the flashes, through noise and changing daylight.
 - Finding the pattern, working out where each flash is expected and how long it usually is, and lining those up with the listed ones. The proofs above take these as they come.
-- That the same pattern is found and sent wherever a recording starts. That's tested from samples, on random lights that shine as listed, and on others with round lengths. The `measured` lengths can differ by a sample, and NOTES.md says when more can.
-- That a wave doesn't make a cycle faulty, which is tested on waves that cut the light off sharply. NOTES.md has the exceptions.
+- That the same pattern is found and sent wherever a recording starts. That's tested from samples, on random lights that shine as listed, and on others with round lengths. The `measured` lengths can differ by a sample, and the accepted limits above say when more can.
+- That a wave doesn't make a cycle faulty, which is tested on waves that cut the light off sharply. The accepted limits and NOTES.md have the exceptions.
 - Noticing a flash that's missing from every few listed periods, and that a minute is enough to tell groups of quick flashes from continuous ones.
 - Which row of misses a report names, and that the least time and the limit on misses in a row change no verdict but a pass.
 - That a good light does pass, in calm water and in a simulated swell, that its cycles may vary anywhere within tolerance, and that a wrong one fails.
