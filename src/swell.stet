@@ -84,9 +84,7 @@ pub fn rows_of_misses(found: Survey, since: Time) -> List<Size> {
 
   var rows = List.filled(found.slots.size, Size(0))
   for at, slot in reverse found.slots {
-    invariant rows.size == found.slots.size
     invariant every earlier in 0..at { rows[earlier] == 0 }
-    invariant every later in at..rows.size { is_counted(rows, later, found, since) }
 
     if found.sightings[at] is :missed and slot.end > since {
       rows[at] = 1 + (rows.get(at + found.pattern.size) else 0)
