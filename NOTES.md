@@ -35,7 +35,7 @@
 - A light that shows no flash at all fails once it has had time for the agreed cycles. That includes one that's stuck on.
 - If a recording ends with no flash for two periods and ten seconds, the light doesn't pass.
 - If the same flash of every few periods is missing at least three times running, and more regularly than the other waves make likely, the light doesn't pass. A real swell sometimes does that by chance, until that flash is seen. The samples are those of a light with a longer rhythm, so it fails once that rhythm is confirmed. The same goes for a flash that the swell clips on time, or more often than not.
-- If the first measured flash is only a piece of one, it counts as a miss, and can begin a row of them.
+- If the first measured flash is too short to be whole, it counts as a miss, and can begin a row of them.
 - Daylight is followed at up to twice the `contrast` per second. A faster change can cost a cycle, and so can a slower one if the noise is over about a quarter of the `contrast` from peak to peak. A fast rise that's followed by a fast fall is a flash.
 - A glint or a dropout of a single sample is ignored. A flash is timed at half its height.
 - A flash that the recording starts in isn't reported, and nor is one that ends in about its last tenth of a second.

@@ -73,7 +73,7 @@ This reason comes before the least time. Recording for longer won't clear it, so
 
     error timing may be at most half of the shortest flash
 
-A tolerance has to be two samples or more, so a flash needs four: 0.3 s flashes take a `rate` of 14 or more. A glint that's in a flash's place, and within tolerance of its length, is still taken for that flash. A shorter one never makes a good cycle, but it isn't a miss if it's within `timing` of that flash's average length.
+A tolerance has to be two samples or more, so a flash needs four: 0.3 s flashes take a `rate` of 14 or more. A glint that's in a flash's place, and within tolerance of its length, is still taken for that flash. A shorter one keeps its cycle from being good, but it isn't a miss if it's within `timing` of that flash's average length.
 
 ## Accepted limits
 

@@ -152,6 +152,8 @@ test "a light that dies, or that is hidden most of the time, doesn't pass" {
 // Each light first shows after a long dark spell. Then it has up to three outages of about the
 // length that matters, in which one of its flashes or all of them are lost, or cut to a quarter.
 test "the longest row of misses decides a pass, whichever flash it's of" (seed: u64) {
+  set_time_limit(120s)  // A quick light takes hundreds of flashes.
+
   var rng = random.new(seed)
   light = each(lights)
   listed = rhythm_of(light)
