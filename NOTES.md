@@ -2,7 +2,7 @@
 
 ## Open questions about the spec
 
-- **Should "seen whole" also take half of the listed length?** Here a flash is whole if it's no more than `timing` shorter than this light's average one, which may itself be `timing` shorter than listed. So with `timing=0.25`, a 0.5 s flash that usually lasts 0.3 s can shrink to a 0.06 s glint for the last 9 cycles of 60, and the light passes. Those cycles are set aside and never good, but they aren't misses. Asking for more would change verdicts that rest on the rule about half of the time.
+None.
 
 ## Rules that must always hold
 
@@ -15,6 +15,9 @@
 7. A light listed with one flash per period never passes on less than a minute of it.
 8. A light never passes once one of its flashes has been missed five times running, over 30 s or more.
 9. No accepted check counts a flash of under half its listed length as within tolerance.
+10. Once a contrast N is chosen, the crew gets exactly the flashes and reports that `contrast=N` gives for the same samples, from the first one on.
+11. No light passes or fails before a contrast is chosen.
+12. The same samples and listed period give the same `contrast` lines, whatever the tolerances, however the samples are split into lines, and whenever `report` is sent.
 
 ## Other rules that a crew would notice
 
@@ -23,6 +26,7 @@
 - However wide the tolerances are, a cycle is faulty if its flashes take a whole listed period or more, from the start of the first to the end of the last.
 - The good cycles needn't be consecutive, or within tolerance of each other.
 - One in ten of the good and faulty cycles may be faulty, so a glint doesn't spoil a long recording, and a short one has to be faultless.
+- A flash is seen whole if it's no more than `timing` shorter than this light's own average one, whatever is listed.
 - Each flash has to be seen whole at least half of the time, or the verdict is `unclear`.
 - A graze of a single sample can't be told from measuring error. So at the finest tolerances, a wave can now and then make a cycle faulty.
 - A flash that's longer than the listed one and its tolerance makes its cycle faulty, even if a wave hid others. So do pieces that together span that long.
@@ -41,3 +45,7 @@
 - A flash that the recording starts in isn't reported, and nor is one that ends in about its last tenth of a second.
 - A check is refused if a tolerance is under two samples, if a listed flash or eclipse is under three, or if the rhythm repeats a shorter one to within twice the timing tolerance and two samples. Those reasons come before the one about half of the shortest flash.
 - A pattern isn't found if it has over 64 flashes, or would have over 100,000 in the whole recording.
+- With `contrast=auto` the server listens in rounds of two listed periods, or 10 s if that's longer. After each, it chooses from all the samples so far, and after five with no choice it gives up, with `verdict unclear`.
+- The contrast is from a third to two thirds of the height of the dimmest flash that counts. Without noise or changing daylight it's half, rounded up.
+- A flash counts if it was seen to switch on and off, and its height is at least 20 and four times the noise from peak to peak. It never counts if it's shorter than 0.1 s or three samples, or its height is under 10 or twice the noise. Noise and slowly changing daylight never count.
+- `contrast=auto` is refused for a listed period of over 60 s. Every other reason comes first.
