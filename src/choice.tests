@@ -1,0 +1,115 @@
+import random
+import ./detector { Flash }
+import ./helpers { behind_wave, in_swell, lights, rhythm_of, samples_of, shine, three_flashes }
+import ./order { max_brightness }
+import ./rhythm { period }
+
+// Twenty seconds of darkness.
+fn dark(rate: Rate) -> List<Int> { List.filled(20 * rate, 3000) }
+
+fn with_flashes(take levels: List<Int>, flashes: [Flash], height: Int, rate: Rate) -> List<Int> {
+  for at, sample in samples_of(flashes, 20_000, rate) {
+    if sample > 1000 { levels[at] += height }
+  }
+
+  levels
+}
+
+// Twenty seconds of a light whose first cycle begins at 2 s.
+fn lit(light: Str, height: Int, rate: Rate) -> List<Int> {
+  with_flashes(dark(rate), shine(light, 2000, 20_000), height, rate)
+}
+
+fn chosen(levels: [Int], rate: Rate) -> Contrast? { choose(levels.map(level => u32(level)), rate) }
+
+test "the contrast is half of a flash's height, rounded up" {
+  rate = each(10, 50, 1000)
+  (height, contrast) = each((20, 10), (21, 11), (400, 200), (20_001, 10_001))
+  expect chosen(lit(three_flashes, height, rate), rate) == contrast
+}
+
+test "a flash may go from the darkest sample to the brightest" {
+  flashes = shine(three_flashes, 2000, 20_000)
+  expect chosen(with_flashes(List.filled(1000, 0), flashes, max_brightness, 50), 50) == 1 << 31
+}
+
+test "the dimmest flash that counts sets the contrast, however bright the others are" {
+  light = lit(three_flashes, each(400, 4_000_000), 50)
+  extra = [Flash { start: 8000, end: 8500 }]
+  expect chosen(with_flashes(light, extra, 20, 50), 50) == 10
+  expect chosen(with_flashes(light, extra, 9, 50), 50) == chosen(light, 50)
+}
+
+test "a flash needs 0.1 s and three samples" {
+  (rate, samples) = each((10, 3), (25, 3), (35, 4), (50, 5), (1000, 100))
+  var levels = dark(rate)
+  levels[rate..rate + samples - 1].fill(3400)
+  expect chosen(levels, rate) is none
+
+  levels[rate + samples - 1] = 3400
+  expect chosen(levels, rate) == 200
+}
+
+test "a flash has to be seen to switch both on and off" {
+  (start, end, contrast) =
+    each((0, 5000, none), (5000, 20_000, none), (0, 20_000, none), (20, 19_980, some(200)))
+  expect chosen(with_flashes(dark(50), [Flash { start, end }], 400, 50), 50) == contrast
+}
+
+test "a flicker doesn't count, however long it goes on" {
+  rate = each(100, 1000)
+  brief = each("0.01+(0.01)", "0.05+(0.05)", "0.09+(0.02)", "0.08+(0.5)")
+  expect chosen(lit(brief, 400, rate), rate) is none
+}
+
+test "glints and dropouts of a sample don't change the contrast, wherever they fall" {
+  var levels = lit(three_flashes, 400, 50)
+  (first, stray) = (each(0..37), each(0, 9000))
+  for at in first..levels.size by 37 { levels[at] = stray }
+  expect chosen(levels, 50) == 200
+}
+
+test "a light may be on for nearly all of its period" {
+  (light, rate) = each(("4.7+(0.3)", 10), ("0.5+(0.06)", 50), ("2+(0.003)", 1000))
+  expect chosen(lit(light, 400, rate), rate) == 200
+}
+
+test "any light gets exactly half of its height, from any start and through waves" (seed: u64) {
+  var rng = random.new(seed)
+  light = lights[rng.below(lights.size)]
+  rate: Rate = rng.between(20, 120)
+  height = rng.between(20, 20_000)
+
+  // The recording begins anywhere in the cycle, which may be in a flash.
+  skipped = rng.below(period(rhythm_of(light)))
+  flashes = in_swell(shine(light, 1, 60_000), 60_000, seed)
+  samples = samples_of(flashes, 60_000, rate)[skipped * rate / 1000..]
+  expect chosen(samples.map(sample => if sample > 1000 { 50 + height } else { 50 }), rate)
+    == height.ceil_div(2)
+}
+
+test "a wave that cuts a flash into scraps, or dims part of one, doesn't lower the contrast" {
+  flashes = shine("2+(8)", 2000, 20_000)
+  expect chosen(with_flashes(dark(50), behind_wave(flashes, 2040, 3940), 400, 50), 50) == 200
+
+  (start, end) = each((2000, 3000), (2700, 3300), (3000, 4000))
+  expect chosen(with_flashes(lit("2+(8)", 400, 50), [Flash { start, end }], -300, 50), 50) == 200
+}
+
+// Returns the levels of a lamp that takes this many samples to switch.
+fn slowed(levels: [Int], samples: Size) -> List<Int> {
+  List.filled_by(
+    levels.size,
+    at => levels[..at + 1].last_items(samples).sum() / min(at + 1, samples),
+  )
+}
+
+test "a slow lamp is measured at its full height, and timed at half of it" {
+  expect chosen(slowed(lit(three_flashes, each(400, 399), 100), each(5, 10, 20)), 100) == 200
+  expect chosen(slowed(lit("0.08+(1)", 400, 100), each(4, 8)), 100) is none
+}
+
+test "any samples get a choice or none" (levels: [(u32, u8)], rate: Rate) {
+  samples: List<u32> = levels.flat_map(((level, count)) => List.filled(count % 16, level))
+  if choose(samples, rate) is some(contrast) { expect contrast >= 5 }
+}
