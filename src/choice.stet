@@ -8,6 +8,9 @@ import ./outline { samples_in, shortest_flash }
 // A flash of 20 has to count and one of under 10 mustn't, so this leaves room for measuring error.
 const least_height = 15
 
+// The same goes for four times the noise and twice. Few samples tend to understate the noise.
+fn least_height_in(noise: Int) -> Int { max(least_height, noise * 10 / 3) }
+
 // A lamp makes most of its change within this time. Anything slower is daylight, or a wave.
 const switching_time = 200
 
@@ -15,10 +18,12 @@ const switching_time = 200
 const measuring_time = 500
 
 // `at` is the first sample that's past half of the change.
-data Edge { at: Size, is_rise: Bool }
+data Edge { at: Size, size: Int, is_rise: Bool }
 
 // Returns none if no flash counts.
 pub fn choose(samples: [u32], rate: Rate) -> Contrast? {
+  if samples.is_empty() { return none }
+
   dimmest = try heights(samples, rate).min()
   Contrast.of(dimmest.ceil_div(2))
 }
@@ -26,24 +31,35 @@ pub fn choose(samples: [u32], rate: Rate) -> Contrast? {
 // Returns the height of each flash that counts.
 fn heights(samples: [u32], rate: Rate) -> List<Int> {
   levels = samples.map(sample => Int(sample))
-  edges = find_edges(outline.of(levels, rate), least_height / 2, rate)
+  ripple = outline.ripple(levels, rate)
+  least = least_height_in(noise(ripple, rate))
+  edges = find_edges(outline.of(levels, rate), least / 2, rate)
 
   var found = List<Int>()
-  for at in 1..edges.size {
-    if not edges[at - 1].is_rise or edges[at].is_rise { continue }
-
-    (start, end) = (edges[at - 1].at, edges[at].at)
-    before = levels[(edges.get(at - 2)?.at else 0)..start]
-    after = levels[end..(edges.get(at + 1)?.at else levels.size)]
-    height = measure(before, levels[start..end], after, rate) else continue
-    if height >= least_height { found.push(height) }
+  for on in 0..edges.size {
+    off = switch_off(edges, on) else continue
+    (start, end) = (edges[on].at, edges[off].at)
+    before = levels[(edges.get(on - 1)?.at else 0)..start]
+    after = levels[end..(edges.get(off + 1)?.at else levels.size)]
+    height = measure(before, levels[start..end], after, least, rate) else continue
+    if height >= max(least, least_height_in(noise_near(ripple, start, end, rate))) {
+      found.push(height)
+    }
   }
 
   found
 }
 
+// If this edge begins a flash, returns the one that ends it. Much smaller edges may come between.
+fn switch_off(edges: [Edge], on: Size) -> Size? {
+  if not edges[on].is_rise { return none }
+
+  off = on + 1 + try edges[on + 1..].find_where(edge => 3 * edge.size >= 2 * edges[on].size)
+  if edges[off].is_rise { none } else { off }
+}
+
 // Returns how far a flash stands above the darkness around it, or none if it's too short.
-fn measure(before: [Int], lit: [Int], after: [Int], rate: Rate) -> Int? {
+fn measure(before: [Int], lit: [Int], after: [Int], least: Int, rate: Rate) -> Int? {
   near = samples_in(measuring_time, rate)
   dark = percentile(before.last_items(near), 50)
 
@@ -56,9 +72,32 @@ fn measure(before: [Int], lit: [Int], after: [Int], rate: Rate) -> Int? {
   stretches = lit.split_where(level => 2 * (level - dark) < max(peak - dark, rise))
   if stretches.all(stretch => stretch.size < shortest_flash(rate)) { return none }
 
-  // A wave only takes light away, so the greater of the two is the truer.
-  max(rise, fall)
+  // If the two differ by a whole flash's worth, a wave took light away from the smaller one.
+  if (rise - fall).abs() < least { (rise + fall) / 2 } else { max(rise, fall) }
 }
+
+// Returns the noise from peak to peak. Noise is in most windows, unlike a glint, so a window whose
+// ripple is far above the usual one is left out.
+fn noise(ripple: [Int], rate: Rate) -> Int {
+  peaks = ripple.chunks(noise_window(rate)).map(window => percentile(window, 100))
+  usual = percentile(peaks, 50)
+  percentile(peaks.filter(peak => 2 * peak <= 5 * usual), 100)
+}
+
+// Noise may come in bursts, or only with the light. So this takes the worst of what leads up to a
+// flash, what surrounds it and what follows it.
+fn noise_near(ripple: [Int], start: Size, end: Size, rate: Rate) -> Int {
+  window = noise_window(rate)
+  var worst = 0
+  for (before, after) in [(4, 0), (1, 1), (0, 4)] {
+    around = ripple[max(start - before * window, 0)..min(end + after * window, ripple.size)]
+    worst = max(worst, noise(around, rate))
+  }
+
+  worst
+}
+
+fn noise_window(rate: Rate) -> Size { max(shortest_flash(rate), 8) }
 
 fn percentile(levels: [Int], percent: Int) -> Int {
   levels.sorted()[(levels.size - 1) * percent / 100]
@@ -71,8 +110,8 @@ fn find_edges(levels: [Int], least: Int, rate: Rate) -> List<Edge> {
     direction = (levels[end - 1] - levels[from]).sign()
     if end < levels.size and direction * (levels[end] - levels[end - 1]) >= 0 { continue }
 
-    for at in switches(levels[from..end], least, samples_in(switching_time, rate)) {
-      edges.push(Edge { at: from + at, is_rise: direction > 0 })
+    for (at, size) in switches(levels[from..end], least, samples_in(switching_time, rate)) {
+      edges.push(Edge { at: from + at, size, is_rise: direction > 0 })
     }
 
     from = end - 1
@@ -81,19 +120,21 @@ fn find_edges(levels: [Int], least: Int, rate: Rate) -> List<Edge> {
   edges
 }
 
-// Returns where a swing, which only rises or only falls, changes by `least` within `span` samples.
-fn switches(swing: [Int], least: Int, span: Size) -> List<Size> {
-  var found = List<Size>(), steepest = 0, jump = 0
+// A swing only rises or only falls. Returns where it changes by `least` within `span` samples, and
+// by how much in all.
+fn switches(swing: [Int], least: Int, span: Size) -> List<(Size, Int)> {
+  var found = List<(Size, Int)>(), steepest = 0, jump = 0
   for at in 0..swing.size {
     here = change(swing, at, at + span)
     if here >= least {
       if here > jump { (steepest, jump) = (at, here) }
-    } else if jump > 0 {
+    } else if jump > 0 and at >= min(steepest + span, swing.size - 1) {
       // A smooth change goes on at much the same pace before and after its steepest part.
-      if 2 * change(swing, steepest - span, steepest + 2 * span) <= 3 * jump {
+      size = change(swing, steepest - span, steepest + 2 * span)
+      if 2 * size <= 3 * jump {
         half =
           swing[steepest..].partition_point(level => 2 * (level - swing[steepest]).abs() < jump)
-        found.push(steepest + half)
+        found.push((steepest + half, size))
       }
 
       jump = 0

@@ -109,6 +109,89 @@ test "a slow lamp is measured at its full height, and timed at half of it" {
   expect chosen(slowed(lit("0.08+(1)", 400, 100), each(4, 8)), 100) is none
 }
 
+// Moves each level at random, by up to half of `noise` either way.
+fn noisy(levels: [Int], noise: Int, edit rng: random.Rng) -> List<Int> {
+  levels.map(level => level + rng.between(-noise / 2, noise / 2))
+}
+
+fn expect_contrast_for(height: Int, levels: [Int], rate: Rate) {
+  expect chosen(levels, rate) is some(contrast) and height <= 3 * contrast <= 2 * height
+}
+
+fn expect_noise_limits(seed: u64) {
+  var rng = random.new(seed)
+  light = lights[rng.below(lights.size)]
+  rate: Rate = rng.between(20, 120)
+  noise = 2 * rng.between(3, 1000)
+
+  expect_contrast_for(4 * noise, noisy(lit(light, 4 * noise, rate), noise, edit rng), rate)
+  expect chosen(noisy(lit(light, 2 * noise - 1, rate), noise, edit rng), rate) is none
+  expect chosen(noisy(dark(rate), noise, edit rng), rate) is none
+}
+
+test "a flash of four times the noise counts, and one of under twice the noise doesn't" (
+  seed: u64,
+) {
+  expect_noise_limits(seed)
+}
+
+test "the noise isn't understated when its peaks alone happen to be low" {
+  expect_noise_limits(12884901897)
+}
+
+fn expect_faint_flash_found(seed: u64) {
+  var rng = random.new(seed)
+  light = noisy(lit(three_flashes, 2000, 50), 60, edit rng)
+  glinting = with_flashes(light, [Flash { start: 9000, end: 9080 }], 1000, 50)
+  expect_contrast_for(2000, glinting, 50)
+  expect_contrast_for(240, with_flashes(glinting, [Flash { start: 8000, end: 8100 }], 240, 50), 50)
+}
+
+test "one faint flash is found in noise, and a glint is neither a flash nor noise" (seed: u64) {
+  expect_faint_flash_found(seed)
+}
+
+test "a faint flash counts though the noise lowers each of its five samples" {
+  expect_faint_flash_found(7911662047044530454)
+}
+
+test "a hum is noise, though each sample is near the last" {
+  hum = List.filled_by(20_000, at => 10 * (at % 20 - 10).abs())
+  (height, counts) = each((199, false), (400, true))
+  var levels = lit(three_flashes, height, 1000)
+  for at, level in hum { levels[at] += level }
+
+  if counts {
+    expect_contrast_for(height, levels, 1000)
+  } else {
+    expect chosen(levels, 1000) is none
+  }
+}
+
+fn burst_of_noise(seed: u64) -> List<Int> {
+  var rng = random.new(seed), levels = dark(50)
+  for at in 300..400 { levels[at] += rng.between(-500, 500) }
+  levels
+}
+
+// By chance, this one has five bright samples in a row, with little noise right next to them.
+expect chosen(burst_of_noise(201), 50) is none
+
+fn unsteady_lamp(seed: u64) -> List<Int> {
+  var rng = random.new(seed)
+  lit("2+(8)", 20_000, 50)
+    .map(level => if level > 3000 { level + rng.between(-500, 500) } else { level })
+}
+
+test "noise that comes in a burst, or only with the light, isn't a flash" (seed: u64) {
+  expect chosen(burst_of_noise(seed), 50) is none
+  expect_contrast_for(20_000, unsteady_lamp(seed), 50)
+}
+
+test "a flash counts though its noise rises after it begins, and falls before it ends" {
+  expect_contrast_for(20_000, unsteady_lamp(12336797388355709867), 50)
+}
+
 test "any samples get a choice or none" (levels: [(u32, u8)], rate: Rate) {
   samples: List<u32> = levels.flat_map(((level, count)) => List.filled(count % 16, level))
   if choose(samples, rate) is some(contrast) { expect contrast >= 5 }

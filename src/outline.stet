@@ -16,6 +16,14 @@ pub fn of(levels: [Int], rate: Rate) -> List<Int> {
   without_peaks(without_dropouts(levels), shortest_flash(rate))
 }
 
+// Returns how much each level is changed by what's too brief to be a flash or an eclipse. That's
+// nothing at an edge or on a slope, and up to the whole range of any noise.
+pub fn ripple(levels: [Int], rate: Rate) -> List<Int> {
+  var brief = without_dropouts(levels)
+  for at, floor in without_peaks(levels, shortest_flash(rate)) { brief[at] -= floor }
+  brief
+}
+
 // Fills each dip that's too short for an eclipse, unless the recording may have cut it short.
 fn without_dropouts(levels: [Int]) -> List<Int> {
   List.filled_by(levels.size, at => {
