@@ -2,6 +2,7 @@
 //
 // The detector can't do this, since it needs a contrast to begin with. So this looks back over all
 // of the samples for the edges at which a lamp switched, and measures the levels on either side.
+import ./daylight
 import ./order { Contrast, Rate }
 import ./outline { samples_in, shortest_flash }
 
@@ -15,7 +16,7 @@ fn least_height_in(noise: Int) -> Int { max(least_height, noise * 10 / 3) }
 const switching_time = 200
 
 // The light and the darkness are measured for up to this long on each side of an edge.
-const measuring_time = 500
+const measuring_time = 400
 
 // `at` is the first sample that's past half of the change.
 data Edge { at: Size, size: Int, is_rise: Bool }
@@ -30,10 +31,10 @@ pub fn choose(samples: [u32], rate: Rate) -> Contrast? {
 
 // Returns the height of each flash that counts.
 fn heights(samples: [u32], rate: Rate) -> List<Int> {
-  levels = samples.map(sample => Int(sample))
+  levels = daylight.remove(samples, rate)
   ripple = outline.ripple(levels, rate)
   least = least_height_in(noise(ripple, rate))
-  edges = find_edges(outline.of(levels, rate), least / 2, rate)
+  edges = find_edges(outline.of(levels, rate), least * 3 / 4, rate)
 
   var found = List<Int>()
   for on in 0..edges.size {
@@ -42,9 +43,9 @@ fn heights(samples: [u32], rate: Rate) -> List<Int> {
     before = levels[(edges.get(on - 1)?.at else 0)..start]
     after = levels[end..(edges.get(off + 1)?.at else levels.size)]
     height = measure(before, levels[start..end], after, least, rate) else continue
-    if height >= max(least, least_height_in(noise_near(ripple, start, end, rate))) {
-      found.push(height)
-    }
+    stands_out = height >= max(least, least_height_in(noise_near(ripple, start, end, rate)))
+      and [start, end].all(at => height > daylight.leftover(samples, levels, at, rate))
+    if stands_out { found.push(height) }
   }
 
   found
@@ -105,19 +106,24 @@ fn percentile(levels: [Int], percent: Int) -> Int {
 
 // Returns each quick change of `least` or more, in order.
 fn find_edges(levels: [Int], least: Int, rate: Rate) -> List<Edge> {
+  span = samples_in(switching_time, rate)
   var edges = List<Edge>(), from = 0
   for end in 1..=levels.size {
     direction = (levels[end - 1] - levels[from]).sign()
     if end < levels.size and direction * (levels[end] - levels[end - 1]) >= 0 { continue }
 
-    for (at, size) in switches(levels[from..end], least, samples_in(switching_time, rate)) {
+    for (at, size) in switches(levels[from..end], least, span) {
       edges.push(Edge { at: from + at, size, is_rise: direction > 0 })
     }
 
     from = end - 1
   }
 
-  edges
+  // The recording's ends can cut a smooth change short, so an edge there has to be abrupt.
+  edges.filter(
+    edge => 2 * span <= edge.at <= levels.size - 2 * span
+      or 3 * (levels[edge.at] - levels[edge.at - 1]).abs() >= 2 * edge.size
+  )
 }
 
 // A swing only rises or only falls. Returns where it changes by `least` within `span` samples, and
@@ -132,8 +138,8 @@ fn switches(swing: [Int], least: Int, span: Size) -> List<(Size, Int)> {
       // A smooth change goes on at much the same pace before and after its steepest part.
       size = change(swing, steepest - span, steepest + 2 * span)
       if 2 * size <= 3 * jump {
-        half =
-          swing[steepest..].partition_point(level => 2 * (level - swing[steepest]).abs() < jump)
+        half = swing[steepest..].find_where(level => 2 * (level - swing[steepest]).abs() >= jump)
+          else panic("the jump's last sample is one")
         found.push((steepest + half, size))
       }
 

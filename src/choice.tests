@@ -192,6 +192,67 @@ test "a flash counts though its noise rises after it begins, and falls before it
   expect_contrast_for(20_000, unsteady_lamp(12336797388355709867), 50)
 }
 
+// Adds daylight that swings by `size` either way, and changes by up to `pace` a second.
+fn in_daylight(levels: [Int], size: Int, pace: Int, phase: F64, rate: Rate) -> List<Int> {
+  List.filled_by(levels.size, at => {
+    angle = phase + F64(at * pace) / F64(size * rate)
+    levels[at] + (F64(size) * (1.0 + angle.sin())).round().to_int_clamped(0, 2 * size)
+  })
+}
+
+// The quickest of these swings take six seconds.
+test "changing daylight never counts, with noise or without" (seed: u64) {
+  var rng = random.new(seed)
+  rate: Rate = rng.between(10, 120)
+  size = rng.between(10, 20_000)
+  noise = each(0, 6, 60, 1000)
+  pace = rng.between(1, size)
+  levels = in_daylight(dark(rate), size, pace, 7.0 * rng.float(), rate)
+  expect chosen(noisy(levels, noise, edit rng), rate) is none
+}
+
+test "the recording's ends don't make edges of the daylight that they cut short" {
+  phase = F64(each(0..70)) / 10.0
+  expect chosen(in_daylight(dark(11), 9523, 8876, phase, 11), 11) is none
+}
+
+fn expect_flash_counts_in_daylight(seed: u64) {
+  var rng = random.new(seed)
+  rate: Rate = rng.between(30, 120)
+  height = rng.between(20, 20_000)
+  light = lit(lights[rng.below(lights.size)], height, rate)
+  levels = in_daylight(light, 8 * height, height, 7.0 * rng.float(), rate)
+  expect_contrast_for(height, noisy(levels, each(0, height / 4), edit rng), rate)
+}
+
+test "a flash counts while the daylight changes as fast as the detector follows" (seed: u64) {
+  expect_flash_counts_in_daylight(seed)
+}
+
+test "what's left of a strong daylight isn't a faint flash" { expect_flash_counts_in_daylight(101) }
+
+test "the faintest flash counts in daylight that changes by several times its height a second" {
+  rate = each(10, 50, 1000)
+  light = with_flashes(lit(three_flashes, 400, rate), [Flash { start: 8000, end: 8500 }], 20, rate)
+  expect_contrast_for(20, in_daylight(light, 800, 100, each(0.0, 1.0, 2.0), rate), rate)
+}
+
+test "a patch of sunshine doesn't count if it takes over half a second to come and to go" {
+  patch = with_flashes(dark(50), [Flash { start: 4000, end: 9000 }], each(100, 5000), 50)
+  expect chosen(slowed(patch, each(35, 50, 75, 150)), 50) is none
+}
+
+test "the sun coming out or going in doesn't change the contrast" {
+  from = each(1000, 3700, 8000)
+  levels = with_flashes(
+    lit(three_flashes, 400, 50),
+    [Flash { start: from, end: 20_000 }],
+    each(-900, 100, 5000),
+    50,
+  )
+  expect chosen(levels, 50) == 200
+}
+
 test "any samples get a choice or none" (levels: [(u32, u8)], rate: Rate) {
   samples: List<u32> = levels.flat_map(((level, count)) => List.filled(count % 16, level))
   if choose(samples, rate) is some(contrast) { expect contrast >= 5 }
