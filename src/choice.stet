@@ -21,16 +21,16 @@ const measuring_time = 400
 // `at` is the first sample that's past half of the change.
 data Edge { at: Size, size: Int, is_rise: Bool }
 
-// Returns none if no flash counts.
-pub fn choose(samples: [u32], rate: Rate) -> Contrast? {
+// Returns none if no flash counts. `period` is the listed one.
+pub fn choose(samples: [u32], rate: Rate, period: Int) -> Contrast? {
   if samples.is_empty() { return none }
 
-  dimmest = try heights(samples, rate).min()
+  dimmest = try heights(samples, rate, period).min()
   Contrast.of(dimmest.ceil_div(2))
 }
 
 // Returns the height of each flash that counts.
-fn heights(samples: [u32], rate: Rate) -> List<Int> {
+fn heights(samples: [u32], rate: Rate, period: Int) -> List<Int> {
   levels = daylight.remove(samples, rate)
   ripple = outline.ripple(levels, rate)
   least = least_height_in(noise(ripple, rate))
@@ -45,7 +45,9 @@ fn heights(samples: [u32], rate: Rate) -> List<Int> {
     height = measure(before, levels[start..end], after, least, rate) else continue
     stands_out = height >= max(least, least_height_in(noise_near(ripple, start, end, rate)))
       and [start, end].all(at => height > daylight.leftover(samples, levels, at, rate))
-    if stands_out { found.push(height) }
+    if stands_out and not is_piece(edges, on, off, height + least / 2, samples_in(period, rate)) {
+      found.push(height)
+    }
   }
 
   found
@@ -57,6 +59,19 @@ fn switch_off(edges: [Edge], on: Size) -> Size? {
 
   off = on + 1 + try edges[on + 1..].find_where(edge => 3 * edge.size >= 2 * edges[on].size)
   if edges[off].is_rise { none } else { off }
+}
+
+// Waves that dim a flash twice leave a piece between them, which has light around it and not
+// darkness. The nearest edge that's over `height` then begins or ends the whole flash. One that's
+// more than `reach` samples away, or isn't next to a dip, is the sun's.
+fn is_piece(edges: [Edge], on: Size, off: Size, height: Int, reach: Size) -> Bool {
+  if edges[..on].find_last_where(edge => edge.size > height) is some(at) {
+    is_dimmed = edges[at].is_rise and not edges[at + 1].is_rise
+    if is_dimmed and edges[off].at - edges[at].at < reach { return true }
+  }
+
+  at = off + 1 + (edges[off + 1..].find_where(edge => edge.size > height) else return false)
+  edges[at - 1].is_rise and not edges[at].is_rise and edges[at].at - edges[on].at < reach
 }
 
 // Returns how far a flash stands above the darkness around it, or none if it's too short.

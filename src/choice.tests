@@ -20,7 +20,9 @@ fn lit(light: Str, height: Int, rate: Rate) -> List<Int> {
   with_flashes(dark(rate), shine(light, 2000, 20_000), height, rate)
 }
 
-fn chosen(levels: [Int], rate: Rate) -> Contrast? { choose(levels.map(level => u32(level)), rate) }
+fn chosen(levels: [Int], rate: Rate) -> Contrast? {
+  choose(levels.map(level => u32(level)), rate, 10_000)
+}
 
 test "the contrast is half of a flash's height, rounded up" {
   rate = each(10, 50, 1000)
@@ -94,6 +96,22 @@ test "a wave that cuts a flash into scraps, or dims part of one, doesn't lower t
 
   (start, end) = each((2000, 3000), (2700, 3300), (3000, 4000))
   expect chosen(with_flashes(lit("2+(8)", 400, 50), [Flash { start, end }], -300, 50), 50) == 200
+}
+
+test "waves that dim a long flash twice don't make a faint flash of what's between them" {
+  // The recording begins in one flash and ends in another.
+  flashes = [
+    Flash { start: 0, end: 5000 },
+    Flash { start: 6000, end: 15_000 },
+    Flash { start: 16_000, end: 20_000 },
+  ]
+  first = each(1000, 8000, 16_500)
+  waves = [
+    Flash { start: first, end: first + 500 },
+    Flash { start: first + 2000, end: first + 2500 },
+  ]
+  light = with_flashes(dark(50), flashes, 400, 50)
+  expect chosen(with_flashes(light, waves, each(-30, -200, -350), 50), 50) == 200
 }
 
 // Returns the levels of a lamp that takes this many samples to switch.
@@ -243,7 +261,7 @@ test "a patch of sunshine doesn't count if it takes over half a second to come a
 }
 
 test "the sun coming out or going in doesn't change the contrast" {
-  from = each(1000, 3700, 8000)
+  from = each(1000, 2200, 3700, 8000, 15_200)
   levels = with_flashes(
     lit(three_flashes, 400, 50),
     [Flash { start: from, end: 20_000 }],
@@ -255,5 +273,5 @@ test "the sun coming out or going in doesn't change the contrast" {
 
 test "any samples get a choice or none" (levels: [(u32, u8)], rate: Rate) {
   samples: List<u32> = levels.flat_map(((level, count)) => List.filled(count % 16, level))
-  if choose(samples, rate) is some(contrast) { expect contrast >= 5 }
+  if choose(samples, rate, 10_000) is some(contrast) { expect contrast >= 5 }
 }
