@@ -1,14 +1,24 @@
 // The flashes that one crew has recorded so far.
 import ./detector { Brightness, Detector, Flash, Time }
-import ./order { Order }
+import ./order { Contrast, Rate }
 import ./rhythm { max_time }
 
 pub const max_flashes = 10_000
 
 pub type Recording { detector: Detector, pub readonly flashes: List<Flash> = [] }
 
-pub fn Recording.new(order: Order) -> Recording {
-  Recording { detector: Detector(order.rate, order.contrast) }
+pub fn Recording.new(rate: Rate, contrast: Contrast) -> Recording {
+  Recording { detector: Detector(rate, contrast) }
+}
+
+// Records these samples, as far as there's room.
+pub fn of(samples: [u32], rate: Rate, contrast: Contrast) -> Recording {
+  var recording = Recording(rate, contrast)
+  for sample in samples {
+    if not recording.is_full() { _ = recording.add(Int(sample)) }
+  }
+
+  recording
 }
 
 pub fn Recording.duration(self) -> Time { @detector.duration() }

@@ -1,7 +1,7 @@
 // These tests go all the way from samples to the lines of a report.
 import random
 import ./helpers { lights, rhythm_of, samples_of, shine }
-import ./order { Rate }
+import ./order { Order }
 import ./reply
 import ./rhythm { Beat, Rhythm, notation, period, seconds }
 import ./rotation { canonical }
@@ -23,7 +23,7 @@ fn report_from(start: Int, light: Str, asked: Order) -> List<Text> {
     .filter(flash => flash.end > start + 1)
     .map(flash => Flash { start: max(flash.start - 1 - start, 0), end: flash.end - 1 - start })
 
-  var recording = Recording(asked)
+  var recording = Recording(asked.rate, 200)
   for sample in samples_of(flashes, duration, asked.rate) { _ = recording.add(sample) }
   reply.report(verdict.judge(asked, recording.flashes, recording.duration()), asked)
 }
@@ -171,7 +171,7 @@ test "any samples get a report, under any check" (seed: u64, rate: Rate) {
   asked = accepted_order(light, timing, rate) else return
   steps = List.filled_by(rng.between(2, 8), _ => (rng.below(4) * 250, rng.between(1, 30)))
 
-  var recording = Recording(asked)
+  var recording = Recording(asked.rate, 200)
   for turn in 0..rng.below(200) {
     (brightness, count) = steps[turn % steps.size]
     for _ in 0..(if rng.chance(0.1) { rng.below(count) } else { count }) {

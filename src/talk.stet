@@ -29,7 +29,7 @@ fn check_light(edit connection: Connection) {
   order = read_order(edit connection)
   connection.send("{reply.ready(order)}\n")
 
-  var recording = Recording(order)
+  var recording = Recording(order.rate, order.contrast)
   while not recording.is_full() {
     line = read_line(edit connection)
     match line.trim() {
