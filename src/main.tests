@@ -1,4 +1,5 @@
 // These tests run the real main on a simulated network and clock.
+import random
 import tasks
 import server/scenarios { checkpoint, close, send_sigterm, wait, write_bytes }
 import ./detector { Flash }
@@ -319,6 +320,174 @@ test "a timing tolerance of over half a flash is refused" with scenarios {
       "repeats",
       check_for("0.5+(1)+0.5+(1.2)", "0.3"),
       "error within this timing tolerance the rhythm repeats a shorter one\n",
+    )
+  })
+}
+
+fn auto_check(listed: Str = three_flashes, timing: Str = "0.1") -> Text {
+  check_for(listed, timing).replace("contrast=200", "contrast=auto")
+}
+
+// The samples for `auto_check`. They're 3000 in the dark, and each list of flashes adds its height.
+fn sensed(seconds: Int, lights: [(List<Flash>, Int)]) -> List<Int> {
+  var samples = List.filled(seconds * 50, 3000)
+  for (flashes, height) in lights {
+    for at, sample in samples_of(flashes, seconds * 1000, 50) {
+      if sample > 1000 { samples[at] += height }
+    }
+  }
+
+  samples
+}
+
+fn as_line(samples: [Int]) -> Text { "{samples.map(sample => "{sample}").join(" ")}\n" }
+
+// The lines that a whole check of three flashes gets after `ready`.
+fn replies_with(contrast: Str, samples: [Int]) -> List<Text> {
+  check = auto_check().replace("auto", contrast)
+  reply = send("crew", "{check}{as_line(samples)}end\n")
+  close("crew")
+  reply.lines()[1..].map(line => "{line}")
+}
+
+fn expect_choice(samples: [Int], contrast: Int, verdict: Str) {
+  replies = replies_with("auto", samples)
+  expect replies[0] == "contrast {contrast}" and replies.last() == "verdict {verdict}"
+}
+
+fn passes(cycles: Int) -> Text { "pass {cycles} cycles within tolerance, of 3 needed" }
+
+const no_contrast = "pattern none\nverdict unclear no contrast has been chosen yet\n"
+
+test "the sample that completes a round brings the contrast, and the flashes so far"
+    with scenarios {
+  samples = sensed(34, [(calm(), 400)])
+  with_server(() => {
+    expect send("crew", auto_check() + as_line(samples[..999])) == ready_line
+    expect send("crew", as_line(samples[999..1000]))
+      == "contrast 200\nflash 2 0.5\nflash 3.5 0.5\nflash 5 0.5\n"
+        + "flash 12 0.5\nflash 13.5 0.5\nflash 15 0.5\n"
+    expect without_flashes(send("crew", "{as_line(samples[1000..])}end\n")) == passing_report
+  })
+}
+
+test "a faint light passes, where a guess at the contrast fails it" with scenarios {
+  samples = sensed(34, [(calm(), 100)])
+  with_server(() => {
+    expect_choice(samples, 50, passes(3))
+    expect replies_with("200", samples).last() == "verdict fail no flash was seen"
+  })
+}
+
+test "a bright light passes through noise and a steep dawn" (seed: u64) with scenarios {
+  var rng = random.new(seed), samples = sensed(64, [(calm(), 20_000)])
+  for at in 0..samples.size { samples[at] += 20 * at + rng.between(-500, 500) }
+
+  with_server(() => {
+    replies = replies_with("auto", samples)
+    contrast = replies[0].trim_prefix("contrast ")
+    expect contrast.to_int() is some(number) and 6667 <= number <= 13_333
+    expect replies.last() == "verdict {passes(6)}"
+    expect replies[1..] == replies_with(contrast, samples)
+  })
+}
+
+test "a faint extra flash is measured, and fails the light" with scenarios {
+  samples = sensed(64, [(calm(), 400), (shine("0.5+(9.5)", 8000, 64_000), 100)])
+  with_server(() => {
+    expect_choice(samples, 50, "fail a cycle has 4 flashes, not 3")
+    expect replies_with("200", samples).last() == "verdict {passes(6)}"
+  })
+}
+
+test "a weak listed flash is measured, and the light passes" with scenarios {
+  samples = sensed(64, [(calm(), 400), (shine("0.5+(9.5)", 5000, 64_000), -300)])
+  with_server(() => {
+    expect_choice(samples, 50, passes(6))
+    expect replies_with("200", samples).last() == "verdict fail a cycle has 2 flashes, not 3"
+  })
+}
+
+test "a faint glint doesn't lower the contrast" with scenarios {
+  samples = sensed(34, [(calm(), 400), ([Flash { start: 8000, end: 8060 }], 100)])
+  with_server(() => { expect_choice(samples, 200, passes(3)) })
+}
+
+test "the server listens on until the light appears" with scenarios {
+  samples = sensed(124, [(shine(three_flashes, 42_000, 124_000), 400)])
+  with_server(() => {
+    expect send("crew", auto_check() + as_line(samples[..999])) == ready_line
+    expect send("crew", as_line(samples[999..1000])) == "contrast none\n"
+    expect send("crew", "{as_line(samples[1000..1500])}report\n") == no_contrast
+    expect send("crew", as_line(samples[1500..1999])) == ""
+    expect send("crew", as_line(samples[1999..2000])) == "contrast none\n"
+    expect send("crew", as_line(samples[2000..2999])) == ""
+    expect send("crew", as_line(samples[2999..3000])).starts_with("contrast 200\nflash 42 0.5\n")
+    expect last_line(send("crew", "{as_line(samples[3000..])}end\n")) == "verdict {passes(8)}"
+  })
+}
+
+test "a check that ends before the choice is unclear, however good its light" with scenarios {
+  samples = sensed(each(0, 19), [(calm(), 400)])
+  with_server(() => {
+    expect_last_reply("crew", "{auto_check()}{as_line(samples)}end\n", ready_line + no_contrast)
+  })
+}
+
+test "five rounds of nothing but noise and daylight end the check" (seed: u64) with scenarios {
+  var rng = random.new(seed)
+  samples = List.filled_by(5000, at => {
+    level = 3000.0 + 800.0 * (F64(at) / 50.0 / 8.0).sin() + 60.0 * rng.float() - 30.0
+    level.round().to_int_clamped(0, 4000)
+  })
+
+  with_server(() => {
+    expect send("crew", auto_check()) == ready_line
+    for from in 0..4000 by 1000 {
+      expect send("crew", as_line(samples[from..from + 999])) == ""
+      expect send("crew", as_line(samples[from + 999..from + 1000])) == "contrast none\n"
+    }
+
+    expect send("crew", as_line(samples[4000..4999])) == ""
+    expect_last_reply(
+      "crew",
+      as_line(samples[4999..]),
+      "contrast none\npattern none\nverdict unclear no light stood out from the noise\n",
+    )
+  })
+}
+
+test "a quick light's round is ten seconds, which count toward its minute" with scenarios {
+  samples = sensed(63, [(shine(quick_flashes, 2000, 63_000), 400)])
+  with_server(() => {
+    expect send("crew", auto_check(quick_flashes) + as_line(samples[..499]))
+      == "ready one flash every second\n"
+    expect send("crew", as_line(samples[499..500]))
+      == "contrast 200\n" + List.filled_by(8, at => "flash {at + 2} 0.3\n").join("")
+    expect last_line(send("crew", "{as_line(samples[500..3050])}report\n")) == too_brief
+    expect last_line(send("crew", "{as_line(samples[3050..])}end\n")) == "verdict {passes(60)}"
+  })
+}
+
+test "the server only chooses for a period of up to a minute, and other refusals come first"
+    with scenarios {
+  with_server(() => {
+    expect send("minute", auto_check("1+(59)")) == "ready one flash every 60 seconds\n"
+    expect send("given", check_for("1+(59.1)")) == "ready one flash every 60.1 seconds\n"
+    expect_last_reply(
+      "longer",
+      auto_check("1+(59.1)"),
+      "error contrast=auto takes a period of at most 60 s\n",
+    )
+    expect_last_reply(
+      "wide",
+      auto_check("1+(59.1)", "0.6"),
+      "error timing may be at most half of the shortest flash\n",
+    )
+    expect_last_reply(
+      "high",
+      auto_check().replace("auto", "high"),
+      "error contrast must be a whole number or auto\n",
     )
   })
 }

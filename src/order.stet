@@ -10,6 +10,9 @@ pub type Contrast = Int where 1 <= it <= max_brightness
 // It takes two cycles to see that anything repeats.
 pub type CycleCount = Int where 2 <= it <= 1000
 
+// The server keeps every sample until it has chosen a contrast, which can take ten periods.
+const longest_auto_period = 60_000
+
 pub data Tolerance {
   timing: Length,  // for each flash and each eclipse
   period: Length,  // for a whole cycle
@@ -20,7 +23,10 @@ pub data Order {
   tolerance: Tolerance,
   cycles: CycleCount,  // how many complete cycles have to be within tolerance
   rate: Rate,          // samples per second
-  contrast: Contrast,  // the smallest jump in brightness that is the light, and not noise
+
+  // The smallest jump in brightness that is the light, and not noise. It's none if the server is to
+  // choose it.
+  contrast: Contrast?,
 }
 
 // The time between samples, rounded up. A length is measured to within this.
@@ -54,8 +60,7 @@ pub fn parse(words: [Str]) -> Order {
     cycles: CycleCount.of(whole_number(settings, "cycles"))
       else refuse("cycles must be from 2 to 1000"),
     rate: Rate.of(whole_number(settings, "rate")) else refuse("rate must be from 10 to 1000"),
-    contrast: Contrast.of(whole_number(settings, "contrast"))
-      else refuse("contrast must be from 1 to {max_brightness}"),
+    contrast: parse_contrast(settings["contrast"]),
   }
 
   order.refuse_if_unmeasurable()
@@ -63,6 +68,10 @@ pub fn parse(words: [Str]) -> Order {
   // With more than this, a glint could pass for a flash.
   if order.listed.any(beat => 2 * order.tolerance.timing > beat.flash) {
     refuse("timing may be at most half of the shortest flash")
+  }
+
+  if order.contrast is none and rhythm.period(order.listed) > longest_auto_period {
+    refuse("contrast=auto takes a period of at most {seconds(longest_auto_period)} s")
   }
 
   order
@@ -87,6 +96,13 @@ fn read_settings(words: [Str]) -> Map<Text, Text> {
 
 fn whole_number(settings: Map<Text, Text>, name: Str) -> Int {
   settings[name].to_int() else refuse("{name} must be a whole number")
+}
+
+fn parse_contrast(text: Str) -> Contrast? {
+  if text == "auto" { return none }
+
+  number = text.to_int() else refuse("contrast must be a whole number or auto")
+  some(Contrast.of(number) else refuse("contrast must be from 1 to {max_brightness}"))
 }
 
 // Refuses an order under which a perfect light could fail.

@@ -65,3 +65,14 @@ test "a rhythm that can't be told from a shorter one is refused" {
   expect refusal("(8)", each("(1)", "(1.2)", "(1.24)"))
     == "within this timing tolerance the rhythm repeats a shorter one"
 }
+
+test "the contrast may be left to the server, for a period of up to a minute" {
+  expect parse(settings.replace("200", "auto").words().list()).contrast is none
+  expect refusal("200", each("high", "AUTO", "")) == "contrast must be a whole number or auto"
+
+  rest = "(8) timing=0.1 period=0.2 cycles=3 rate=50 contrast=200"
+  auto = rest.replace("200", "auto")
+  expect refusal(rest, auto.replace("(8)", "(58)")) == "accepted"
+  expect refusal(rest, auto.replace("(8)", "(58.001)"))
+    == "contrast=auto takes a period of at most 60 s"
+}

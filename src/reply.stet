@@ -2,12 +2,16 @@
 // word.
 import ./detector { Flash }
 import ./grading { Difference, GradedCycle }
-import ./order { Order }
+import ./order { Contrast, Order }
 import ./rhythm { notation, period, seconds }
 import ./verdict { Report, faulty_count, good_count, least_time_for_one_flash }
 import ./wording { describe }
 
 pub fn ready(order: Order) -> Text { "ready {describe(order.listed)}" }
+
+pub fn contrast(chosen: Contrast?) -> Text {
+  if chosen is some(number) { "contrast {number}" } else { "contrast none" }
+}
 
 pub fn flash(seen: Flash) -> Text { "flash {seconds(seen.start)} {seconds(seen.length())}" }
 
@@ -64,6 +68,8 @@ fn verdict_line(outcome: Report, order: Order) -> Text {
       least = seconds(least_time_for_one_flash)
       "verdict unclear record for at least {least} s from the first flash"
     }
+    :unclear(:no_contrast_yet) => "verdict unclear no contrast has been chosen yet"
+    :unclear(:no_light) => "verdict unclear no light stood out from the noise"
   }
 }
 

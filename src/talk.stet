@@ -4,10 +4,11 @@ import net
 import tasks
 import server/listener { Connection }
 import ./detector { Brightness }
+import ./listening { Listening }
 import ./order { Order, Refusal, max_brightness }
 import ./recording { Recording }
 import ./reply
-import ./verdict
+import ./stage { Stage }
 
 const max_line_size = 64 << 10
 
@@ -29,37 +30,59 @@ fn check_light(edit connection: Connection) {
   order = read_order(edit connection)
   connection.send("{reply.ready(order)}\n")
 
-  var recording = Recording(order.rate, order.contrast)
-  while not recording.is_full() {
+  var stage = Stage(order)
+  while not stage.is_over() {
     line = read_line(edit connection)
     match line.trim() {
-      "end" => return send_report(edit connection, order, recording)
-      "report" => send_report(edit connection, order, recording)
-      else => add_samples(edit connection, edit recording, line)
+      "end" => return send_report(edit connection, order, stage)
+      "report" => send_report(edit connection, order, stage)
+      else => add_samples(edit connection, edit stage, line)
     }
   }
 
-  connection.send("full the recording has reached its limit\n")
-  send_report(edit connection, order, recording)
+  if stage is :recording(_) {
+    connection.send("full the recording has reached its limit\n")
+  }
+
+  send_report(edit connection, order, stage)
 }
 
-fn send_report(edit connection: Connection, order: Order, recording: Recording) {
+fn send_report(edit connection: Connection, order: Order, stage: Stage) {
   connection.flush()
 
   // The search runs on another thread, so that other crews go on getting their flashes.
-  outcome = cores.compute(() => verdict.judge(order, recording.flashes, recording.duration()))
-    else fail listener.EndReason.draining
+  outcome = cores.compute(() => stage.judge(order)) else fail listener.EndReason.draining
   connection.send("{reply.report(outcome, order).join("\n")}\n")
 }
 
-// Adds a line's samples, as far as the recording has room, and sends each flash that they end.
-fn add_samples(edit connection: Connection, edit recording: Recording, line: Str) {
+// Adds a line's samples, as far as there's room, and answers each flash or round that they end.
+fn add_samples(edit connection: Connection, edit stage: Stage, line: Str) {
   for word in line.words() {
-    if recording.is_full() { return }
+    if stage.is_over() { return }
     sample = parse_sample(word)
       else fail Refusal { reason: "a sample must be a whole number from 0 to {max_brightness}" }
-    if recording.add(sample) is some(flash) { connection.send("{reply.flash(flash)}\n") }
+    match edit stage {
+      :recording(recording) => if recording.add(sample) is some(flash) {
+        connection.send("{reply.flash(flash)}\n")
+      }
+      :listening(listening) => {
+        if listening.add(sample) and end_round(edit connection, listening) is some(recording) {
+          stage = :recording(recording)
+        }
+      }
+    }
   }
+}
+
+// Sends the choice. If there is one, sends the flashes so far too, and returns their recording.
+fn end_round(edit connection: Connection, listening: Listening) -> Recording? {
+  connection.flush()
+  chosen = cores.compute(() => listening.choose()) else fail listener.EndReason.draining
+  connection.send("{reply.contrast(chosen?.0)}\n")
+
+  (_, recording) = try chosen
+  for flash in recording.flashes { connection.send("{reply.flash(flash)}\n") }
+  recording
 }
 
 fn parse_sample(word: Str) -> Brightness? { Brightness.of(try word.to_int()) }

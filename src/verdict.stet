@@ -33,6 +33,8 @@ pub type Doubt =
   | gone_dark(since: Time)
   | outage(misses: Size, from: Int)
   | too_brief
+  | no_contrast_yet
+  | no_light
 
 pub type Verdict = passed | failed(Fault) | unclear(Doubt)
 
