@@ -3,7 +3,9 @@ import random
 import tasks
 import server/scenarios { checkpoint, close, send_sigterm, wait, write_bytes }
 import ./detector { Flash }
-import ./helpers { behind_wave, quick_flashes, samples_of, shine, three_flashes, with_extra }
+import ./helpers {
+  behind_wave, in_swell, quick_flashes, samples_of, shine, three_flashes, with_extra,
+}
 
 const check_line =
   "check rhythm={three_flashes} timing=0.1 period=0.2 cycles=3 rate=20 contrast=200\n"
@@ -489,5 +491,79 @@ test "the server only chooses for a period of up to a minute, and other refusals
       auto_check().replace("auto", "high"),
       "error contrast must be a whole number or auto\n",
     )
+  })
+}
+
+// Two minutes of a noisy light in a swell. It appears in any round, or too late for all five.
+fn rough_samples(edit rng: random.Rng) -> List<Int> {
+  flashes = in_swell(shine(three_flashes, rng.below(110_000), 120_000), 120_000, rng.next())
+  height = rng.between(20, 2000)
+  noise = rng.below(height / 5)
+  sensed(120, [(flashes, height)]).map(sample => sample + rng.between(-noise, noise))
+}
+
+// Splits the samples into lines at random, and follows some of them with `report`.
+fn with_reports(samples: [Int], edit rng: random.Rng) -> Text {
+  var text = "", from = 0
+  while from < samples.size {
+    line = samples[from..].first_items([0, 1, 500, rng.below(1500)][rng.below(4)])
+    text.add(as_line(line))
+    if rng.chance(0.3) { text.add("report\n") }
+    from += line.size
+  }
+
+  text
+}
+
+fn lines_that_begin(word: Str, reply: Str) -> List<Text> {
+  reply.lines().filter(line => line.starts_with(word)).map(line => "{line}")
+}
+
+test "the contrast lines don't depend on the tolerances, the splitting or the reports" (seed: u64)
+    with scenarios {
+  var rng = random.new(seed)
+  samples = rough_samples(edit rng)
+  text = with_reports(samples, edit rng)
+
+  // Only the period is the same.
+  other = "check rhythm=2+(8) timing=0.9 period=3 cycles=50 rate=50 contrast=auto\n"
+  with_server(() => {
+    expected = lines_that_begin("contrast ", send("plain", auto_check() + as_line(samples)))
+    expect not expected.is_empty()
+    expect lines_that_begin("contrast ", send("other", other + text)) == expected
+  })
+}
+
+test "a chosen contrast gives the flashes and reports of a given one, and none come before" (
+  seed: u64,
+) with scenarios {
+  var rng = random.new(seed)
+  text = with_reports(rough_samples(edit rng), edit rng) + "end\n"
+  with_server(() => {
+    reply = send("auto", auto_check() + text).replace("contrast none\n", "")
+    (listening, chosen) = reply.cut_text("\ncontrast ")
+    expect listening.lines()[1..]
+      .all(line => line == "pattern none" or line.starts_with("verdict unclear no "))
+
+    (contrast, some(rest)) = (chosen else return).cut('\n') else panic("a line has an end")
+    given = send("given", auto_check().replace("auto", contrast) + text)
+    expect lines_that_begin("flash ", rest) == lines_that_begin("flash ", given)
+    expect without_flashes(given).ends_with(without_flashes(rest))
+    expect lines_that_begin("verdict ", reply).size == lines_that_begin("verdict ", given).size
+  })
+}
+
+test "crews that listen at once get their own contrasts" with scenarios {
+  with_server(() => {
+    chosen = tasks.map([400, 0, 100], height => {
+      var replies = send("crew {height}", auto_check())
+      for second in sensed(20, [(calm(), height)]).chunks(50) {
+        replies.add(send("crew {height}", as_line(second)))
+      }
+
+      lines_that_begin("contrast ", replies).join(", ")
+    })
+
+    expect chosen == ["contrast 200", "contrast none", "contrast 50"]
   })
 }

@@ -15,8 +15,12 @@ fn beat(flash_samples: Int, eclipse_samples: Int) -> Text {
 
 // Sends a whole recording, which begins in the dark, and returns the server's lines.
 fn check(port: net.Port, rhythm: Str, samples: Str) -> List<Text> {
+  exchange(port, "check rhythm={rhythm} {tolerances}\n{beat(0, 20)}{samples}end\n")
+}
+
+fn exchange(port: net.Port, lines: Str) -> List<Text> {
   crew = net.connect("127.0.0.1", port)
-  crew.add("check rhythm={rhythm} {tolerances}\n{beat(0, 20)}{samples}end\n")
+  crew.add(lines)
   var replies = List<u8>()
   while crew.next() is some(bytes) { replies.extend(bytes) }
 
@@ -72,6 +76,58 @@ fn record_the_most_cycles(port: net.Port) {
   expect_line(replies, "verdict unclear ")
 }
 
+// Sends a check of the longest period that the server chooses a contrast for, at the highest rate.
+fn check_fastest(port: net.Port, contrast: Str, samples: Str) -> List<Text> {
+  settings = "timing=0.1 period=0.2 cycles=2 rate=1000 contrast={contrast}"
+  exchange(port, "check rhythm=1+(59) {settings}\n{samples}end\n")
+}
+
+// A light of this height shines for a second of each minute, in noise near the brightest sample.
+fn noisy_minutes(minutes: Int, height: Int, edit rng: random.Rng) -> Text {
+  var samples = ""
+  for at in 0..minutes * 60_000 {
+    light = if at / 1000 % 60 == 2 { height } else { 0 }
+    samples.add(
+      "{4_294_000_000 + light + rng.below(100)}{if at % 1000 == 999 { "\n" } else { " " }}"
+    )
+  }
+
+  samples
+}
+
+fn listen_for_the_longest_time(port: net.Port) {
+  var rng = random.new(1)
+  dark = noisy_minutes(8, 0, edit rng)
+  replies = check_fastest(port, "auto", dark + noisy_minutes(2, 0, edit rng))
+  if replies.count(line => line == "contrast none") != 5 { panic("not five rounds") }
+  expect_line(replies, "verdict unclear no light stood out from the noise")
+
+  // The listening is part of the recording, so the light has to outnumber the eight dark minutes.
+  late = dark + noisy_minutes(9, 1000, edit rng)
+  _ = tasks.map_index(4, _ => {
+    expect_line(expect_as_if_given(port, late, 4), "verdict pass 8 cycles")
+  })
+}
+
+// The flashes that are held back fill the recording before the choice is made.
+fn listen_to_the_most_flashes(port: net.Port) {
+  flicker = "{beat(3, 3).replace("\n", "").repeat(1000)}\n"
+  samples = flicker.repeat(11) + beat(0, 6000).repeat(88) + beat(1000, 5000)
+  replies = expect_as_if_given(port, samples, 4)
+  if replies.count(line => line.starts_with("flash ")) != 10_000 { panic("not 10,000 flashes") }
+  expect_line(replies, "full ")
+}
+
+// Expects a choice after this many rounds without one, and returns the lines that follow it.
+fn expect_as_if_given(port: net.Port, samples: Str, empty_rounds: Size) -> List<Text> {
+  replies = check_fastest(port, "auto", samples)
+  contrast = replies[empty_rounds + 1].trim_prefix("contrast ")
+  given = check_fastest(port, contrast, samples)
+  if replies[empty_rounds + 2..] != given[1..] { panic("contrast={contrast} gets other lines") }
+
+  given[1..]
+}
+
 fn record_many_lights_at_once(port: net.Port) {
   _ = tasks.map_index(50, crew => {
     replies = check(port, "1+(9)", beat(10, 90 + 10 * crew).repeat(6))
@@ -92,6 +148,8 @@ fn main() {
   record_the_most_flashes_of_the_longest_rhythm(port)
   record_the_most_flashes_of_a_stumbling_light(port)
   record_the_most_cycles(port)
+  listen_for_the_longest_time(port)
+  listen_to_the_most_flashes(port)
   record_many_lights_at_once(port)
 
   if exec.stop(server, :term, 10s) is not :exited(0) { panic("the server didn't stop cleanly") }
