@@ -51,7 +51,7 @@ pub fn Detector.new(rate: Rate, contrast: Contrast) -> Detector { Detector { rat
 pub fn Detector.duration(self) -> Time { @time_of(@sample_count) }
 
 // Takes the next sample, and returns a flash if one is now known to have ended.
-pub fn Detector.add(edit self, sample: Brightness) -> Flash? {
+pub inline fn Detector.add(edit self, sample: Brightness) -> Flash? {
   require @sample_count < max_time / 1000 * @rate
 
   // The median of three drops a glint or a dropout of one sample, and leaves edges sharp.
@@ -65,7 +65,7 @@ pub fn Detector.add(edit self, sample: Brightness) -> Flash? {
   @advance(median, @sample_count - 2)
 }
 
-fn Detector.advance(edit self, brightness: Brightness, sample_number: Size) -> Flash? {
+inline fn Detector.advance(edit self, brightness: Brightness, sample_number: Size) -> Flash? {
   if edit @step is some(step) {
     if step.height_of(brightness) > step.peak - @contrast {
       step.add(brightness, @contrast)

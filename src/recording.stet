@@ -25,8 +25,9 @@ pub fn Recording.duration(self) -> Time { @detector.duration() }
 
 pub fn Recording.is_full(self) -> Bool { @flashes.size >= max_flashes or @duration() >= max_time }
 
-// Takes the next sample, and returns a flash if one is now known to have ended.
-pub fn Recording.add(edit self, sample: Brightness) -> Flash? {
+// Takes the next sample, and returns a flash if one is now known to have ended. This and the
+// detector's part are inline because calls would add a tenth to the cost of each sample.
+pub inline fn Recording.add(edit self, sample: Brightness) -> Flash? {
   require not @is_full()
 
   flash = try @detector.add(sample)

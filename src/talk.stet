@@ -58,15 +58,17 @@ fn send_report(edit connection: Connection, order: Order, stage: Stage) {
 // Adds a line's samples, as far as there's room, and answers each flash or round that they end.
 fn add_samples(edit connection: Connection, edit stage: Stage, line: Str) {
   for word in line.words() {
-    if stage.is_over() { return }
-    sample = parse_sample(word)
-      else fail Refusal { reason: "a sample must be a whole number from 0 to {max_brightness}" }
     match edit stage {
-      :recording(recording) => if recording.add(sample) is some(flash) {
-        connection.send("{reply.flash(flash)}\n")
+      :recording(recording) => {
+        if recording.is_full() { return }
+        if recording.add(read_sample(word)) is some(flash) {
+          connection.send("{reply.flash(flash)}\n")
+        }
       }
       :listening(listening) => {
-        if listening.add(sample) and end_round(edit connection, listening) is some(recording) {
+        if listening.is_over() { return }
+        ends_round = listening.add(read_sample(word))
+        if ends_round and end_round(edit connection, listening) is some(recording) {
           stage = :recording(recording)
         }
       }
@@ -83,6 +85,11 @@ fn end_round(edit connection: Connection, listening: Listening) -> Recording? {
   (_, recording) = try chosen
   for flash in recording.flashes { connection.send("{reply.flash(flash)}\n") }
   recording
+}
+
+fn read_sample(word: Str) -> Brightness {
+  parse_sample(word)
+    else fail Refusal { reason: "a sample must be a whole number from 0 to {max_brightness}" }
 }
 
 fn parse_sample(word: Str) -> Brightness? { Brightness.of(try word.to_int()) }
