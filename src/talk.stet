@@ -15,7 +15,7 @@ const max_line_size = 64 << 10
 pub const options: listener.Options = listener.Options {
   shutdown_timeout: 4s,
   files_per_connection: 0,
-  memory_per_connection: 512 << 10,
+  memory_per_connection: 3 << 20,  // The longest listening keeps 600,000 samples of four bytes.
   limits: tasks.Limits { cpu: :per_slice(10s), memory: 32 << 20 },
 }
 
