@@ -23,6 +23,9 @@ pub fn Listening.is_over(self) -> Bool { @complete_rounds() >= max_rounds }
 pub fn Listening.add(edit self, sample: Brightness) -> Bool {
   require not @is_over()
 
+  // Every sample is kept, in order.
+  claim @samples == old @samples + [u32(sample)]
+
   before = @complete_rounds()
   @samples.push(u32(sample))
   @complete_rounds() > before
@@ -30,6 +33,14 @@ pub fn Listening.add(edit self, sample: Brightness) -> Bool {
 
 // If some flash counts, returns the contrast, and the recording that it makes of every sample.
 pub fn Listening.choose(self) -> (Contrast, Recording)? {
+  // The choice is made from the samples, the rate and the listed period alone.
+  claim result?.0 == choice.choose(@samples, @rate, @period)
+
+  // The recording is the one that a crew who gave that contrast would have by now.
+  claim if result is some((contrast, recorded)) {
+    recorded == recording.live(@samples, @rate, contrast)
+  }
+
   contrast = try choice.choose(@samples, @rate, @period)
   (contrast, recording.of(@samples, @rate, contrast))
 }

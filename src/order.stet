@@ -47,6 +47,11 @@ pub fn parse(words: [Str]) -> Order {
     }
   }
 
+  // The server never listens for a period of over a minute.
+  claim if succeeds and result.contrast is none {
+    result.listed.sum(beat => beat.flash + beat.eclipse) <= 60_000
+  }
+
   settings = read_settings(words)
   order = Order {
     listed: rhythm.parse(settings["rhythm"])

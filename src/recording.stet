@@ -13,8 +13,12 @@ pub fn Recording.new(rate: Rate, contrast: Contrast) -> Recording {
 
 // Records these samples, as far as there's room.
 pub fn of(samples: [u32], rate: Rate, contrast: Contrast) -> Recording {
+  claim result == live(samples, rate, contrast)
+
   var recording = Recording(rate, contrast)
-  for sample in samples {
+  for at, sample in samples {
+    invariant recording == live(samples[..at], rate, contrast)
+
     if not recording.is_full() { _ = recording.add(Int(sample)) }
   }
 
@@ -33,4 +37,15 @@ pub inline fn Recording.add(edit self, sample: Brightness) -> Flash? {
   flash = try @detector.add(sample)
   @flashes.push(flash)
   flash
+}
+
+// What a crew that gave this contrast has recorded, after sending these samples one at a time.
+pub spec fn live(samples: [u32], rate: Rate, contrast: Contrast) -> Recording {
+  last = samples.last() else return Recording(rate, contrast)
+  with_sample(live(samples[..samples.size - 1], rate, contrast), last)
+}
+
+fn with_sample(take recording: Recording, sample: u32) -> Recording {
+  if not recording.is_full() { _ = recording.add(Int(sample)) }
+  recording
 }

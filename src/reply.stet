@@ -20,6 +20,11 @@ pub fn report(outcome: Report, order: Order) -> List<Text> {
   claim result.last() is some(line)
     and line.starts_with("verdict pass ") == (outcome.verdict is :passed)
 
+  // Nor is a doubt ever called a failure.
+  claim if outcome.verdict is :unclear(_) {
+    result.last() is some(line) and line.starts_with("verdict unclear ")
+  }
+
   var lines = outcome.cycles.filter_map(cycle => cycle_line(cycle))
   if outcome.pattern is some(pattern) {
     lines.push("measured {notation(pattern.measured)} period {seconds(period(pattern.measured))}")

@@ -9,6 +9,8 @@ import ./verdict { Doubt, Report }
 pub type Stage = listening(Listening) | recording(Recording)
 
 pub fn Stage.new(order: Order) -> Stage {
+  claim (result is :listening(_)) == (order.contrast is none)
+
   match order.contrast {
     some(contrast) => :recording(Recording(order.rate, contrast))
     none => :listening(Listening(order.rate, period(order.listed)))
@@ -24,6 +26,14 @@ pub fn Stage.is_over(self) -> Bool {
 }
 
 pub fn Stage.judge(self, order: Order) -> Report {
+  // No light passes or fails before a contrast is chosen.
+  claim if self is :listening(_) { result.verdict is :unclear(_) and result.pattern is none }
+
+  // Afterwards a report goes by the recording alone, wherever its contrast came from.
+  claim if self is :recording(recorded) {
+    result == verdict.judge(order, recorded.flashes, recorded.duration())
+  }
+
   match self {
     :listening(heard) => {
       doubt: Doubt = if heard.is_over() { :no_light } else { :no_contrast_yet }
