@@ -84,7 +84,8 @@ fn measure(before: [Int], lit: [Int], after: [Int], least: Int, rate: Rate) -> I
   fall = percentile(lit.last_items(near), 75) - percentile(after.first_items(near), 50)
 
   // A slow glint has a wide foot, so the length is taken at half of the peak, as in the detector.
-  peak = percentile(outline.without_peaks(lit.first_items(near), 2), 100)
+  // One sample is no peak, except the first, where a wave has uncovered the last of a lamp's glow.
+  peak = max(percentile(outline.without_peaks(lit.first_items(near), 2), 100), lit[0])
   stretches = lit.split_where(level => 2 * (level - dark) < max(peak - dark, rise))
   if stretches.all(stretch => stretch.size < shortest_flash(rate)) { return none }
 

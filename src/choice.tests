@@ -127,6 +127,12 @@ test "a slow lamp is measured at its full height, and timed at half of it" {
   expect chosen(slowed(lit("0.08+(1)", 400, 100), each(4, 8)), 100) is none
 }
 
+test "the last of a slow lamp's glow isn't a faint flash when a wave uncovers it" {
+  var levels = lit(three_flashes, 583, 20)
+  for at, glow in [89, 48, 26, 14, 7, 4, 2, 1, 1] { levels[160 + at] += glow }
+  expect chosen(levels, 20) == 292
+}
+
 // Moves each level at random, by up to half of `noise` either way.
 fn noisy(levels: [Int], noise: Int, edit rng: random.Rng) -> List<Int> {
   levels.map(level => level + rng.between(-noise / 2, noise / 2))
