@@ -49,3 +49,6 @@ None.
 - The contrast is from a third to two thirds of the height of the dimmest flash that counts. Without noise or changing daylight it's half, rounded up.
 - A flash counts if it was seen to switch on and off, and its height is at least 20 and four times the noise from peak to peak. It never counts if it's shorter than 0.1 s or three samples, or its height is under 10 or twice the noise. Noise and slowly changing daylight never count.
 - `contrast=auto` is refused for a listed period of over 60 s. Every other reason comes first.
+- For the choice, a flash that a wave dims for part of its length has the height of its brighter end. One that's dimmed throughout is a dim flash. So is a patch of sunshine that comes and goes within about a third of a second each way.
+- For the choice, glints and dropouts aren't noise, unless they're in most stretches of 0.1 s or eight samples, whichever is longer. A gap of one or two samples isn't an eclipse.
+- The rounds without light are part of the recording, so their flashes count as hidden. A light that appears late has to be recorded for at least as long again.

@@ -14,9 +14,10 @@ The demo plays a crew, first at a good light and then at one that has lost its t
 
 One connection checks one light, in lines that end in LF or CR LF. Times are in seconds, counted from the first sample. This is the first demo, shortened:
 
-    > check rhythm=0.5+(1)+0.5+(1)+0.5+(6.5) timing=0.1 period=0.2 cycles=3 rate=50 contrast=200
+    > check rhythm=0.5+(1)+0.5+(1)+0.5+(6.5) timing=0.1 period=0.2 cycles=3 rate=50 contrast=auto
     < ready three flashes every 10 seconds
     > 2987 3012 2995 …
+    < contrast 201
     < flash 2 0.5
     < flash 3.5 0.5
     …
@@ -39,7 +40,7 @@ The first line is `check`, with all of these settings in any order:
 | `period` | How far a whole cycle may be from the listed period |
 | `cycles` | How many complete cycles have to be within tolerance, from 2 to 1000 |
 | `rate` | Samples per second, evenly spaced, from 10 to 1000 |
-| `contrast` | The smallest jump in brightness that is the light. Set it to about half of a flash's height, and above the noise from peak to peak |
+| `contrast` | `auto` to let the server choose (see below), or the smallest jump in brightness that is the light. That's about half of a flash's height, and above the noise from peak to peak |
 
 Each later line, of up to 64 KiB, is one of these:
 
@@ -52,6 +53,23 @@ Each later line, of up to 64 KiB, is one of these:
 A report has a line for each cycle: `good` if it's complete and within tolerance, `hidden` if it's set aside, or else `faulty`. Then come the `measured` rhythm and the `pattern` in words, or just `pattern none`. Its last line is `verdict pass`, `verdict fail` or `verdict unclear`, with the reason. If it's unclear, record for longer, unless a flash was missed too many times in a row (see below).
 
 At 24 hours or 10,000 flashes, the server sends a line that begins with `full`, then the report, and closes. A bad line, a minute's silence or a shutdown gets `error REASON`, and the connection closes. So does a crew that finds no room, with `error the server is full`. NOTES.md has the finer rules.
+
+## Letting the server choose the contrast
+
+With `contrast=auto`, the server first listens in rounds of two listed periods, or 10 s if that's longer. At the sample that completes a round, it looks at all the samples so far, and sends one of these:
+
+| Line | Meaning |
+|-|-|
+| `contrast N` | Some flash counts. The `flash` lines that were held back come next. From then on it's as if the check had said `contrast=N` from its first sample, and N never changes |
+| `contrast none` | No flash counts yet, and the server listens on |
+
+The fifth `contrast none` is followed by `pattern none` and `verdict unclear no light stood out from the noise`, and the connection closes. That's no failure, since a dead lamp and a distant one look alike. Until N is chosen, `report` and `end` give `pattern none` and `verdict unclear no contrast has been chosen yet`.
+
+A flash's height is how far it stands above the darkness around it. It counts if it was seen to switch on and off, and its height is at least 20 and four times the noise from peak to peak. It never counts if it's shorter than 0.1 s or three samples, or its height is under 10 or twice the noise. N is about half of the height of the dimmest flash that counts, so a weak flash is measured, and so is a faint extra one.
+
+**The samples can't foretell the rest.** Light that doesn't count, or that only appears or dims after the choice, may be too faint for N. So start a new check if the boat moves off.
+
+A listed period of over 60 s gets `error contrast=auto takes a period of at most 60 s`.
 
 ## What the samples can't settle
 
@@ -78,13 +96,22 @@ A tolerance has to be two samples or more, so a flash needs four: 0.3 s flashes 
 ## Accepted limits
 
 - **A wave that fades the light slowly is taken for daylight.** A fade of over about half a second has the same samples. If it hides a whole eclipse, two flashes are measured as one long one, which is a fault. Of simulated good lights in such a swell, 1 in 25 didn't pass for that reason, and 1 in 190 failed.
+- **"Seen whole" goes by the light's own average flash,** which may itself be `timing` shorter than listed. So with `timing=0.25`, a 0.5 s flash that usually lasts 0.3 s can shrink to a 0.06 s glint for the last 9 cycles of 60, and the light passes. Those cycles are never good, but they aren't misses.
 - **A lamp that dies or sticks on in the last two periods and ten seconds may go unnoticed.**
 - **The words for a light that isn't as listed may vary with the start, near a threshold.** Each length is measured up to a sample off, so such a light may get either wording, or be written from either of two flashes. If it repeats a shorter rhythm to within about twice the timing tolerance, it may be found as either. The words are steady for a light that shines as listed, and at 50 samples a second or more, for any light whose lengths are multiples of 0.05 s.
 - **A flash that's missing from exactly every Nth cycle blocks a pass,** even if a very regular swell hid it. In a simulated swell whose every wave hid the light, about 1 good light in 125 failed.
 
+## Limits of the choice
+
+Heights and noise are estimated from the samples, so a flash that's near one of the bounds above can fall on the wrong side of it:
+
+- **At 20 samples a second or fewer, there's little to go on.** At 10, in changing daylight, up to 1 simulated light in 14 of exactly four times the noise didn't count in its first round. If the noise is bell-shaped, a flash of just under twice its range often counts. A burst of noise of under about 20 samples can be taken for a flash, at any rate.
+- **Daylight that suddenly changes pace, or swings within a few seconds, can put a height off** if it moves by about that height or more each second. N doesn't allow for daylight either, which is followed at up to 2 N a second, as with a number.
+- **A lamp has to make most of its change in 0.2 s, and then hold steady.** A slow one that's still brightening when its flash ends is measured low, or not at all. If the server then finds no light, give a number.
+
 ## What's proved, and what's only tested
 
-The proofs start from the check and the flashes that were measured, whatever those are, and end at the report's last line.
+The proofs about verdicts start from the check and the flashes that were measured, whatever those are, and end at the report's last line.
 
 - **What a pass takes.** The agreed number of cycles have every flash, every eclipse and their period within tolerance of the listed rhythm. No two of them overlap. At most one in ten of the good and faulty cycles is faulty.
 - **A least time.** A light that's listed with one flash per period doesn't pass until 60 s after its first measured flash began.
@@ -97,8 +124,17 @@ The proofs start from the check and the flashes that were measured, whatever tho
 - **Where the recording starts.** A rhythm has the same words, and is written the same way, from whichever of its flashes it was found. If it was measured within a sample of the listed one, the listed one is chosen for the words. The rhythm that's chosen is never more than a sample from what was measured.
 - **The last line** of a report begins with `verdict pass` for a pass, and for nothing else.
 
+With `contrast=auto`:
+
+- **No verdict before the choice.** A report that's made while the server is listening ends with `verdict unclear`.
+- **As if it had been given.** Each sample of the listening is kept, in order. The recording that's made of them is the one that N would have made of them one at a time, even if it fills up on the way. Later reports go by the check and the recording.
+- **What the choice goes by.** It's made from those samples, the rate and the listed period alone.
+- **The longest period.** No accepted check with `contrast=auto` has a period of over 60 s.
+
 Only tested:
 
+- Which flashes count, their heights, and so the value of N. That's tested from any start, through waves, noise and changing daylight.
+- When each round ends, and that the connection then sends the `contrast` line and the held flashes and goes on with that recording, however the samples are split and whenever `report` is sent. The longest listening is run on the real server.
 - Measuring the flashes, through noise and changing daylight.
 - Finding the pattern, working out where each flash is expected and how long it usually is, and lining those up with the listed ones. The proofs above take these as they come.
 - That the same pattern is found and sent wherever a recording starts. That's tested from samples, on random lights that shine as listed, and on others with round lengths. The `measured` lengths can differ by a sample, and the accepted limits above say when more can.

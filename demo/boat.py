@@ -39,7 +39,7 @@ def main():
     rhythm = sys.argv[2] if len(sys.argv) == 3 else LISTED
 
     with socket.create_connection((host, int(port))) as server, server.makefile("rw") as lines:
-        lines.write(f"check rhythm={LISTED} timing=0.1 period=0.2 cycles=3 rate={RATE} contrast=200\n")
+        lines.write(f"check rhythm={LISTED} timing=0.1 period=0.2 cycles=3 rate={RATE} contrast=auto\n")
         for second in range(54):
             print(*(brightness(rhythm, second + at / RATE) for at in range(RATE)), file=lines)
         lines.write("end\n")
