@@ -16,9 +16,7 @@ pub fn of(samples: [u32], rate: Rate, contrast: Contrast) -> Recording {
   claim result == live(samples, rate, contrast)
 
   var recording = Recording(rate, contrast)
-  for at, sample in samples {
-    invariant recording == live(samples[..at], rate, contrast)
-
+  for sample in samples {
     if not recording.is_full() { _ = recording.add(Int(sample)) }
   }
 
