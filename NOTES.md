@@ -2,7 +2,8 @@
 
 ## Open questions about the spec
 
-None.
+- Does lost time count toward the minute that a light of one flash needs? The ticket has later times run as if the lost samples had arrived, but rule 7 asks for a minute of the light. So it doesn't count, or five seconds and `lost 3000` would pass a cardinal's first group as continuous.
+- Does a gap end a row of misses? The ticket only says that a lost flash isn't a miss. It wasn't seen either, so the row goes on past it (rule 8), or one dropout could pass a broken light.
 
 ## Rules that must always hold
 
@@ -12,12 +13,15 @@ None.
 4. A wave only takes light away. It doesn't count against a good light, and it doesn't excuse an extra flash or a long one.
 5. Changing daylight isn't taken for a flash, and doesn't hide one.
 6. One crew's samples never affect another crew's verdict.
-7. A light listed with one flash per period never passes on less than a minute of it.
-8. A light never passes once one of its flashes has been missed five times running, over 30 s or more.
+7. A light listed with one flash per period never passes on less than a minute of it. Lost time doesn't count.
+8. A light never passes once one of its flashes has been missed five times running, over 30 s or more. A flash that was lost neither adds to the row nor ends it.
 9. No accepted check counts a flash of under half its listed length as within tolerance.
 10. Once a contrast N is chosen, the crew gets exactly the flashes and reports that `contrast=N` gives for the same samples, from the first one on.
 11. No light passes or fails before a contrast is chosen.
 12. The same samples and listed period give the same `contrast` lines, whatever the tolerances, however the samples are split into lines, and whenever `report` is sent.
+13. No cycle with a lost sample in it is `good`.
+14. Lost samples alone never make a light fail that shines as listed.
+15. A gap isn't a wave. A flash that was due in one, or was left out because of one, isn't a miss.
 
 ## Other rules that a crew would notice
 
@@ -33,11 +37,11 @@ None.
 - A complete cycle that's out of tolerance is set aside if a wave could have grazed it: that is, if each wrong length would be right with the flashes at its own ends as long as they usually are. "Usually" means at least half of the times that they're seen whole.
 - Light within twice the timing tolerance of where a flash is expected is taken for a piece of that flash. Anywhere else it's an extra flash.
 - An extra or long flash makes every cycle that it shines in faulty, as when a lamp sticks on. If it only begins up to twice the timing tolerance before a cycle does, the cycle before isn't blamed.
-- A cycle that the recording cuts short isn't reported, unless it has a fault.
-- A light fails for its pattern only after the agreed number of complete cycles of that other pattern, and as many faulty ones, with a clear view for one whole listed period. Until then the verdict is `unclear`.
+- A cycle that the recording cuts short isn't reported, unless it has a fault. That goes for one with lost samples too.
+- A light fails for its pattern only after the agreed number of complete cycles of that other pattern, and as many faulty ones, with a clear view for one whole listed period. A cycle with a lost sample is neither complete nor in clear view. Until then the verdict is `unclear`.
 - A light with the listed pattern fails once the agreed number of its cycles are faulty, if that's more than one in ten. But while one of the limits on waves keeps it from passing, it's `unclear`. A flash that's too long counts there as not seen whole.
-- A light that shows no flash at all fails once it has had time for the agreed cycles. That includes one that's stuck on.
-- If a recording ends with no flash for two periods and ten seconds, the light doesn't pass.
+- A light that shows no flash at all fails once it has had time for the agreed cycles. That includes one that's stuck on. If samples were lost, a stretch between gaps only counts if the listed light would have had to show a whole flash in it.
+- If a recording ends with no flash for two periods and ten seconds, the light doesn't pass. Each flash that was lost takes its own length and its eclipse off that time.
 - If the same flash of every few periods is missing at least three times running, and more regularly than the other waves make likely, the light doesn't pass. A real swell sometimes does that by chance, until that flash is seen. The samples are those of a light with a longer rhythm, so it fails once that rhythm is confirmed. The same goes for a flash that the swell clips on time, or more often than not.
 - If the first measured flash is too short to be whole, it counts as a miss, and can begin a row of them.
 - Daylight is followed at up to twice the `contrast` per second. A faster change can cost a cycle, and so can a slower one if the noise is over about a quarter of the `contrast` from peak to peak. A fast rise that's followed by a fast fall is a flash.
@@ -52,3 +56,8 @@ None.
 - For the choice, a flash that a wave dims for part of its length has the height of its brighter end. One that's dimmed throughout is a dim flash. So is a patch of sunshine that comes and goes within about a third of a second each way.
 - For the choice, glints and dropouts aren't noise, unless they're in most stretches of 0.1 s or eight samples, whichever is longer. A gap of one or two samples isn't an eclipse.
 - The rounds without light are part of the recording, so their flashes count as hidden. A light that appears late has to be recorded for at least as long again.
+- A flash is left out if it starts under 0.2 s after a gap, or may be if it ends under 0.2 s before one. One that had ended in time, and wasn't yet sent, is sent in reply to `lost`.
+- A flash that isn't seen whole is lost, and not missed, if it was due within 0.2 s and `timing` of a gap.
+- Gaps that are under 0.4 s apart count as one, with the samples between them.
+- A light keeps time through a gap. It may drift as far as the tolerances allow for the cycles that were lost, and any more is a fault.
+- If the gaps could have made the measured flashes out of the listed rhythm, no other pattern is reported, and the light doesn't fail.
