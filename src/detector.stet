@@ -4,6 +4,7 @@
 // limited pace, and whatever gets a whole `contrast` ahead of it is a step. A flash is a step up
 // whose next step is down. That needs no idea of how bright "dark" is, so it doesn't matter whether
 // the recording starts in a flash, or whether the light is on for most of its cycle.
+import ./gaps { blind_time }
 import ./order { Contrast, Rate, max_brightness }
 import ./rhythm { max_time }
 
@@ -38,7 +39,8 @@ type Step {
 pub type Detector {
   rate: Rate,
   contrast: Contrast,
-  sample_count: Size = 0,
+  sample_count: Size = 0,  // including those that were lost
+  resumed_at: Size = 0,    // the first sample after the last gap, if there was one
   last_two: (Brightness, Brightness) = (0, 0),
   level: Int = 0,  // the brightness that is being followed, times `rate`
   step: Step? = none,
@@ -59,10 +61,22 @@ pub inline fn Detector.add(edit self, sample: Brightness) -> Flash? {
   median = max(min(older, newer), min(max(older, newer), sample))
   @last_two = (newer, sample)
   @sample_count += 1
-  if @sample_count < 3 { return none }
-  if @sample_count == 3 { @level = median * @rate }
+  if @sample_count < @resumed_at + 3 { return none }
+  if @sample_count == @resumed_at + 3 { @level = median * @rate }
 
   @advance(median, @sample_count - 2)
+}
+
+// Skips samples that never arrived, as far as there's room, and starts afresh after them. Returns a
+// flash if one had ended in time for them not to matter.
+pub fn Detector.lose(edit self, count: Size) -> Flash? {
+  flash = @finish_step()
+  has_settled = flash is some(ended) and ended.end + settling_time <= @duration()
+
+  @sample_count = min(@sample_count + count, max_time / 1000 * @rate)
+  @resumed_at = @sample_count
+  @lit_since = none
+  if has_settled { flash } else { none }
 }
 
 inline fn Detector.advance(edit self, brightness: Brightness, sample_number: Size) -> Flash? {
@@ -100,7 +114,10 @@ fn Detector.finish_step(edit self) -> Flash? {
     // If the last step was up too, that one was the daylight, or its flash faded behind a wave.
     :up => {
       @level = (step.from + step.peak) * @rate
-      @lit_since = time
+
+      // Just after a gap, this may be the rest of a slow lamp's rise.
+      is_blind = @resumed_at > 0 and time < @time_of(@resumed_at) + blind_time
+      @lit_since = if is_blind { none } else { time }
       none
     }
     :down => {

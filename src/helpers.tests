@@ -1,7 +1,9 @@
 // What the tests of several modules share.
 import random
 import ./detector { Brightness, Flash }
+import ./gaps { Gaps }
 import ./order { Order, Tolerance }
+import ./recording { Recording }
 import ./rhythm { Rhythm }
 
 pub const three_flashes = "0.5+(1)+0.5+(1)+0.5+(6.5)"
@@ -94,4 +96,26 @@ pub fn in_swell(flashes: [Flash], duration: Int, seed: u64) -> List<Flash> {
   }
 
   left
+}
+
+// Each pair is when a gap starts and when it ends.
+pub fn gaps_at(times: [(Int, Int)]) -> Gaps {
+  var gaps = Gaps()
+  for (start, end) in times { gaps.add(start, end) }
+  gaps
+}
+
+// Records the samples, but loses those that were taken in these gaps.
+pub fn recorded(samples: [Brightness], rate: Int, lost: [(Int, Int)]) -> Recording {
+  var recording = Recording(rate, 200), at = 0
+  for (start, end) in lost {
+    first = (start * rate).ceil_div(1000)
+    for sample in samples[at..first] { _ = recording.add(sample) }
+
+    at = (end * rate).ceil_div(1000)
+    if at > first { _ = recording.lose(at - first) }
+  }
+
+  for sample in samples[at..] { _ = recording.add(sample) }
+  recording
 }

@@ -1,11 +1,16 @@
 // The flashes that one crew has recorded so far.
 import ./detector { Brightness, Detector, Flash, Time }
+import ./gaps { Gaps }
 import ./order { Contrast, Rate }
 import ./rhythm { max_time }
 
 pub const max_flashes = 10_000
 
-pub type Recording { detector: Detector, pub readonly flashes: List<Flash> = [] }
+pub type Recording {
+  detector: Detector,
+  pub readonly flashes: List<Flash> = [],
+  pub readonly gaps: Gaps = Gaps(),
+}
 
 pub fn Recording.new(rate: Rate, contrast: Contrast) -> Recording {
   Recording { detector: Detector(rate, contrast) }
@@ -33,6 +38,20 @@ pub inline fn Recording.add(edit self, sample: Brightness) -> Flash? {
   require not @is_full()
 
   flash = try @detector.add(sample)
+  @flashes.push(flash)
+  flash
+}
+
+// Marks a gap of this many samples, as far as there's room, and returns a flash if one had ended
+// just before it.
+pub fn Recording.lose(edit self, count: Size) -> Flash? {
+  require not @is_full(), count > 0
+
+  start = @duration()
+  ended = @detector.lose(count)
+  @gaps.add(start, @duration())
+
+  flash = try ended
   @flashes.push(flash)
   flash
 }

@@ -1,6 +1,6 @@
 // These tests go all the way from samples to the lines of a report.
 import random
-import ./helpers { lights, rhythm_of, samples_of, shine }
+import ./helpers { gaps_at, lights, recorded, rhythm_of, samples_of, shine }
 import ./order { Order }
 import ./reply
 import ./rhythm { Beat, Rhythm, notation, period, seconds }
@@ -182,4 +182,64 @@ test "any samples get a report, under any check" (seed: u64, rate: Rate) {
   outcome = verdict.judge(asked, recording.flashes, recording.duration())
   expect outcome.cycles.map(cycle => cycle.start).is_sorted()
   expect verdict_line(reply.report(outcome, asked)).starts_with("verdict ")
+}
+
+// Returns gaps of up to `longest` each, with up to `apart` before each.
+fn random_gaps(edit rng: random.Rng, duration: Int, longest: Int, apart: Int) -> List<(Int, Int)> {
+  var lost = List<(Int, Int)>(), start = rng.below(apart)
+  while start < duration {
+    end = min(start + rng.between(1, longest), duration)
+    lost.push((start, end))
+    start = end + rng.below(apart)
+  }
+
+  lost
+}
+
+test "a gap only costs the flashes in it or within 0.2 s, whatever the brightness after it" (
+  seed: u64,
+) {
+  var rng = random.new(seed)
+  rate: Rate = rng.between(10, 120)
+  real = shine(each("0.3+(0.3)", "0.5+(1)", "4.5+(1.5)"), 700, 29_000)
+  steady = samples_of(real, 30_000, rate)
+  whole = recorded(steady, rate, []).flashes
+
+  // Each of these gaps is of whole samples.
+  lost = random_gaps(edit rng, steady.size, rate, 4 * rate)
+    .map(((start, end)) => (start * 1000 / rate, end * 1000 / rate))
+  var samples = copy steady
+  for (_, end) in lost {
+    change = rng.between(-900, 5000)
+    for at in (end * rate).ceil_div(1000)..samples.size { samples[at] = steady[at] + change }
+  }
+
+  recording = recorded(samples, rate, lost)
+  expect recording.duration() == 30_000 and whole.size == real.size
+  expect recording.flashes.all(flash => whole.has(flash))
+  for at, flash in real {
+    distance = lost.map(((start, end)) => max(start - flash.end, flash.start - end)).min() else 201
+    if distance < 0 { expect not recording.flashes.has(whole[at]) }
+    if distance > 200 { expect recording.flashes.has(whole[at]) }
+  }
+}
+
+test "a slow lamp's flash is measured 0.2 s from a gap, and not if the gap cuts its rise or fall" {
+  var samples = List<Brightness>(), glow = 0.0
+  for at in 0..400 {
+    glow += ((if 100 <= at < 200 { 50_000.0 } else { 0.0 }) - glow) / 8.0
+    samples.push(1000 + glow.to_int_clamped(0, 50_000))
+  }
+
+  expect recorded(samples, 100, [(500, 800), (2260, 3000)]).flashes.size == 1
+  expect recorded(samples, 100, [each((500, 1030), (2040, 3000))]).flashes.is_empty()
+}
+
+test "lost samples count toward the 24 hours, and no further" {
+  var recording = Recording(50, 200)
+  _ = recording.add(1000)
+  for _ in 0..1440 { _ = recording.lose(3000) }
+
+  expect recording.is_full() and recording.duration() == max_time
+  expect recording.gaps == gaps_at([(20, max_time)])
 }

@@ -1,0 +1,34 @@
+// The times for which a recording has no samples, because the crew's logger lost them.
+import ./detector { Time }
+
+// A flash may be left out if it's this near a gap.
+pub const blind_time = 200
+
+// From the first sample that was lost to the next that arrived. These are small because a day may
+// have over 200,000 of them.
+pub data Gap { start: u32, end: u32 } where start < end
+
+pub type Gaps { pub readonly list: List<Gap> = [] }
+  claim every at in 0..@list.size {
+    every before in 0..at { @list[before].end < @list[at].start }
+  }
+
+pub fn Gaps.new() -> Gaps { Gaps {} }
+
+pub fn Gaps.is_empty(self) -> Bool { @list.is_empty() }
+
+// Joins the new gap to the last one if all the time between them is blind. That bounds their
+// number, however often the link drops.
+pub fn Gaps.add(edit self, start: Time, end: Time) {
+  require start < end, @list.last() is not some(_) or @list[@list.size - 1].end <= start
+
+  // The new gap is kept, and no earlier one is forgotten.
+  claim any gap in @list { gap.start <= start and end <= gap.end }
+  claim every at, gap in old @list { @list[at].start == gap.start and gap.end <= @list[at].end }
+
+  if edit @list.last() is some(last) and start - Int(last.end) < 2 * blind_time {
+    last.end = u32(end)
+  } else {
+    @list.push(Gap { start: u32(start), end: u32(end) })
+  }
+}
