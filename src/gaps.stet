@@ -32,3 +32,19 @@ pub fn Gaps.add(edit self, start: Time, end: Time) {
     @list.push(Gap { start: u32(start), end: u32(end) })
   }
 }
+
+// Whether any of the time from `from` until `to` was lost.
+pub fn Gaps.overlap(self, from: Int, to: Int) -> Bool {
+  claim result == not are_clear_of(self, from, to)
+
+  @first_after(from) is some(gap) and gap.start < to
+}
+
+pub spec fn are_clear_of(gaps: Gaps, from: Int, to: Int) -> Bool {
+  every gap in gaps.list { gap.end <= from or to <= gap.start }
+}
+
+// Returns the first gap that ends after this time.
+fn Gaps.first_after(self, time: Int) -> Gap? {
+  @list.get(@list.partition_point(gap => gap.end <= time))
+}

@@ -176,6 +176,14 @@ pub fn grade_cycles(
     excuse_no_extra_light(result, flashes, found, listed, order.tolerance.timing)
   }
 
+  // Only a complete cycle is good, so one that a gap interrupted never is.
+  claim result.size == found.cycles.size and every at, cycle in result {
+    cycle.start == found.cycles[at].start
+      and if cycle.grade is :good(first) {
+        found.cycles[at].kind == :complete(first) and found.pattern.size == listed.size
+      }
+  }
+
   claim result.size == found.cycles.size and every at, cycle in found.cycles {
     if cycle.kind is :complete(first) and result[at].grade is :hidden {
       could_be_grazed(flashes, first, swell.usual_lengths(found, flashes), listed, order.tolerance)
@@ -197,8 +205,15 @@ pub fn grade_cycles(
       :hidden => :hidden
       :cut_short => :cut_short
       :irregular => :faulty
-      :complete(_) if found.pattern.size != listed.size => :faulty
+      :complete(_) | :interrupted(_) if found.pattern.size != listed.size => :faulty
       :complete(first) => grade_complete(flashes, first, usual, listed, order)
+      :interrupted(first) => {
+        if grade_complete(flashes, first, usual, listed, order) is :faulty {
+          :faulty
+        } else {
+          :hidden
+        }
+      }
     }
 
     graded.push(GradedCycle { start: cycle.start, grade })

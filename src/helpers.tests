@@ -119,3 +119,10 @@ pub fn recorded(samples: [Brightness], rate: Int, lost: [(Int, Int)]) -> Recordi
   for sample in samples[at..] { _ = recording.add(sample) }
   recording
 }
+
+// Returns the flashes that are measured in spite of these gaps, which cost all those within 0.2 s.
+pub fn clear_of(flashes: [Flash], gaps: Gaps) -> List<Flash> {
+  flashes.filter(
+    flash => gaps.list.all(gap => gap.end + 200 < flash.start or flash.end + 200 < gap.start)
+  )
+}

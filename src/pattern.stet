@@ -3,10 +3,13 @@
 // Any run of beats that recurs is a candidate. Three flashes and a pause could also be a steady
 // beat that waves keep hiding, so the winner is the candidate that leaves the least to chance.
 import ./detector { Flash, Time }
+import ./gaps { Gaps }
 import ./order { Order }
 import ./rhythm { Beat, Length, Rhythm, max_beats, repeats_itself }
 import ./rotation { canonical }
-import ./survey { Gauge, Survey, accounts_for, are_sighted, beats_of, find_runs, survey }
+import ./survey {
+  Gauge, Survey, accounts_for, are_sighted, are_unbroken, beats_of, find_runs, survey,
+}
 
 // These bound the search in a long recording. For each number of beats, runs from `max_starts`
 // places are looked for in the `lookahead` beats that follow, and the commonest few are surveyed.
@@ -24,16 +27,17 @@ const bits_per_misfit = 2.0
 
 // Returns none if no pattern is seen twice. Lengths that are within the timing tolerance count as
 // the same.
-pub fn find(flashes: [Flash], duration: Time, order: Order) -> Survey? {
+pub fn find(flashes: [Flash], duration: Time, order: Order, gaps: Gaps = Gaps()) -> Survey? {
   claim if result is some(found) {
     accounts_for(found, flashes, order.tolerance.timing)
-      and are_sighted(found.sightings, found.slots, flashes, duration, order.tolerance.timing)
+      and are_sighted(found.sightings, found.slots, flashes, duration, gaps, order.tolerance.timing)
+      and are_unbroken(found.cycles, found.pattern.size, flashes, gaps)
   }
 
   beats = beats_of(flashes)
   var best: Survey? = none, least = F64.infinity()
   for run in candidates(beats, order) {
-    found = refined_survey(flashes, duration, run, order) else continue
+    found = refined_survey(flashes, duration, run, order, gaps) else continue
     bits = surprise(found, misfits(beats, found, order))
     if bits < least {
       least = bits
@@ -83,26 +87,36 @@ fn is_same_rhythm(run: Rhythm, other: Rhythm, order: Order) -> Bool {
 
 // Surveys the recording by one run, and then by the average of the complete cycles that were found,
 // until that settles. So the pattern isn't left with the marks of a wave that clipped the run.
-fn refined_survey(flashes: [Flash], duration: Time, run: Rhythm, order: Order) -> Survey? {
+fn refined_survey(
+  flashes: [Flash],
+  duration: Time,
+  run: Rhythm,
+  order: Order,
+  gaps: Gaps = Gaps(),
+) -> Survey? {
   claim if result is some(found) {
     accounts_for(found, flashes, order.tolerance.timing)
-      and are_sighted(found.sightings, found.slots, flashes, duration, order.tolerance.timing)
+      and are_sighted(found.sightings, found.slots, flashes, duration, gaps, order.tolerance.timing)
+      and are_unbroken(found.cycles, found.pattern.size, flashes, gaps)
   }
 
   beats = beats_of(flashes)
-  var found = try survey(flashes, duration, canonical(run), order)
+  var found = try survey(flashes, duration, canonical(run), order, gaps)
   for _ in 0..max_refinements {
     pattern = canonical(try average(beats, found))
     if pattern == found.pattern { break }
-    found = try survey(flashes, duration, pattern, order)
+    found = try survey(flashes, duration, pattern, order, gaps)
   }
 
   if repeats_itself(found.pattern, order.tolerance.timing) { none } else { found }
 }
 
 fn average(beats: [Beat], found: Survey) -> Rhythm? {
-  firsts =
-    found.cycles.filter_map(cycle => if cycle.kind is :complete(first) { first } else { none })
+  firsts = found.cycles.filter_map(cycle => match cycle.kind {
+    :complete(first) | :interrupted(first) => first
+    else => none
+  })
+
   if firsts.is_empty() { return none }
 
   // Each edge's time is rounded, and not each length, so that rounding doesn't add up in the

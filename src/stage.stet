@@ -31,7 +31,7 @@ pub fn Stage.judge(self, order: Order) -> Report {
 
   // Afterwards a report goes by the recording alone, wherever its contrast came from.
   claim if self is :recording(recorded) {
-    result == verdict.judge(order, recorded.flashes, recorded.duration())
+    result == verdict.judge(order, recorded.flashes, recorded.duration(), recorded.gaps)
   }
 
   match self {
@@ -39,6 +39,7 @@ pub fn Stage.judge(self, order: Order) -> Report {
       doubt: Doubt = if heard.is_over() { :no_light } else { :no_contrast_yet }
       Report { pattern: none, cycles: [], verdict: :unclear(doubt) }
     }
-    :recording(recorded) => verdict.judge(order, recorded.flashes, recorded.duration())
+    :recording(recorded) =>
+      verdict.judge(order, recorded.flashes, recorded.duration(), recorded.gaps)
   }
 }

@@ -5,6 +5,7 @@
 // pattern expects one. Every run fixes the timing afresh, and so do the flashes before the first
 // run and after the last, so errors don't add up in a long recording.
 import ./detector { Flash, Time, longest_step }
+import ./gaps { Gaps, are_clear_of, blind_time }
 import ./order { Order }
 import ./rhythm { Beat, Length, Rhythm, max_time, period }
 import ./rotation { best_turn, rotated, worst_error }
@@ -15,13 +16,15 @@ const max_slots = 100_000
 pub type Sighting =
   | whole(flash: Size)
   | missed       // no light, or clearly less than a whole flash
+  | lost         // not seen whole, but due in a gap or too near one to tell
   | out_of_view  // too near the start or the end of the recording to tell
 
 pub type CycleKind =
-  | complete(first_flash: Size)  // each flash was seen whole, and so was the next cycle's first
-  | hidden                       // some light is missing, and nothing else is wrong
-  | irregular                    // something that no wave could cause
-  | cut_short                    // partly out of view, and not irregular
+  | complete(first_flash: Size)     // each flash was seen whole, and so was the next cycle's first
+  | interrupted(first_flash: Size)  // the same, but with a gap between two of them
+  | hidden                          // some light is missing, and nothing else is wrong
+  | irregular                       // something that no wave could cause
+  | cut_short                       // partly out of view, and not irregular
 
 // A cycle lasts until the next one starts.
 pub data Cycle { start: Int, kind: CycleKind }
@@ -61,18 +64,21 @@ pub spec fn accounts_for(found: Survey, flashes: [Flash], slack: Int) -> Bool {
     and strays_are_blamed(found.pieces, found.cycles, flashes)
 }
 
-// Whether each slot that's called whole really has a flash, and none that's in view is let off.
+// Whether each slot that's called whole really has a flash, none that's in view is let off, and
+// none that's near a gap is a miss.
 pub spec fn are_sighted(
   sightings: [Sighting],
   slots: [Slot],
   flashes: [Flash],
   duration: Int,
+  gaps: Gaps,
   slack: Int,
 ) -> Bool {
   sightings.size == slots.size and every at in 0..slots.size {
     match sightings[at] {
       :whole(_) => is_filled(slots[at], flashes, slack)
-      :missed => true
+      :missed => not is_near_gap(slots[at], gaps, slack)
+      :lost => is_near_gap(slots[at], gaps, slack)
       :out_of_view => not is_in_view(slots[at], duration, slack)
     }
   }
@@ -89,6 +95,23 @@ pub spec fn is_filled(slot: Slot, flashes: [Flash], slack: Int) -> Bool {
 
 pub spec fn is_in_view(slot: Slot, duration: Int, slack: Int) -> Bool {
   slot.start >= 1000 + slack and slot.end <= duration - 1000 - slack
+}
+
+pub spec fn is_near_gap(slot: Slot, gaps: Gaps, slack: Int) -> Bool {
+  not are_clear_of(gaps, slot.start - 200 - slack, slot.end + 200 + slack)
+}
+
+// Whether no sample was lost from the first flash of any complete cycle to the one that closes it.
+pub spec fn are_unbroken(cycles: [Cycle], size: Int, flashes: [Flash], gaps: Gaps) -> Bool {
+  every cycle in cycles {
+    if cycle.kind is :complete(first) { is_unbroken(first, size, flashes, gaps) }
+  }
+}
+
+pub spec fn is_unbroken(first: Int, size: Int, flashes: [Flash], gaps: Gaps) -> Bool {
+  flashes.get(first) is some(opening)
+    and flashes.get(first + size) is some(closing)
+    and are_clear_of(gaps, opening.start, closing.end)
 }
 
 pub spec fn are_placed(pieces: [Piece?], slots: [Slot], flashes: [Flash], slack: Int) -> Bool {
@@ -232,10 +255,17 @@ fn begins_run(beats: [Beat], gauge: Gauge) -> Bool {
 }
 
 // Returns none unless the flashes run through the pattern at least twice.
-pub fn survey(flashes: [Flash], duration: Time, pattern: Rhythm, order: Order) -> Survey? {
+pub fn survey(
+  flashes: [Flash],
+  duration: Time,
+  pattern: Rhythm,
+  order: Order,
+  gaps: Gaps = Gaps(),
+) -> Survey? {
   claim if result is some(found) {
     accounts_for(found, flashes, order.tolerance.timing)
-      and are_sighted(found.sightings, found.slots, flashes, duration, order.tolerance.timing)
+      and are_sighted(found.sightings, found.slots, flashes, duration, gaps, order.tolerance.timing)
+      and are_unbroken(found.cycles, found.pattern.size, flashes, gaps)
   }
 
   gauge = Gauge(pattern, order)
@@ -256,8 +286,8 @@ pub fn survey(flashes: [Flash], duration: Time, pattern: Rhythm, order: Order) -
   grid.lay_out_after(flashes, closing, gauge.begun_with(beats[closing..]), duration)
 
   pieces = grid.place(flashes)
-  sightings = grid.sightings(pieces, flashes, duration)
-  cycles = grid.classified_cycles(sightings)
+  sightings = grid.sightings(pieces, flashes, duration, gaps)
+  cycles = grid.classified_cycles(sightings, flashes, gaps)
   Survey { pattern, cycles, slots: take grid.slots, sightings, pieces, oddities: grid.oddities }
 }
 
@@ -427,14 +457,23 @@ fn Grid.place(edit self, flashes: [Flash]) -> List<Piece?> {
 }
 
 // Returns what was seen in each slot.
-fn Grid.sightings(self, pieces: [Piece?], flashes: [Flash], duration: Time) -> List<Sighting> {
+fn Grid.sightings(
+  self,
+  pieces: [Piece?],
+  flashes: [Flash],
+  duration: Time,
+  gaps: Gaps,
+) -> List<Sighting> {
   proved require pieces_are_in_order(pieces)
   proved require are_placed(pieces, @slots, flashes, @slack)
   claim are_in_order(result)
-  claim are_sighted(result, @slots, flashes, duration, @slack)
+  claim are_sighted(result, @slots, flashes, duration, gaps, @slack)
 
   margin = @slack + longest_step
+  reach = @slack + blind_time
   var sightings: List<Sighting> = @slots.map(slot => {
+    is_recorded = slot.start >= 0 and slot.end <= duration
+    if is_recorded and gaps.overlap(slot.start - reach, slot.end + reach) { return :lost }
     if slot.start < margin or slot.end > duration - margin { :out_of_view } else { :missed }
   })
 
@@ -456,9 +495,14 @@ fn Grid.sightings(self, pieces: [Piece?], flashes: [Flash], duration: Time) -> L
 }
 
 // Returns the cycles, with a kind for each of those that weren't blamed.
-fn Grid.classified_cycles(self, sightings: [Sighting]) -> List<Cycle> {
+fn Grid.classified_cycles(
+  self,
+  sightings: [Sighting],
+  flashes: [Flash],
+  gaps: Gaps,
+) -> List<Cycle> {
   proved require are_in_order(sightings)
-  claim share_no_flash(result, @pattern.size)
+  claim share_no_flash(result, @pattern.size) and are_unbroken(result, @pattern.size, flashes, gaps)
   claim result.size == @cycles.size and every at, cycle in result {
     cycle.start == @cycles[at].start
       and (cycle.kind is :irregular) == (@cycles[at].kind is :irregular)
@@ -481,7 +525,7 @@ fn Grid.classified_cycles(self, sightings: [Sighting]) -> List<Cycle> {
     } else if seen.size <= @pattern.size or seen.has(:out_of_view) {
       :cut_short
     } else {
-      complete_or_hidden(seen)
+      kind_in_view(seen, flashes, gaps)
     }
 
     cycles.push(Cycle { start: cycle.start, kind })
@@ -490,9 +534,10 @@ fn Grid.classified_cycles(self, sightings: [Sighting]) -> List<Cycle> {
   cycles
 }
 
-fn complete_or_hidden(seen: [Sighting]) -> CycleKind {
+fn kind_in_view(seen: [Sighting], flashes: [Flash], gaps: Gaps) -> CycleKind {
   claim if result is :complete(first) {
-    every at, sighting in seen { sighting is :whole(flash) and flash == first + at }
+    is_unbroken(first, seen.size - 1, flashes, gaps)
+      and every at, sighting in seen { sighting is :whole(flash) and flash == first + at }
   }
 
   claim result is not :irregular
@@ -502,5 +547,6 @@ fn complete_or_hidden(seen: [Sighting]) -> CycleKind {
     if sighting != :whole(first + at) { return :hidden }
   }
 
-  :complete(first)
+  is_broken = gaps.overlap(flashes[first].start, flashes[first + seen.size - 1].end)
+  if is_broken { :interrupted(first) } else { :complete(first) }
 }

@@ -1,14 +1,17 @@
-import ./helpers { behind_wave, order_for, rhythm_of, shine, three_flashes, with_extra }
+import ./helpers {
+  behind_wave, clear_of, gaps_at, order_for, rhythm_of, shine, three_flashes, with_extra,
+}
 
 // Cycles begin at 2 s, 12 s and so on. Five are whole, and the recording ends in the sixth.
 fn calm() -> List<Flash> { shine(three_flashes, 2000, 55_000) }
 
 // Returns the first letter of each cycle's kind, unless the recording cuts it short.
-fn kinds(flashes: [Flash]) -> Text {
-  found =
-    survey(flashes, 55_000, rhythm_of(three_flashes), order_for(three_flashes)) else return "none"
+fn kinds(flashes: [Flash], gaps: Gaps = Gaps()) -> Text {
+  found = survey(flashes, 55_000, rhythm_of(three_flashes), order_for(three_flashes), gaps)
+    else return "none"
   letters: List<Text> = found.cycles.filter_map(cycle => match cycle.kind {
     :complete(_) => "c"
+    :interrupted(_) => "-"
     :hidden => "h"
     :irregular => "i"
     :cut_short => none
@@ -79,4 +82,30 @@ test "a wave that grazes the first complete cycle doesn't put the ones before it
   flashes = behind_wave(flashes, 3000, 4500)
   flashes[0] = Flash { start: 1990, end: 2490 }
   expect kinds(flashes) == "hhccc"
+}
+
+test "a gap interrupts its cycle, or hides it if it takes a flash" {
+  (from, to, expected) = each(
+    (28_000, 28_020, "cc-cc"),
+    (23_000, 26_000, "cchcc"),
+    (22_200, 23_700, "chhcc"),
+    (0, 3000, "hcccc"),
+  )
+  gaps = gaps_at([(from, to)])
+  expect kinds(clear_of(calm(), gaps), gaps) == expected
+}
+
+test "a flash is lost if it's due within 0.2 s and the tolerance of a gap, and else it's missed" {
+  (from, to, expected) = each(
+    (23_600, 23_620, Sighting.lost),
+    (23_000, 23_201, Sighting.lost),
+    (23_000, 23_200, Sighting.missed),
+    (24_299, 24_500, Sighting.lost),
+    (24_300, 24_500, Sighting.missed),
+  )
+  order = order_for(three_flashes)
+  flashes = behind_wave(calm(), 23_500, 24_000)
+  found = survey(flashes, 55_000, order.listed, order, gaps_at([(from, to)])) else panic("none")
+  expect found.slots.find_where(slot => slot.start == 23_500).map(at => found.sightings[at])
+    == expected
 }

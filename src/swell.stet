@@ -122,7 +122,7 @@ fn tally(sightings: [Sighting], first: Size, step: Size) -> Tally {
     match sightings[at] {
       :whole(_) => seen.whole += 1
       :missed => seen.missed += 1
-      :out_of_view => {}
+      :lost | :out_of_view => {}
     }
   }
 

@@ -2,13 +2,14 @@
 part proofs/verdict
 
 import ./detector { Flash, Time }
+import ./gaps { Gaps }
 import ./grading { Difference, GradedCycle, are_honest, come_in_one_period, excuse_no_extra_light }
 import ./nominal { Pattern }
 import ./order { Order }
 import ./pattern
 import ./rhythm { period }
 import ./rotation { best_turn, rotated }
-import ./survey { Survey, are_sighted, is_filled, is_in_view }
+import ./survey { Survey, are_sighted, is_filled, is_in_view, is_near_gap, is_unbroken }
 import ./swell
 
 // At most one in this many of the cycles that aren't set aside may be out of tolerance.
@@ -44,7 +45,7 @@ pub fn good_count(cycles: [GradedCycle]) -> Size { cycles.count(cycle => cycle.g
 
 pub fn faulty_count(cycles: [GradedCycle]) -> Size { cycles.count(cycle => cycle.grade is :faulty) }
 
-pub fn judge(order: Order, flashes: [Flash], duration: Time) -> Report {
+pub fn judge(order: Order, flashes: [Flash], duration: Time, gaps: Gaps = Gaps()) -> Report {
   // A light passes only after the agreed number of complete cycles fall within tolerance.
   claim if result.verdict is :passed {
     result.cycles.count(cycle => cycle.grade is :good(_)) >= order.cycles
@@ -55,10 +56,15 @@ pub fn judge(order: Order, flashes: [Flash], duration: Time) -> Report {
 
   // Nor does it pass with another number of flashes, or with more than one cycle in ten faulty.
   claim if result.verdict is :passed {
-    pattern.find(flashes, duration, order) is some(seen)
+    pattern.find(flashes, duration, order, gaps) is some(seen)
       and seen.pattern.size == order.listed.size
       and 9 * result.cycles.count(cycle => cycle.grade is :faulty)
         <= result.cycles.count(cycle => cycle.grade is :good(_))
+  }
+
+  // No cycle with a lost sample in it is good.
+  claim every cycle in result.cycles {
+    if cycle.grade is :good(first) { is_unbroken(first, order.listed.size, flashes, gaps) }
   }
 
   // Cycles that are set aside never fail a light, whatever they do to its average.
@@ -71,16 +77,18 @@ pub fn judge(order: Order, flashes: [Flash], duration: Time) -> Report {
   claim if is_always_short_of_flashes(flashes, order) { result.verdict is not :passed }
 
   // However many glints there are, a flash that's missing more often than not is never excused.
-  claim if result.verdict is :passed and pattern.find(flashes, duration, order) is some(seen) {
+  claim if result.verdict is :passed
+      and pattern.find(flashes, duration, order, gaps) is some(seen) {
     every flash in 0..order.listed.size {
-      is_seen_half_the_time(flash, seen, flashes, duration, order.tolerance.timing)
+      is_seen_half_the_time(flash, seen, flashes, duration, gaps, order.tolerance.timing)
     }
   }
 
   // A light never passes once one of its flashes has been missed five times running, over 30 s or
   // more.
-  claim if result.verdict is :passed and pattern.find(flashes, duration, order) is some(seen) {
-    has_no_outage(seen, flashes, duration, order)
+  claim if result.verdict is :passed
+      and pattern.find(flashes, duration, order, gaps) is some(seen) {
+    has_no_outage(seen, flashes, duration, gaps, order)
   }
 
   // A light that's listed with one flash per period never passes on less than a minute of it.
@@ -89,7 +97,7 @@ pub fn judge(order: Order, flashes: [Flash], duration: Time) -> Report {
   }
 
   // A wave doesn't excuse an extra flash or a long one, whether or not its cycle is complete.
-  claim if pattern.find(flashes, duration, order) is some(seen)
+  claim if pattern.find(flashes, duration, order, gaps) is some(seen)
       and seen.pattern.size == order.listed.size {
     excuse_no_extra_light(
       result.cycles,
@@ -100,7 +108,7 @@ pub fn judge(order: Order, flashes: [Flash], duration: Time) -> Report {
     )
   }
 
-  found = pattern.find(flashes, duration, order) else return Report {
+  found = pattern.find(flashes, duration, order, gaps) else return Report {
     pattern: none,
     cycles: [],
     verdict: without_pattern(order, flashes, duration),
@@ -113,14 +121,14 @@ pub fn judge(order: Order, flashes: [Flash], duration: Time) -> Report {
   // The prover is slow to find this by itself.
   proof slow_light_has_no_good_cycle(cycles, flashes, order, turn)
 
-  proof sightings_stand_for_flashes(found, flashes, duration, order.tolerance.timing)
+  proof sightings_stand_for_flashes(found, flashes, duration, gaps, order.tolerance.timing)
 
   var verdict = match grading.difference(found.pattern, listed, order.tolerance) {
     some(difference) => with_other_pattern(order, found, cycles, difference)
     none => with_listed_pattern(order, cycles, swell_doubt(found, flashes, duration))
   }
 
-  if verdict is :passed and doubt_about_pass(order, found, flashes, duration) is some(doubt) {
+  if verdict is :passed and doubt_about_pass(order, found, flashes, duration, gaps) is some(doubt) {
     verdict = :unclear(doubt)
   }
 
@@ -128,12 +136,13 @@ pub fn judge(order: Order, flashes: [Flash], duration: Time) -> Report {
 }
 
 // Whether, of the times when this flash of the pattern is due, it's filled at least as often as
-// it's in view and not filled.
+// it's in view, clear of gaps and not filled.
 pub spec fn is_seen_half_the_time(
   flash: Int,
   found: Survey,
   flashes: [Flash],
   duration: Int,
+  gaps: Gaps,
   timing: Int,
 ) -> Bool {
   size = found.pattern.size
@@ -145,15 +154,22 @@ pub spec fn is_seen_half_the_time(
   empty = cycles.count(
     cycle => found.slots.get(flash + cycle * size) is some(slot)
       and is_in_view(slot, duration, timing)
+      and not is_near_gap(slot, gaps, timing)
       and not is_filled(slot, flashes, timing)
   )
   filled >= empty
 }
 
-pub spec fn has_no_outage(found: Survey, flashes: [Flash], duration: Int, order: Order) -> Bool {
+pub spec fn has_no_outage(
+  found: Survey,
+  flashes: [Flash],
+  duration: Int,
+  gaps: Gaps,
+  order: Order,
+) -> Bool {
   every from in 0..found.slots.size {
     every times in 5..=found.slots.size {
-      if is_missed_running(from, times, found, flashes, duration, order.tolerance.timing) {
+      if is_missed_running(from, times, found, flashes, duration, gaps, order.tolerance.timing) {
         times * order.listed.sum(beat => beat.flash + beat.eclipse) < 30_000
       }
     }
@@ -168,6 +184,7 @@ pub spec fn is_missed_running(
   found: Survey,
   flashes: [Flash],
   duration: Int,
+  gaps: Gaps,
   timing: Int,
 ) -> Bool {
   every cycle in 0..times {
@@ -175,6 +192,7 @@ pub spec fn is_missed_running(
       and flashes.first() is some(first)
       and slot.end > first.start
       and is_in_view(slot, duration, timing)
+      and not is_near_gap(slot, gaps, timing)
       and not is_filled(slot, flashes, timing)
   }
 }
@@ -193,14 +211,15 @@ pub proof fn missing_flash_is_never_excused(
   order: Order,
   flashes: [Flash],
   duration: Time,
+  gaps: Gaps,
   glints: [Int],
 ) {
   require glints.size < order.cycles
   require lacks_a_flash(flashes, glints, order)
 
-  claim if judge(order, flashes, duration) returns report { report.verdict is not :passed }
+  claim if judge(order, flashes, duration, gaps) returns report { report.verdict is not :passed }
 
-  if judge(order, flashes, duration) returns report {
+  if judge(order, flashes, duration, gaps) returns report {
     prove every turn in 0..order.listed.size {
       if are_honest(report.cycles, flashes, rotated(order.listed, turn), order.tolerance) {
         report.cycles.count(cycle => cycle.grade is :good(_)) <= glints.size
@@ -291,27 +310,37 @@ fn swell_doubt(found: Survey, flashes: [Flash], duration: Time) -> Doubt? {
 }
 
 // Returns a reason to hold back a pass that the cycles have earned, if there is one.
-fn doubt_about_pass(order: Order, found: Survey, flashes: [Flash], duration: Time) -> Doubt? {
+fn doubt_about_pass(
+  order: Order,
+  found: Survey,
+  flashes: [Flash],
+  duration: Time,
+  gaps: Gaps,
+) -> Doubt? {
   claim if result is none and order.listed.size == 1 {
     flashes.first() is some(first) and duration - first.start >= 60_000
   }
 
   claim if result is none
-      and are_sighted(found.sightings, found.slots, flashes, duration, order.tolerance.timing) {
-    has_no_outage(found, flashes, duration, order)
+      and are_sighted(
+        found.sightings, found.slots, flashes, duration, gaps, order.tolerance.timing,
+      ) {
+    has_no_outage(found, flashes, duration, gaps, order)
   }
 
   first = flashes.first() else panic("a pattern is made of flashes")
   rows = swell.rows_of_misses(found, first.start)
   prove every from in 0..found.slots.size {
     every times in 5..=found.slots.size {
-      if are_sighted(found.sightings, found.slots, flashes, duration, order.tolerance.timing)
-          and is_missed_running(from, times, found, flashes, duration, order.tolerance.timing) {
+      if are_sighted(found.sightings, found.slots, flashes, duration, gaps, order.tolerance.timing)
+          and is_missed_running(
+            from, times, found, flashes, duration, gaps, order.tolerance.timing,
+          ) {
         times <= rows[from]
       }
     }
   } by {
-    rows_count_every_miss(rows, from, times, found, flashes, duration, order.tolerance.timing)
+    rows_count_every_miss(rows, from, times, found, flashes, duration, gaps, order.tolerance.timing)
   }
 
   longest = rows.find_max_by(misses => misses) else panic("each flash of a pattern has a slot")

@@ -1,7 +1,7 @@
 import random
 import ./helpers {
-  behind_wave, in_swell, lights, nine_quick_flashes, order_for, quick_flashes, rhythm_of, shine,
-  three_flashes, with_extra,
+  behind_wave, clear_of, gaps_at, in_swell, lights, nine_quick_flashes, order_for, quick_flashes,
+  rhythm_of, shine, three_flashes, with_extra,
 }
 import ./order { Tolerance }
 import ./reply
@@ -462,4 +462,35 @@ test "a cycle that the recording cuts short isn't faulty while its lengths are w
   slow_end = shine("0.58+(1.08)", 500, 3000)
   late_flashes = slow_end + shine(three_flashes, 9320, 41_000)
   expect verdict_on(three_flashes, late_flashes, 41_000) == :passed
+}
+
+// The report on what these gaps leave of the flashes.
+fn through_gaps(listed: Str, flashes: [Flash], duration: Time, lost: [(Int, Int)]) -> Report {
+  gaps = gaps_at(lost)
+  judge(order_for(listed), clear_of(flashes, gaps), duration, gaps)
+}
+
+// The same gap, in each of the first `count` cycles of ten seconds.
+fn every_ten_seconds(from: Int, to: Int, count: Int) -> List<(Int, Int)> {
+  List.filled_by(count, cycle => (from + 10_000 * cycle, to + 10_000 * cycle))
+}
+
+test "a cycle that lost one sample isn't good, though all of its flashes were seen" {
+  flashes = shine(three_flashes, 2000, 64_000)
+  report = through_gaps(three_flashes, flashes, 64_000, every_ten_seconds(8000, 8010, 6))
+  expect report.cycles.count(cycle => cycle.grade is :hidden) == 6
+  expect report.verdict == :unclear(:too_few_cycles)
+}
+
+test "a gap doesn't excuse a period that's measured across it" {
+  (late, lost) = each((150, (28_000, 29_000)), (300, (28_000, 29_000)), (300, (23_000, 26_000)))
+  flashes = shine(three_flashes, 2000, 30_000) + shine(three_flashes, 32_000 + late, 55_000)
+  report = through_gaps(three_flashes, flashes, 55_000, [lost])
+  expect report.cycles.filter(cycle => cycle.grade is :faulty).map(cycle => cycle.start) == [22_000]
+}
+
+test "a flash may be lost more often than it's seen, and many times in a row" {
+  flashes = shine(three_flashes, 2000, 144_000)
+  report = through_gaps(three_flashes, flashes, 144_000, every_ten_seconds(34_900, 35_100, 10))
+  expect report.verdict == :passed and good_count(report.cycles) == 4
 }

@@ -63,13 +63,19 @@ proof fn slow_light_has_no_good_cycle(
   }
 }
 
-proof fn sightings_stand_for_flashes(found: Survey, flashes: [Flash], duration: Int, timing: Int) {
-  require are_sighted(found.sightings, found.slots, flashes, duration, timing)
+proof fn sightings_stand_for_flashes(
+  found: Survey,
+  flashes: [Flash],
+  duration: Int,
+  gaps: Gaps,
+  timing: Int,
+) {
+  require are_sighted(found.sightings, found.slots, flashes, duration, gaps, timing)
 
   claim every flash in 0..found.pattern.size {
     if swell.times_missed(found.sightings, flash, found.pattern.size)
         <= swell.times_whole(found.sightings, flash, found.pattern.size) {
-      is_seen_half_the_time(flash, found, flashes, duration, timing)
+      is_seen_half_the_time(flash, found, flashes, duration, gaps, timing)
     }
   }
 }
@@ -81,18 +87,19 @@ proof fn rows_count_every_miss(
   found: Survey,
   flashes: [Flash],
   duration: Int,
+  gaps: Gaps,
   timing: Int,
 ) {
   require not flashes.is_empty(), rows.size == found.slots.size
   require every at in 0..rows.size { swell.is_counted(rows, at, found, flashes[0].start) }
 
-  claim if are_sighted(found.sightings, found.slots, flashes, duration, timing)
-      and is_missed_running(from, times, found, flashes, duration, timing) {
+  claim if are_sighted(found.sightings, found.slots, flashes, duration, gaps, timing)
+      and is_missed_running(from, times, found, flashes, duration, gaps, timing) {
     times <= (rows.get(from) else 0)
   }
 
   if times > 0 {
     next = from + found.pattern.size
-    rows_count_every_miss(rows, next, times - 1, found, flashes, duration, timing)
+    rows_count_every_miss(rows, next, times - 1, found, flashes, duration, gaps, timing)
   }
 }
