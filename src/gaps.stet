@@ -48,3 +48,23 @@ pub spec fn are_clear_of(gaps: Gaps, from: Int, to: Int) -> Bool {
 fn Gaps.first_after(self, time: Int) -> Gap? {
   @list.get(@list.partition_point(gap => gap.end <= time))
 }
+
+// How much was lost from this time on.
+pub fn Gaps.time_lost_since(self, time: Time) -> Int {
+  claim result == time_in(self, time)
+
+  @list.sum(gap => max(Int(gap.end) - max(Int(gap.start), time), 0))
+}
+
+pub spec fn time_in(gaps: Gaps, since: Int) -> Int {
+  gaps.list.sum(gap => max(Int(gap.end) - max(Int(gap.start), since), 0))
+}
+
+// Returns the length of each stretch of samples, before, between and after the gaps.
+pub fn Gaps.stretches(self, duration: Time) -> List<Int> {
+  List.filled_by(@list.size + 1, at => {
+    end = if at == @list.size { duration } else { Int(@list[at].start) }
+    start = if at == 0 { 0 } else { Int(@list[at - 1].end) }
+    end - start
+  })
+}

@@ -1,5 +1,6 @@
 // The limits on what may be blamed on waves.
 import ./detector { Flash, Time }
+import ./gaps { Gaps }
 import ./rhythm { max_beats, period }
 import ./survey { Sighting, Survey }
 
@@ -76,8 +77,16 @@ pub fn is_too_long_dark(found: Survey, since_last_flash: Int) -> Bool {
   since_last_flash > 2 * period(found.pattern) + 10_000
 }
 
+// Returns for how long the light was seen to stay dark after this time. That's no time at all if
+// gaps took every flash that was due.
+pub fn time_dark(found: Survey, since: Time, duration: Time, gaps: Gaps) -> Int {
+  due = found.sightings[found.slots.partition_point(slot => slot.start < since)..]
+  if due.has(:lost) and not due.has(:missed) { return 0 }
+  duration - since - gaps.time_lost_since(since)
+}
+
 // Returns, for each slot, how many times in a row its flash was missed from that slot on. A slot
-// that's over by `since` doesn't count.
+// that's over by `since` doesn't count. One that was lost is passed over, and doesn't end the row.
 pub fn rows_of_misses(found: Survey, since: Time) -> List<Size> {
   claim result.size == found.slots.size
   claim every at in 0..result.size { is_counted(result, at, found, since) }
@@ -86,21 +95,28 @@ pub fn rows_of_misses(found: Survey, since: Time) -> List<Size> {
   for at, slot in reverse found.slots {
     invariant every earlier in 0..at { rows[earlier] == 0 }
 
-    if found.sightings[at] is :missed and slot.end > since {
-      rows[at] = 1 + (rows.get(at + found.pattern.size) else 0)
+    if slot.end > since {
+      later = rows.get(at + found.pattern.size) else 0
+      match found.sightings[at] {
+        :missed => rows[at] = 1 + later
+        :lost => rows[at] = later
+        :whole(_) | :out_of_view => {}
+      }
     }
   }
 
   rows
 }
 
-// Whether the row from this slot on is empty, or else is a miss and the row from a cycle later.
+// Whether the row from this slot on is empty, or else is the row from a cycle later, with one more
+// if this is a miss.
 pub spec fn is_counted(rows: [Size], at: Int, found: Survey, since: Int) -> Bool {
-  is_miss = found.sightings.get(at) is some(:missed)
+  is_in_row = found.sightings.get(at) is some(:missed | :lost)
     and found.slots.get(at) is some(slot)
     and slot.end > since
+  own = if found.sightings.get(at) is some(:missed) { 1 } else { 0 }
   rows.get(at) is some(misses)
-    and misses == if is_miss { 1 + (rows.get(at + found.pattern.size) else 0) } else { 0 }
+    and misses == if is_in_row { own + (rows.get(at + found.pattern.size) else 0) } else { 0 }
 }
 
 type Tally { whole: Size = 0, missed: Size = 0 }

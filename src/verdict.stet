@@ -2,7 +2,7 @@
 part proofs/verdict
 
 import ./detector { Flash, Time }
-import ./gaps { Gaps }
+import ./gaps { Gaps, blind_time, time_in }
 import ./grading { Difference, GradedCycle, are_honest, come_in_one_period, excuse_no_extra_light }
 import ./nominal { Pattern }
 import ./order { Order }
@@ -85,15 +85,16 @@ pub fn judge(order: Order, flashes: [Flash], duration: Time, gaps: Gaps = Gaps()
   }
 
   // A light never passes once one of its flashes has been missed five times running, over 30 s or
-  // more.
+  // more. A gap in between doesn't change that.
   claim if result.verdict is :passed
       and pattern.find(flashes, duration, order, gaps) is some(seen) {
     has_no_outage(seen, flashes, duration, gaps, order)
   }
 
-  // A light that's listed with one flash per period never passes on less than a minute of it.
+  // A light that's listed with one flash per period never passes on less than a minute of it. Lost
+  // time doesn't count.
   claim if result.verdict is :passed and order.listed.size == 1 {
-    flashes.first() is some(first) and duration - first.start >= 60_000
+    flashes.first() is some(first) and duration - first.start - time_in(gaps, first.start) >= 60_000
   }
 
   // A wave doesn't excuse an extra flash or a long one, whether or not its cycle is complete.
@@ -111,7 +112,7 @@ pub fn judge(order: Order, flashes: [Flash], duration: Time, gaps: Gaps = Gaps()
   found = pattern.find(flashes, duration, order, gaps) else return Report {
     pattern: none,
     cycles: [],
-    verdict: without_pattern(order, flashes, duration),
+    verdict: without_pattern(order, flashes, duration, gaps),
   }
 
   turn = best_turn(found.pattern, order.listed)
@@ -125,7 +126,7 @@ pub fn judge(order: Order, flashes: [Flash], duration: Time, gaps: Gaps = Gaps()
 
   var verdict = match grading.difference(found.pattern, listed, order.tolerance) {
     some(difference) => with_other_pattern(order, found, cycles, difference)
-    none => with_listed_pattern(order, cycles, swell_doubt(found, flashes, duration))
+    none => with_listed_pattern(order, cycles, swell_doubt(found, flashes, duration, gaps))
   }
 
   if verdict is :passed and doubt_about_pass(order, found, flashes, duration, gaps) is some(doubt) {
@@ -168,33 +169,33 @@ pub spec fn has_no_outage(
   order: Order,
 ) -> Bool {
   every from in 0..found.slots.size {
-    every times in 5..=found.slots.size {
-      if is_missed_running(from, times, found, flashes, duration, gaps, order.tolerance.timing) {
-        times * order.listed.sum(beat => beat.flash + beat.eclipse) < 30_000
-      }
-    }
+    times = misses_running(from, found, flashes, duration, gaps, order.tolerance.timing)
+    times < 5 or times * order.listed.sum(beat => beat.flash + beat.eclipse) < 30_000
   }
 }
 
-// Whether the flash that's due in slot `from` is in view and not filled, in that cycle and the next
-// ones, this many times in all. A slot that's over before the first flash begins doesn't count.
-pub spec fn is_missed_running(
+// For as long as the flash that's due in slot `from` is in view and not filled, in that cycle and
+// the next ones, this counts the times that it's clear of gaps. A slot that's over before the first
+// flash begins doesn't count.
+pub spec fn misses_running(
   from: Int,
-  times: Int,
   found: Survey,
   flashes: [Flash],
   duration: Int,
   gaps: Gaps,
   timing: Int,
-) -> Bool {
-  every cycle in 0..times {
-    found.slots.get(from + cycle * found.pattern.size) is some(slot)
-      and flashes.first() is some(first)
-      and slot.end > first.start
-      and is_in_view(slot, duration, timing)
-      and not is_near_gap(slot, gaps, timing)
-      and not is_filled(slot, flashes, timing)
-  }
+) -> Int {
+  decreases found.slots.size - from
+
+  slot = found.slots.get(from) else return 0
+  is_unseen = flashes.first() is some(first)
+    and slot.end > first.start
+    and is_in_view(slot, duration, timing)
+    and not is_filled(slot, flashes, timing)
+  if not is_unseen { return 0 }
+
+  later = misses_running(from + found.pattern.size, found, flashes, duration, gaps, timing)
+  if is_near_gap(slot, gaps, timing) { later } else { later + 1 }
 }
 
 spec fn is_always_short_of_flashes(flashes: [Flash], order: Order) -> Bool {
@@ -250,12 +251,23 @@ pub spec fn looks_like_every_flash(flashes: [Flash], first: Int, order: Order) -
     }
 }
 
-fn without_pattern(order: Order, flashes: [Flash], duration: Time) -> Verdict {
-  if flashes.is_empty() and duration >= order.cycles * period(order.listed) {
+fn without_pattern(order: Order, flashes: [Flash], duration: Time, gaps: Gaps) -> Verdict {
+  if flashes.is_empty()
+      and time_to_show(order, duration, gaps) >= order.cycles * period(order.listed) {
     :failed(:no_flashes)
   } else {
     :unclear(:no_pattern)
   }
+}
+
+// Returns how much time the light had to show its flashes. Gaps can take every one of them, so a
+// stretch only counts if it has room for a whole flash, wherever in the cycle it begins.
+fn time_to_show(order: Order, duration: Time, gaps: Gaps) -> Int {
+  if gaps.is_empty() { return duration }
+
+  longest = order.listed.map(beat => beat.flash).max() else panic("a rhythm has a flash")
+  least = period(order.listed) + longest + 2 * blind_time + 3 * order.tolerance.timing
+  gaps.stretches(duration).sum(length => if length >= least { length } else { 0 })
 }
 
 // A swell can make a good light look like another, so it takes a steady pattern to fail one. It
@@ -302,9 +314,10 @@ fn with_listed_pattern(order: Order, cycles: [GradedCycle], doubt: Doubt?) -> Ve
 fn are_few(bad: Size, others: Size) -> Bool { bad * cycles_per_fault <= bad + others }
 
 // Returns a reason not to blame the missing light on waves, if there is one.
-fn swell_doubt(found: Survey, flashes: [Flash], duration: Time) -> Doubt? {
+fn swell_doubt(found: Survey, flashes: [Flash], duration: Time, gaps: Gaps) -> Doubt? {
   last = flashes.last() else panic("a pattern is made of flashes")
-  if swell.is_too_long_dark(found, duration - last.end) { return :gone_dark(last.end) }
+  dark = swell.time_dark(found, last.end, duration, gaps)
+  if swell.is_too_long_dark(found, dark) { return :gone_dark(last.end) }
   if swell.is_mostly_hidden(found) { return :mostly_hidden }
   :regular_gap(try swell.regular_gap(found))
 }
@@ -318,7 +331,7 @@ fn doubt_about_pass(
   gaps: Gaps,
 ) -> Doubt? {
   claim if result is none and order.listed.size == 1 {
-    flashes.first() is some(first) and duration - first.start >= 60_000
+    flashes.first() is some(first) and duration - first.start - time_in(gaps, first.start) >= 60_000
   }
 
   claim if result is none
@@ -331,23 +344,24 @@ fn doubt_about_pass(
   first = flashes.first() else panic("a pattern is made of flashes")
   rows = swell.rows_of_misses(found, first.start)
   prove every from in 0..found.slots.size {
-    every times in 5..=found.slots.size {
-      if are_sighted(found.sightings, found.slots, flashes, duration, gaps, order.tolerance.timing)
-          and is_missed_running(
-            from, times, found, flashes, duration, gaps, order.tolerance.timing,
-          ) {
-        times <= rows[from]
-      }
+    if are_sighted(found.sightings, found.slots, flashes, duration, gaps, order.tolerance.timing) {
+      misses_running(from, found, flashes, duration, gaps, order.tolerance.timing) <= rows[from]
     }
   } by {
-    rows_count_every_miss(rows, from, times, found, flashes, duration, gaps, order.tolerance.timing)
+    rows_count_every_miss(rows, from, found, flashes, duration, gaps, order.tolerance.timing)
   }
 
-  longest = rows.find_max_by(misses => misses) else panic("each flash of a pattern has a slot")
-  if rows[longest] >= outage_misses and rows[longest] * period(order.listed) >= outage_time {
-    return :outage(rows[longest], found.slots[longest].start)
+  longest = rows.max() else panic("each flash of a pattern has a slot")
+  if longest >= outage_misses and longest * period(order.listed) >= outage_time {
+    for at, misses in rows {
+      if misses == longest and found.sightings[at] is :missed {
+        return :outage(longest, found.slots[at].start)
+      }
+    }
+
+    panic("a row has a first miss")
   }
 
-  is_too_brief = order.listed.size == 1 and duration - first.start < least_time_for_one_flash
-  if is_too_brief { :too_brief } else { none }
+  watched = duration - first.start - gaps.time_lost_since(first.start)
+  if order.listed.size == 1 and watched < least_time_for_one_flash { :too_brief } else { none }
 }

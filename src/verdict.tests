@@ -494,3 +494,44 @@ test "a flash may be lost more often than it's seen, and many times in a row" {
   report = through_gaps(three_flashes, flashes, 144_000, every_ten_seconds(34_900, 35_100, 10))
   expect report.verdict == :passed and good_count(report.cycles) == 4
 }
+
+test "a lost flash neither adds to a row of misses, nor begins it, nor ends it" {
+  lost = [(54_900, 55_100), (84_900, 85_100)]
+  (until, expected) =
+    each((110_000, Verdict.passed), (120_000, Verdict.unclear(:outage(5, 65_000))))
+  flashes = shine(three_flashes, 2000, 200_000)
+    .filter(flash => not (50_000 < flash.start < until and flash.start % 10_000 == 5000))
+  expect through_gaps(three_flashes, flashes, 200_000, lost).verdict == expected
+}
+
+test "lost time isn't part of the minute that a light of one flash needs" {
+  lost = [(0, 1000), (10_500, 70_500)]
+  flashes = shine(quick_flashes, 2000, 122_000)
+  expect through_gaps(quick_flashes, flashes, 121_999, lost).verdict == :unclear(:too_brief)
+  expect through_gaps(quick_flashes, flashes, 122_000, lost).verdict == :passed
+}
+
+test "a light hasn't gone dark for the time that was lost, and has for the rest" {
+  flashes = shine(three_flashes, 2000, 200_000)
+  lost = [(210_000, 270_000)]
+  expect through_gaps(three_flashes, flashes, 285_500, lost).verdict == :passed
+  expect through_gaps(three_flashes, flashes, 285_501, lost).verdict
+    == :unclear(:gone_dark(195_500))
+}
+
+test "nor has it if gaps took each of its last flashes" {
+  flashes = shine("2+(8)", 2000, 200_000)
+  expect through_gaps("2+(8)", flashes, 200_000, every_ten_seconds(103_000, 103_010, 10)).verdict
+    == :passed
+}
+
+test "a light with no flash only fails on stretches that would have shown one" {
+  expect through_gaps(three_flashes, [], 89_999, [(15_000, 75_000)]).verdict
+    == :unclear(:no_pattern)
+  expect through_gaps(three_flashes, [], 90_000, [(15_000, 75_000)]).verdict == :failed(:no_flashes)
+
+  // One lost sample cuts each flash.
+  flashes = shine("2+(8)", 2000, 200_000)
+  expect through_gaps("2+(8)", flashes, 200_000, every_ten_seconds(3000, 3010, 20)).verdict
+    == :unclear(:no_pattern)
+}

@@ -83,7 +83,6 @@ proof fn sightings_stand_for_flashes(
 proof fn rows_count_every_miss(
   rows: [Size],
   from: Int,
-  times: Int,
   found: Survey,
   flashes: [Flash],
   duration: Int,
@@ -93,13 +92,14 @@ proof fn rows_count_every_miss(
   require not flashes.is_empty(), rows.size == found.slots.size
   require every at in 0..rows.size { swell.is_counted(rows, at, found, flashes[0].start) }
 
-  claim if are_sighted(found.sightings, found.slots, flashes, duration, gaps, timing)
-      and is_missed_running(from, times, found, flashes, duration, gaps, timing) {
-    times <= (rows.get(from) else 0)
+  claim if are_sighted(found.sightings, found.slots, flashes, duration, gaps, timing) {
+    misses_running(from, found, flashes, duration, gaps, timing) <= (rows.get(from) else 0)
   }
 
-  if times > 0 {
+  decreases rows.size - from
+
+  if 0 <= from < rows.size {
     next = from + found.pattern.size
-    rows_count_every_miss(rows, next, times - 1, found, flashes, duration, gaps, timing)
+    rows_count_every_miss(rows, next, found, flashes, duration, gaps, timing)
   }
 }
