@@ -44,6 +44,15 @@ pub spec fn are_clear_of(gaps: Gaps, from: Int, to: Int) -> Bool {
   every gap in gaps.list { gap.end <= from or to <= gap.start }
 }
 
+// Returns the time from the first gap between these times to the last, as if it were all one.
+pub fn Gaps.span_between(self, from: Time, to: Time) -> Gap? {
+  if not @overlap(from, to) { return none }
+
+  first = @first_after(from) else panic("some gap overlaps")
+  last = @list[@list.partition_point(gap => gap.start < to) - 1]
+  Gap { start: first.start, end: last.end }
+}
+
 // Returns the first gap that ends after this time.
 fn Gaps.first_after(self, time: Int) -> Gap? {
   @list.get(@list.partition_point(gap => gap.end <= time))

@@ -1,10 +1,12 @@
 // Compares the pattern that was found, and each of its cycles, with the listed rhythm.
 import ./detector { Flash }
+import ./gaps { Gaps }
 import ./order { Order, Tolerance }
 import ./rhythm { Length, Rhythm, period }
 import ./rotation { rotated }
 import ./survey { Piece, Survey, accounts_for }
 import ./swell
+import ./tracer { is_listed_through_gaps }
 
 pub type Difference =
   | flash_count(found: Size, listed: Size)
@@ -169,6 +171,7 @@ pub fn grade_cycles(
   flashes: [Flash],
   listed: Rhythm,
   order: Order,
+  gaps: Gaps = Gaps(),
 ) -> List<GradedCycle> {
   claim are_honest(result, flashes, listed, order.tolerance)
   claim if found.pattern.size == listed.size
@@ -205,14 +208,15 @@ pub fn grade_cycles(
       :hidden => :hidden
       :cut_short => :cut_short
       :irregular => :faulty
-      :complete(_) | :interrupted(_) if found.pattern.size != listed.size => :faulty
+      :complete(_) if found.pattern.size != listed.size => :faulty
       :complete(first) => grade_complete(flashes, first, usual, listed, order)
       :interrupted(first) => {
-        if grade_complete(flashes, first, usual, listed, order) is :faulty {
-          :faulty
-        } else {
-          :hidden
-        }
+        is_wrong = found.pattern.size != listed.size
+          or grade_complete(flashes, first, usual, listed, order) is :faulty
+
+        // What looks like another pattern's cycle may be all that the gap left of the listed one's.
+        seen = flashes[first..=first + found.pattern.size]
+        if is_wrong and not is_listed_through_gaps(seen, gaps, order) { :faulty } else { :hidden }
       }
     }
 

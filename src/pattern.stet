@@ -10,6 +10,7 @@ import ./rotation { canonical }
 import ./survey {
   Gauge, Survey, accounts_for, are_sighted, are_unbroken, beats_of, find_runs, survey,
 }
+import ./tracer { is_listed_through_gaps }
 
 // These bound the search in a long recording. For each number of beats, runs from `max_starts`
 // places are looked for in the `lookahead` beats that follow, and the commonest few are surveyed.
@@ -36,7 +37,15 @@ pub fn find(flashes: [Flash], duration: Time, order: Order, gaps: Gaps = Gaps())
 
   beats = beats_of(flashes)
   var best: Survey? = none, least = F64.infinity()
-  for run in candidates(beats, order) {
+
+  // Gaps that keep time could make a pattern of their own out of the listed light.
+  runs: List<Rhythm> = if is_listed_through_gaps(flashes, gaps, order) {
+    [order.listed]
+  } else {
+    candidates(beats, order)
+  }
+
+  for run in runs {
     found = refined_survey(flashes, duration, run, order, gaps) else continue
     bits = surprise(found, misfits(beats, found, order))
     if bits < least {

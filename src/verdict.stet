@@ -11,6 +11,7 @@ import ./rhythm { period }
 import ./rotation { best_turn, rotated }
 import ./survey { Survey, are_sighted, is_filled, is_in_view, is_near_gap, is_unbroken }
 import ./swell
+import ./tracer { is_listed_through_gaps }
 
 // At most one in this many of the cycles that aren't set aside may be out of tolerance.
 const cycles_per_fault = 10
@@ -67,6 +68,9 @@ pub fn judge(order: Order, flashes: [Flash], duration: Time, gaps: Gaps = Gaps()
     if cycle.grade is :good(first) { is_unbroken(first, order.listed.size, flashes, gaps) }
   }
 
+  // Lost samples never fail a light whose measured flashes keep to the listed rhythm.
+  claim if is_listed_through_gaps(flashes, gaps, order) { result.verdict is not :failed(_) }
+
   // Cycles that are set aside never fail a light, whatever they do to its average.
   claim if result.verdict is :failed(_) and not flashes.is_empty() {
     result.cycles.count(cycle => cycle.grade is :faulty) >= order.cycles
@@ -117,7 +121,7 @@ pub fn judge(order: Order, flashes: [Flash], duration: Time, gaps: Gaps = Gaps()
 
   turn = best_turn(found.pattern, order.listed)
   listed = rotated(order.listed, turn)
-  cycles = grading.grade_cycles(found, flashes, listed, order)
+  cycles = grading.grade_cycles(found, flashes, listed, order, gaps)
 
   // The prover is slow to find this by itself.
   proof slow_light_has_no_good_cycle(cycles, flashes, order, turn)
@@ -131,6 +135,11 @@ pub fn judge(order: Order, flashes: [Flash], duration: Time, gaps: Gaps = Gaps()
 
   if verdict is :passed and doubt_about_pass(order, found, flashes, duration, gaps) is some(doubt) {
     verdict = :unclear(doubt)
+  }
+
+  // With wide tolerances, the runs on the two sides of a gap may begin at different flashes.
+  if verdict is :failed(_) and is_listed_through_gaps(flashes, gaps, order) {
+    verdict = :unclear(:some_faulty)
   }
 
   Report { pattern: nominal.identify(found.pattern, order), cycles, verdict }

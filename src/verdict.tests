@@ -1,4 +1,5 @@
 import random
+import ./grading { Grade }
 import ./helpers {
   behind_wave, clear_of, gaps_at, in_swell, lights, nine_quick_flashes, order_for, quick_flashes,
   rhythm_of, shine, three_flashes, with_extra,
@@ -534,4 +535,36 @@ test "a light with no flash only fails on stretches that would have shown one" {
   flashes = shine("2+(8)", 2000, 200_000)
   expect through_gaps("2+(8)", flashes, 200_000, every_ten_seconds(3000, 3010, 20)).verdict
     == :unclear(:no_pattern)
+}
+
+test "gaps that take the same flash of every cycle don't make another pattern" {
+  flashes = shine(three_flashes, 2000, 104_000)
+  report = through_gaps(three_flashes, flashes, 104_000, every_ten_seconds(4900, 5100, each(9, 10)))
+  expect report == Report { pattern: none, cycles: [], verdict: :unclear(:no_pattern) }
+}
+
+test "nor do gaps in every pause of a group, however wide the tolerance for its period" {
+  var order = order_for(nine_quick_flashes)
+  order.tolerance.period = 5000
+  gaps = gaps_at(every_ten_seconds(10_600, 12_100, 6))
+  flashes = clear_of(shine(nine_quick_flashes, 2000, 70_000), gaps)
+  expect judge(order, flashes, 70_000, gaps).verdict == :unclear(:no_pattern)
+}
+
+test "another pattern's cycle is faulty, unless its gap could have hidden the listed one" {
+  (real, lost, expected) = each(
+    ("0.5+(1)+0.5+(8)", (24_500, 26_000), Grade.hidden),
+    ("0.5+(1)+0.5+(8)", (28_000, 29_000), Grade.faulty),
+    ("0.5+(1)+0.5+(1)+0.5+(2.5)+0.5+(3.5)", (30_000, 31_000), Grade.faulty),
+    ("0.5+(1)+0.5+(1)+0.5+(7)", (28_000, 29_000), Grade.faulty),
+  )
+  report = through_gaps(three_flashes, shine(real, 2000, 70_000), 70_000, [lost])
+  expect report.cycles.last_where(cycle => cycle.start < lost.0)?.grade == expected
+  expect report.verdict is :failed(:differs(_))
+}
+
+test "a period that's out of tolerance fails through a gap, though each length is within it" {
+  flashes = shine("0.56+(4.56)", 2000, 70_000)
+  expect through_gaps("0.5+(4.5)", flashes, 70_000, [(20_000, 25_000)]).verdict
+    == :failed(:differs(:period(5120, 5000)))
 }

@@ -1,0 +1,147 @@
+// Follows a rhythm through flashes that only gaps have thinned out.
+//
+// A gap may take any number of flashes, and the light may drift meanwhile. So each flash is tried
+// as each of the rhythm's, and the numbering that keeps best time wins.
+import ./detector { Flash }
+import ./gaps { Gap, Gaps, blind_time }
+import ./order { Order, Tolerance }
+import ./rhythm { Rhythm, period }
+import ./rotation { canonical }
+
+// Whether samples were lost, and the listed light could have given these flashes with no help from
+// a wave.
+pub fn is_listed_through_gaps(flashes: [Flash], gaps: Gaps, order: Order) -> Bool {
+  if gaps.is_empty() or flashes.is_empty() { return false }
+  Tracer(canonical(order.listed), order.tolerance).trace(flashes, gaps) is not none
+}
+
+pub type Tracer {
+  rhythm: Rhythm,
+  tolerance: Tolerance,
+  starts: List<Int>,  // of each flash in the cycle, and then of the next cycle
+}
+
+pub fn Tracer.new(rhythm: Rhythm, tolerance: Tolerance) -> Tracer {
+  Tracer { rhythm, tolerance, starts: List.filled_by(rhythm.size + 1, at => period(rhythm[..at])) }
+}
+
+// The way from one measured flash to the next. `error` is how far the time between them is off.
+type Link { beats: Size, error: Int }
+
+// Returns each flash's place in the endless rhythm, whose first cycle has the first of them.
+// Returns none if a length is out of tolerance, or a flash is missing where no gap is.
+fn Tracer.trace(self, flashes: [Flash], gaps: Gaps) -> List<Size>? {
+  require not flashes.is_empty()
+
+  // For each turn that the latest flash may have, this is the least error in all the lengths so
+  // far.
+  size = @rhythm.size
+  var errors: List<Int?> = List.filled_by(size, turn => @flash_error(flashes[0], turn))
+
+  // For each later flash and each of its turns, this is the best turn for the flash before it.
+  var earlier_turns = List<u8>()
+  for at in 1..flashes.size {
+    lost = gaps.span_between(flashes[at - 1].end, flashes[at].start)
+    var next = List<Int?>()
+    for turn in 0..size {
+      best = @best_way(errors, flashes[at - 1], flashes[at], turn, lost)
+      earlier_turns.push(u8(best?.0 else 0))
+      next.push(best?.1)
+    }
+
+    if next.all(error => error is none) { return none }
+    errors = next
+  }
+
+  var turns: List<Size> = [try errors.find(some(try errors.filter_map(error => error).min()))]
+  for at in reverse 0..flashes.size - 1 {
+    turns.push(Int(earlier_turns[at * size + turns[turns.size - 1]]))
+  }
+
+  turns.reverse()
+  places = @places(flashes, turns, gaps)
+  if @keeps_period(flashes, places) { places } else { none }
+}
+
+// Returns the best turn for `before` if `after` has this one, and the error in all the lengths.
+fn Tracer.best_way(
+  self,
+  errors: [Int?],
+  before: Flash,
+  after: Flash,
+  turn: Size,
+  lost: Gap?,
+) -> (Size, Int)? {
+  own = try @flash_error(after, turn)
+  var best: (Size, Int)? = none
+  for back in 1..=if lost is none { 1 } else { errors.size } {
+    from = (turn - back).floor_mod(errors.size)
+    so_far = errors[from] else continue
+    link = @link(before, from, after, turn, lost) else continue
+    total = so_far + link.error + own
+    if best is not some((_, least)) or total < least { best = (from, total) }
+  }
+
+  best
+}
+
+fn Tracer.flash_error(self, flash: Flash, turn: Size) -> Int? {
+  error = (flash.length() - @rhythm[turn].flash).abs()
+  if error <= @tolerance.timing { error } else { none }
+}
+
+// `lost` runs from the start of the first gap between the two flashes to the end of the last.
+fn Tracer.link(self, before: Flash, from: Size, after: Flash, to: Size, lost: Gap?) -> Link? {
+  size = @rhythm.size
+  length = @starts[size]
+  (least_beats, least_time) = if to > from {
+    (to - from, @starts[to] - @starts[from])
+  } else {
+    (to + size - from, @starts[to] + length - @starts[from])
+  }
+
+  excess = after.start - before.end - (least_time - @rhythm[from].flash)
+  cycles = max((excess + length / 2) / length, 0)
+  link = Link { beats: least_beats + cycles * size, error: (excess - cycles * length).abs() }
+  if link.error > (2 * link.beats - 1) * @tolerance.timing { return none }
+  if link.beats == 1 { return link }
+
+  // The first and the last of the flashes in between have to be near enough to be left out.
+  span = try lost
+  reach = blind_time + 2 * @tolerance.timing
+  first_end = before.end + @rhythm[from].eclipse + @rhythm[(from + 1) % size].flash
+  last = @rhythm[(to + size - 1) % size]
+  last_start = after.start - last.eclipse - last.flash
+  if span.start <= first_end + reach and last_start - reach <= span.end { link } else { none }
+}
+
+fn Tracer.places(self, flashes: [Flash], turns: [Size], gaps: Gaps) -> List<Size> {
+  var places: List<Size> = [turns[0]]
+  for at in 1..flashes.size {
+    lost = gaps.span_between(flashes[at - 1].end, flashes[at].start)
+    link = @link(flashes[at - 1], turns[at - 1], flashes[at], turns[at], lost)
+      else panic("these turns were chosen for their links")
+    places.push(places[at - 1] + link.beats)
+  }
+
+  places
+}
+
+// Whether the cycles whose first flashes were measured begin on time, give or take the tolerance
+// for each cycle between them.
+fn Tracer.keeps_period(self, flashes: [Flash], places: [Size]) -> Bool {
+  size = @rhythm.size
+  var previous: Size? = none
+  for at, place in places {
+    if place % size != 0 { continue }
+    if previous is some(before) {
+      cycles = (place - places[before]) / size
+      error = flashes[at].start - flashes[before].start - cycles * @starts[size]
+      if error.abs() > cycles * @tolerance.period { return false }
+    }
+
+    previous = at
+  }
+
+  true
+}
