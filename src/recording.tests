@@ -243,3 +243,47 @@ test "lost samples count toward the 24 hours, and no further" {
   expect recording.is_full() and recording.duration() == max_time
   expect recording.gaps == gaps_at([(20, max_time)])
 }
+
+// The gaps are of a sample, a few seconds or many minutes, and some come at the same point of each
+// cycle. The light's lengths needn't be whole samples, so its measured period is a little off.
+test "gaps alone give a light that shines as listed no fault, no miss and no other pattern" (
+  seed: u64,
+) {
+  var rng = random.new(seed)
+  light = if rng.chance(0.5) { lights[rng.below(lights.size)] } else { random_light(edit rng, 1) }
+  length = period(rhythm_of(light))
+  rate: Rate = rng.between(10, 60)
+  asked =
+    accepted_order(light, 2000.ceil_div(rate) + rng.below(2) * rng.below(200), rate) else return
+
+  longest = [50, 2000, 2 * length, 100 * length][rng.below(4)]
+  duration = rng.between(2, 6) * (longest + 3 * length) / 1000 * 1000
+  var lost = random_gaps(edit rng, duration, longest, rng.between(1, 6) * length)
+  if rng.chance(0.3) {
+    (start, lasting) = (rng.below(length), rng.between(1, length))
+    lost = List
+      .filled_by(
+        max(duration / length - 1, 0),
+        at => (start + at * length, start + at * length + lasting),
+      )
+      .filter(_ => rng.chance(0.8))
+  }
+
+  real = shine(light, -rng.below(length), duration)
+  recording = recorded(samples_of(real, duration, rate), rate, lost)
+  if recording.gaps.is_empty() { return }
+
+  outcome = verdict.judge(asked, recording.flashes, recording.duration(), recording.gaps)
+  expect outcome.verdict is :passed | :unclear(:too_few_cycles | :too_brief | :no_pattern)
+  expect verdict.faulty_count(outcome.cycles) == 0
+  if outcome.pattern is some(found) { expect found.measured.size == asked.listed.size }
+
+  for at, cycle in outcome.cycles {
+    end = outcome.cycles.get(at + 1)?.start else duration
+    near = recording.gaps.list.filter(gap => gap.start < end + 7000 and cycle.start - 300 < gap.end)
+    if cycle.grade is :hidden { expect not near.is_empty() }
+    if cycle.grade is :good(_) {
+      expect near.all(gap => gap.end <= cycle.start or end <= gap.start)
+    }
+  }
+}

@@ -3,12 +3,14 @@
 // Wherever the flashes run through the whole pattern, that run is a cycle. The stretches between
 // runs are divided into cycles by time, and each flash there is matched with a slot in which the
 // pattern expects one. Every run fixes the timing afresh, and so do the flashes before the first
-// run and after the last, so errors don't add up in a long recording.
+// run and after the last, so errors don't add up in a long recording. Where only gaps keep the
+// flashes from being runs, each of them fixes the timing too, since a gap may last for hours.
 import ./detector { Flash, Time, longest_step }
 import ./gaps { Gaps, are_clear_of, blind_time }
 import ./order { Order }
 import ./rhythm { Beat, Length, Rhythm, max_time, period }
 import ./rotation { best_turn, rotated, worst_error }
+import ./tracer { Ends, Tracer }
 
 // A pattern that expects more flashes than this is nearly all missing from any recording.
 const max_slots = 100_000
@@ -278,12 +280,19 @@ pub fn survey(
     listed: gauge.listed,
     slack: order.tolerance.timing,
     wander: wander(flashes, runs, pattern, order.sample_time()),
+    tracer: if pattern.size == order.listed.size {
+      Tracer(gauge.listed, order.tolerance)
+    } else {
+      none
+    },
   }
 
-  grid.lay_out_before(flashes, runs[0], gauge.ended_with(beats[..runs[0]]))
-  grid.lay_out_runs(flashes, runs)
+  before = grid.restore(flashes[..=runs[0]], gaps, Ends { last: true })
+  grid.lay_out_before(flashes, runs[0], before else gauge.ended_with(beats[..runs[0]]))
+  grid.lay_out_runs(flashes, runs, gaps)
   closing = runs[runs.size - 1] + pattern.size
-  grid.lay_out_after(flashes, closing, gauge.begun_with(beats[closing..]), duration)
+  after = grid.restore(flashes[closing..], gaps, Ends { first: true })
+  grid.lay_out_after(flashes, closing, after else gauge.begun_with(beats[closing..]), duration)
 
   pieces = grid.place(flashes)
   sightings = grid.sightings(pieces, flashes, duration, gaps)
@@ -307,6 +316,7 @@ type Grid {
   listed: Rhythm,  // as in Gauge
   slack: Length,
   wander: Int,
+  tracer: Tracer?,  // Tracing is slow, so it's only for a pattern that could pass.
   slots: List<Slot> = [],
   cycles: List<Cycle> = [],  // each is :hidden until it's blamed for something
   oddities: Size = 0,
@@ -321,8 +331,12 @@ fn Grid.blame(edit self, cycle: Size) {
   @oddities += 1
 }
 
-// Covers the recording with cycles up to flash number `first`. The last of them is `nearest`.
-fn Grid.lay_out_before(edit self, flashes: [Flash], first: Size, nearest: Rhythm) {
+fn Grid.restore(self, flashes: [Flash], gaps: Gaps, ends: Ends) -> List<Beat>? {
+  (try @tracer).restore(flashes, gaps, ends, @pattern)
+}
+
+// Covers the recording with cycles up to flash number `first`. The last of them are `nearest`.
+fn Grid.lay_out_before(edit self, flashes: [Flash], first: Size, nearest: [Beat]) {
   if flashes[first].start == 0 { return }
 
   length = period(@pattern)
@@ -334,26 +348,32 @@ fn Grid.lay_out_before(edit self, flashes: [Flash], first: Size, nearest: Rhythm
   }
 
   for _, start in reverse earlier { @add_cycle(@pattern, start, length) }
-  @add_cycle(nearest, nearest_start, period(nearest))
+  @add_cycles(nearest, nearest_start)
 }
 
 // Covers the recording with cycles from the first run to the end of the last.
-fn Grid.lay_out_runs(edit self, flashes: [Flash], runs: [Size]) {
-  var time = flashes[runs[0]].start
+fn Grid.lay_out_runs(edit self, flashes: [Flash], runs: [Size], gaps: Gaps) {
+  var closing = runs[0]
   for run in runs {
-    if flashes[run].start > time { @fill_stretch(time, flashes[run].start - time) }
+    time = flashes[closing].start
+    if @restore(flashes[closing..=run], gaps, Ends { first: true, last: true }) is some(beats) {
+      @add_cycles(beats, time)
+    } else if flashes[run].start > time {
+      @fill_stretch(time, flashes[run].start - time)
+    }
+
     @begin_cycle(flashes[run].start)
     for flash in flashes[run..run + @pattern.size] {
       @slots.push(Slot { start: flash.start, end: flash.end })
     }
 
-    time = flashes[run + @pattern.size].start
+    closing = run + @pattern.size
   }
 }
 
-// Covers the recording with cycles from flash number `first` on. The first of them is `nearest`.
-fn Grid.lay_out_after(edit self, flashes: [Flash], first: Size, nearest: Rhythm, duration: Time) {
-  @add_cycle(nearest, flashes[first].start, period(nearest))
+// Covers the recording with cycles from flash number `first` on. The first of them are `nearest`.
+fn Grid.lay_out_after(edit self, flashes: [Flash], first: Size, nearest: [Beat], duration: Time) {
+  @add_cycles(nearest, flashes[first].start)
 
   length = period(@pattern)
   var time = @in_step(flashes, flashes[first].start + period(nearest))
@@ -401,6 +421,15 @@ fn Grid.fill_stretch(edit self, start: Int, stretch: Int) {
   // are flashes that a wave may have grazed.
   allowed = count * @wander + 3 * @slack / 2
   if (stretch - count * length).abs() > allowed { @blame(@cycles.size - count) }
+}
+
+// Adds whole cycles of these beats, at their own lengths.
+fn Grid.add_cycles(edit self, beats: [Beat], start: Int) {
+  var time = start
+  for cycle in beats.chunks(@pattern.size) {
+    @add_cycle(cycle, time, period(cycle))
+    time += period(cycle)
+  }
 }
 
 // Adds a slot for each beat, stretched or squeezed so that they last `length`.

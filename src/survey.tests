@@ -109,3 +109,16 @@ test "a flash is lost if it's due within 0.2 s and the tolerance of a gap, and e
   expect found.slots.find_where(slot => slot.start == 23_500).map(at => found.sightings[at])
     == expected
 }
+
+// The light loses 0.9 s in a gap of a hundred cycles, so the flashes beyond it are far from their
+// places by the pattern's period.
+test "the flashes on both sides of a long gap fix their own timing, with or without a run" {
+  (from, until) = each((0, 1_026_000), (0, 1_050_000), (23_000, 1_050_000))
+  gaps = gaps_at([(26_000, 1_022_000)])
+  real = shine(three_flashes, 2000, 26_000) + shine(three_flashes, 1_022_900, until)
+  flashes = behind_wave(real, 0, from)
+  order = order_for(three_flashes)
+  found = survey(flashes, until, order.listed, order, gaps) else panic("no survey")
+  expect found.oddities == 0
+  expect found.sightings.count(sighting => sighting is :whole(_)) == flashes.size
+}

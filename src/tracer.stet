@@ -5,7 +5,7 @@
 import ./detector { Flash }
 import ./gaps { Gap, Gaps, blind_time }
 import ./order { Order, Tolerance }
-import ./rhythm { Rhythm, period }
+import ./rhythm { Beat, Length, Rhythm, period }
 import ./rotation { canonical }
 
 // Whether samples were lost, and the listed light could have given these flashes with no help from
@@ -25,18 +25,70 @@ pub fn Tracer.new(rhythm: Rhythm, tolerance: Tolerance) -> Tracer {
   Tracer { rhythm, tolerance, starts: List.filled_by(rhythm.size + 1, at => period(rhythm[..at])) }
 }
 
+// Which ends of some flashes are known to be the first of a cycle.
+pub data Ends { first: Bool = false, last: Bool = false }
+
+// Returns the beats of these flashes with the lost ones put back, if there's a gap among them and
+// it explains all that's missing. They're filled out from `pattern` to whole cycles.
+pub fn Tracer.restore(
+  self,
+  flashes: [Flash],
+  gaps: Gaps,
+  ends: Ends,
+  pattern: Rhythm,
+) -> List<Beat>? {
+  require not flashes.is_empty(), pattern.size == @rhythm.size
+
+  if not gaps.overlap(flashes[0].end, flashes[flashes.size - 1].start) { return none }
+  places = try @trace(flashes, gaps, ends)
+
+  var beats = copy pattern[..places[0]]
+  for at in 1..flashes.size {
+    due = List.filled_by(
+      places[at] - places[at - 1],
+      beat => pattern[(places[at - 1] + beat) % pattern.size],
+    )
+    beats.append(try stretched(due, flashes[at - 1], flashes[at]))
+  }
+
+  if not ends.last { beats.extend(pattern[beats.size % pattern.size..]) }
+  beats
+}
+
+// Fits the beats from the one flash to the other, which keeps the first's length.
+fn stretched(beats: [Beat], first: Flash, next: Flash) -> List<Beat>? {
+  dark = next.start - first.end
+  natural = period(beats) - beats[0].flash
+  var fitted = List<Beat>(), start = first.start, offset = -beats[0].flash
+  for beat in beats {
+    end = first.end + (offset + beat.flash) * dark / natural
+    offset += beat.flash + beat.eclipse
+    next_start = first.end + offset * dark / natural
+    fitted.push(Beat {
+      flash: try Length.of(end - start),
+      eclipse: try Length.of(next_start - end),
+    })
+
+    start = next_start
+  }
+
+  fitted
+}
+
 // The way from one measured flash to the next. `error` is how far the time between them is off.
 type Link { beats: Size, error: Int }
 
 // Returns each flash's place in the endless rhythm, whose first cycle has the first of them.
 // Returns none if a length is out of tolerance, or a flash is missing where no gap is.
-fn Tracer.trace(self, flashes: [Flash], gaps: Gaps) -> List<Size>? {
+fn Tracer.trace(self, flashes: [Flash], gaps: Gaps, ends: Ends = Ends {}) -> List<Size>? {
   require not flashes.is_empty()
 
   // For each turn that the latest flash may have, this is the least error in all the lengths so
   // far.
   size = @rhythm.size
-  var errors: List<Int?> = List.filled_by(size, turn => @flash_error(flashes[0], turn))
+  var errors: List<Int?> = List.filled_by(size, turn => {
+    if ends.first and turn > 0 { none } else { @flash_error(flashes[0], turn) }
+  })
 
   // For each later flash and each of its turns, this is the best turn for the flash before it.
   var earlier_turns = List<u8>()
@@ -53,7 +105,9 @@ fn Tracer.trace(self, flashes: [Flash], gaps: Gaps) -> List<Size>? {
     errors = next
   }
 
-  var turns: List<Size> = [try errors.find(some(try errors.filter_map(error => error).min()))]
+  if ends.last { errors.truncate(1) }
+  least = try errors.filter_map(error => error).min()
+  var turns: List<Size> = [errors.find(least) else panic("the least is one of them")]
   for at in reverse 0..flashes.size - 1 {
     turns.push(Int(earlier_turns[at * size + turns[turns.size - 1]]))
   }
