@@ -567,3 +567,146 @@ test "crews that listen at once get their own contrasts" with scenarios {
     expect chosen == ["contrast 200", "contrast none", "contrast 50"]
   })
 }
+
+// The lines after `ready`, for a check of these samples in which `lost` takes the place of those
+// from `from` until `to`. Both are in tenths of a second.
+fn replies_to_gap(samples: [Int], from: Int, to: Int, lost: Str, contrast: Str = "200") -> Text {
+  check = auto_check().replace("auto", contrast)
+  reply =
+    send("crew", "{check}{as_line(samples[..5 * from])}{lost}\n{as_line(samples[5 * to..])}end\n")
+  close("crew")
+  reply.strip_prefix(ready_line) else panic("not ready")
+}
+
+// The lines for cycles that begin at 2 s, 12 s and so on.
+fn cycle_lines(grades: Str) -> Text {
+  words = grades.words().list()
+  List.filled_by(words.size, at => "cycle {2 + 10 * at} {words[at]}\n").join("")
+}
+
+fn four_good(grades: Str) -> Text { "{cycle_lines(grades)}{pattern_lines}verdict {passes(4)}\n" }
+
+test "a gap gets no reply, hides its cycle, and leaves later times as they were" with scenarios {
+  samples = sensed(54, [(calm(), 400)])
+  with_server(() => {
+    expect send("live", check_for(three_flashes) + as_line(samples[..1150]))
+      .ends_with("flash 22 0.5\n")
+    expect send("live", "lost 150\n") == ""
+    expect send("live", as_line(samples[1300..1650])) == "flash 32 0.5\n"
+
+    replies = replies_to_gap(samples, 230, 260, "lost 150")
+    expect replies.contains("flash 22 0.5\nflash 32 0.5\n")
+    expect without_flashes(replies) == four_good("good good hidden good good")
+    expect replies_to_gap(samples, 230, 260, "lost 100\nlost 50") == replies
+    expect replies_to_gap(samples, 230, 260, " lost  100 \r\n\nlost 50") == replies
+    expect replies_to_gap(samples, 230, 260, "lost 150", "auto") == "contrast 200\n{replies}"
+
+    unmarked = replies_to_gap(samples, 230, 260, "")
+    expect unmarked.contains("cycle 22 faulty\n") and not unmarked.contains("verdict pass")
+  })
+}
+
+test "the brightness may be different after a gap" with scenarios {
+  steady = sensed(54, [(calm(), 400)])
+  samples = steady[..1450] + steady[1450..].map(sample => sample + 1000)
+  with_server(() => {
+    replies = replies_to_gap(samples, 280, 290, "lost 50")
+    expect lines_that_begin("flash ", replies)
+      == lines_that_begin("flash ", replies_to_gap(steady, 0, 0, ""))
+    expect without_flashes(replies) == four_good("good good hidden good good")
+  })
+}
+
+test "a gap from one flash into the next leaves both out" with scenarios {
+  with_server(() => {
+    replies = replies_to_gap(sensed(64, [(calm(), 400)]), 222, 237, "lost 75")
+    expect replies.contains("flash 15 0.5\nflash 25 0.5\n")
+    expect without_flashes(replies) == four_good("good hidden hidden good good good")
+  })
+}
+
+test "a flash that ended in time for a gap is sent in reply to it" with scenarios {
+  with_server(() => {
+    expect send("crew", check_for(three_flashes) + as_line(sensed(3, [(calm(), 400)])[..131]))
+      == ready_line
+    expect send("crew", "lost 1\n") == "flash 2 0.5\n"
+  })
+}
+
+test "a lost minute isn't held against a light, as a dark one is" with scenarios {
+  flashes = shine(three_flashes, 2000, 114_000)
+  with_server(() => {
+    expect without_flashes(replies_to_gap(sensed(114, [(flashes, 400)]), 300, 900, "lost 3000"))
+      == four_good("good good {"hidden ".repeat(7)}good good")
+    expect verdict_after(114, three_flashes, behind_wave(flashes, 30_000, 90_000))
+      == "verdict unclear a flash was hidden more often than it was seen"
+  })
+}
+
+test "a gap doesn't excuse an extra flash in its cycle" with scenarios {
+  samples = sensed(54, [(with_extra(calm(), 28_000, 28_500), 400)])
+  with_server(() => {
+    expect without_flashes(replies_to_gap(samples, 300, 310, "lost 50"))
+      == cycle_lines("good good faulty good good")
+        + pattern_lines
+        + "verdict unclear 1 of 5 cycles out of tolerance\n"
+  })
+}
+
+test "a light that lacks a flash still fails through a gap" with scenarios {
+  samples = sensed(64, [(shine("0.5+(1)+0.5+(8)", 2000, 64_000), 400)])
+  with_server(() => {
+    expect replies_to_gap(samples, 230, 260, "lost 150").ends_with(
+      "pattern two flashes every 10 seconds\nverdict fail a cycle has 2 flashes, not 3\n"
+    )
+  })
+}
+
+test "a gap is of one sample to a minute's worth, with either kind of contrast" with scenarios {
+  bad = each(
+    "lost",
+    "lost 0",
+    "lost 3001",
+    "lost 1.5",
+    "lost 5 5",
+    "lost -1",
+    "lost {"9".repeat(30)}",
+  )
+  check = each(check_for(three_flashes), auto_check())
+  with_server(() => {
+    expect_last_reply(
+      "crew",
+      "{check}{bad}\nend\n",
+      "{ready_line}error lost takes from 1 to 3000 samples\n",
+    )
+  })
+}
+
+test "the longest gap goes by the rate, and a check may be nothing but gaps" with scenarios {
+  with_server(() => {
+    begin_check("crew")
+    expect send("crew", "lost 1200\nreport\n") == no_pattern
+    expect_last_reply("crew", "lost 1201\n", "error lost takes from 1 to 1200 samples\n")
+
+    begin_check("all day")
+    expect send("all day", "1000\n" + "lost 1200\n".repeat(1439)) == ""
+    expect_last_reply(
+      "all day",
+      "lost 1200\n",
+      "full the recording has reached its limit\n{no_pattern}",
+    )
+  })
+}
+
+test "no sample may be lost until the contrast is chosen" with scenarios {
+  samples = sensed(20, [(calm(), 400)])
+  with_server(() => {
+    expect_last_reply(
+      "early",
+      "{auto_check()}{as_line(samples[..each(0, 999)])}lost 50\nend\n",
+      "{ready_line}error samples were lost before a contrast was chosen\n",
+    )
+    expect send("in time", auto_check() + as_line(samples)).contains("contrast 200\n")
+    expect send("in time", "lost 50\nreport\n").starts_with("pattern none\n")
+  })
+}

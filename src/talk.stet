@@ -36,6 +36,8 @@ fn check_light(edit connection: Connection) {
     match line.trim() {
       "end" => return send_report(edit connection, order, stage)
       "report" => send_report(edit connection, order, stage)
+      _ if line.words().first() == "lost" =>
+        add_gap(edit connection, edit stage, read_lost(line, order))
       else => add_samples(edit connection, edit stage, line)
     }
   }
@@ -76,6 +78,15 @@ fn add_samples(edit connection: Connection, edit stage: Stage, line: Str) {
   }
 }
 
+fn add_gap(edit connection: Connection, edit stage: Stage, count: Size) {
+  match edit stage {
+    :recording(recording) => {
+      if recording.lose(count) is some(flash) { connection.send("{reply.flash(flash)}\n") }
+    }
+    :listening(_) => fail Refusal { reason: "samples were lost before a contrast was chosen" }
+  }
+}
+
 // Sends the choice. If there is one, sends the flashes so far too, and returns their recording.
 fn end_round(edit connection: Connection, listening: Listening) -> Recording? {
   connection.flush()
@@ -93,6 +104,16 @@ fn read_sample(word: Str) -> Brightness {
 }
 
 fn parse_sample(word: Str) -> Brightness? { Brightness.of(try word.to_int()) }
+
+// Reads `lost N`, which may be for up to a minute's samples.
+fn read_lost(line: Str, order: Order) -> Size {
+  most = 60 * order.rate
+  if line.words().list() is [_, word] and word.to_int() is some(count) and 1 <= count <= most {
+    return count
+  }
+
+  fail Refusal { reason: "lost takes from 1 to {most} samples" }
+}
 
 fn read_order(edit connection: Connection) -> Order {
   line = read_line(edit connection)
