@@ -26,11 +26,19 @@ pub fn is_mostly_hidden(found: Survey) -> Bool {
 // light may then have a longer rhythm, of which the swell never let a complete cycle through.
 pub fn regular_gap(found: Survey) -> Int? {
   all = tally(found.sightings, 0, 1)
+  has_lost_flashes = found.sightings.has(:lost)
   for cycles in 2..=max_span / found.pattern.size {
     span = cycles * found.pattern.size
-    for slot in 0..span {
-      seen = tally(found.sightings, slot, span)
-      if seen.whole == 0 and is_beyond_chance(seen.missed, span, all) {
+    tallies = List.filled_by(span, slot => tally(found.sightings, slot, span))
+
+    // Lost flashes can break up every group of a light in calm water. Its pauses then make all the
+    // misses, and mustn't pass for a rough sea.
+    in_pauses =
+      tallies.sum(seen => if seen.whole == 0 and seen.missed >= 2 { seen.missed } else { 0 })
+    for seen in tallies {
+      if seen.whole > 0 or seen.missed < 3 { continue }
+      waves = all.missed - if has_lost_flashes { in_pauses } else { seen.missed }
+      if is_beyond_chance(seen.missed, span, Tally { whole: all.whole, missed: waves }) {
         return cycles * period(found.pattern)
       }
     }
@@ -42,9 +50,9 @@ pub fn regular_gap(found: Survey) -> Int? {
 // Whether waves, at the rate that they hid the other flashes, would hardly hide the same one
 // `misses` times running. They had `span` flashes to do it to, and about as many spans. A rhythm of
 // more than ten flashes is also less likely the longer it is, so it takes more evidence.
-fn is_beyond_chance(misses: Size, span: Size, all: Tally) -> Bool {
-  miss_rate = F64(all.missed - misses + 1) / F64(all.missed - misses + all.whole + 2)
-  misses >= 3 and F64(span * span) * miss_rate.pow(F64(misses)) < 5.0 / F64(max(span, 10))
+fn is_beyond_chance(misses: Size, span: Size, others: Tally) -> Bool {
+  miss_rate = F64(others.missed + 1) / F64(others.missed + others.whole + 2)
+  F64(span * span) * miss_rate.pow(F64(misses)) < 5.0 / F64(max(span, 10))
 }
 
 // Returns the length that each flash of the pattern reaches at least half of the times that it's

@@ -568,3 +568,10 @@ test "a period that's out of tolerance fails through a gap, though each length i
   expect through_gaps("0.5+(4.5)", flashes, 70_000, [(20_000, 25_000)]).verdict
     == :failed(:differs(:period(5120, 5000)))
 }
+
+// Each gap takes one flash, and only one of the groups is whole.
+test "if gaps break up the groups of a west cardinal, it doesn't pass as a north one" {
+  west = shine("0.3+(0.7)+".repeat(8) + "0.3+(6.7)", 2000, 75_000)
+  lost = [(5100, 5120), (19_100, 19_120), (53_100, 53_120), (65_100, 65_120)]
+  expect through_gaps(quick_flashes, west, 75_000, lost).verdict == :unclear(:regular_gap(15_000))
+}
