@@ -204,6 +204,12 @@ pub fn grade_cycles(
       }
     }
 
+    invariant every before, each in graded {
+      if found.cycles[before].kind is :complete(first) and each.grade is :hidden {
+        could_be_grazed(flashes, first, usual, listed, order.tolerance)
+      }
+    }
+
     grade: Grade = match cycle.kind {
       :hidden => :hidden
       :cut_short => :cut_short
@@ -211,12 +217,8 @@ pub fn grade_cycles(
       :complete(_) if found.pattern.size != listed.size => :faulty
       :complete(first) => grade_complete(flashes, first, usual, listed, order)
       :interrupted(first) => {
-        is_wrong = found.pattern.size != listed.size
-          or grade_complete(flashes, first, usual, listed, order) is :faulty
-
-        // What looks like another pattern's cycle may be all that the gap left of the listed one's.
         seen = flashes[first..=first + found.pattern.size]
-        if is_wrong and not is_listed_through_gaps(seen, gaps, order) { :faulty } else { :hidden }
+        if shows_fault(seen, gaps, usual, listed, order) { :faulty } else { :hidden }
       }
     }
 
@@ -228,6 +230,14 @@ pub fn grade_cycles(
   }
 
   graded
+}
+
+// Whether what was measured of a cycle with a gap shows a fault. What looks like another pattern's
+// cycle may be all that the gap left of the listed one's.
+fn shows_fault(cycle: [Flash], gaps: Gaps, usual: [Int], listed: Rhythm, order: Order) -> Bool {
+  is_wrong =
+    cycle.size != listed.size + 1 or grade_complete(cycle, 0, usual, listed, order) is :faulty
+  is_wrong and not is_listed_through_gaps(cycle, gaps, order)
 }
 
 // The survey only held each flash to the pattern's, which may itself be longer than the listed one.

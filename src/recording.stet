@@ -47,6 +47,11 @@ pub inline fn Recording.add(edit self, sample: Brightness) -> Flash? {
 pub fn Recording.lose(edit self, count: Size) -> Flash? {
   require not @is_full(), count > 0
 
+  // All of the time that this adds is in a gap.
+  claim any gap in @gaps.list {
+    gap.start <= (old self).duration() and @duration() <= gap.end
+  }
+
   start = @duration()
   ended = @detector.lose(count)
   @gaps.add(start, @duration())
