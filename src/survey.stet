@@ -316,7 +316,7 @@ type Grid {
   listed: Rhythm,  // as in Gauge
   slack: Length,
   wander: Int,
-  tracer: Tracer?,  // Tracing is slow, so it's only for a pattern that could pass.
+  tracer: Tracer?,  // Tracing is slow, so it's only for the listed number of flashes.
   slots: List<Slot> = [],
   cycles: List<Cycle> = [],  // each is :hidden until it's blamed for something
   oddities: Size = 0,

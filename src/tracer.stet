@@ -130,6 +130,11 @@ fn Tracer.best_way(
   var best: (Size, Int)? = none
   for back in 1..=if lost is none { 1 } else { errors.size } {
     from = (turn - back).floor_mod(errors.size)
+
+    // A listed flash is at least twice the tolerance, so if these beats don't fit, no more will.
+    shortest = @time_between(from, turn) - (2 * back - 1) * @tolerance.timing
+    if shortest > after.start - before.end { break }
+
     so_far = errors[from] else continue
     link = @link(before, from, after, turn, lost) else continue
     total = so_far + link.error + own
@@ -144,17 +149,18 @@ fn Tracer.flash_error(self, flash: Flash, turn: Size) -> Int? {
   if error <= @tolerance.timing { error } else { none }
 }
 
+// From the end of the flash at one turn until the other turn next comes.
+fn Tracer.time_between(self, from: Size, to: Size) -> Int {
+  wrap = if to > from { 0 } else { @starts[@rhythm.size] }
+  @starts[to] + wrap - @starts[from] - @rhythm[from].flash
+}
+
 // `lost` runs from the start of the first gap between the two flashes to the end of the last.
 fn Tracer.link(self, before: Flash, from: Size, after: Flash, to: Size, lost: Gap?) -> Link? {
   size = @rhythm.size
   length = @starts[size]
-  (least_beats, least_time) = if to > from {
-    (to - from, @starts[to] - @starts[from])
-  } else {
-    (to + size - from, @starts[to] + length - @starts[from])
-  }
-
-  excess = after.start - before.end - (least_time - @rhythm[from].flash)
+  least_beats = if to > from { to - from } else { to + size - from }
+  excess = after.start - before.end - @time_between(from, to)
   cycles = max((excess + length / 2) / length, 0)
   link = Link { beats: least_beats + cycles * size, error: (excess - cycles * length).abs() }
   if link.error > (2 * link.beats - 1) * @tolerance.timing { return none }

@@ -76,6 +76,27 @@ fn record_the_most_cycles(port: net.Port) {
   expect_line(replies, "verdict unclear ")
 }
 
+// Gaps that are 0.4 s apart are the most that are kept. The quick flashes before them make the most
+// cycles too.
+fn record_the_most_gaps(port: net.Port) {
+  replies =
+    check(port, "0.4+(0.5)", beat(4, 5).repeat(100) + "{beat(0, 4)}lost 1\n".repeat(172_800))
+  if replies.count(line => line.starts_with("cycle ")) < 95_000 { panic("too few cycles") }
+  expect_line(replies, "full ")
+  expect_line(replies, "verdict pass 99 cycles")
+}
+
+// After two clear cycles each flash is alone between gaps, and could be any of the 64. That's the
+// slowest to trace.
+fn record_the_most_flashes_between_gaps(port: net.Port) {
+  cycle = beat(4, 3).repeat(63) + beat(4, 30)
+  alone = "lost 60\n{beat(0, 3)}{beat(4, 3)}"
+  replies = check(port, "0.4+(0.3)+".repeat(63) + "0.4+(3)", cycle.repeat(3) + alone.repeat(10_000))
+  if replies.count(line => line.starts_with("flash ")) != 10_000 { panic("not 10,000 flashes") }
+  expect_line(replies, "full ")
+  expect_line(replies, "verdict ")
+}
+
 // Sends a check of the longest period that the server chooses a contrast for, at the highest rate.
 fn check_fastest(port: net.Port, contrast: Str, samples: Str) -> List<Text> {
   settings = "timing=0.1 period=0.2 cycles=2 rate=1000 contrast={contrast}"
@@ -148,6 +169,8 @@ fn main() {
   record_the_most_flashes_of_the_longest_rhythm(port)
   record_the_most_flashes_of_a_stumbling_light(port)
   record_the_most_cycles(port)
+  record_the_most_gaps(port)
+  record_the_most_flashes_between_gaps(port)
   listen_for_the_longest_time(port)
   listen_to_the_most_flashes(port)
   record_many_lights_at_once(port)
