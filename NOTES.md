@@ -41,8 +41,8 @@
 - A light fails for its pattern only after the agreed number of complete cycles of that other pattern, and as many faulty ones, with a clear view for one whole listed period. A cycle with a lost sample is neither complete nor in clear view. Until then the verdict is `unclear`.
 - A light with the listed pattern fails once the agreed number of its cycles are faulty, if that's more than one in ten. But while one of the limits on waves keeps it from passing, it's `unclear`. A flash that's too long counts there as not seen whole.
 - A light that shows no flash at all fails once it has had time for the agreed cycles. That includes one that's stuck on. If samples were lost, a stretch between gaps only counts if the listed light would have had to show a whole flash in it.
-- If a recording ends with no flash for two periods and ten seconds, the light doesn't pass. Each flash that was lost takes its own length and its eclipse off that time.
-- If the same flash of every few periods is missing at least three times running, and more regularly than the other waves make likely, the light doesn't pass. A real swell sometimes does that by chance, until that flash is seen. The samples are those of a light with a longer rhythm, so it fails once that rhythm is confirmed. The same goes for a flash that the swell clips on time, or more often than not.
+- If a recording ends with no flash for two periods and ten seconds, the light doesn't pass. Lost time doesn't count, and nor does any of it if gaps took every flash that was due.
+- If the same flash of every few periods is missing at least three times running, and more regularly than the other waves make likely, the light doesn't pass. A real swell sometimes does that by chance, until that flash is seen. The samples are those of a light with a longer rhythm, so it fails once that rhythm is confirmed. The same goes for a flash that the swell clips on time, or more often than not. Once a gap has taken a flash, the misses of a whole pause are left out of how rough the sea is taken to be.
 - If the first measured flash is too short to be whole, it counts as a miss, and can begin a row of them.
 - Daylight is followed at up to twice the `contrast` per second. A faster change can cost a cycle, and so can a slower one if the noise is over about a quarter of the `contrast` from peak to peak. A fast rise that's followed by a fast fall is a flash.
 - A glint or a dropout of a single sample is ignored. A flash is timed at half its height.
@@ -56,8 +56,8 @@
 - For the choice, a flash that a wave dims for part of its length has the height of its brighter end. One that's dimmed throughout is a dim flash. So is a patch of sunshine that comes and goes within about a third of a second each way.
 - For the choice, glints and dropouts aren't noise, unless they're in most stretches of 0.1 s or eight samples, whichever is longer. A gap of one or two samples isn't an eclipse.
 - The rounds without light are part of the recording, so their flashes count as hidden. A light that appears late has to be recorded for at least as long again.
-- A flash is left out if it starts under 0.2 s after a gap, or may be if it ends under 0.2 s before one. One that had ended in time, and wasn't yet sent, is sent in reply to `lost`.
+- A flash is left out if it starts under 0.2 s after a gap, or ends under about 0.1 s before one. One that had ended in time, and wasn't yet sent, is sent in reply to `lost`.
 - A flash that isn't seen whole is lost, and not missed, if it was due within 0.2 s and `timing` of a gap.
-- Gaps that are under 0.4 s apart count as one, with the samples between them.
-- A light keeps time through a gap. It may drift as far as the tolerances allow for the cycles that were lost, and any more is a fault.
+- Gaps that are under 0.4 s apart count as one, and the samples between them as lost.
+- A light keeps time through a gap. It may drift as far as the tolerances allow for the cycles that were lost. Beyond that, it's held to the same timing as behind a wave.
 - If the gaps could have made the measured flashes out of the listed rhythm, no other pattern is reported, and the light doesn't fail.

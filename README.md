@@ -47,6 +47,7 @@ Each later line, of up to 64 KiB, is one of these:
 | Line | Reply |
 |-|-|
 | Samples: whole numbers from 0 to 4294967295, with spaces between them | `flash START LENGTH` for each flash, just after it ends |
+| `lost N`: this many samples never arrived, from 1 to a minute's worth (see below) | None, except for a flash that ended just before and wasn't yet sent |
 | `report` | The report so far. The recording goes on |
 | `end` | The report, and the connection closes |
 
@@ -71,17 +72,27 @@ A flash's height is how far it stands above the darkness around it. It counts if
 
 A listed period of over 60 s gets `error contrast=auto takes a period of at most 60 s`.
 
+## Marking samples that were lost
+
+When the sensor's link drops out, send `lost N` in place of the N samples. Later times, and the limit of 24 hours, are as if they had arrived. For a gap of over a minute, send several lines in a row.
+
+- A flash that a gap cuts isn't measured, and one within 0.2 s of a gap may be left out too. The brightness may be different afterwards.
+- A gap isn't a wave, so a flash that it takes isn't a miss. But nor was it seen, so it doesn't end a row of misses, and lost time isn't part of the minute that a light of one flash needs.
+- A cycle with any lost sample is `hidden`, or `faulty` if what was measured of it shows a fault. So a pass takes the agreed number of cycles with no gap.
+
+Any other line whose first word is `lost` gets `error lost takes from 1 to M samples`, where M is 60 times the `rate`. With `contrast=auto`, a gap before the choice gets `error samples were lost before a contrast was chosen`. Both close the connection.
+
 ## What the samples can't settle
 
 A wrong pass is the worst answer, so each of these gets one simple rule. A rule that gives `verdict unclear` only ever replaces a pass.
 
-**A pause can look like a wave.** So a light that's listed with one flash per period only passes once the recording runs at least 60 s past the start of its first measured flash. Until then the report ends:
+**A pause can look like a wave.** So a light that's listed with one flash per period only passes once the recording runs at least 60 s past the start of its first measured flash, not counting lost time. Until then the report ends:
 
     verdict unclear record for at least 60 s from the first flash
 
 Lights that are listed with more flashes need no least time. In calm water, a minute shows up a pause that comes every 15 s or sooner, as a cardinal's does. One that comes less often than about every 20 s can still be taken for waves.
 
-**A breakdown can look like a run of waves.** So a light doesn't pass if, anywhere in the recording, the same flash of its rhythm was missed at least five times in a row, and that count times the listed period is at least 30 s. Missed means due, in view and not seen whole. The time before the first measured flash doesn't count. The report ends with the longest such row, or the earliest of the longest, and when its first miss was due:
+**A breakdown can look like a run of waves.** So a light doesn't pass if, anywhere in the recording, the same flash of its rhythm was missed at least five times in a row, and that count times the listed period is at least 30 s. Missed means due, in view, clear of gaps and not seen whole. The time before the first measured flash doesn't count. The report ends with the longest such row, or the earliest of the longest, and when its first miss was due:
 
     verdict unclear a flash was missed 9 times in a row from 115 s
 
@@ -97,6 +108,8 @@ A tolerance has to be two samples or more, so a flash needs four: 0.3 s flashes 
 
 - **A wave that fades the light slowly is taken for daylight.** A fade of over about half a second has the same samples. If it hides a whole eclipse, two flashes are measured as one long one, which is a fault. Of simulated good lights in such a swell, 1 in 25 didn't pass for that reason, and 1 in 190 failed.
 - **"Seen whole" goes by the light's own average flash,** which may itself be `timing` shorter than listed. So with `timing=0.25`, a 0.5 s flash that usually lasts 0.3 s can shrink to a 0.06 s glint for the last 9 cycles of 60, and the light passes. Those cycles are never good, but they aren't misses.
+- **A gap can hide a fault.** A light that's only wrong where samples were lost, or within about 0.2 s of that, passes on its other cycles. So groups of quick flashes can pass as continuous if gaps take nearly all of their pauses. A flash that's too long isn't a fault if a gap cuts it.
+- **A light isn't failed for its pattern without a listed period that's clear of gaps.** If a gap takes a flash from nearly every cycle, the report may have `pattern none`, or in a swell just a part of the rhythm, with `verdict unclear`.
 - **A lamp that dies or sticks on in the last two periods and ten seconds may go unnoticed.**
 - **The words for a light that isn't as listed may vary with the start, near a threshold.** Each length is measured up to a sample off, so such a light may get either wording, or be written from either of two flashes. If it repeats a shorter rhythm to within about twice the timing tolerance, it may be found as either. The words are steady for a light that shines as listed, and at 50 samples a second or more, for any light whose lengths are multiples of 0.05 s.
 - **A flash that's missing from exactly every Nth cycle blocks a pass,** even if a very regular swell hid it. In a simulated swell whose every wave hid the light, about 1 good light in 125 failed.
@@ -111,18 +124,25 @@ Heights and noise are estimated from the samples, so a flash that's near one of 
 
 ## What's proved, and what's only tested
 
-The proofs about verdicts start from the check and the flashes that were measured, whatever those are, and end at the report's last line.
+The proofs about verdicts start from the check, the gaps and the flashes that were measured, whatever those are, and end at the report's last line.
 
 - **What a pass takes.** The agreed number of cycles have every flash, every eclipse and their period within tolerance of the listed rhythm. No two of them overlap. At most one in ten of the good and faulty cycles is faulty.
-- **A least time.** A light that's listed with one flash per period doesn't pass until 60 s after its first measured flash began.
-- **A missing flash.** A light that never shows the listed number of flashes within one listed period doesn't pass, however wide the tolerances are. That covers a light that keeps the listed period and lacks a flash. Glints that make up the count don't change that, unless the agreed number of them are as long as a listed flash, to within tolerance. However many there are, each flash has to be seen whole where it's expected at least half of the time.
+- **A least time.** A light that's listed with one flash per period doesn't pass until 60 s after its first measured flash began, plus the time lost since then.
+- **A missing flash.** A light that never shows the listed number of flashes within one listed period doesn't pass, however wide the tolerances are. That covers a light that keeps the listed period and lacks a flash. Glints that make up the count don't change that, unless the agreed number of them are as long as a listed flash, to within tolerance. However many there are, each flash has to be seen whole where it's expected at least half of the time, leaving out the times that a gap took it.
 - **Half a flash.** No accepted check has a tolerance that admits a flash of under half its listed length.
-- **Misses in a row.** A light doesn't pass if, after its first measured flash, one flash is missed where it's expected five or more times running, over listed periods that add up to 30 s or more.
-- **An extra flash or a long one.** If the pattern has the listed number of flashes, which a pass needs, then each measured flash is within twice the timing tolerance of where one is expected, and no longer than the listed one and its tolerance. If it isn't, each cycle that it shines in is faulty, not counting its first moments, up to twice that tolerance. That includes the cycles that a wave hid or the recording cut short, and pieces that are only too long together. A lamp that's still on when the recording ends hasn't been measured.
-- **What a graze excuses.** A complete cycle that's out of tolerance is only set aside if each wrong length would be right with the flashes at its own ends as long as usual.
+- **Misses in a row.** A light doesn't pass if, after its first measured flash, one flash is missed where it's expected five or more times running, over listed periods that add up to 30 s or more. A gap between those misses doesn't change that.
+- **An extra flash or a long one.** If the pattern has the listed number of flashes, which a pass needs, then each measured flash is within twice the timing tolerance of where one is expected, and no longer than the listed one and its tolerance. If it isn't, each cycle that it shines in is faulty, not counting its first moments, up to twice that tolerance. That includes the cycles that a wave hid or the recording cut short, and pieces that are only too long together. A lamp that's still on when the recording ends, or when a gap begins, hasn't been measured.
+- **What a graze excuses.** A complete cycle that has no gap and is out of tolerance is only set aside if each wrong length would be right with the flashes at its own ends as long as usual.
 - **What a failure takes.** A light that flashed only fails with the agreed number of faulty cycles.
 - **Where the recording starts.** A rhythm has the same words, and is written the same way, from whichever of its flashes it was found. If it was measured within a sample of the listed one, the listed one is chosen for the words. The rhythm that's chosen is never more than a sample from what was measured.
 - **The last line** of a report begins with `verdict pass` for a pass, and for nothing else.
+
+With `lost`:
+
+- **No good cycle has a gap,** from the start of its first flash to the end of the one that closes it. All the time that `lost` adds to a recording is in a gap, and a later gap never shortens an earlier one.
+- **A gap isn't a wave.** A flash that's expected within 0.2 s and `timing` of a gap is never marked as missed, and no other is marked as lost.
+
+Every failure of a light that flashed is also checked as it's made. It's withheld if there are gaps, and the measured flashes can be traced through them as the listed rhythm. The tracing is only tested.
 
 With `contrast=auto`:
 
@@ -135,7 +155,9 @@ Only tested:
 
 - Which flashes count, their heights, and so the value of N. That's tested from any start, through waves, noise and changing daylight.
 - When each round ends, and that the connection then sends the `contrast` line and the held flashes and goes on with that recording, however the samples are split and whenever `report` is sent. The longest listening is run on the real server.
-- Measuring the flashes, through noise and changing daylight.
+- Measuring the flashes, through noise and changing daylight, and which of them a gap leaves out.
+- That gaps alone give a light that shines as listed no failure, no faulty cycle and no other pattern. That's tested from samples, with gaps from one sample to a hundred periods.
+- Which cycles with a gap are faulty, how long `lost N` lasts, and how lost time counts for a light that goes dark or never flashes.
 - Finding the pattern, working out where each flash is expected and how long it usually is, and lining those up with the listed ones. The proofs above take these as they come.
 - That the same pattern is found and sent wherever a recording starts. That's tested from samples, on random lights that shine as listed, and on others with round lengths. The `measured` lengths can differ by a sample, and the accepted limits above say when more can.
 - That a wave doesn't make a cycle faulty, which is tested on waves that cut the light off sharply. The accepted limits and NOTES.md have the exceptions.
@@ -143,6 +165,6 @@ Only tested:
 - Which row of misses a report names, and that the least time and the limit on misses in a row change no verdict but a pass.
 - That a good light does pass, in calm water and in a simulated swell, that its cycles may vary anywhere within tolerance, and that a wrong one fails.
 - That any samples get a report. The proofs are about the reports that are made, and a panic would close that crew's connection without one.
-- The protocol and its other wording: flashes as they occur, `report`, bad lines, silence, shutdown, the largest recordings, a server that has no room for another crew, and that crews who record at once don't affect each other.
+- The protocol and its other wording: flashes as they occur, `report`, `lost`, bad lines, silence, shutdown, the largest recordings, a server that has no room for another crew, and that crews who record at once don't affect each other.
 
 All the test recordings are simulated. None came from a real sensor.
