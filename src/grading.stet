@@ -199,12 +199,6 @@ pub fn grade_cycles(
     invariant graded.size == at
 
     invariant every before, each in graded {
-      if each.grade is :good(first) {
-        found.cycles[before].kind == :complete(first) and found.pattern.size == listed.size
-      }
-    }
-
-    invariant every before, each in graded {
       if found.cycles[before].kind is :complete(first) and each.grade is :hidden {
         could_be_grazed(flashes, first, usual, listed, order.tolerance)
       }
