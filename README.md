@@ -124,16 +124,17 @@ Heights and noise are estimated from the samples, so a flash that's near one of 
 
 ## What's proved, and what's only tested
 
-The proofs about verdicts start from the check, the gaps and the flashes that were measured, whatever those are, and end at the report's last line.
+The proofs about verdicts start from the check, the gaps and the flashes that were measured, whatever those are, and end at the report's last line. They take as given where the server expects each flash, and how long it usually is. They guard against a wrong pass, and don't show that a cycle that's called faulty has a fault, or that a good light passes. REVIEWS.md has cases that go wrong.
 
 - **What a pass takes.** The agreed number of cycles have every flash, every eclipse and their period within tolerance of the listed rhythm. No two of them overlap. At most one in ten of the good and faulty cycles is faulty.
 - **A least time.** A light that's listed with one flash per period doesn't pass until 60 s after its first measured flash began, plus the time lost since then.
-- **A missing flash.** A light that never shows the listed number of flashes within one listed period doesn't pass, however wide the tolerances are. That covers a light that keeps the listed period and lacks a flash. Glints that make up the count don't change that, unless the agreed number of them are as long as a listed flash, to within tolerance. However many there are, each flash has to be seen whole where it's expected at least half of the time, leaving out the times that a gap took it.
+- **A missing flash.** A light that never shows the listed number of flashes within one listed period doesn't pass, however wide the tolerances are. Glints can only make up the count if there's one for each agreed cycle, and each is as long as a listed flash, to within tolerance.
+- **Seen half of the time.** For a pass, each flash has to be seen whole at least half of the times that it's expected, not counting those in or near a gap.
 - **Half a flash.** No accepted check has a tolerance that admits a flash of under half its listed length.
 - **Misses in a row.** A light doesn't pass if, after its first measured flash, one flash is missed where it's expected five or more times running, over listed periods that add up to 30 s or more. A gap between those misses doesn't change that.
-- **An extra flash or a long one.** If the pattern has the listed number of flashes, which a pass needs, then each measured flash is within twice the timing tolerance of where one is expected, and no longer than the listed one and its tolerance. If it isn't, each cycle that it shines in is faulty, not counting its first moments, up to twice that tolerance. That includes the cycles that a wave hid or the recording cut short, and pieces that are only too long together. A lamp that's still on when the recording ends, or when a gap begins, hasn't been measured.
-- **What a graze excuses.** A complete cycle that has no gap and is out of tolerance is only set aside if each wrong length would be right with the flashes at its own ends as long as usual.
-- **What a failure takes.** A light that flashed only fails with the agreed number of faulty cycles.
+- **An extra flash or a long one.** A measured flash is extra if it's over twice `timing` from where one is expected. It's long if it lasts over `timing` more than listed, alone or with its other pieces. Either makes each cycle that it shines in faulty, even one that's partly hidden or cut short. If it begins up to twice `timing` before a cycle does, the cycle before may be spared. This holds whenever the pattern has the listed number of flashes, which a pass needs. A lamp that's still on when the recording ends, or when a gap begins, hasn't been measured.
+- **What a graze excuses.** A complete cycle that has no gap and is out of tolerance is only set aside if each wrong length would be right with the flashes at its own ends as long as usual. Telling which cycles are complete is only tested.
+- **What a failure takes.** A light that flashed doesn't fail until the agreed number of its cycles are called faulty.
 - **Where the recording starts.** A rhythm has the same words, and is written the same way, from whichever of its flashes it was found. If it was measured within a sample of the listed one, the listed one is chosen for the words. The rhythm that's chosen is never more than a sample from what was measured.
 - **The last line** of a report begins with `verdict pass` for a pass, and for nothing else.
 
@@ -142,7 +143,7 @@ With `lost`:
 - **No good cycle has a gap,** from the start of its first flash to the end of the one that closes it. All the time that `lost` adds to a recording is in a gap, and a later gap never shortens an earlier one.
 - **A gap isn't a wave.** A flash that's expected within 0.2 s and `timing` of a gap is never marked as missed, and no other is marked as lost.
 
-Every failure of a light that flashed is also checked as it's made. It's withheld if there are gaps, and the measured flashes can be traced through them as the listed rhythm. The tracing is only tested.
+If there are gaps, every failure of a light that flashed is also checked as it's made. It's withheld if the flashes fit the listed rhythm, and gaps explain every one that's missing. Working that out is only tested. Once a wave has hidden a flash too, this check no longer protects a good light.
 
 With `contrast=auto`:
 
@@ -160,7 +161,7 @@ Only tested:
 - Which cycles with a gap are faulty, how long `lost N` lasts, and how lost time counts for a light that goes dark or never flashes.
 - Finding the pattern, working out where each flash is expected and how long it usually is, and lining those up with the listed ones. The proofs above take these as they come.
 - That the same pattern is found and sent wherever a recording starts. That's tested from samples, on random lights that shine as listed, and on others with round lengths. The `measured` lengths can differ by a sample, and the accepted limits above say when more can.
-- That a wave doesn't make a cycle faulty, which is tested on waves that cut the light off sharply. The accepted limits and NOTES.md have the exceptions.
+- That a wave doesn't make a cycle faulty, which is tested on waves that cut the light off sharply. The accepted limits, NOTES.md and REVIEWS.md have the known exceptions.
 - Noticing a flash that's missing from every few listed periods, and that a minute is enough to tell groups of quick flashes from continuous ones.
 - Which row of misses a report names, and that the least time and the limit on misses in a row change no verdict but a pass.
 - That a good light does pass, in calm water and in a simulated swell, that its cycles may vary anywhere within tolerance, and that a wrong one fails.
