@@ -51,3 +51,42 @@ A good light fails:
 A bad light never fails:
 
 - **One lost sample in each cycle.** `0.5+(1)+0.5+(8)` shines for 200 s, with `lost 1` at 9 s, 19 s and so on, far from any flash that's due. All 19 cycles are `faulty`, and the verdict is `unclear`.
+
+## 2027-01-07, a second look
+
+This looked where the review above didn't, and its three bugs are still open. Tried on the built server, in over 200,000 simulated recordings: groups of flashes listed as continuous, in calm water and with a few waves; 33 common rhythms at tolerances up to the widest allowed; one wave at each place in a cycle; slow lamps, a rolling buoy, glints, clouds and steep daylight; 60,000 hostile mixes of jitter, waves and gaps; odd numbers and settings; sending on after `end` and `full`; and twelve callers that kept asking for the largest report. Every accepted recording got a verdict, nothing panicked, and those callers delayed another crew by under 3 s.
+
+The cases have the same defaults as above.
+
+### Bugs
+
+**1. One wave passes a west cardinal as a north one.**
+
+- Input: `rhythm=0.3+(0.7)` is listed. Groups of nine such flashes shine every 15 s, beginning at -6 s, 9 s, 24 s and so on. A wave hides 23.9 to 24.5 s, which is one flash. `end` after 66 s.
+- Right: no pass. The same six flashes were missing from every 15 s, four times running, and the wave took just one other. SPEC.md never excuses a flash that's missing from every cycle, and NOTES.md blocks a pass for one that's missing "at least three times running, and more regularly than the other waves make likely". README.md only vouches for a minute in calm water, but doesn't warn that one wave undoes it. With no wave it's `verdict fail a cycle has 9 flashes, not 1`.
+- Got: `pattern one flash every second` and `verdict pass`.
+- How often: 1,000 recordings were made of each kind, from random starts, with waves of 0.5 to 2 s. In 68 s, 22 passed with one wave, 193 with three and 386 with five. In 120 s, 10 passed with nine waves, and 113 with sixteen. The east and south cardinals never passed, and nor did the very quick west one.
+- Calm water is enough if a group has over 64 flashes. With `rhythm=0.1+(0.1) timing=0.04 period=0.04`, let 65 such flashes shine every 15 s, and `end` after 66 s. That gives `verdict pass 274 cycles within tolerance, of 3 needed`, though README.md says that a minute shows up such a pause. With 64 it fails.
+
+**2. A good light with a slow lamp fails in gently changing daylight.**
+
+- Input: at each sample the lamp's light moves an eighth of the way to 400 in a flash, or to 0 in an eclipse, as a filament's might. So it makes three quarters of its change in 0.2 s. Each sample is that light plus the daylight, rounded. The daylight begins at 30000, and rises by 2 a sample. `end` after 54 s.
+- Right: a pass. Changing daylight doesn't hide a flash (rule 5), and this is a quarter of the pace that NOTES.md says is followed, with no noise. The contrast is half of the flash's height, as README.md advises. The light passes in steady daylight. README.md's limit on slow lamps is only about `contrast=auto`, and its advice there is to give a number.
+- Got: no `flash` line, and `verdict fail no flash was seen`.
+- A lamp that moves a sixth of the way gets the same if the daylight rises by 6 a sample, where a sharp lamp passes. With the slower lamp, `0.3+(0.7)` gets it even in steady daylight, and passes with `contrast=100` or `auto`.
+
+**3. One short wave in a long flash fails a perfect light, if `timing` is wide.**
+
+- Input: `rhythm=4.5+(0.5) timing=0.5 cycles=2`, and that rhythm shines. A wave hides 16 to 16.2 s. `end` after 66 s.
+- Right: no faulty cycle, and a pass, by rule 4. The wave is sharp, and every cycle is exactly as listed. With `timing=0.1` the same samples give cycles 7 and 12 as `hidden`, and a pass.
+- Got: `cycle 12 faulty`, `cycle 16.2 faulty` and `verdict fail 2 of 12 cycles out of tolerance`. With `cycles=3` it's `unclear`.
+- With `cycles=3`, two waves are enough: `rhythm=3+(1) timing=1`, with waves from 12 to 12.6 s and 40 to 40.6 s, gives `verdict fail 4 of 17 cycles out of tolerance`.
+- A wave near the start of a flash can cost the pass at an ordinary tolerance. `rhythm=2+(8) timing=0.2`, with a wave from 22.06 to 22.2 s, gives `cycle 22 faulty`, `cycle 22.2 good` and `verdict unclear 1 of 7 cycles out of tolerance`.
+- How often: `3+(1)` was run 400 times at each tolerance, for 68 s with a wave about every 14 s. With `timing` at 0.25 none had a faulty cycle, at 0.5 there were 11, and at 1 there were 183, of which 15 failed.
+
+### For the owner to decide
+
+NOTES.md allows each of these. Each was tried, and could hurt a crew.
+
+- **A wave excuses a measured fault elsewhere in its cycle.** The second flash comes 0.16 s early in cycles 42 to 72, which leaves an eclipse of 0.84 s, and `end` comes after 124 s. That fails. If waves hide the third flash of cycles 42 and 62 and the first of 52 and 72, all four are `hidden` and the light passes, though two of those short eclipses were seen from end to end. Bug 2 of the review above is the same with a gap.
+- **Daylight that's too fast can fail a good light,** where NOTES.md only says that it "can cost a cycle". In daylight that rises by 600 a second, `2+(8)` gives `verdict fail a flash lasts 0.94 s, not 2 s`. Nothing tells the crew that the daylight wasn't followed.
