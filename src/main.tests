@@ -710,3 +710,45 @@ test "no sample may be lost until the contrast is chosen" with scenarios {
     expect send("in time", "lost 50\nreport\n").starts_with("pattern none\n")
   })
 }
+
+// Returns what's left of the flashes after these waves, each of which has a start and an end.
+fn behind_waves(flashes: [Flash], waves: [(Int, Int)]) -> List<Flash> {
+  var left = copy flashes
+  for (from, to) in waves { left = behind_wave(left, from, to) }
+  left
+}
+
+// The report on a whole check, which records these flashes for this many seconds.
+fn report_after(seconds: Int, check: Str, flashes: [Flash]) -> Text {
+  reply = send("crew", "{check}{stream(flashes, 0, seconds)}end\n")
+  close("crew")
+  without_flashes(reply.cut('\n').1 else panic("no report"))
+}
+
+const steady_pause = "verdict unclear three or more flashes in a row go missing every 15 s"
+
+test "waves don't pass a west cardinal as a north one" with scenarios {
+  west = "0.3+(0.7)+".repeat(8) + "0.3+(6.7)"
+  with_server(() => {
+    one_wave = behind_wave(shine(west, -6000, 66_000), 23_900, 24_500)
+    expect verdict_after(66, quick_flashes, one_wave) == steady_pause
+    expect verdict_after(72, quick_flashes, without(shine(west, 2000, 72_000), [6, 19, 38]))
+      == steady_pause
+  })
+}
+
+test "a group that's too long to be a pattern doesn't pass as continuous" with scenarios {
+  check = check_for("0.1+(0.1)", "0.04").replace("period=0.2", "period=0.04")
+  groups = shine("0.1+(0.1)", 2000, 66_000).filter(flash => (flash.start - 2000) % 15_000 < 13_000)
+  with_server(() => {
+    expect last_line(report_after(66, check, groups)) == steady_pause
+  })
+}
+
+test "waves that kept time aren't a pause once its flashes have been seen" with scenarios {
+  waves = [(10_900, 13_900), (25_900, 28_900), (40_900, 43_900)]
+  flashes = behind_waves(shine(quick_flashes, 2000, 72_000), waves)
+  with_server(() => {
+    expect verdict_after(72, quick_flashes, flashes) == "verdict {passes(57)}"
+  })
+}
