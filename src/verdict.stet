@@ -101,6 +101,13 @@ pub fn judge(order: Order, flashes: [Flash], duration: Time, gaps: Gaps = Gaps()
     flashes.first() is some(first) and duration - first.start - time_in(gaps, first.start) >= 60_000
   }
 
+  // Nor does it pass with a steady pause, whatever else waves hid.
+  claim if result.verdict is :passed
+      and order.listed.size == 1
+      and pattern.find(flashes, duration, order, gaps) is some(seen) {
+    has_no_steady_pause(seen, flashes, duration, gaps, order.tolerance.timing)
+  }
+
   // A wave doesn't excuse an extra flash or a long one, whether or not its cycle is complete.
   claim if pattern.find(flashes, duration, order, gaps) is some(seen)
       and seen.pattern.size == order.listed.size {
@@ -205,6 +212,53 @@ pub spec fn misses_running(
 
   later = misses_running(from + found.pattern.size, found, flashes, duration, gaps, timing)
   if is_near_gap(slot, gaps, timing) { later } else { later + 1 }
+}
+
+// Whether no three flashes in a row are missing at one interval of up to 20 s, at least three times
+// and all through the recording. The interval is `step` slots, and the three end with slot `last`.
+pub spec fn has_no_steady_pause(
+  found: Survey,
+  flashes: [Flash],
+  duration: Int,
+  gaps: Gaps,
+  timing: Int,
+) -> Bool {
+  every step in 1..=20_000 / max(period(found.pattern), 1) {
+    every last in 0..step {
+      not (times_paused(last, step, found, flashes, duration, gaps, timing) is some(times)
+        and times >= 3)
+    }
+  }
+}
+
+// Looks at the three slots that end with `last`, and at those every `step` slots later. Returns
+// none if any of them is filled, or else how often all three are in view and clear of gaps.
+pub spec fn times_paused(
+  last: Int,
+  step: Int,
+  found: Survey,
+  flashes: [Flash],
+  duration: Int,
+  gaps: Gaps,
+  timing: Int,
+) -> Int? {
+  decreases found.slots.size + 2 - last
+
+  if step < 1 or last - 2 >= found.slots.size { return 0 }
+  is_seen = any at in last - 2..=last {
+    found.slots.get(at) is some(slot) and is_filled(slot, flashes, timing)
+  }
+
+  if is_seen { return none }
+
+  later = try times_paused(last + step, step, found, flashes, duration, gaps, timing)
+  is_clear = every at in last - 2..=last {
+    found.slots.get(at) is some(slot)
+      and is_in_view(slot, duration, timing)
+      and not is_near_gap(slot, gaps, timing)
+  }
+
+  if is_clear { later + 1 } else { later }
 }
 
 spec fn is_always_short_of_flashes(flashes: [Flash], order: Order) -> Bool {

@@ -575,3 +575,40 @@ test "if gaps break up the groups of a west cardinal, it doesn't pass as a north
   lost = [(5100, 5120), (19_100, 19_120), (53_100, 53_120), (65_100, 65_120)]
   expect through_gaps(quick_flashes, west, 75_000, lost).verdict == :unclear(:regular_gap(15_000))
 }
+
+// The light's clock may be a little off, and its groups needn't come a whole number of beats apart.
+// Each edge is timed to a sample. Any gap comes after the first minute, and may last for minutes.
+test "a light with a steady pause never passes, whatever else waves hid or gaps took" (seed: u64) {
+  set_time_limit(120s)  // A quick light takes hundreds of flashes.
+
+  var rng = random.new(seed)
+  (light, timing) =
+    each((quick_flashes, 100), ("0.3+(0.9)", 150), ("0.2+(0.3)", 100), ("0.1+(0.1)", 40))
+  order = Order { ..order_for(light), tolerance: Tolerance { timing, period: timing }, rate: 50 }
+  beat = period(order.listed) + rng.between(-3, 3)
+  beats = rng.between(7, 20_000 / beat)
+  interval = min(beats * beat + [0, 0, beat / 2, rng.below(beat)][rng.below(4)], 20_000)
+  count = beats - rng.between(3, min(beats / 2, 7))
+
+  lost = [0, 0, rng.between(1, 30_000), rng.between(1, 900_000)][rng.below(4)]
+  duration = rng.between(68_000, 90_000) + lost
+  gaps = if lost == 0 { Gaps() } else { gaps_at([(67_000, 67_000 + lost)]) }
+  var flashes = List<Flash>()
+  for group in -rng.below(interval)..duration by interval {
+    for start in group..group + count * beat by beat {
+      end = start + order.listed[0].flash
+      if start > 0 and end < duration - 200 {
+        flashes.push(Flash { start: start.round_up(20), end: end.round_up(20) })
+      }
+    }
+  }
+
+  // The waves come about as often as the groups, so that few of those are left whole.
+  flashes = clear_of(flashes, gaps)
+  for _ in 0..rng.below(2 * flashes.size / count) {
+    crest = flashes[rng.below(flashes.size)].start - rng.below(beat)
+    flashes = behind_wave(flashes, crest, crest + rng.between(beat, 2 * beat))
+  }
+
+  expect judge(order, flashes, duration, gaps).verdict is not :passed
+}
