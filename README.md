@@ -90,7 +90,13 @@ A wrong pass is the worst answer, so each of these gets one simple rule. A rule 
 
     verdict unclear record for at least 60 s from the first flash
 
-Lights that are listed with more flashes need no least time. In calm water, a minute shows up a pause that comes every 15 s or sooner, as a cardinal's does. One that comes less often than about every 20 s can still be taken for waves.
+After that, it doesn't pass while the same three or more flashes in a row have been missing at one steady interval of up to 20 s, at least three times and all through the recording. It makes no difference what else waves hid, or how many flashes a group has:
+
+    verdict unclear three or more flashes in a row go missing every 15 s
+
+If a regular swell did that, record on, since seeing those flashes once clears it. Neither rule is for lights that are listed with more flashes.
+
+A pause can still be taken for waves if it's of one or two flashes, comes less often than every 20 s or at uneven intervals, or only begins partway through. So can one that has been seen in full only twice, so record for 70 s to be sure of a pause that comes every 20 s. Waves next to a pause can put the interval that's named off by a flash.
 
 **A breakdown can look like a run of waves.** So a light doesn't pass if, anywhere in the recording, the same flash of its rhythm was missed at least five times in a row, and that count times the listed period is at least 30 s. Missed means due, in view, clear of gaps and not seen whole. The time before the first measured flash doesn't count. The report ends with the longest such row, or the earliest of the longest, and when its first miss was due:
 
@@ -128,6 +134,7 @@ The proofs about verdicts start from the check, the gaps and the flashes that we
 
 - **What a pass takes.** The agreed number of cycles have every flash, every eclipse and their period within tolerance of the listed rhythm. No two of them overlap. At most one in ten of the good and faulty cycles is faulty.
 - **A least time.** A light that's listed with one flash per period doesn't pass until 60 s after its first measured flash began, plus the time lost since then.
+- **A steady pause.** Nor does it pass if the same three flashes in a row are never seen whole where they're expected, at an interval of a whole number of its periods and up to 20 s, and all three were missed at least three times. A miss within about a second of either end of the recording is left out of that count.
 - **A missing flash.** A light that never shows the listed number of flashes within one listed period doesn't pass, however wide the tolerances are. Glints can only make up the count if there's one for each agreed cycle, and each is as long as a listed flash, to within tolerance.
 - **Seen half of the time.** For a pass, each flash has to be seen whole at least half of the times that it's expected, not counting those in or near a gap.
 - **Half a flash.** No accepted check has a tolerance that admits a flash of under half its listed length.
@@ -162,8 +169,8 @@ Only tested:
 - Finding the pattern, working out where each flash is expected and how long it usually is, and lining those up with the listed ones. The proofs above take these as they come.
 - That the same pattern is found and sent wherever a recording starts. That's tested from samples, on random lights that shine as listed, and on others with round lengths. The `measured` lengths can differ by a sample, and the accepted limits above say when more can.
 - That a wave doesn't make a cycle faulty, which is tested on waves that cut the light off sharply. The accepted limits, NOTES.md and REVIEWS.md have the known exceptions.
-- Noticing a flash that's missing from every few listed periods, and that a minute is enough to tell groups of quick flashes from continuous ones.
-- Which row of misses a report names, and that the least time and the limit on misses in a row change no verdict but a pass.
+- Noticing a flash that's missing from every few listed periods. So is noticing a steady pause that's off the beat, at either end of the recording or beyond a long gap, and that nothing less is taken for one.
+- Which row of misses or interval a report names, and that the least time and the limits on pauses and on misses in a row change no verdict but a pass.
 - That a good light does pass, in calm water and in a simulated swell, that its cycles may vary anywhere within tolerance, and that a wrong one fails.
 - That any samples get a report. The proofs are about the reports that are made, and a panic would close that crew's connection without one.
 - The protocol and its other wording: flashes as they occur, `report`, `lost`, bad lines, silence, shutdown, the largest recordings, a server that has no room for another crew, and that crews who record at once don't affect each other.

@@ -73,6 +73,9 @@ fn verdict_line(outcome: Report, order: Order) -> Text {
       least = seconds(least_time_for_one_flash)
       "verdict unclear record for at least {least} s from the first flash"
     }
+    :unclear(:steady_pause(time)) => {
+      "verdict unclear three or more flashes in a row go missing every {seconds(time)} s"
+    }
     :unclear(:no_contrast_yet) => "verdict unclear no contrast has been chosen yet"
     :unclear(:no_light) => "verdict unclear no light stood out from the noise"
   }

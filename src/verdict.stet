@@ -7,6 +7,7 @@ import ./grading { Difference, GradedCycle, are_honest, come_in_one_period, excu
 import ./nominal { Pattern }
 import ./order { Order }
 import ./pattern
+import ./pause
 import ./rhythm { period }
 import ./rotation { best_turn, rotated }
 import ./survey { Survey, are_sighted, is_filled, is_in_view, is_near_gap, is_unbroken }
@@ -35,6 +36,7 @@ pub type Doubt =
   | gone_dark(since: Time)
   | outage(misses: Size, from: Int)
   | too_brief
+  | steady_pause(every_ms: Int)
   | no_contrast_yet
   | no_light
 
@@ -402,6 +404,9 @@ fn doubt_about_pass(
         found.sightings, found.slots, flashes, duration, gaps, order.tolerance.timing,
       ) {
     has_no_outage(found, flashes, duration, gaps, order)
+      and if order.listed.size == 1 {
+        has_no_steady_pause(found, flashes, duration, gaps, order.tolerance.timing)
+      }
   }
 
   first = flashes.first() else panic("a pattern is made of flashes")
@@ -425,6 +430,11 @@ fn doubt_about_pass(
     panic("a row has a first miss")
   }
 
+  if order.listed.size > 1 { return none }
+
   watched = duration - first.start - gaps.time_lost_since(first.start)
-  if order.listed.size == 1 and watched < least_time_for_one_flash { :too_brief } else { none }
+  if watched < least_time_for_one_flash { return :too_brief }
+
+  proof sightings_show_every_pause(found, flashes, duration, gaps, order.tolerance.timing)
+  :steady_pause(try pause.steady_interval(found, duration))
 }

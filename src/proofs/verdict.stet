@@ -103,3 +103,53 @@ proof fn rows_count_every_miss(
     rows_count_every_miss(rows, next, found, flashes, duration, gaps, timing)
   }
 }
+
+proof fn sightings_show_every_pause(
+  found: Survey,
+  flashes: [Flash],
+  duration: Int,
+  gaps: Gaps,
+  timing: Int,
+) {
+  claim if are_sighted(found.sightings, found.slots, flashes, duration, gaps, timing) {
+    every step in 1..=20_000 {
+      every last in 0..step {
+        if times_paused(last, step, found, flashes, duration, gaps, timing) is some(times) {
+          times <= pause.times_missed(found.sightings, last, step)
+        }
+      }
+    }
+  } by {
+    prove every step in 1..=20_000 {
+      every last in 0..step {
+        if times_paused(last, step, found, flashes, duration, gaps, timing) is some(times) {
+          times <= pause.times_missed(found.sightings, last, step)
+        }
+      }
+    } by {
+      sightings_show_a_pause(last, step, found, flashes, duration, gaps, timing)
+    }
+  }
+}
+
+proof fn sightings_show_a_pause(
+  last: Int,
+  step: Int,
+  found: Survey,
+  flashes: [Flash],
+  duration: Int,
+  gaps: Gaps,
+  timing: Int,
+) {
+  require are_sighted(found.sightings, found.slots, flashes, duration, gaps, timing)
+
+  claim if times_paused(last, step, found, flashes, duration, gaps, timing) is some(times) {
+    0 <= times <= pause.times_missed(found.sightings, last, step)
+  }
+
+  decreases found.slots.size + 2 - last
+
+  if step >= 1 and last - 2 < found.slots.size {
+    sightings_show_a_pause(last + step, step, found, flashes, duration, gaps, timing)
+  }
+}
