@@ -2,8 +2,7 @@
 
 ## Open questions about the spec
 
-- Does lost time count toward the minute that a light of one flash needs? The ticket has later times run as if the lost samples had arrived, but rule 7 asks for a minute of the light. So it doesn't count, or five seconds and `lost 3000` would pass a cardinal's first group as continuous.
-- Does a gap end a row of misses? The ticket only says that a lost flash isn't a miss. It wasn't seen either, so the row goes on past it (rule 8), or one dropout could pass a broken light.
+None.
 
 ## Rules that must always hold
 
