@@ -752,3 +752,24 @@ test "waves that kept time aren't a pause once its flashes have been seen" with 
     expect verdict_after(72, quick_flashes, flashes) == "verdict {passes(57)}"
   })
 }
+
+test "a short eclipse is a fault, though a gap or a wave takes another flash" with scenarios {
+  flashes = with_extra(without(calm(), [23]), 23_340, 23_840)
+  expected = cycle_lines("good good faulty good good")
+    + pattern_lines
+    + "verdict unclear 1 of 5 cycles out of tolerance\n"
+  with_server(() => {
+    expect without_flashes(replies_to_gap(sensed(54, [(flashes, 400)]), 248, 260, "lost 60"))
+      == expected
+    expect report_after(54, check_for(three_flashes), behind_wave(flashes, 24_800, 26_000))
+      == expected
+  })
+}
+
+test "an eclipse that a wave lengthens isn't a fault" with scenarios {
+  flashes = behind_waves(calm(), [(23_500, 23_660), (24_800, 26_000)])
+  with_server(() => {
+    expect report_after(54, check_for(three_flashes), flashes)
+      == four_good("good good hidden good good")
+  })
+}
