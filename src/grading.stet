@@ -143,6 +143,26 @@ pub spec fn is_listed_light(
     }
 }
 
+// Whether each eclipse between two whole flashes is as long as the listed one needs, or else is in
+// a faulty cycle.
+pub spec fn excuse_no_short_eclipse(
+  cycles: [GradedCycle],
+  flashes: [Flash],
+  found: Survey,
+  listed: Rhythm,
+  timing: Int,
+) -> Bool {
+  every at in 0..found.sightings.size - 1 {
+    if found.sightings[at] is :whole(first)
+        and found.sightings[at + 1] is :whole(next)
+        and flashes.get(first) is some(before)
+        and flashes.get(next) is some(after) {
+      after.start - before.end >= listed[at % listed.size].eclipse - timing
+        or cycles.get(at / listed.size)?.grade is some(:faulty)
+    }
+  }
+}
+
 // Returns the plainest way in which the pattern is out of tolerance, if it is.
 pub fn difference(pattern: Rhythm, listed: Rhythm, tolerance: Tolerance) -> Difference? {
   if pattern.size != listed.size { return :flash_count(pattern.size, listed.size) }

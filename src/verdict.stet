@@ -3,7 +3,10 @@ part proofs/verdict
 
 import ./detector { Flash, Time }
 import ./gaps { Gaps, blind_time, time_in }
-import ./grading { Difference, GradedCycle, are_honest, come_in_one_period, excuse_no_extra_light }
+import ./grading {
+  Difference, GradedCycle, are_honest, come_in_one_period, excuse_no_extra_light,
+  excuse_no_short_eclipse,
+}
 import ./nominal { Pattern }
 import ./order { Order }
 import ./pattern
@@ -114,6 +117,18 @@ pub fn judge(order: Order, flashes: [Flash], duration: Time, gaps: Gaps = Gaps()
   claim if pattern.find(flashes, duration, order, gaps) is some(seen)
       and seen.pattern.size == order.listed.size {
     excuse_no_extra_light(
+      result.cycles,
+      flashes,
+      seen,
+      rotated(order.listed, best_turn(seen.pattern, order.listed)),
+      order.tolerance.timing,
+    )
+  }
+
+  // Neither a wave nor a gap excuses a short eclipse between two whole flashes.
+  claim if pattern.find(flashes, duration, order, gaps) is some(seen)
+      and seen.pattern.size == order.listed.size {
+    excuse_no_short_eclipse(
       result.cycles,
       flashes,
       seen,

@@ -612,3 +612,37 @@ test "a light with a steady pause never passes, whatever else waves hid or gaps 
 
   expect judge(order, flashes, duration, gaps).verdict is not :passed
 }
+
+// One flash comes early, or the one before it late. Waves or gaps then take any of the flashes
+// around those two, and the recording may begin or end in their cycle.
+test "nothing excuses a short eclipse between whole flashes, in any cycle of any light" (
+  seed: u64,
+) {
+  var rng = random.new(seed)
+  light = each(lights)
+  listed = rhythm_of(light)
+  var flashes = shine(light, 2000, 2000 + 12 * period(listed))
+  first = rng.below(flashes.size - 1)
+  error = rng.between(101, 250)
+  (moved, shift) = if rng.chance(0.5) { (first, error) } else { (first + 1, -error) }
+  flashes[moved] = Flash { start: flashes[moved].start + shift, end: flashes[moved].end + shift }
+  (before, after) = (flashes[first], flashes[first + 1])
+
+  var lost = List<(Int, Int)>(), left = List<Flash>()
+  for at, flash in flashes {
+    if at < first - listed.size or first <= at <= first + 1 or at > first + listed.size {
+      left.push(flash)
+    } else {
+      match rng.below(3) {
+        0 => left.push(flash)
+        1 => lost.push((flash.start + 90, flash.start + 110))
+        else => {}
+      }
+    }
+  }
+
+  duration = flashes[flashes.size - 1].end + 300
+  cycles = judge(order_for(light), left, duration, gaps_at(lost)).cycles
+  due = before.start - if moved == first { shift } else { 0 }
+  expect cycles.last_where(cycle => cycle.start < (due + after.start) / 2)?.grade == :faulty
+}
