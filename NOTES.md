@@ -22,6 +22,7 @@ None.
 14. Lost samples alone never make a light fail that shines as listed.
 15. A gap isn't a wave. A flash that was due in one, or was left out because of one, isn't a miss.
 16. A light listed with one flash doesn't pass while the same three or more flashes in a row have been missing at one steady interval of up to 20 s, at least three times and all through the recording.
+17. An eclipse that's too short, between two flashes that were seen whole, makes its cycle `faulty`, whatever else was hidden or lost.
 
 ## Other rules that a crew would notice
 

@@ -140,6 +140,7 @@ The proofs about verdicts start from the check, the gaps and the flashes that we
 - **Half a flash.** No accepted check has a tolerance that admits a flash of under half its listed length.
 - **Misses in a row.** A light doesn't pass if, after its first measured flash, one flash is missed where it's expected five or more times running, over listed periods that add up to 30 s or more. A gap between those misses doesn't change that.
 - **An extra flash or a long one.** A measured flash is extra if it's over twice `timing` from where one is expected. It's long if it lasts over `timing` more than listed, alone or with its other pieces. Either makes each cycle that it shines in faulty, even one that's partly hidden or cut short. If it begins up to twice `timing` before a cycle does, the cycle before may be spared. This holds whenever the pattern has the listed number of flashes, which a pass needs. A lamp that's still on when the recording ends, or when a gap begins, hasn't been measured.
+- **A short eclipse.** If two flashes in a row are seen whole, and the eclipse between them is over `timing` shorter than listed, its cycle is faulty, even one that's partly hidden, lost or cut short. This too holds whenever the pattern has the listed number of flashes. Telling which flashes are whole is only tested.
 - **What a graze excuses.** A complete cycle that has no gap and is out of tolerance is only set aside if each wrong length would be right with the flashes at its own ends as long as usual. Telling which cycles are complete is only tested.
 - **What a failure takes.** A light that flashed doesn't fail until the agreed number of its cycles are called faulty.
 - **Where the recording starts.** A rhythm has the same words, and is written the same way, from whichever of its flashes it was found. If it was measured within a sample of the listed one, the listed one is chosen for the words. The rhythm that's chosen is never more than a sample from what was measured.
@@ -165,7 +166,7 @@ Only tested:
 - When each round ends, and that the connection then sends the `contrast` line and the held flashes and goes on with that recording, however the samples are split and whenever `report` is sent. The longest listening is run on the real server.
 - Measuring the flashes, through noise and changing daylight, and which of them a gap leaves out.
 - That gaps alone give a light that shines as listed no failure, no faulty cycle and no other pattern. That's tested from samples, with gaps from one sample to a hundred periods.
-- Which cycles with a gap are faulty, how long `lost N` lasts, and how lost time counts for a light that goes dark or never flashes.
+- Which other cycles with a gap are faulty, how long `lost N` lasts, and how lost time counts for a light that goes dark or never flashes.
 - Finding the pattern, working out where each flash is expected and how long it usually is, and lining those up with the listed ones. The proofs above take these as they come.
 - That the same pattern is found and sent wherever a recording starts. That's tested from samples, on random lights that shine as listed, and on others with round lengths. The `measured` lengths can differ by a sample, and the accepted limits above say when more can.
 - That a wave doesn't make a cycle faulty, which is tested on waves that cut the light off sharply. The accepted limits, NOTES.md and REVIEWS.md have the known exceptions.

@@ -199,6 +199,10 @@ pub fn grade_cycles(
     excuse_no_extra_light(result, flashes, found, listed, order.tolerance.timing)
   }
 
+  claim if found.pattern.size == listed.size {
+    excuse_no_short_eclipse(result, flashes, found, listed, order.tolerance.timing)
+  }
+
   // Only a complete cycle is good, so one that a gap interrupted never is.
   claim result.size == found.cycles.size and every at, cycle in result {
     cycle.start == found.cycles[at].start
@@ -240,6 +244,7 @@ pub fn grade_cycles(
   }
 
   if found.pattern.size == listed.size {
+    blame_short_eclipses(edit graded, found, flashes, listed, order.tolerance.timing)
     blame_extra_light(edit graded, found, flashes, listed, order.tolerance.timing)
   }
 
@@ -252,6 +257,26 @@ fn shows_fault(cycle: [Flash], gaps: Gaps, usual: [Int], listed: Rhythm, order: 
   is_wrong =
     cycle.size != listed.size + 1 or grade_complete(cycle, 0, usual, listed, order) is :faulty
   is_wrong and not is_listed_through_gaps(cycle, gaps, order)
+}
+
+// Neither a wave nor a gap shortens an eclipse, so its cycle needn't be complete.
+fn blame_short_eclipses(
+  edit graded: List<GradedCycle>,
+  found: Survey,
+  flashes: [Flash],
+  listed: Rhythm,
+  timing: Length,
+) {
+  claim only_gains_faults(old graded, graded)
+  claim excuse_no_short_eclipse(graded, flashes, found, listed, timing)
+
+  for at in 0..found.sightings.size - 1 {
+    :whole(first) = found.sightings[at] else continue
+    :whole(next) = found.sightings[at + 1] else continue
+    if flashes[next].start - flashes[first].end < listed[at % listed.size].eclipse - timing {
+      graded[at / listed.size].grade = :faulty
+    }
+  }
 }
 
 // The survey only held each flash to the pattern's, which may itself be longer than the listed one.
