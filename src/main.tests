@@ -773,3 +773,19 @@ test "an eclipse that a wave lengthens isn't a fault" with scenarios {
       == four_good("good good hidden good good")
   })
 }
+
+test "a filament lamp passes in daylight that's steady, rising or falling" with scenarios {
+  pace = each(0, 2, -2)
+  var samples = List<Int>(), glow = 0.0
+  for at, sample in sensed(54, [(calm(), 400)]) {
+    glow += (F64(sample - 3000) - glow) / 8.0
+    samples.push(30_000 + pace * at + glow.round().to_int_clamped(0, 400))
+  }
+
+  with_server(() => {
+    replies = replies_with("200", samples)
+    expect replies.count(line => line.starts_with("flash ")) == 16
+    expect replies.last_items(2).join("\n")
+      == "pattern three flashes every 10 seconds\nverdict {passes(5)}"
+  })
+}
