@@ -1,6 +1,6 @@
 import math { tau }
 import random
-import ./helpers { samples_of, shine, three_flashes }
+import ./helpers { lights, samples_of, shine, three_flashes }
 
 fn detect(samples: [Brightness], rate: Rate = 100) -> List<Flash> {
   var detector = Detector(rate, 200), flashes = List<Flash>()
@@ -79,6 +79,30 @@ test "a slow lamp's flash has the same length whether it looks dim or bright" {
   }
 
   expect_within(10, detect(samples), [Flash { start: 1050, end: 2050 }])
+}
+
+// The lamp makes three quarters of each change in 0.2 s or less. The contrast is from a tenth to a
+// half of its height, and the daylight changes by up to half of the contrast each second.
+test "each flash of a slow lamp is measured, in daylight that rises or falls" (seed: u64) {
+  var rng = random.new(seed)
+  rate: Rate = each(20, 50, 200)
+  flashes = shine(each(lights), rng.between(500, 1500), 16_000)
+  height = [400.0, 400.0 + 1600.0 * rng.float()][rng.below(2)]
+  lag = [0.2, 0.01 + 0.19 * rng.float()][rng.below(2)]
+  pace = [100, -100, rng.between(-100, 100)][rng.below(3)]
+
+  var samples = List<Brightness>(), glow = 0.0
+  for at, sample in samples_of(flashes, 17_000, rate) {
+    aim = if sample > 1000 { height } else { 0.0 }
+    glow = aim + (glow - aim) * F64.pow(0.25, 1.0 / (lag * F64(rate)))
+    samples.push(30_000 + pace * at / rate + glow.round().to_int_clamped(0, 2000))
+  }
+
+  found = detect(samples, rate)
+  expect_within(200, found, flashes)
+  for at, flash in found {
+    expect (flash.length() - flashes[at].length()).abs() <= 40 + 1000 / rate
+  }
 }
 
 test "any samples give flashes in order, with darkness between them" (
