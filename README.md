@@ -112,6 +112,7 @@ A tolerance has to be two samples or more, so a flash needs four: 0.3 s flashes 
 
 ## Accepted limits
 
+- **A lamp has to make three quarters of each change in 0.2 s,** if `contrast` is half of its height. It's then measured in daylight that rises or falls by up to half of the contrast each second. A slower one may be taken for daylight, and get `verdict fail no flash was seen`. **Check it again with a smaller contrast,** which still has to be above the noise. A quarter of its height suits a lamp that takes 0.4 s. If a flash or an eclipse is too short for the lamp to settle, go by the height that the samples show.
 - **A wave that fades the light slowly is taken for daylight.** A fade of over about half a second has the same samples. If it hides a whole eclipse, two flashes are measured as one long one, which is a fault. Of simulated good lights in such a swell, 1 in 25 didn't pass for that reason, and 1 in 190 failed.
 - **"Seen whole" goes by the light's own average flash,** which may itself be `timing` shorter than listed. So with `timing=0.25`, a 0.5 s flash that usually lasts 0.3 s can shrink to a 0.06 s glint for the last 9 cycles of 60, and the light passes. Those cycles are never good, but they aren't misses.
 - **A gap can hide a fault.** A light that's only wrong where samples were lost, or within about 0.2 s of that, passes on its other cycles. So groups of quick flashes can pass as continuous if gaps take nearly all of their pauses. A flash that's too long isn't a fault if a gap cuts it.
@@ -164,7 +165,7 @@ Only tested:
 
 - Which flashes count, their heights, and so the value of N. That's tested from any start, through waves, noise and changing daylight.
 - When each round ends, and that the connection then sends the `contrast` line and the held flashes and goes on with that recording, however the samples are split and whenever `report` is sent. The longest listening is run on the real server.
-- Measuring the flashes, through noise and changing daylight, and which of them a gap leaves out.
+- Measuring the flashes of sharp lamps and slow ones, through noise and changing daylight, and which of them a gap leaves out.
 - That gaps alone give a light that shines as listed no failure, no faulty cycle and no other pattern. That's tested from samples, with gaps from one sample to a hundred periods.
 - Which other cycles with a gap are faulty, how long `lost N` lasts, and how lost time counts for a light that goes dark or never flashes.
 - Finding the pattern, working out where each flash is expected and how long it usually is, and lining those up with the listed ones. The proofs above take these as they come.

@@ -4,6 +4,9 @@
 // limited pace, and whatever gets a whole `contrast` ahead of it is a step. A flash is a step up
 // whose next step is down. That needs no idea of how bright "dark" is, so it doesn't matter whether
 // the recording starts in a flash, or whether the light is on for most of its cycle.
+//
+// Following a slow lamp would use up much of its change. So whatever outruns the detector, and soon
+// gets a whole `contrast` from where it set out, is a step too.
 import ./gaps { blind_time }
 import ./order { Contrast, Rate, max_brightness }
 import ./rhythm { max_time }
@@ -19,6 +22,9 @@ pub fn Flash.length(self) -> Int { @end - @start }
 
 // The fastest change of daylight that is followed, in contrasts per second.
 const daylight_pace = 2
+
+// A slow lamp has this long to change by a whole contrast. That's twice as fast as any daylight.
+const switching_time = 250
 
 // A step is over when it hasn't gained half a contrast for this long, or has lasted `longest_step`.
 const settling_time = 100
@@ -42,7 +48,9 @@ pub type Detector {
   sample_count: Size = 0,  // including those that were lost
   resumed_at: Size = 0,    // the first sample after the last gap, if there was one
   last_two: (Brightness, Brightness) = (0, 0),
-  level: Int = 0,  // the brightness that is being followed, times `rate`
+  level: Int = 0,                 // the brightness that is being followed, times `rate`
+  set_out_from: Int = 0,          // what `level` was when the brightness last began to outrun it
+  run_up: List<Brightness> = [],  // the samples since then, as far as `switching_time`
   step: Step? = none,
   lit_since: Time? = none,
 }
@@ -75,6 +83,7 @@ pub fn Detector.lose(edit self, count: Size) -> Flash? {
 
   @sample_count = min(@sample_count + count, max_time / 1000 * @rate)
   @resumed_at = @sample_count
+  @run_up.clear()
   @lit_since = none
   if has_settled { flash } else { none }
 }
@@ -93,37 +102,69 @@ inline fn Detector.advance(edit self, brightness: Brightness, sample_number: Siz
   flash
 }
 
-// Moves the level toward the brightness, or begins a step if it's too far away.
+// Moves the level toward the brightness, or begins a step if it has gone too far.
 fn Detector.follow(edit self, brightness: Brightness, sample_number: Size) {
   lead = brightness * @rate - @level
-  if lead.abs() < @contrast * @rate {
-    @level += lead.clamp(-daylight_pace * @contrast, daylight_pace * @contrast)
+  pace = daylight_pace * @contrast
+  if lead.abs() <= pace {
+    @run_up.clear()
+    @level += lead
     return
   }
 
-  direction: Direction = if lead > 0 { :up } else { :down }
-  var step = Step { direction, from: @level / @rate, first_sample: sample_number }
-  step.add(brightness, @contrast)
+  if not @continues_run_up(brightness) {
+    @set_out_from = @level
+    @run_up.clear()
+  }
+
+  if @run_up.size * 1000 < switching_time * @rate {
+    @run_up.push(brightness)
+    if (brightness * @rate - @set_out_from).abs() >= @contrast * @rate {
+      return @begin_step(@set_out_from, @run_up, sample_number)
+    }
+  } else if lead.abs() >= @contrast * @rate {
+    return @begin_step(@level, [brightness], sample_number)
+  }
+
+  @level += lead.sign() * pace
+}
+
+// A sample doesn't if it's on the other side of the level, or is a sharp edge by itself.
+fn Detector.continues_run_up(self, brightness: Brightness) -> Bool {
+  last = @run_up.last() else return false
+  (brightness * @rate > @level) == (last * @rate > @set_out_from)
+    and (brightness - last).abs() < @contrast
+}
+
+// Begins a step from this level, with the samples that it has had so far.
+fn Detector.begin_step(edit self, level: Int, samples: [Brightness], last_sample: Size) {
+  direction: Direction = if samples[samples.size - 1] * @rate > level { :up } else { :down }
+  var step = Step { direction, from: level / @rate, first_sample: last_sample + 1 - samples.size }
+  for sample in samples { step.add(sample, @contrast) }
+
   @step = step
 }
 
 fn Detector.finish_step(edit self) -> Flash? {
   step = try @step.take()
   time = @time_of(step.halfway_sample())
+  @level = step.brightness_at(step.peak) * @rate
+
+  // A slow lamp may have begun its next change since the peak.
+  peak_at = step.heights.find_last_where(height => height == step.peak)
+    else panic("the peak is one of them")
+  @set_out_from = @level
+  @run_up = step.heights[peak_at + 1..].map(height => step.brightness_at(height))
+
   match step.direction {
     // If the last step was up too, that one was the daylight, or its flash faded behind a wave.
     :up => {
-      @level = (step.from + step.peak) * @rate
-
       // Just after a gap, this may be the rest of a slow lamp's rise.
       is_blind = @resumed_at > 0 and time < @time_of(@resumed_at) + blind_time
       @lit_since = if is_blind { none } else { time }
       none
     }
-    :down => {
-      @level = (step.from - step.peak) * @rate
-      Flash { start: try @lit_since.take(), end: time }
-    }
+    :down => Flash { start: try @lit_since.take(), end: time }
   }
 }
 
@@ -133,6 +174,13 @@ fn Step.height_of(self, brightness: Brightness) -> Int {
   match @direction {
     :up => brightness - @from
     :down => @from - brightness
+  }
+}
+
+fn Step.brightness_at(self, height: Int) -> Brightness {
+  match @direction {
+    :up => @from + height
+    :down => @from - height
   }
 }
 

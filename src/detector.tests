@@ -87,7 +87,11 @@ test "each flash of a slow lamp is measured, in daylight that rises or falls" (s
   var rng = random.new(seed)
   rate: Rate = each(20, 50, 200)
   flashes = shine(each(lights), rng.between(500, 1500), 16_000)
-  height = [400.0, 400.0 + 1600.0 * rng.float()][rng.below(2)]
+
+  // In a flash of four samples the lamp only rises by about half of its height, once the peak has
+  // been dropped as a glint. README.md has the crew go by the height that's reached.
+  least = if flashes[0].length() * rate <= 4000 { 600.0 } else { 400.0 }
+  height = [least, least + (2000.0 - least) * rng.float()][rng.below(2)]
   lag = [0.2, 0.01 + 0.19 * rng.float()][rng.below(2)]
   pace = [100, -100, rng.between(-100, 100)][rng.below(3)]
 
