@@ -789,3 +789,24 @@ test "a filament lamp passes in daylight that's steady, rising or falling" with 
       == "pattern three flashes every 10 seconds\nverdict {passes(5)}"
   })
 }
+
+// Expects a pass with no faulty cycle after 66 s of this light, and returns the report.
+fn expect_pass_behind(waves: [(Int, Int)], light: Str, timing: Str, cycles: Int = 3) -> Text {
+  check = check_for(light, timing).replace("cycles=3", "cycles={cycles}")
+  report = report_after(66, check, behind_waves(shine(light, 2000, 70_000), waves))
+  expect not report.contains("faulty") and last_line(report).starts_with("verdict pass ")
+  report
+}
+
+test "a short wave in a long flash makes no cycle faulty, though the timing is wide"
+    with scenarios {
+  with_server(() => {
+    expect expect_pass_behind([(16_000, 16_200)], "4.5+(0.5)", "0.5", cycles: 2)
+      .contains("pattern a steady light with one eclipse every 5 seconds\n")
+    _ = expect_pass_behind([(12_000, 12_600), (40_000, 40_600)], "3+(1)", "1")
+  })
+}
+
+test "nor does a wave just after a flash begins" with scenarios {
+  with_server(() => { _ = expect_pass_behind([(22_060, 22_200)], "2+(8)", "0.2") })
+}
