@@ -1,6 +1,6 @@
 // These tests go all the way from samples to the lines of a report.
 import random
-import ./helpers { gaps_at, lights, recorded, rhythm_of, samples_of, shine }
+import ./helpers { behind_wave, gaps_at, lights, recorded, rhythm_of, samples_of, shine }
 import ./order { Order }
 import ./reply
 import ./rhythm { Beat, Rhythm, notation, period, seconds }
@@ -182,6 +182,38 @@ test "any samples get a report, under any check" (seed: u64, rate: Rate) {
   outcome = verdict.judge(asked, recording.flashes, recording.duration())
   expect outcome.cycles.map(cycle => cycle.start).is_sorted()
   expect verdict_line(reply.report(outcome, asked)).starts_with("verdict ")
+}
+
+// Two flashes each have a wave or two anywhere in them, and often near an end. That's too few to
+// keep time.
+test "no cycle is faulty for sharp waves inside its flashes, at any tolerance that's accepted" (
+  seed: u64,
+) {
+  var rng = random.new(seed)
+  light = each(lights + ["4.5+(0.5)", "3+(1)", "2+(1)+2+(1)+7+(1)"])
+  beats = rhythm_of(light)
+  widest = (beats.map(beat => beat.flash).min() else panic("a rhythm has a flash")) / 2
+  var asked = accepted_order(light, [widest, rng.between(40, widest)][rng.below(2)], 50) else return
+  asked.tolerance.period = [40, 200, rng.between(40, period(beats))][rng.below(3)]
+
+  duration = 12 * period(beats) + 2000
+  real = shine(light, -rng.below(period(beats)), duration)
+  var flashes = copy real
+  for _ in 0..2 {
+    flash = real[rng.below(real.size)]
+    for _ in 0..rng.between(1, 2) {
+      length = rng.between(40, [flash.length() / 4, flash.length()][rng.below(2)])
+      room = flash.length() - length
+      near = rng.between(0, min(room, asked.tolerance.timing))
+      start = flash.start + [near, room - near, rng.between(0, room)][rng.below(3)]
+      flashes = behind_wave(flashes, start, start + length)
+    }
+  }
+
+  recording = recorded(samples_of(flashes, duration, 50), 50, [])
+  outcome = verdict.judge(asked, recording.flashes, recording.duration())
+  expect verdict.faulty_count(outcome.cycles) == 0
+  expect outcome.verdict is :passed | :unclear(:too_brief)
 }
 
 // Returns gaps of up to `longest` each, with up to `apart` before each.
