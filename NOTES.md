@@ -37,6 +37,7 @@ None.
 - A flash that's longer than the listed one and its tolerance makes its cycle faulty, even if a wave hid others. So do pieces that together span that long.
 - A complete cycle that's out of tolerance is set aside if a wave could have grazed it: that is, if each wrong length would be right with the flashes at its own ends as long as they usually are. "Usually" means at least half of the times that they're seen whole.
 - Light within twice the timing tolerance of where a flash is expected is taken for a piece of that flash. Anywhere else it's an extra flash.
+- Two measured flashes that together span no more than one listed flash and `timing` may be pieces of it, so neither sets where a cycle begins.
 - An extra or long flash makes every cycle that it shines in faulty, as when a lamp sticks on. If it only begins up to twice the timing tolerance before a cycle does, the cycle before isn't blamed.
 - A cycle that the recording cuts short isn't reported, unless it has a fault. That goes for one with lost samples too.
 - A light fails for its pattern only after the agreed number of complete cycles of that other pattern, and as many faulty ones, with a clear view for one whole listed period. A cycle with a lost sample is neither complete nor in clear view. Until then the verdict is `unclear`.

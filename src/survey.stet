@@ -179,25 +179,33 @@ fn cycle_of(flash: Flash, cycles: [Cycle]) -> Size {
 
 // Returns a beat for each flash but the last, whose eclipse has no known end.
 pub fn beats_of(flashes: [Flash]) -> List<Beat> {
-  List.filled_by(max(flashes.size - 1, 0), at => Beat {
-    flash: flashes[at].length(),
-    eclipse: flashes[at + 1].start - flashes[at].end,
-  })
+  List.filled_by(max(flashes.size - 1, 0), at => beat_of(flashes, at))
+}
+
+fn beat_of(flashes: [Flash], at: Size) -> Beat {
+  Beat { flash: flashes[at].length(), eclipse: flashes[at + 1].start - flashes[at].end }
 }
 
 // What counts as a beat of a pattern. A light whose average is near one end of the tolerance may
 // have a cycle near the other. So if the pattern is within tolerance, a length may be like either
 // the pattern's or the listed one.
-pub type Gauge { pattern: Rhythm, listed: Rhythm, slack: Length } where pattern.size == listed.size
+pub type Gauge {
+  pattern: Rhythm,
+  listed: Rhythm,  // or the pattern again, if that isn't within tolerance
+  slack: Length,
+  is_listed: Bool,
+} where pattern.size == listed.size
 
 pub fn Gauge.new(pattern: Rhythm, order: Order) -> Gauge {
   slack = order.tolerance.timing
   if pattern.size == order.listed.size {
     listed = rotated(order.listed, best_turn(pattern, order.listed))
-    if worst_error(pattern, listed) <= slack { return Gauge { pattern, listed, slack } }
+    if worst_error(pattern, listed) <= slack {
+      return Gauge { pattern, listed, slack, is_listed: true }
+    }
   }
 
-  Gauge { pattern, listed: pattern, slack }
+  Gauge { pattern, listed: pattern, slack, is_listed: false }
 }
 
 // Whether the beat could be the pattern's beat at this position.
@@ -210,27 +218,51 @@ fn Gauge.is_near(self, length: Length, usual: Length, listed: Length) -> Bool {
   min(usual, listed) - @slack <= length <= max(usual, listed) + @slack
 }
 
-// Returns the pattern, begun with as many of the first of these beats as it admits.
-fn Gauge.begun_with(self, beats: [Beat]) -> Rhythm {
+// Whether flash number `at` and the one before or after it may be pieces of the pattern's flash at
+// this turn. With a wide tolerance, a piece can be like a whole flash, and a wave like an eclipse.
+fn Gauge.may_be_split(self, flashes: [Flash], at: Size, turn: Size) -> Bool {
+  longest = max(@pattern[turn].flash, @listed[turn].flash) + @slack
+  @is_listed
+    and ((at > 0 and flashes[at].end - flashes[at - 1].start <= longest)
+      or flashes[at + 1].end - flashes[at].start <= longest)
+}
+
+// Returns the beat of flash number `at`, if it can set the timing as the pattern's at this turn.
+fn Gauge.sure_beat(self, flashes: [Flash], at: Size, turn: Size) -> Beat? {
+  beat = beat_of(flashes, at)
+  if @admits(beat, turn) and not @may_be_split(flashes, at, turn) { beat } else { none }
+}
+
+// Returns the pattern, begun with as many sure beats as there are from flash number `first` on.
+fn Gauge.begun_with(self, flashes: [Flash], first: Size) -> Rhythm {
   var cycle = @pattern
-  for at, beat in beats.first_items(@pattern.size) {
-    if not @admits(beat, at) { break }
-    cycle[at] = beat
+  for turn in 0..min(flashes.size - 1 - first, cycle.size) {
+    cycle[turn] = @sure_beat(flashes, first + turn, turn) else break
   }
 
   cycle
 }
 
-// Returns the pattern, ended with as many of the last of these beats as it admits.
-fn Gauge.ended_with(self, beats: [Beat]) -> Rhythm {
+// Returns the pattern, ended with as many sure beats as lead up to flash number `next`.
+fn Gauge.ended_with(self, flashes: [Flash], next: Size) -> Rhythm {
   var cycle = @pattern
-  for back in 1..=min(beats.size, @pattern.size) {
-    beat = beats[beats.size - back]
-    if not @admits(beat, cycle.size - back) { break }
-    cycle[cycle.size - back] = beat
+  for back in 1..=min(next, cycle.size) {
+    turn = cycle.size - back
+    cycle[turn] = @sure_beat(flashes, next - back, turn) else break
   }
 
   cycle
+}
+
+// Returns the runs that have no piece of a split flash, and so can set the timing.
+fn Gauge.sure_runs(self, flashes: [Flash]) -> List<Size> {
+  find_runs(beats_of(flashes), self).filter(run => {
+    for turn in 0..@pattern.size {
+      if @may_be_split(flashes, run + turn, turn) { return false }
+    }
+
+    true
+  })
 }
 
 // Returns where the beats run through the whole pattern. The runs don't overlap.
@@ -271,8 +303,7 @@ pub fn survey(
   }
 
   gauge = Gauge(pattern, order)
-  beats = beats_of(flashes)
-  runs = find_runs(beats, gauge)
+  runs = gauge.sure_runs(flashes)
   if runs.size < 2 or duration / period(pattern) * pattern.size > max_slots { return none }
 
   var grid = Grid {
@@ -288,11 +319,11 @@ pub fn survey(
   }
 
   before = grid.restore(flashes[..=runs[0]], gaps, Ends { last: true })
-  grid.lay_out_before(flashes, runs[0], before else gauge.ended_with(beats[..runs[0]]))
+  grid.lay_out_before(flashes, runs[0], before else gauge.ended_with(flashes, runs[0]))
   grid.lay_out_runs(flashes, runs, gaps)
   closing = runs[runs.size - 1] + pattern.size
   after = grid.restore(flashes[closing..], gaps, Ends { first: true })
-  grid.lay_out_after(flashes, closing, after else gauge.begun_with(beats[closing..]), duration)
+  grid.lay_out_after(flashes, closing, after else gauge.begun_with(flashes, closing), duration)
 
   pieces = grid.place(flashes)
   sightings = grid.sightings(pieces, flashes, duration, gaps)
