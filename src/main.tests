@@ -810,3 +810,39 @@ test "a short wave in a long flash makes no cycle faulty, though the timing is w
 test "nor does a wave just after a flash begins" with scenarios {
   with_server(() => { _ = expect_pass_behind([(22_060, 22_200)], "2+(8)", "0.2") })
 }
+
+// Three flashes from 2 s on, in cycles whose last eclipses are this much longer than listed.
+fn running_late(delays: [Int]) -> List<Flash> {
+  var flashes = List<Flash>(), start = 2000
+  for delay in delays {
+    flashes.append(shine(three_flashes, start, start + 10_000))
+    start += 10_000 + delay
+  }
+
+  flashes
+}
+
+// Expects a pass with no faulty cycle, when whole minutes are lost from 30 s on.
+fn expect_pass_after_losing(minutes: Int, flashes: [Flash], seconds: Int) {
+  lost = "lost 3000\n".repeat(minutes)
+  samples = stream(flashes, 0, 30) + lost + stream(flashes, 30 + 60 * minutes, seconds)
+  reply = send("crew", "{check_for(three_flashes)}{samples}end\n")
+  close("crew")
+  expect not reply.contains("faulty") and last_line(reply).starts_with("verdict pass ")
+}
+
+test "a wave doesn't stop a light from drifting through a gap" with scenarios {
+  steady = running_late(List.filled(128, 2))
+  slow = running_late([0, 0, 0, 60, 60, 60, 60, 60, 60, 0, 0, 0, 0, 0, 0])
+  with_server(() => {
+    expect_pass_after_losing(20, behind_waves(steady, [(3000, 4500), (13_000, 14_500)]), 1280)
+    expect_pass_after_losing(1, behind_wave(slow, 13_000, 14_500), 144)
+  })
+}
+
+test "nor from running a little slow in the cycles that it hides" with scenarios {
+  slow = running_late([0, 0, 0, 0, 80, 80, 80, 0, 0, 0, 0])
+  with_server(() => {
+    expect_pass_after_losing(0, behind_waves(slow, [(43_000, 44_500), (61_900, 62_800)]), 104)
+  })
+}
