@@ -1,10 +1,13 @@
 // These tests go all the way from samples to the lines of a report.
 import random
+import ./detector { Flash }
 import ./helpers { behind_wave, gaps_at, lights, recorded, rhythm_of, samples_of, shine }
+import ./grading
 import ./order { Order }
 import ./reply
 import ./rhythm { Beat, Rhythm, notation, period, seconds }
 import ./rotation { canonical }
+import ./survey
 import ./verdict
 import ./wording
 
@@ -318,4 +321,51 @@ test "gaps alone give a light that shines as listed no fault, no miss and no oth
       expect near.all(gap => gap.end <= cycle.start or end <= gap.start)
     }
   }
+}
+
+// The light changes its pace in each gap, to anywhere within the period's tolerance. The gaps last
+// from a sample to a hundred periods, and waves come just before and after them. Four cycles are
+// left in the clear, which may be the first or the last.
+test "waves and gaps together make no cycle faulty, however the light drifts" (seed: u64) {
+  var rng = random.new(seed)
+  light = each(lights)
+  length = period(rhythm_of(light))
+  asked = accepted_order(light, 100, 50) else panic("refused")
+
+  var flashes = List<Flash>(), lost = List<(Int, Int)>(), waves = List<(Int, Int)>(), time = 2000
+  stretches = rng.between(2, 4)
+  calm = rng.below(stretches)
+  for stretch in 0..stretches {
+    start = time
+    cycles = if stretch == calm { 8 } else { rng.between(2, 4) }
+    flashes.append(shine(light, time, time + cycles * length))
+    time += cycles * length
+    for near in [start, time - length] {
+      crest = near + rng.below(length)
+      if rng.chance(0.7) {
+        waves.push((crest, crest + rng.between(40, min(length, 1500))))
+      }
+    }
+
+    if stretch == stretches - 1 { break }
+
+    from = time - rng.below(length / 2)
+    drift = rng.between(-70, 70)
+    time += [0, rng.between(1, 6), rng.between(1, 100)][rng.below(3)] * (length + drift)
+    lost.push((from, time + rng.between(20, length / 2)))
+  }
+
+  for (from, to) in waves { flashes = behind_wave(flashes, from, to) }
+  recording = recorded(samples_of(flashes, time, 50), 50, lost)
+
+  // The waves may make a better pattern than the light's own, so this doesn't search.
+  found = survey.survey(
+    recording.flashes,
+    recording.duration(),
+    asked.listed,
+    asked,
+    recording.gaps,
+  ) else panic("no survey")
+  cycles = grading.grade_cycles(found, recording.flashes, asked.listed, asked, recording.gaps)
+  expect verdict.faulty_count(cycles) == 0 and verdict.good_count(cycles) >= 3
 }
