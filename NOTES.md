@@ -23,6 +23,7 @@ None.
 15. A gap isn't a wave. A flash that was due in one, or was left out because of one, isn't a miss.
 16. A light listed with one flash doesn't pass while the same three or more flashes in a row have been missing at one steady interval of up to 20 s, at least three times and all through the recording.
 17. An eclipse that's too short, between two flashes that were seen whole, makes its cycle `faulty`, whatever else was hidden or lost.
+18. Waves and gaps, alone or together, don't count against a good light, beyond the limits that README.md gives.
 
 ## Other rules that a crew would notice
 
@@ -62,5 +63,6 @@ None.
 - A flash is left out if it starts under 0.2 s after a gap, or ends under about 0.1 s before one. One that had ended in time, and wasn't yet sent, is sent in reply to `lost`.
 - A flash that isn't seen whole is lost, and not missed, if it was due within 0.2 s and `timing` of a gap.
 - Gaps that are under 0.4 s apart count as one, and the samples between them as lost.
-- A light keeps time through a gap. It may drift as far as the tolerances allow for the cycles that were lost. Beyond that, it's held to the same timing as behind a wave.
+- A light keeps time through a gap. It may drift as far as the tolerances allow, from the last light that was seen before it to the first after, even if waves hid or clipped the flashes next to it.
+- Behind a wave, a light keeps its own time. From each flash that's seen, whole or in part, to the next, it may be off by one and a half times `timing`, and for each cycle by twice as much as its complete cycles differ from its period on average.
 - If the gaps could have made the measured flashes out of the listed rhythm, no other pattern is reported, and the light doesn't fail.

@@ -115,6 +115,7 @@ A tolerance has to be two samples or more, so a flash needs four: 0.3 s flashes 
 - **A lamp has to make three quarters of each change in 0.2 s,** if `contrast` is half of its height. It's then measured in daylight that rises or falls by up to half of the contrast each second. A slower one may be taken for daylight, and get `verdict fail no flash was seen`. **Check it again with a smaller contrast,** which still has to be above the noise. A quarter of its height suits a lamp that takes 0.4 s. If a flash or an eclipse is too short for the lamp to settle, go by the height that the samples show.
 - **A wave that fades the light slowly is taken for daylight.** A fade of over about half a second has the same samples. If it hides a whole eclipse, two flashes are measured as one long one, which is a fault. Of simulated good lights in such a swell, 1 in 25 didn't pass for that reason, and 1 in 190 failed.
 - **"Seen whole" goes by the light's own average flash,** which may itself be `timing` shorter than listed. So with `timing=0.25`, a 0.5 s flash that usually lasts 0.3 s can shrink to a 0.06 s glint for the last 9 cycles of 60, and the light passes. Those cycles are never good, but they aren't misses.
+- **Behind a wave, a light has to keep about the pace that it shows in the clear.** One that changes pace just while several flashes in a row are hidden can get a faulty cycle, if that puts it out by over one and a half times `timing`. Through a gap it may drift as far as the tolerances allow. But a real fault next to a long gap can then make the partly hidden cycles around it faulty too.
 - **A gap can hide a fault.** A light that's only wrong where samples were lost, or within about 0.2 s of that, passes on its other cycles. So groups of quick flashes can pass as continuous if gaps take nearly all of their pauses. A flash that's too long isn't a fault if a gap cuts it.
 - **A light isn't failed for its pattern without a listed period that's clear of gaps.** If a gap takes a flash from nearly every cycle, the report may have `pattern none`, or in a swell just a part of the rhythm, with `verdict unclear`.
 - **A lamp that dies or sticks on in the last two periods and ten seconds may go unnoticed.**
@@ -152,7 +153,7 @@ With `lost`:
 - **No good cycle has a gap,** from the start of its first flash to the end of the one that closes it. All the time that `lost` adds to a recording is in a gap, and a later gap never shortens an earlier one.
 - **A gap isn't a wave.** A flash that's expected within 0.2 s and `timing` of a gap is never marked as missed, and no other is marked as lost.
 
-If there are gaps, every failure of a light that flashed is also checked as it's made. It's withheld if the flashes fit the listed rhythm, and gaps explain every one that's missing. Working that out is only tested. Once a wave has hidden a flash too, this check no longer protects a good light.
+If there are gaps, every failure of a light that flashed is also checked as it's made. It's withheld if the flashes fit the listed rhythm, and gaps explain every one that's missing. Working that out is only tested. The check doesn't apply once a wave has hidden a flash too. That waves and gaps together don't count against a good light is only tested.
 
 With `contrast=auto`:
 
@@ -167,6 +168,7 @@ Only tested:
 - When each round ends, and that the connection then sends the `contrast` line and the held flashes and goes on with that recording, however the samples are split and whenever `report` is sent. The longest listening is run on the real server.
 - Measuring the flashes of sharp lamps and slow ones, through noise and changing daylight, and which of them a gap leaves out.
 - That gaps alone give a light that shines as listed no failure, no faulty cycle and no other pattern. That's tested from samples, with gaps from one sample to a hundred periods.
+- That waves and gaps together make no cycle faulty, once the listed pattern is found. That's tested from samples, on lights that change pace in each gap.
 - Which other cycles with a gap are faulty, how long `lost N` lasts, and how lost time counts for a light that goes dark or never flashes.
 - Finding the pattern, working out where each flash is expected and how long it usually is, and lining those up with the listed ones. The proofs above take these as they come.
 - That the same pattern is found and sent wherever a recording starts. That's tested from samples, on random lights that shine as listed, and on others with round lengths. The `measured` lengths can differ by a sample, and the accepted limits above say when more can.

@@ -4,9 +4,11 @@
 // runs are divided into cycles by time, and each flash there is matched with a slot in which the
 // pattern expects one. Every run fixes the timing afresh, and so do the flashes before the first
 // run and after the last, so errors don't add up in a long recording. Where only gaps keep the
-// flashes from being runs, each of them fixes the timing too, since a gap may last for hours.
+// flashes from being runs, each of them fixes the timing too, since a gap may last for hours. If
+// that leaves anything odd about the listed light, so does whatever the waves left of its flashes.
 import ./detector { Flash, Time, longest_step }
 import ./gaps { Gaps, are_clear_of, blind_time }
+import ./mender { Mender }
 import ./order { Order }
 import ./rhythm { Beat, Length, Rhythm, max_time, period }
 import ./rotation { best_turn, rotated, worst_error }
@@ -306,26 +308,18 @@ pub fn survey(
   runs = gauge.sure_runs(flashes)
   if runs.size < 2 or duration / period(pattern) * pattern.size > max_slots { return none }
 
-  var grid = Grid {
-    pattern,
-    listed: gauge.listed,
-    slack: order.tolerance.timing,
-    wander: wander(flashes, runs, pattern, order.sample_time()),
-    tracer: if pattern.size == order.listed.size {
-      Tracer(gauge.listed, order.tolerance)
-    } else {
-      none
-    },
+  var grid = Grid(flashes, runs, gauge, order)
+  grid.lay_out(flashes, runs, gauge, gaps, duration)
+  var pieces = grid.place(flashes)
+
+  // The listed light may only seem odd because it drifted while it was partly hidden.
+  if grid.oddities > 0 and gauge.is_listed {
+    grid = Grid(flashes, runs, gauge, order)
+    grid.mender = Mender(pattern, gauge.listed, order.tolerance, grid.wander)
+    grid.lay_out(flashes, runs, gauge, gaps, duration)
+    pieces = grid.place(flashes)
   }
 
-  before = grid.restore(flashes[..=runs[0]], gaps, Ends { last: true })
-  grid.lay_out_before(flashes, runs[0], before else gauge.ended_with(flashes, runs[0]))
-  grid.lay_out_runs(flashes, runs, gaps)
-  closing = runs[runs.size - 1] + pattern.size
-  after = grid.restore(flashes[closing..], gaps, Ends { first: true })
-  grid.lay_out_after(flashes, closing, after else gauge.begun_with(flashes, closing), duration)
-
-  pieces = grid.place(flashes)
   sightings = grid.sightings(pieces, flashes, duration, gaps)
   cycles = grid.classified_cycles(sightings, flashes, gaps)
   Survey { pattern, cycles, slots: take grid.slots, sightings, pieces, oddities: grid.oddities }
@@ -348,9 +342,24 @@ type Grid {
   slack: Length,
   wander: Int,
   tracer: Tracer?,  // Tracing is slow, so it's only for the listed number of flashes.
+  mender: Mender? = none,
   slots: List<Slot> = [],
   cycles: List<Cycle> = [],  // each is :hidden until it's blamed for something
   oddities: Size = 0,
+}
+
+fn Grid.new(flashes: [Flash], runs: [Size], gauge: Gauge, order: Order) -> Grid {
+  Grid {
+    pattern: gauge.pattern,
+    listed: gauge.listed,
+    slack: order.tolerance.timing,
+    wander: wander(flashes, runs, gauge.pattern, order.sample_time()),
+    tracer: if gauge.pattern.size == order.listed.size {
+      Tracer(gauge.listed, order.tolerance)
+    } else {
+      none
+    },
+  }
 }
 
 fn Grid.begin_cycle(edit self, start: Int) {
@@ -364,6 +373,24 @@ fn Grid.blame(edit self, cycle: Size) {
 
 fn Grid.restore(self, flashes: [Flash], gaps: Gaps, ends: Ends) -> List<Beat>? {
   (try @tracer).restore(flashes, gaps, ends, @pattern)
+    else (try @mender).restore(flashes, gaps, ends)
+}
+
+// Covers the whole recording with cycles.
+fn Grid.lay_out(
+  edit self,
+  flashes: [Flash],
+  runs: [Size],
+  gauge: Gauge,
+  gaps: Gaps,
+  duration: Time,
+) {
+  before = @restore(flashes[..=runs[0]], gaps, Ends { last: true })
+  @lay_out_before(flashes, runs[0], before else gauge.ended_with(flashes, runs[0]))
+  @lay_out_runs(flashes, runs, gaps)
+  closing = runs[runs.size - 1] + @pattern.size
+  after = @restore(flashes[closing..], gaps, Ends { first: true })
+  @lay_out_after(flashes, closing, after else gauge.begun_with(flashes, closing), duration)
 }
 
 // Covers the recording with cycles up to flash number `first`. The last of them are `nearest`.

@@ -7,6 +7,7 @@ import ./gaps { Gap, Gaps, blind_time }
 import ./order { Order, Tolerance }
 import ./rhythm { Beat, Length, Rhythm, period }
 import ./rotation { canonical }
+import ./survey { Slot }
 
 // Whether samples were lost, and the listed light could have given these flashes with no help from
 // a wave.
@@ -41,22 +42,31 @@ pub fn Tracer.restore(
 
   if not gaps.overlap(flashes[0].end, flashes[flashes.size - 1].start) { return none }
   places = try @trace(flashes, gaps, ends)
+  filled_in(
+    flashes.map(flash => Slot { start: flash.start, end: flash.end }),
+    places,
+    ends,
+    pattern,
+  )
+}
 
+// Returns the beats of slots that have these places, with the pattern's in the places between.
+pub fn filled_in(slots: [Slot], places: [Size], ends: Ends, pattern: Rhythm) -> List<Beat>? {
   var beats = copy pattern[..places[0]]
-  for at in 1..flashes.size {
+  for at in 1..slots.size {
     due = List.filled_by(
       places[at] - places[at - 1],
       beat => pattern[(places[at - 1] + beat) % pattern.size],
     )
-    beats.append(try stretched(due, flashes[at - 1], flashes[at]))
+    beats.append(try stretched(due, slots[at - 1], slots[at]))
   }
 
   if not ends.last { beats.extend(pattern[beats.size % pattern.size..]) }
   beats
 }
 
-// Fits the beats from the one flash to the other, which keeps the first's length.
-fn stretched(beats: [Beat], first: Flash, next: Flash) -> List<Beat>? {
+// Fits the beats from the one slot to the other, which keeps the first's length.
+fn stretched(beats: [Beat], first: Slot, next: Slot) -> List<Beat>? {
   dark = next.start - first.end
   natural = period(beats) - beats[0].flash
   var fitted = List<Beat>(), start = first.start, offset = -beats[0].flash

@@ -97,6 +97,20 @@ fn record_the_most_flashes_between_gaps(port: net.Port) {
   expect_line(replies, "verdict ")
 }
 
+// The same, but waves clip the flashes, so that each could also have begun at many times. That's
+// the slowest to mend.
+fn record_the_most_clipped_flashes_between_gaps(port: net.Port) {
+  var rng = random.new(1), samples = (beat(8, 3).repeat(63) + beat(8, 30)).repeat(3)
+  for _ in 0..10_000 {
+    samples.add("lost 60\n{beat(0, 3)}{beat(rng.between(2, 4), 3)}")
+  }
+
+  replies = check(port, "0.8+(0.3)+".repeat(63) + "0.8+(3)", samples)
+  if replies.count(line => line.starts_with("flash ")) != 10_000 { panic("not 10,000 flashes") }
+  expect_line(replies, "full ")
+  expect_line(replies, "verdict ")
+}
+
 // Sends a check of the longest period that the server chooses a contrast for, at the highest rate.
 fn check_fastest(port: net.Port, contrast: Str, samples: Str) -> List<Text> {
   settings = "timing=0.1 period=0.2 cycles=2 rate=1000 contrast={contrast}"
@@ -171,6 +185,7 @@ fn main() {
   record_the_most_cycles(port)
   record_the_most_gaps(port)
   record_the_most_flashes_between_gaps(port)
+  record_the_most_clipped_flashes_between_gaps(port)
   listen_for_the_longest_time(port)
   listen_to_the_most_flashes(port)
   record_many_lights_at_once(port)
