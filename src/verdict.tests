@@ -646,3 +646,11 @@ test "nothing excuses a short eclipse between whole flashes, in any cycle of any
   due = before.start - if moved == first { shift } else { 0 }
   expect cycles.last_where(cycle => cycle.start < (due + after.start) / 2)?.grade == :faulty
 }
+
+test "a cycle that begins with the later piece of a flash doesn't shorten the measured period" {
+  var order = order_for("4.5+(1.5)")
+  order.tolerance.timing = 2000
+  flashes = behind_wave(shine("4.5+(1.5)", 2000, 66_000), 26_880, 27_660)
+  report = judge(order, flashes, 66_000)
+  expect report.verdict == :passed and faulty_count(report.cycles) == 0
+}
