@@ -121,11 +121,10 @@ fn refined_survey(
 }
 
 fn average(beats: [Beat], found: Survey) -> Rhythm? {
-  firsts = found.cycles.filter_map(cycle => match cycle.kind {
-    :complete(first) | :interrupted(first) => first
-    else => none
-  })
-
+  // The later piece of a flash may be long enough to be whole, but a cycle doesn't begin there.
+  all = first_flashes(found)
+  unsplit = all.filter(first => not is_split(found, first))
+  firsts = if unsplit.is_empty() { all } else { unsplit }
   if firsts.is_empty() { return none }
 
   // Each edge's time is rounded, and not each length, so that rounding doesn't add up in the
@@ -140,6 +139,22 @@ fn average(beats: [Beat], found: Survey) -> Rhythm? {
   }
 
   mean
+}
+
+// Returns the first flash of each cycle whose flashes were all seen whole.
+fn first_flashes(found: Survey) -> List<Size> {
+  found.cycles.filter_map(cycle => match cycle.kind {
+    :complete(first) | :interrupted(first) => first
+    else => none
+  })
+}
+
+// Whether this flash shares its slot with another piece.
+fn is_split(found: Survey, number: Size) -> Bool {
+  slot = found.pieces[number]?.slot else return false
+  [number - 1, number + 1].any(
+    other => found.pieces.get(other) is some(some(piece)) and piece.slot == slot
+  )
 }
 
 // How many bits it takes to describe the recording by this pattern. The pattern's own share is
