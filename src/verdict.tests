@@ -420,9 +420,8 @@ test "waves that graze a perfect light don't make it fail" {
 }
 
 // Under half of the cycles are grazed, each at either end of any of its flashes.
-test "no cycle of a perfect light is faulty, however waves graze it" (seed: u64) {
+fn expect_no_fault_for_grazes(light: Str, seed: u64) {
   var rng = random.new(seed)
-  light = each(lights)
   listed = rhythm_of(light)
   var order = order_for(light)
   order.tolerance = Tolerance { timing: rng.between(50, 150), period: rng.between(20, 100) }
@@ -443,6 +442,10 @@ test "no cycle of a perfect light is faulty, however waves graze it" (seed: u64)
   }
 
   expect faulty_count(judge(order, flashes, duration).cycles) == 0
+}
+
+test "no cycle of a perfect light is faulty, however waves graze it" (seed: u64) {
+  expect_no_fault_for_grazes(each(lights), seed)
 }
 
 test "a graze at the end of a calm spell doesn't put the hidden cycles after it out of step" {
@@ -653,4 +656,25 @@ test "a cycle that begins with the later piece of a flash doesn't shorten the me
   flashes = behind_wave(shine("4.5+(1.5)", 2000, 66_000), 26_880, 27_660)
   report = judge(order, flashes, 66_000)
   expect report.verdict == :passed and faulty_count(report.cycles) == 0
+}
+
+test "two waves that happen to split flashes alike don't make a longer pattern" {
+  var order = order_for("4.5+(0.5)")
+  order.tolerance.timing = 500
+  order.cycles = each(2, 3)
+  flashes = behind_wave(shine("4.5+(0.5)", 2000, 70_000), 28_600, 29_060)
+  report = judge(order, behind_wave(flashes, 58_160, 58_580), 70_000)
+  expect report.verdict == :passed and faulty_count(report.cycles) == 0
+}
+
+test "but a third that comes on time is more than waves are blamed for" {
+  duration = each(92_000, 100_000)
+  var flashes = shine("4.5+(0.5)", 2000, duration)
+  for start in [28_600, 58_600, 88_600] { flashes = behind_wave(flashes, start, start + 400) }
+  expect verdict_on("4.5+(0.5)", flashes, duration) is not :passed
+}
+
+// A drawn test found this.
+test "grazes that happen to be alike don't make a longer pattern" {
+  expect_no_fault_for_grazes("0.3+(0.7)+".repeat(6) + "2+(7)", 265603359701061658)
 }
