@@ -678,3 +678,23 @@ test "but a third that comes on time is more than waves are blamed for" {
 test "grazes that happen to be alike don't make a longer pattern" {
   expect_no_fault_for_grazes("0.3+(0.7)+".repeat(6) + "2+(7)", 265603359701061658)
 }
+
+// The recording ends just before a third wave would come, if they kept time.
+test "no cycle is faulty for two waves in the same place in a flash" (seed: u64) {
+  var rng = random.new(seed)
+  light = each(lights + ["4.5+(0.5)", "3+(1)"])
+  listed = rhythm_of(light)
+  var order = order_for(light)
+  widest = (listed.map(beat => beat.flash).min() else panic("a rhythm has a flash")) / 2
+  order.tolerance.timing = rng.between(20, widest)
+
+  apart = rng.between(4, 8) * period(listed)
+  start = -rng.below(period(listed))
+  flash = rng.choice(shine(light, start, apart)) else panic("no flash")
+  from = rng.between(flash.start + 30, flash.end - 60)
+  to = rng.between(from + 30, flash.end - 30)
+  duration = from + 2 * apart
+  flashes = behind_wave(shine(light, start, duration), from, to)
+  report = judge(order, behind_wave(flashes, from + apart, to + apart), duration)
+  expect faulty_count(report.cycles) == 0
+}
