@@ -46,6 +46,7 @@ None.
 - A light that shows no flash at all fails once it has had time for the agreed cycles. That includes one that's stuck on. If samples were lost, a stretch between gaps only counts if the listed light would have had to show a whole flash in it.
 - If a recording ends with no flash for two periods and ten seconds, the light doesn't pass. Lost time doesn't count, and nor does any of it if gaps took every flash that was due.
 - If the same flash of every few periods is missing at least three times running, and more regularly than the other waves make likely, the light doesn't pass. A real swell sometimes does that by chance, until that flash is seen. The samples are those of a light with a longer rhythm, so it fails once that rhythm is confirmed. The same goes for a flash that the swell clips on time, or more often than not. Once a gap has taken a flash, the misses of a whole pause are left out of how rough the sea is taken to be.
+- Another pattern isn't reported if it's just the listed flashes, split or clipped in only one or two of its complete cycles. Those are taken for waves.
 - For rule 16, a flash is missing if it wasn't seen whole, even before the first that was measured. A pause that a gap or an end of the recording cuts isn't one of the three times, but a whole flash in it still clears the light. The 20 s is taken to the nearest flash. The interval may be a flash longer or shorter each time that the pause is lost, or the flashes come back off the beat.
 - If the first measured flash is too short to be whole, it counts as a miss, and can begin a row of them.
 - Daylight is followed at up to twice the `contrast` per second. A faster change can cost a cycle, and so can a slower one if the noise is over about a quarter of the `contrast` from peak to peak. A change of a whole `contrast` within 0.25 s is the lamp's, and so is one that gets that far ahead of the daylight. A fast rise that's followed by a fast fall is a flash.

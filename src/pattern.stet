@@ -35,20 +35,28 @@ pub fn find(flashes: [Flash], duration: Time, order: Order, gaps: Gaps = Gaps())
       and are_unbroken(found.cycles, found.pattern.size, flashes, gaps)
   }
 
-  beats = beats_of(flashes)
-  var best: Survey? = none, least = F64.infinity()
+  // The listed rhythm is always tried, since cycles that are each within tolerance of it needn't be
+  // like each other. Gaps that keep time could make a pattern of their own out of it.
+  var best = refined_survey(flashes, duration, order.listed, order, gaps)
+  if is_listed_through_gaps(flashes, gaps, order) { return best }
 
-  // Gaps that keep time could make a pattern of their own out of the listed light.
-  runs: List<Rhythm> = if is_listed_through_gaps(flashes, gaps, order) {
-    [order.listed]
-  } else {
-    candidates(beats, order)
+  beats = beats_of(flashes)
+  var least = F64.infinity(), as_listed = List.filled(beats.size, Remnant.odd)
+  if best is some(listed) {
+    least = surprise(listed, misfits(flashes, listed, order))
+    as_listed = remnants(listed)
   }
 
-  for run in runs {
+  // At a wide tolerance, the pieces of flashes can make a quicker rhythm that's still within it.
+  is_settled = best is some(listed) and listed.oddities == 0
+
+  // Of those that are as good, the shortest wins.
+  for _, run in reverse candidates(beats, order) {
     found = refined_survey(flashes, duration, run, order, gaps) else continue
-    bits = surprise(found, misfits(beats, found, order))
-    if bits < least {
+    if is_chance(found, as_listed) { continue }
+    if is_settled and Gauge(found.pattern, order).is_listed { continue }
+    bits = surprise(found, misfits(flashes, found, order))
+    if bits <= least {
       least = bits
       best = found
     }
@@ -57,14 +65,38 @@ pub fn find(flashes: [Flash], duration: Time, order: Order, gaps: Gaps = Gaps())
   best
 }
 
-// The listed rhythm is one of them, since cycles that are each within tolerance of it needn't be
-// like each other.
 fn candidates(beats: [Beat], order: Order) -> List<Rhythm> {
   var runs = List<Rhythm>()
   for size in 1..=min(max_beats, beats.size / 2) { runs.append(commonest_runs(beats, size, order)) }
 
-  runs.push(order.listed)
   runs
+}
+
+// What a measured flash is to the listed light. It's odd if it fits no slot, or if there's an empty
+// one before the next flash.
+type Remnant = whole | part | odd
+
+// Returns what each flash but the last is to this survey.
+fn remnants(found: Survey) -> List<Remnant> {
+  List.filled_by(found.pieces.size - 1, number => {
+    piece = found.pieces[number] else return :odd
+    next = found.pieces[number + 1] else return :odd
+    if next.slot > piece.slot + 1 { return :odd }
+    is_whole = found.sightings[piece.slot] is :whole(_) and not is_split(found, number)
+    if is_whole { :whole } else { :part }
+  })
+}
+
+// Whether the pattern is just the listed flashes, with the marks of waves in one or two cycles.
+fn is_chance(found: Survey, as_listed: [Remnant]) -> Bool {
+  var marked = 0
+  for first in first_flashes(found) {
+    cycle = as_listed[first..first + found.pattern.size]
+    if cycle.has(:odd) { return false }
+    if cycle.has(:part) { marked += 1 }
+  }
+
+  1 <= marked <= 2
 }
 
 // Returns a few different rhythms of `size` beats that recur.
@@ -172,13 +204,14 @@ fn surprise(found: Survey, misfit_count: Size) -> F64 {
 // Counts the beats that were seen from one whole flash to the next, and aren't like the pattern's.
 // A flash may be well off its slot and still be whole, so without these a steady beat could explain
 // an uneven rhythm at no cost.
-fn misfits(beats: [Beat], found: Survey, order: Order) -> Size {
+fn misfits(flashes: [Flash], found: Survey, order: Order) -> Size {
   gauge = Gauge(found.pattern, order)
   var count: Size = 0
   for at in 1..found.sightings.size {
     :whole(first) = found.sightings[at - 1] else continue
     :whole(next) = found.sightings[at] else continue
-    is_in_step = next == first + 1 and gauge.admits(beats[first], (at - 1) % found.pattern.size)
+    is_in_step =
+      next == first + 1 and gauge.admits_grazed(flashes, first, (at - 1) % found.pattern.size)
     if not is_in_step { count += 1 }
   }
 

@@ -195,7 +195,7 @@ pub type Gauge {
   pattern: Rhythm,
   listed: Rhythm,  // or the pattern again, if that isn't within tolerance
   slack: Length,
-  is_listed: Bool,
+  pub readonly is_listed: Bool,
 } where pattern.size == listed.size
 
 pub fn Gauge.new(pattern: Rhythm, order: Order) -> Gauge {
@@ -214,6 +214,19 @@ pub fn Gauge.new(pattern: Rhythm, order: Order) -> Gauge {
 pub fn Gauge.admits(self, beat: Beat, at: Size) -> Bool {
   @is_near(beat.flash, @pattern[at].flash, @listed[at].flash)
     and @is_near(beat.eclipse, @pattern[at].eclipse, @listed[at].eclipse)
+}
+
+// The same for flash number `at`, but the listed light's eclipse may also be longer by what waves
+// grazed off the flashes at its ends.
+pub fn Gauge.admits_grazed(self, flashes: [Flash], at: Size, turn: Size) -> Bool {
+  var beat = beat_of(flashes, at)
+  if @is_listed and beat.eclipse > @pattern[turn].eclipse {
+    lack = max(@pattern[turn].flash - beat.flash, 0)
+      + max(@pattern[(turn + 1) % @pattern.size].flash - flashes[at + 1].length(), 0)
+    beat.eclipse = max(beat.eclipse - lack, @pattern[turn].eclipse)
+  }
+
+  @admits(beat, turn)
 }
 
 fn Gauge.is_near(self, length: Length, usual: Length, listed: Length) -> Bool {

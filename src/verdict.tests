@@ -668,15 +668,17 @@ test "two waves that happen to split flashes alike don't make a longer pattern" 
 }
 
 test "but a third that comes on time is more than waves are blamed for" {
-  duration = each(92_000, 100_000)
+  duration = each(93_000, 100_000)
   var flashes = shine("4.5+(0.5)", 2000, duration)
   for start in [28_600, 58_600, 88_600] { flashes = behind_wave(flashes, start, start + 400) }
   expect verdict_on("4.5+(0.5)", flashes, duration) is not :passed
 }
 
-// A drawn test found this.
+// A drawn test found these.
 test "grazes that happen to be alike don't make a longer pattern" {
   expect_no_fault_for_grazes("0.3+(0.7)+".repeat(6) + "2+(7)", 265603359701061658)
+  expect_no_fault_for_grazes("0.3+(0.7)+".repeat(8) + "0.3+(1.7)", 21474836680)
+  expect_no_fault_for_grazes("4.5+(1.5)", 9818915549042735393)
 }
 
 // The recording ends just before a third wave would come, if they kept time.
