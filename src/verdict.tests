@@ -700,3 +700,27 @@ test "no cycle is faulty for two waves in the same place in a flash" (seed: u64)
   report = judge(order, behind_wave(flashes, from + apart, to + apart), duration)
   expect faulty_count(report.cycles) == 0
 }
+
+test "a cycle that ends with a piece of a flash doesn't lengthen the measured period" {
+  var order = order_for("4.5+(1.5)")
+  order.tolerance = Tolerance { timing: 840, period: 40 }
+  flashes = behind_wave(shine("4.5+(1.5)", 2400, 74_000), 8400, 8940)
+  expect judge(order, behind_wave(flashes, 12_520, 12_640), 74_000).verdict == :passed
+}
+
+test "the pieces of split flashes don't make a graze a fault" {
+  var order = order_for("4.5+(0.5)")
+  order.tolerance.timing = 2000
+  var flashes = shine("4.5+(0.5)", 3880, 70_000)
+  for (from, to) in [
+    (13_060, 14_980),
+    (19_040, 20_820),
+    (36_660, 38_180),
+    (42_420, 44_180),
+    (54_380, 56_100),
+  ] {
+    flashes = behind_wave(flashes, from, to)
+  }
+
+  expect faulty_count(judge(order, flashes, 70_000).cycles) == 0
+}
