@@ -724,3 +724,31 @@ test "the pieces of split flashes don't make a graze a fault" {
 
   expect faulty_count(judge(order, flashes, 70_000).cycles) == 0
 }
+
+// Waves mark over half of the flashes, and graze three by under half of an eclipse. So many waves
+// may seem to keep time, and make a longer pattern.
+test "no cycle of the listed pattern is faulty, however many flashes are split" (seed: u64) {
+  var rng = random.new(seed)
+  light = each("4.5+(0.5)", "4.5+(1.5)", "3+(1)", "2+(8)")
+  beat = rhythm_of(light)[0]
+  var order = order_for(light)
+  order.tolerance.timing = rng.between(beat.flash / 4, beat.flash / 2)
+
+  // The first four flashes are left alone, so that the listed rhythm is seen.
+  duration = 2000 + 20 * period(order.listed) + 1500
+  real = shine(light, 2000, duration)
+  var flashes = copy real, marked = copy real[4..20]
+  rng.shuffle(edit marked)
+  for flash in marked[..3] {
+    graze = rng.between(100, min(order.tolerance.timing, beat.eclipse / 2 - 50))
+    flashes = behind_wave(flashes, flash.start, flash.start + graze)
+  }
+
+  for flash in marked[3..11] {
+    from = flash.start + rng.between(50, 200)
+    flashes = behind_wave(flashes, from, from + rng.between(50, order.tolerance.timing / 2))
+  }
+
+  report = judge(order, flashes, duration)
+  if report.pattern?.measured.size == 1 { expect faulty_count(report.cycles) == 0 }
+}
