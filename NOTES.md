@@ -36,7 +36,8 @@ None.
 - Each flash has to be seen whole at least half of the time, or the verdict is `unclear`.
 - A graze of a single sample can't be told from measuring error. So at the finest tolerances, a wave can now and then make a cycle faulty.
 - A flash that's longer than the listed one and its tolerance makes its cycle faulty, even if a wave hid others. So do pieces that together span that long.
-- A complete cycle that's out of tolerance is set aside if a wave could have grazed it: that is, if each wrong length would be right with the flashes at its own ends as long as they usually are. "Usually" means at least half of the times that they're seen whole.
+- A complete cycle that's out of tolerance is set aside if a wave could have grazed it: that is, if each wrong length would be right with the flashes at its own ends as long as they usually are. "Usually" means at least half of the times that they're seen whole and in one piece.
+- `measured` is the average of the cycles whose flashes were all seen whole. Those that begin or end with a piece of a split flash are left out, if there are others.
 - Light within twice the timing tolerance of where a flash is expected is taken for a piece of that flash. Anywhere else it's an extra flash.
 - Two measured flashes that together span no more than one listed flash and `timing` may be pieces of it, so neither sets where a cycle begins.
 - An extra or long flash makes every cycle that it shines in faulty, as when a lamp sticks on. If it only begins up to twice the timing tolerance before a cycle does, the cycle before isn't blamed.

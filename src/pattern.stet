@@ -82,7 +82,7 @@ fn remnants(found: Survey) -> List<Remnant> {
     piece = found.pieces[number] else return :odd
     next = found.pieces[number + 1] else return :odd
     if next.slot > piece.slot + 1 { return :odd }
-    is_whole = found.sightings[piece.slot] is :whole(_) and not is_split(found, number)
+    is_whole = found.sightings[piece.slot] is :whole(_) and not found.is_split(number)
     if is_whole { :whole } else { :part }
   })
 }
@@ -153,9 +153,11 @@ fn refined_survey(
 }
 
 fn average(beats: [Beat], found: Survey) -> Rhythm? {
-  // The later piece of a flash may be long enough to be whole, but a cycle doesn't begin there.
+  // The later piece of a flash may be long enough to be whole, but no cycle begins or ends there.
   all = first_flashes(found)
-  unsplit = all.filter(first => not is_split(found, first))
+  unsplit = all.filter(
+    first => not found.is_split(first) and not found.is_split(first + found.pattern.size)
+  )
   firsts = if unsplit.is_empty() { all } else { unsplit }
   if firsts.is_empty() { return none }
 
@@ -179,14 +181,6 @@ fn first_flashes(found: Survey) -> List<Size> {
     :complete(first) | :interrupted(first) => first
     else => none
   })
-}
-
-// Whether this flash shares its slot with another piece.
-fn is_split(found: Survey, number: Size) -> Bool {
-  slot = found.pieces[number]?.slot else return false
-  [number - 1, number + 1].any(
-    other => found.pieces.get(other) is some(some(piece)) and piece.slot == slot
-  )
 }
 
 // How many bits it takes to describe the recording by this pattern. The pattern's own share is

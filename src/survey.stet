@@ -50,6 +50,14 @@ pub type Survey {
 }
   claim share_no_flash(@cycles, @pattern.size)
 
+// Whether this flash shares its slot with another piece.
+pub fn Survey.is_split(self, number: Size) -> Bool {
+  slot = @pieces[number]?.slot else return false
+  [number - 1, number + 1].any(
+    other => @pieces.get(other) is some(some(piece)) and piece.slot == slot
+  )
+}
+
 // Whether each complete cycle begins after the `size` flashes of every complete one before it.
 pub spec fn share_no_flash(cycles: [Cycle], size: Int) -> Bool {
   every at in 0..cycles.size {
@@ -459,14 +467,20 @@ fn Grid.lay_out_after(edit self, flashes: [Flash], first: Size, nearest: [Beat],
 fn Grid.in_step(self, flashes: [Flash], start: Int) -> Int {
   reach = 2 * @slack
   near = within(flashes, start - reach, start + period(@pattern) + reach)
-  var early = 0, late = 0, due = start
+  var early = 0, late = 0, due = start, before = @pattern[@pattern.size - 1].eclipse
   for beat in @pattern {
     for flash in within(near, due - reach, due + beat.flash + reach) {
+      // Light past the middle of an eclipse is a piece of the flash on its other side.
+      if flash.end < due - before / 2 or flash.start > due + beat.flash + beat.eclipse / 2 {
+        continue
+      }
+
       early = max(early, due - flash.start)
       late = max(late, flash.end - due - beat.flash)
     }
 
     due += beat.flash + beat.eclipse
+    before = beat.eclipse
   }
 
   // One cycle's slots must stay clear of the next one's.

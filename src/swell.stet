@@ -56,12 +56,14 @@ fn is_beyond_chance(misses: Size, span: Size, others: Tally) -> Bool {
 }
 
 // Returns the length that each flash of the pattern reaches at least half of the times that it's
-// whole. The pattern's own lengths are averages, which every wave that grazes a flash pulls down.
+// whole and in one piece. The pattern's own lengths are averages, which every graze pulls down.
 pub fn usual_lengths(found: Survey, flashes: [Flash]) -> List<Int> {
   List.filled_by(found.pattern.size, slot => {
     var lengths = List<Int>()
     for at in slot..found.sightings.size by found.pattern.size {
-      if found.sightings[at] is :whole(number) { lengths.push(flashes[number].length()) }
+      if found.sightings[at] is :whole(number) and not found.is_split(number) {
+        lengths.push(flashes[number].length())
+      }
     }
 
     lengths.sort()

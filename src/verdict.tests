@@ -752,3 +752,27 @@ test "no cycle of the listed pattern is faulty, however many flashes are split" 
   report = judge(order, flashes, duration)
   if report.pattern?.measured.size == 1 { expect faulty_count(report.cycles) == 0 }
 }
+
+// The drawn test found this.
+test "the first piece of a split flash doesn't put the cycle before it out of step" {
+  var order = order_for("4.5+(1.5)")
+  order.tolerance.timing = 1616
+  var flashes = shine("4.5+(1.5)", 2000, 123_500)
+  for (from, to) in [
+    (26_000, 26_351),
+    (50_095, 50_179),
+    (56_000, 56_634),
+    (68_127, 68_727),
+    (74_000, 74_511),
+    (80_132, 80_289),
+    (86_070, 86_465),
+    (98_163, 98_432),
+    (104_093, 104_823),
+    (110_160, 110_226),
+    (116_195, 116_570),
+  ] {
+    flashes = behind_wave(flashes, from, to)
+  }
+
+  expect faulty_count(judge(order, flashes, 123_500).cycles) == 0
+}
