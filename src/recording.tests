@@ -201,9 +201,10 @@ test "no cycle is faulty for sharp waves inside its flashes, at any tolerance th
 
   duration = 12 * period(beats) + 2000
   real = shine(light, -rng.below(period(beats)), duration)
-  var flashes = copy real
+  var flashes = copy real, hit = List<Flash>()
   for _ in 0..2 {
     flash = real[rng.below(real.size)]
+    hit.push(flash)
     for _ in 0..rng.between(1, 2) {
       length = rng.between(40, [flash.length() / 4, flash.length()][rng.below(2)])
       room = flash.length() - length
@@ -215,7 +216,19 @@ test "no cycle is faulty for sharp waves inside its flashes, at any tolerance th
 
   recording = recorded(samples_of(flashes, duration, 50), 50, [])
   outcome = verdict.judge(asked, recording.flashes, recording.duration())
+
+  // If nothing is left to measure of either flash, the samples may be those of a longer rhythm.
+  gone =
+    hit.count(flash => not recording.flashes.any(seen => flash.start < seen.end <= flash.end + 20))
+  if gone == 2 and outcome.verdict is :unclear(:unconfirmed(:flash_count(_, _))) { return }
+
   expect verdict.faulty_count(outcome.cycles) == 0
+
+  // If the start of one is too short to measure, it's a graze, which moves the average period.
+  is_grazed =
+    hit.any(flash => not recording.flashes.any(seen => (seen.start - flash.start).abs() <= 20))
+  if is_grazed and outcome.verdict is :unclear(:unconfirmed(:period(_, _))) { return }
+
   expect outcome.verdict is :passed | :unclear(:too_brief)
 }
 
