@@ -121,6 +121,9 @@ A tolerance has to be two samples or more, so a flash needs four: 0.3 s flashes 
 - **A lamp that dies or sticks on in the last two periods and ten seconds may go unnoticed.**
 - **The words for a light that isn't as listed may vary with the start, near a threshold.** Each length is measured up to a sample off, so such a light may get either wording, or be written from either of two flashes. If it repeats a shorter rhythm to within about twice the timing tolerance, it may be found as either. The words are steady for a light that shines as listed, and at 50 samples a second or more, for any light whose lengths are multiples of 0.05 s.
 - **A flash that's missing from exactly every Nth cycle blocks a pass,** even if a very regular swell hid it. In a simulated swell whose every wave hid the light, about 1 good light in 125 failed.
+- **So does one that's split or clipped three times on time, or more often than not.** The samples are those of another rhythm, whose cycles are faulty. "On time" is to within `timing`, so **don't set `timing` wider than the light needs.** With `4.5+(0.5)` and a wave about every 14 s, no simulated good light in 500 failed at `timing=0.5`, and about 1 in 35 did at `timing=2`. With a wave every 7 s, 1 in 5 did at `timing=2`. The other way round, a lamp that cuts a flash short on time can pass while that has been seen only twice.
+- **In a rough sea, what the waves left can be taken for the pattern,** if few of the listed cycles were seen whole. Its cycles are then `faulty`, and the verdict is nearly always `unclear`. Of simulated good lights of three flashes, recorded for 70 s with a wave about every 14 s, 1 in 15 got that, and 1 in 500 failed.
+- **A graze is measured against the light's usual flash.** A graze is a wave that takes just the start or the end of one. It can make a cycle faulty if most of the flashes are grazed, or if the light's own flashes vary in length. So can one of over half an eclipse, in a sea that marks most flashes. Grazes also move the `measured` average, and while that's out of tolerance the light doesn't pass.
 
 ## Limits of the choice
 
@@ -132,7 +135,7 @@ Heights and noise are estimated from the samples, so a flash that's near one of 
 
 ## What's proved, and what's only tested
 
-The proofs about verdicts start from the check, the gaps and the flashes that were measured, whatever those are, and end at the report's last line. They take as given where the server expects each flash, and how long it usually is. They guard against a wrong pass, and don't show that a cycle that's called faulty has a fault, or that a good light passes. REVIEWS.md has cases that go wrong.
+The proofs about verdicts start from the check, the gaps and the flashes that were measured, whatever those are, and end at the report's last line. They take as given where the server expects each flash, and how long it usually is. They guard against a wrong pass, and don't show that a cycle that's called faulty has a fault, or that a good light passes. The accepted limits above say where those can go wrong.
 
 - **What a pass takes.** The agreed number of cycles have every flash, every eclipse and their period within tolerance of the listed rhythm. No two of them overlap. At most one in ten of the good and faulty cycles is faulty.
 - **A least time.** A light that's listed with one flash per period doesn't pass until 60 s after its first measured flash began, plus the time lost since then.
@@ -172,7 +175,7 @@ Only tested:
 - Which other cycles with a gap are faulty, how long `lost N` lasts, and how lost time counts for a light that goes dark or never flashes.
 - Finding the pattern, working out where each flash is expected and how long it usually is, and lining those up with the listed ones. The proofs above take these as they come.
 - That the same pattern is found and sent wherever a recording starts. That's tested from samples, on random lights that shine as listed, and on others with round lengths. The `measured` lengths can differ by a sample, and the accepted limits above say when more can.
-- That a wave doesn't make a cycle faulty, which is tested on waves that cut the light off sharply. The accepted limits, NOTES.md and REVIEWS.md have the known exceptions.
+- That a wave doesn't make a cycle faulty. That's tested on waves that cut the light off sharply, and on waves inside a flash at any tolerance that's accepted. The accepted limits and NOTES.md have the known exceptions.
 - Noticing a flash that's missing from every few listed periods. So is noticing a steady pause that's off the beat, at either end of the recording or beyond a long gap, and that nothing less is taken for one.
 - Which row of misses or interval a report names, and that the least time and the limits on pauses and on misses in a row change no verdict but a pass.
 - That a good light does pass, in calm water and in a simulated swell, that its cycles may vary anywhere within tolerance, and that a wrong one fails.

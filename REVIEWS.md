@@ -1,5 +1,7 @@
 # Reviews
 
+Each review says what the program did on its day. The six bugs below have since been fixed, and so has the wave that excuses a short eclipse. README.md has the limits that are left.
+
 ## 2027-01-07, after `lost N`
 
 Tried on the built server: over 50,000 simulated recordings of 17 rhythms, with waves, gaps of one sample to an hour, and cycles that vary within tolerance; random rhythms from several starts, in noise and changing daylight, with a number and with `contrast=auto`; odd and overlong lines; the largest recordings and the longest listening; and 40 crews at once. None of 8,000 lights with a lasting fault passed, gaps alone failed no good light, nothing panicked, and no check took over 2 s.
