@@ -1,6 +1,6 @@
 import math { tau }
 import random
-import ./helpers { lights, samples_of, shine, three_flashes }
+import ./helpers { lights, samples_of, shine, slow_lamp, three_flashes }
 
 fn detect(samples: [Brightness], rate: Rate = 100) -> List<Flash> {
   var detector = Detector(rate, 200), flashes = List<Flash>()
@@ -72,12 +72,8 @@ test "the sun coming out or going in between flashes doesn't lengthen one" {
 
 test "a slow lamp's flash has the same length whether it looks dim or bright" {
   height = each(500.0, 50_000.0)
-  var samples = List<Brightness>(), glow = 0.0
-  for at in 0..400 {
-    glow += ((if 100 <= at < 200 { height } else { 0.0 }) - glow) / 8.0
-    samples.push(1000 + glow.to_int_clamped(0, 50_000))
-  }
-
+  light = slow_lamp([Flash { start: 1000, end: 2000 }], 4000, 100, height, share: 1.0 / 8.0)
+  samples: List<Brightness> = light.map(glow => 1000 + glow)
   expect_within(10, detect(samples), [Flash { start: 1050, end: 2050 }])
 }
 
@@ -95,13 +91,10 @@ test "each flash of a slow lamp is measured, in daylight that rises or falls" (s
   lag = [0.2, 0.01 + 0.19 * rng.float()][rng.below(2)]
   pace = [100, -100, rng.between(-100, 100)][rng.below(3)]
 
-  var samples = List<Brightness>(), glow = 0.0
-  for at, sample in samples_of(flashes, 17_000, rate) {
-    aim = if sample > 1000 { height } else { 0.0 }
-    glow = aim + (glow - aim) * F64.pow(0.25, 1.0 / (lag * F64(rate)))
-    samples.push(30_000 + pace * at / rate + glow.round().to_int_clamped(0, 2000))
-  }
-
+  share = 1.0 - F64.pow(0.25, 1.0 / (lag * F64(rate)))
+  light = slow_lamp(flashes, 17_000, rate, height, share)
+  samples: List<Brightness> =
+    List.filled_by(light.size, at => 30_000 + pace * at / rate + light[at])
   found = detect(samples, rate)
   expect_within(200, found, flashes)
   for at, flash in found {

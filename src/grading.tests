@@ -1,4 +1,4 @@
-import ./helpers { behind_wave, order_for, rhythm_of, shine, three_flashes, with_extra }
+import ./helpers { behind_wave, calm, order_for, rhythm_of, shine, three_flashes, with_extra }
 
 const tolerance = Tolerance { timing: 100, period: 200 }
 
@@ -34,18 +34,16 @@ fn grades(flashes: [Flash], pattern: Str = three_flashes) -> Text {
   letters.join("")
 }
 
-fn calm() -> List<Flash> { shine(three_flashes, 2000, 55_000) }
-
 test "hidden cycles are set aside, and irregular ones are faulty" {
-  expect grades(with_extra(behind_wave(calm(), 13_000, 14_500), 38_000, 38_300)) == "ghgfg"
+  expect grades(with_extra(behind_wave(calm(55_000), 13_000, 14_500), 38_000, 38_300)) == "ghgfg"
 }
 
 test "a wave that grazes a flash doesn't make two periods faulty" {
-  expect grades(behind_wave(calm(), 21_000, 22_080)) == "ghhgg"
+  expect grades(behind_wave(calm(55_000), 21_000, 22_080)) == "ghhgg"
 }
 
 test "a flash that is late by as much, and has lost nothing, does" {
-  var flashes = calm()
+  var flashes = calm(55_000)
   flashes[6] = Flash { start: 22_080, end: 22_580 }
   expect grades(flashes) == "gffgg"
 }
@@ -98,5 +96,5 @@ test "a slow light is good while one listed period still holds all of its flashe
 test "a long flash is a fault of each cycle that it shines in, unless it's only a little early" {
   (start, end, expected) =
     each((15_000, 32_500, "gfffg"), (21_800, 22_500, "ghfgg"), (21_799, 22_500, "gffgg"))
-  expect grades(with_extra(behind_wave(calm(), start, end), start, end)) == expected
+  expect grades(with_extra(behind_wave(calm(55_000), start, end), start, end)) == expected
 }

@@ -10,6 +10,10 @@ pub const three_flashes = "0.5+(1)+0.5+(1)+0.5+(6.5)"
 pub const nine_quick_flashes = "0.3+(0.7)+".repeat(8) + "0.3+(1.7)"
 pub const quick_flashes = "0.3+(0.7)"
 
+// Nine quick flashes every 15 s. With its pauses taken for waves, it would be a north cardinal,
+// which is `quick_flashes`.
+pub const west_cardinal = "0.3+(0.7)+".repeat(8) + "0.3+(6.7)"
+
 // A light of each common kind, each written from its first flash.
 pub const lights: List<Text> = [
   "0.5+(4.5)",
@@ -50,6 +54,9 @@ pub fn shine(notation: Str, start: Int, duration: Int) -> List<Flash> {
   }
 }
 
+// Returns `three_flashes` in calm water, with cycles that begin at 2 s, 12 s and so on.
+pub fn calm(duration: Int) -> List<Flash> { shine(three_flashes, 2000, duration) }
+
 // Returns what a sensor reads when these flashes add 400 to a steady daylight of 1,000.
 pub fn samples_of(flashes: [Flash], duration: Int, rate: Int) -> List<Brightness> {
   var samples = List<Brightness>()
@@ -61,6 +68,19 @@ pub fn samples_of(flashes: [Flash], duration: Int, rate: Int) -> List<Brightness
   }
 
   samples
+}
+
+// Returns a slow lamp's light at each sample. Each time, it moves this share of the way to `height`
+// in a flash, or to nothing in an eclipse.
+pub fn slow_lamp(flashes: [Flash], duration: Int, rate: Int, height: F64, share: F64) -> List<Int> {
+  var light = List<Int>(), glow = 0.0
+  for sample in samples_of(flashes, duration, rate) {
+    aim = if sample > 1000 { height } else { 0.0 }
+    glow += (aim - glow) * share
+    light.push(glow.round().to_int() else panic("it's from 0 to the height"))
+  }
+
+  light
 }
 
 // Returns what is left of the flashes when a wave hides the light from `from` until `to`.
@@ -77,6 +97,18 @@ pub fn behind_wave(flashes: [Flash], from: Int, to: Int) -> List<Flash> {
   }
 
   left
+}
+
+// Each pair is when a wave starts and when it ends.
+pub fn behind_waves(flashes: [Flash], waves: [(Int, Int)]) -> List<Flash> {
+  var left = copy flashes
+  for (from, to) in waves { left = behind_wave(left, from, to) }
+  left
+}
+
+// Returns the flashes without those that start in one of these seconds.
+pub fn without(flashes: [Flash], seconds: [Int]) -> List<Flash> {
+  flashes.filter(flash => not seconds.has(flash.start / 1000))
 }
 
 pub fn with_extra(flashes: [Flash], start: Int, end: Int) -> List<Flash> {

@@ -4,7 +4,8 @@ import tasks
 import server/scenarios { checkpoint, close, send_sigterm, wait, write_bytes }
 import ./detector { Flash }
 import ./helpers {
-  behind_wave, in_swell, quick_flashes, samples_of, shine, three_flashes, with_extra,
+  behind_wave, behind_waves, calm, in_swell, quick_flashes, samples_of, shine, slow_lamp,
+  three_flashes, west_cardinal, with_extra, without,
 }
 
 const check_line =
@@ -29,9 +30,6 @@ fn expect_last_reply(connection: Str, text: Text, expected: Str) {
 }
 
 fn begin_check(connection: Str) { expect send(connection, check_line) == ready_line }
-
-// The listed light, whose cycles begin at 2 s, 12 s and so on.
-fn calm() -> List<Flash> { shine(three_flashes, 2000, 100_000) }
 
 // The samples from second `from` until second `to`, as one line without its end.
 fn words(flashes: [Flash], from: Int, to: Int) -> Text {
@@ -71,15 +69,15 @@ test "a bad first line closes the connection" with scenarios {
 test "each flash is sent as soon as it has ended" with scenarios {
   with_server(() => {
     begin_check("crew")
-    expect send("crew", line(calm(), 0, 2)) == ""
-    expect send("crew", line(calm(), 2, 3)) == "flash 2 0.5\n"
+    expect send("crew", line(calm(100_000), 0, 2)) == ""
+    expect send("crew", line(calm(100_000), 2, 3)) == "flash 2 0.5\n"
 
     // This line stops at the very end of the second flash, which only the next one shows.
-    expect send("crew", line(calm(), 3, 4)) == ""
+    expect send("crew", line(calm(100_000), 3, 4)) == ""
 
     // Nor is a flash held back by a line that has only partly arrived.
-    next = line(calm(), 6, 13)
-    expect send("crew", line(calm(), 4, 6) + next[..7]) == "flash 3.5 0.5\nflash 5 0.5\n"
+    next = line(calm(100_000), 6, 13)
+    expect send("crew", line(calm(100_000), 4, 6) + next[..7]) == "flash 3.5 0.5\nflash 5 0.5\n"
     expect send("crew", next[7..]) == "flash 12 0.5\n"
   })
 }
@@ -88,21 +86,22 @@ test "the recording goes on after a report, which leaves no mark on it" with sce
   with_server(() => {
     begin_check("crew")
     expect send("crew", "report\n") == no_pattern
-    _ = send("crew", line(calm(), 0, 24))
+    _ = send("crew", line(calm(100_000), 0, 24))
 
     // This is asked for while the flash at 23.5 s is still being measured.
     so_far = "cycle 2 good\ncycle 12 good\n{pattern_lines}"
       + "verdict unclear only 2 cycles within tolerance, of 3 needed\n"
     expect send("crew", "report\nreport\n") == so_far + so_far
 
-    expect send("crew", line(calm(), 24, 34)) == "flash 23.5 0.5\nflash 25 0.5\nflash 32 0.5\n"
+    expect send("crew", line(calm(100_000), 24, 34))
+      == "flash 23.5 0.5\nflash 25 0.5\nflash 32 0.5\n"
     expect send("crew", "report\n") == passing_report
     expect_last_reply("crew", "end\nreport\n", passing_report)
   })
 }
 
 test "a report names each cycle's grade" with scenarios {
-  flashes = with_extra(behind_wave(calm(), 13_000, 14_500), 28_000, 28_300)
+  flashes = with_extra(behind_wave(calm(100_000), 13_000, 14_500), 28_000, 28_300)
   with_server(() => {
     begin_check("crew")
     expect without_flashes(send("crew", "{line(flashes, 0, 44)}end\n"))
@@ -112,7 +111,7 @@ test "a report names each cycle's grade" with scenarios {
 }
 
 test "the replies don't depend on how the samples are split into lines or packets" with scenarios {
-  samples = words(calm(), 0, 34)
+  samples = words(calm(100_000), 0, 34)
   (space, line_end) = each(("\n", "\n"), ("\r\n", "\r\n"), ("  ", " \n\n"))
   text = "{check_line.trim()}{line_end}{samples.replace(" ", space)}{line_end}end{line_end}"
   with_server(() => {
@@ -131,7 +130,7 @@ test "a bad sample gets an error after the flashes before it, and no verdict" wi
     begin_check("crew")
     expect_last_reply(
       "crew",
-      "{words(calm(), 0, 3)} {bad} {line(calm(), 3, 6)}end\n",
+      "{words(calm(100_000), 0, 3)} {bad} {line(calm(100_000), 3, 6)}end\n",
       "flash 2 0.5\nerror a sample must be a whole number from 0 to 4294967295\n",
     )
   })
@@ -170,7 +169,7 @@ test "a crew that keeps sending isn't cut off" with scenarios {
   with_server(() => {
     begin_check("crew")
     for second in 0..34 by 2 {
-      _ = send("crew", line(calm(), second, second + 2))
+      _ = send("crew", line(calm(100_000), second, second + 2))
       wait(50s, jumps: 2)
     }
 
@@ -182,7 +181,7 @@ test "a shutdown tells each crew, and gives none of them a verdict" with scenari
   with_server(() => {
     before = checkpoint()
     for crew in ["ready", "recording", "mid-line"] { begin_check(crew) }
-    _ = send("recording", line(calm(), 0, 34))
+    _ = send("recording", line(calm(100_000), 0, 34))
     _ = send("mid-line", "1000 10")
 
     send_sigterm()
@@ -195,7 +194,7 @@ test "a shutdown tells each crew, and gives none of them a verdict" with scenari
 }
 
 test "crews that record at once get their own flashes and verdicts" with scenarios {
-  lights = [calm(), shine("0.5+(1)+0.5+(8)", 2000, 34_000), List<Flash>()]
+  lights = [calm(100_000), shine("0.5+(1)+0.5+(8)", 2000, 34_000), List<Flash>()]
   with_server(() => {
     alone = List.filled_by(lights.size, crew => {
       send("alone {crew}", "{check_line}{line(lights[crew], 0, 34)}end\n")
@@ -220,7 +219,7 @@ test "crews that record at once get their own flashes and verdicts" with scenari
 
 test "a crew that hangs up leaves nothing for the next one" with scenarios {
   with_server(() => {
-    _ = send("crew", "{check_line}{line(calm(), 0, 34)}1000 14")
+    _ = send("crew", "{check_line}{line(calm(100_000), 0, 34)}1000 14")
     close("crew")
     expect_last_reply("crew", "{check_line}end\n", ready_line + no_pattern)
   })
@@ -249,7 +248,7 @@ fn verdict_after(seconds: Int, listed: Str, flashes: [Flash]) -> Text {
 const too_brief = "verdict unclear record for at least 60 s from the first flash"
 
 test "half a minute of a west cardinal doesn't pass as a north one" with scenarios {
-  west = shine("0.3+(0.7)+".repeat(8) + "0.3+(6.7)", 2000, 32_000)
+  west = shine(west_cardinal, 2000, 32_000)
   with_server(() => { expect verdict_after(32, quick_flashes, west) == too_brief })
 }
 
@@ -260,19 +259,14 @@ test "a light of one flash needs a minute, and a light of more doesn't" with sce
       == too_brief
     expect last_line(send("quick", "{stream(quick, 61, 63)}end\n"))
       == "verdict pass 60 cycles within tolerance, of 3 needed"
-    expect verdict_after(34, three_flashes, calm())
+    expect verdict_after(34, three_flashes, calm(100_000))
       == "verdict pass 3 cycles within tolerance, of 3 needed"
   })
 }
 
-// Returns the flashes without those that start in one of these seconds.
-fn without(flashes: [Flash], seconds: [Int]) -> List<Flash> {
-  flashes.filter(flash => not seconds.has(flash.start / 1000))
-}
-
 test "a light that loses a flash for good doesn't pass, and fails if it never had it"
     with scenarios {
-  light = shine(three_flashes, 2000, 200_000)
+  light = calm(200_000)
   thirds = List.filled_by(20, cycle => 5 + 10 * cycle)
   with_server(() => {
     expect verdict_after(200, three_flashes, without(light, thirds[11..]))
@@ -283,7 +277,7 @@ test "a light that loses a flash for good doesn't pass, and fails if it never ha
 }
 
 test "a light that's dark for 10 minutes of 22 doesn't pass" with scenarios {
-  flashes = behind_wave(shine(three_flashes, 2000, 1_320_000), 360_000, 960_000)
+  flashes = behind_wave(calm(1_320_000), 360_000, 960_000)
   with_server(() => {
     expect verdict_after(1320, three_flashes, flashes)
       == "verdict unclear a flash was missed 60 times in a row from 362 s"
@@ -291,7 +285,7 @@ test "a light that's dark for 10 minutes of 22 doesn't pass" with scenarios {
 }
 
 test "four misses in a row may be waves, and five may not" with scenarios {
-  light = shine(three_flashes, 2000, 200_000)
+  light = calm(200_000)
   with_server(() => {
     expect verdict_after(200, three_flashes, without(light, [55, 65, 75, 85]))
       == "verdict pass 15 cycles within tolerance, of 3 needed"
@@ -363,7 +357,7 @@ const no_contrast = "pattern none\nverdict unclear no contrast has been chosen y
 
 test "the sample that completes a round brings the contrast, and the flashes so far"
     with scenarios {
-  samples = sensed(34, [(calm(), 400)])
+  samples = sensed(34, [(calm(100_000), 400)])
   with_server(() => {
     expect send("crew", auto_check() + as_line(samples[..999])) == ready_line
     expect send("crew", as_line(samples[999..1000]))
@@ -374,7 +368,7 @@ test "the sample that completes a round brings the contrast, and the flashes so 
 }
 
 test "a faint light passes, where a guess at the contrast fails it" with scenarios {
-  samples = sensed(34, [(calm(), 100)])
+  samples = sensed(34, [(calm(100_000), 100)])
   with_server(() => {
     expect_choice(samples, 50, passes(3))
     expect replies_with("200", samples).last() == "verdict fail no flash was seen"
@@ -382,7 +376,7 @@ test "a faint light passes, where a guess at the contrast fails it" with scenari
 }
 
 test "a bright light passes through noise and a steep dawn" (seed: u64) with scenarios {
-  var rng = random.new(seed), samples = sensed(64, [(calm(), 20_000)])
+  var rng = random.new(seed), samples = sensed(64, [(calm(100_000), 20_000)])
   for at in 0..samples.size { samples[at] += 20 * at + rng.between(-500, 500) }
 
   with_server(() => {
@@ -395,7 +389,7 @@ test "a bright light passes through noise and a steep dawn" (seed: u64) with sce
 }
 
 test "a faint extra flash is measured, and fails the light" with scenarios {
-  samples = sensed(64, [(calm(), 400), (shine("0.5+(9.5)", 8000, 64_000), 100)])
+  samples = sensed(64, [(calm(100_000), 400), (shine("0.5+(9.5)", 8000, 64_000), 100)])
   with_server(() => {
     expect_choice(samples, 50, "fail a cycle has 4 flashes, not 3")
     expect replies_with("200", samples).last() == "verdict {passes(6)}"
@@ -403,7 +397,7 @@ test "a faint extra flash is measured, and fails the light" with scenarios {
 }
 
 test "a weak listed flash is measured, and the light passes" with scenarios {
-  samples = sensed(64, [(calm(), 400), (shine("0.5+(9.5)", 5000, 64_000), -300)])
+  samples = sensed(64, [(calm(100_000), 400), (shine("0.5+(9.5)", 5000, 64_000), -300)])
   with_server(() => {
     expect_choice(samples, 50, passes(6))
     expect replies_with("200", samples).last() == "verdict fail a cycle has 2 flashes, not 3"
@@ -411,7 +405,7 @@ test "a weak listed flash is measured, and the light passes" with scenarios {
 }
 
 test "a faint glint doesn't lower the contrast" with scenarios {
-  samples = sensed(34, [(calm(), 400), ([Flash { start: 8000, end: 8060 }], 100)])
+  samples = sensed(34, [(calm(100_000), 400), ([Flash { start: 8000, end: 8060 }], 100)])
   with_server(() => { expect_choice(samples, 200, passes(3)) })
 }
 
@@ -430,7 +424,7 @@ test "the server listens on until the light appears" with scenarios {
 }
 
 test "a check that ends before the choice is unclear, however good its light" with scenarios {
-  samples = sensed(each(0, 19), [(calm(), 400)])
+  samples = sensed(each(0, 19), [(calm(100_000), 400)])
   with_server(() => {
     expect_last_reply("crew", "{auto_check()}{as_line(samples)}end\n", ready_line + no_contrast)
   })
@@ -557,7 +551,7 @@ test "crews that listen at once get their own contrasts" with scenarios {
   with_server(() => {
     chosen = tasks.map([400, 0, 100], height => {
       var replies = send("crew {height}", auto_check())
-      for second in sensed(20, [(calm(), height)]).chunks(50) {
+      for second in sensed(20, [(calm(100_000), height)]).chunks(50) {
         replies.add(send("crew {height}", as_line(second)))
       }
 
@@ -587,7 +581,7 @@ fn cycle_lines(grades: Str) -> Text {
 fn four_good(grades: Str) -> Text { "{cycle_lines(grades)}{pattern_lines}verdict {passes(4)}\n" }
 
 test "a gap gets no reply, hides its cycle, and leaves later times as they were" with scenarios {
-  samples = sensed(54, [(calm(), 400)])
+  samples = sensed(54, [(calm(100_000), 400)])
   with_server(() => {
     expect send("live", check_for(three_flashes) + as_line(samples[..1150]))
       .ends_with("flash 22 0.5\n")
@@ -607,7 +601,7 @@ test "a gap gets no reply, hides its cycle, and leaves later times as they were"
 }
 
 test "the brightness may be different after a gap" with scenarios {
-  steady = sensed(54, [(calm(), 400)])
+  steady = sensed(54, [(calm(100_000), 400)])
   samples = steady[..1450] + steady[1450..].map(sample => sample + 1000)
   with_server(() => {
     replies = replies_to_gap(samples, 280, 290, "lost 50")
@@ -619,7 +613,7 @@ test "the brightness may be different after a gap" with scenarios {
 
 test "a gap from one flash into the next leaves both out" with scenarios {
   with_server(() => {
-    replies = replies_to_gap(sensed(64, [(calm(), 400)]), 222, 237, "lost 75")
+    replies = replies_to_gap(sensed(64, [(calm(100_000), 400)]), 222, 237, "lost 75")
     expect replies.contains("flash 15 0.5\nflash 25 0.5\n")
     expect without_flashes(replies) == four_good("good hidden hidden good good good")
   })
@@ -627,14 +621,16 @@ test "a gap from one flash into the next leaves both out" with scenarios {
 
 test "a flash that ended in time for a gap is sent in reply to it" with scenarios {
   with_server(() => {
-    expect send("crew", check_for(three_flashes) + as_line(sensed(3, [(calm(), 400)])[..131]))
-      == ready_line
+    expect send(
+      "crew",
+      check_for(three_flashes) + as_line(sensed(3, [(calm(100_000), 400)])[..131]),
+    ) == ready_line
     expect send("crew", "lost 1\n") == "flash 2 0.5\n"
   })
 }
 
 test "a lost minute isn't held against a light, as a dark one is" with scenarios {
-  flashes = shine(three_flashes, 2000, 114_000)
+  flashes = calm(114_000)
   with_server(() => {
     expect without_flashes(replies_to_gap(sensed(114, [(flashes, 400)]), 300, 900, "lost 3000"))
       == four_good("good good {"hidden ".repeat(7)}good good")
@@ -644,7 +640,7 @@ test "a lost minute isn't held against a light, as a dark one is" with scenarios
 }
 
 test "a gap doesn't excuse an extra flash in its cycle" with scenarios {
-  samples = sensed(54, [(with_extra(calm(), 28_000, 28_500), 400)])
+  samples = sensed(54, [(with_extra(calm(100_000), 28_000, 28_500), 400)])
   with_server(() => {
     expect without_flashes(replies_to_gap(samples, 300, 310, "lost 50"))
       == cycle_lines("good good faulty good good")
@@ -699,7 +695,7 @@ test "the longest gap goes by the rate, and a check may be nothing but gaps" wit
 }
 
 test "no sample may be lost until the contrast is chosen" with scenarios {
-  samples = sensed(20, [(calm(), 400)])
+  samples = sensed(20, [(calm(100_000), 400)])
   with_server(() => {
     expect_last_reply(
       "early",
@@ -709,13 +705,6 @@ test "no sample may be lost until the contrast is chosen" with scenarios {
     expect send("in time", auto_check() + as_line(samples)).contains("contrast 200\n")
     expect send("in time", "lost 50\nreport\n").starts_with("pattern none\n")
   })
-}
-
-// Returns what's left of the flashes after these waves, each of which has a start and an end.
-fn behind_waves(flashes: [Flash], waves: [(Int, Int)]) -> List<Flash> {
-  var left = copy flashes
-  for (from, to) in waves { left = behind_wave(left, from, to) }
-  left
 }
 
 // The report on a whole check, which records these flashes for this many seconds.
@@ -728,12 +717,12 @@ fn report_after(seconds: Int, check: Str, flashes: [Flash]) -> Text {
 const steady_pause = "verdict unclear three or more flashes in a row go missing every 15 s"
 
 test "waves don't pass a west cardinal as a north one" with scenarios {
-  west = "0.3+(0.7)+".repeat(8) + "0.3+(6.7)"
   with_server(() => {
-    one_wave = behind_wave(shine(west, -6000, 66_000), 23_900, 24_500)
+    one_wave = behind_wave(shine(west_cardinal, -6000, 66_000), 23_900, 24_500)
     expect verdict_after(66, quick_flashes, one_wave) == steady_pause
-    expect verdict_after(72, quick_flashes, without(shine(west, 2000, 72_000), [6, 19, 38]))
-      == steady_pause
+    expect verdict_after(72, quick_flashes, without(shine(west_cardinal, 2000, 72_000), [
+      6, 19, 38,
+    ])) == steady_pause
   })
 }
 
@@ -754,7 +743,7 @@ test "waves that kept time aren't a pause once its flashes have been seen" with 
 }
 
 test "a short eclipse is a fault, though a gap or a wave takes another flash" with scenarios {
-  flashes = with_extra(without(calm(), [23]), 23_340, 23_840)
+  flashes = with_extra(without(calm(100_000), [23]), 23_340, 23_840)
   expected = cycle_lines("good good faulty good good")
     + pattern_lines
     + "verdict unclear 1 of 5 cycles out of tolerance\n"
@@ -767,7 +756,7 @@ test "a short eclipse is a fault, though a gap or a wave takes another flash" wi
 }
 
 test "an eclipse that a wave lengthens isn't a fault" with scenarios {
-  flashes = behind_waves(calm(), [(23_500, 23_660), (24_800, 26_000)])
+  flashes = behind_waves(calm(100_000), [(23_500, 23_660), (24_800, 26_000)])
   with_server(() => {
     expect report_after(54, check_for(three_flashes), flashes)
       == four_good("good good hidden good good")
@@ -776,12 +765,8 @@ test "an eclipse that a wave lengthens isn't a fault" with scenarios {
 
 test "a filament lamp passes in daylight that's steady, rising or falling" with scenarios {
   pace = each(0, 2, -2)
-  var samples = List<Int>(), glow = 0.0
-  for at, sample in sensed(54, [(calm(), 400)]) {
-    glow += (F64(sample - 3000) - glow) / 8.0
-    samples.push(30_000 + pace * at + glow.round().to_int_clamped(0, 400))
-  }
-
+  light = slow_lamp(calm(54_000), 54_000, 50, 400.0, share: 1.0 / 8.0)
+  samples = List.filled_by(light.size, at => 30_000 + pace * at + light[at])
   with_server(() => {
     replies = replies_with("200", samples)
     expect replies.count(line => line.starts_with("flash ")) == 16

@@ -1,5 +1,6 @@
 import ./helpers {
-  behind_wave, clear_of, gaps_at, nine_quick_flashes, order_for, shine, three_flashes, with_extra,
+  behind_wave, behind_waves, calm, clear_of, gaps_at, nine_quick_flashes, order_for, shine,
+  three_flashes, with_extra,
 }
 
 // Returns the place of each flash, when the first and the last of them begin cycles.
@@ -11,30 +12,28 @@ fn places_of(light: Str, flashes: [Flash], lost: [(Int, Int)]) -> List<Size>? {
   fits.map(fit => fit.place)
 }
 
-// Three cycles from 2 s on, and the flash that closes them.
-fn calm() -> List<Flash> { shine(three_flashes, 2000, 33_000) }
-
 test "each flash keeps its place, whatever waves and gaps take, and so does each piece of one" {
-  flashes = behind_wave(behind_wave(calm(), 3600, 3800), 11_000, 13_900)
+  flashes = behind_waves(calm(33_000), [(3600, 3800), (11_000, 13_900)])
   expect places_of(three_flashes, flashes, [(21_000, 24_500)]) == [0, 1, 1, 2, 4, 5, 8, 9]
 }
 
 test "neither a wave nor a gap explains an extra flash or a long one" {
-  var long = calm()
+  var long = calm(33_000)
   long[4].end += 101
-  flashes = each(long, with_extra(calm(), 18_000, 18_200))
+  flashes = each(long, with_extra(calm(33_000), 18_000, 18_200))
   expect places_of(three_flashes, behind_wave(flashes, 3000, 4500), [(23_000, 24_500)]) is none
 }
 
 test "a light may drift by its tolerance for each cycle that's lost, and no more" {
   late = each(700, 701)
-  flashes = behind_wave(calm()[..9], 13_000, 14_500) + shine(three_flashes, 92_000 + late, 94_000)
+  flashes =
+    behind_wave(calm(33_000)[..9], 13_000, 14_500) + shine(three_flashes, 92_000 + late, 94_000)
   expect (places_of(three_flashes, flashes, [(30_000, 90_000)]) is not none) == (late == 700)
 }
 
 test "behind a wave it keeps its own time" {
   late = each(150, 151)
-  flashes = calm()[..9] + shine(three_flashes, 92_000 + late, 94_000)
+  flashes = calm(33_000)[..9] + shine(three_flashes, 92_000 + late, 94_000)
   expect (places_of(three_flashes, flashes, []) is not none) == (late == 150)
 }
 
@@ -57,7 +56,7 @@ test "quick flashes after a gap are placed by the clipped long one that follows 
 
 test "flashes between two gaps are placed so that the period can be kept across both" {
   real = shine(nine_quick_flashes, 2000, 11_000) + shine(nine_quick_flashes, 620_300, 671_000)
-  flashes = behind_wave(behind_wave(real, 629_960, 631_080), 633_280, 634_740)
+  flashes = behind_waves(real, [(629_960, 631_080), (633_280, 634_740)])
   places = places_of(nine_quick_flashes, flashes, [(11_760, 623_900), (637_650, 664_960)])
   expect places?.get(9) == 62 * 9 + 4
 }

@@ -1,6 +1,7 @@
 import random
 import ./helpers {
-  behind_wave, in_swell, lights, order_for, rhythm_of, shine, three_flashes, with_extra,
+  behind_wave, behind_waves, calm, in_swell, lights, order_for, rhythm_of, shine, three_flashes,
+  with_extra,
 }
 import ./rhythm { notation, period }
 
@@ -41,7 +42,7 @@ test "the longest rhythm is found, though only one beat in it differs" {
 }
 
 test "a wave in the first cycle, or a glint, doesn't become part of the pattern" {
-  flashes = shine(three_flashes, 2000, 55_000)
+  flashes = calm(55_000)
   expect pattern_in(behind_wave(flashes, 3000, 4500), 55_000) == three_flashes
   expect pattern_in(with_extra(flashes, 8000, 8200), 55_000) == three_flashes
 }
@@ -63,8 +64,7 @@ test "a clipped run isn't taken for a longer pattern" {
 }
 
 test "two cycles that waves clipped alike don't set the pattern for the rest" {
-  var flashes = shine(three_flashes, 2000, 125_000)
-  flashes = behind_wave(behind_wave(flashes, 23_940, 25_120), 83_950, 85_080)
+  flashes = behind_waves(calm(125_000), [(23_940, 25_120), (83_950, 85_080)])
   found = find(flashes, 125_000, unrelated()) else panic("no pattern")
   expect is_within_20_ms(found.pattern, three_flashes)
 }

@@ -1,10 +1,10 @@
 import random
-import ./helpers { clear_of, gaps_at, order_for, quick_flashes, shine }
+import ./helpers { clear_of, gaps_at, order_for, quick_flashes, shine, without }
 
 // A quick light flashes at 0.1 s, 1.1 s and so on, except in these seconds.
 fn interval_in(seconds: Int, dark: [Int], lost: [(Int, Int)] = []) -> Int? {
   (duration, gaps, order) = (1000 * seconds, gaps_at(lost), order_for(quick_flashes))
-  flashes = shine(quick_flashes, 100, duration).filter(flash => not dark.has(flash.start / 1000))
+  flashes = without(shine(quick_flashes, 100, duration), dark)
   found = survey.survey(clear_of(flashes, gaps), duration, order.listed, order, gaps)
     else panic("no survey")
   steady_interval(found, duration)

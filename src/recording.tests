@@ -1,7 +1,9 @@
 // These tests go all the way from samples to the lines of a report.
 import random
 import ./detector { Flash }
-import ./helpers { behind_wave, gaps_at, lights, recorded, rhythm_of, samples_of, shine }
+import ./helpers {
+  behind_wave, behind_waves, gaps_at, lights, recorded, rhythm_of, samples_of, shine, slow_lamp,
+}
 import ./grading
 import ./order { Order }
 import ./reply
@@ -273,12 +275,8 @@ test "a gap only costs the flashes in it or within 0.2 s, whatever the brightnes
 }
 
 test "a slow lamp's flash is measured 0.2 s from a gap, and not if the gap cuts its rise or fall" {
-  var samples = List<Brightness>(), glow = 0.0
-  for at in 0..400 {
-    glow += ((if 100 <= at < 200 { 50_000.0 } else { 0.0 }) - glow) / 8.0
-    samples.push(1000 + glow.to_int_clamped(0, 50_000))
-  }
-
+  light = slow_lamp([Flash { start: 1000, end: 2000 }], 4000, 100, 50_000.0, share: 1.0 / 8.0)
+  samples: List<Brightness> = light.map(glow => 1000 + glow)
   expect recorded(samples, 100, [(500, 800), (2260, 3000)]).flashes.size == 1
   expect recorded(samples, 100, [each((500, 1030), (2040, 3000))]).flashes.is_empty()
 }
@@ -368,8 +366,7 @@ test "waves and gaps together make no cycle faulty, however the light drifts" (s
     lost.push((from, time + rng.between(20, length / 2)))
   }
 
-  for (from, to) in waves { flashes = behind_wave(flashes, from, to) }
-  recording = recorded(samples_of(flashes, time, 50), 50, lost)
+  recording = recorded(samples_of(behind_waves(flashes, waves), time, 50), 50, lost)
 
   // The waves may make a better pattern than the light's own, so this doesn't search.
   found = survey.survey(

@@ -1,11 +1,10 @@
 import ./helpers {
-  behind_wave, clear_of, gaps_at, order_for, rhythm_of, shine, three_flashes, with_extra,
+  behind_wave, behind_waves, calm, clear_of, gaps_at, order_for, rhythm_of, shine, three_flashes,
+  with_extra,
 }
 
-// Cycles begin at 2 s, 12 s and so on. Five are whole, and the recording ends in the sixth.
-fn calm() -> List<Flash> { shine(three_flashes, 2000, 55_000) }
-
-// Returns the first letter of each cycle's kind, unless the recording cuts it short.
+// Returns the first letter of each cycle's kind, unless the recording cuts it short. In 55 s of
+// `calm`, five cycles are complete, and the recording ends in the sixth.
 fn kinds(flashes: [Flash], gaps: Gaps = Gaps()) -> Text {
   found = survey(flashes, 55_000, rhythm_of(three_flashes), order_for(three_flashes), gaps)
     else return "none"
@@ -37,49 +36,48 @@ test "the cycles that the recording cuts short are neither complete nor hidden" 
 
 test "a wave that hides, clips or splits a flash hides its cycle" {
   (from, to) = each((23_000, 24_500), (23_000, 23_700), (23_800, 26_000), (23_700, 23_800))
-  expect kinds(behind_wave(calm(), from, to)) == "cchcc"
+  expect kinds(behind_wave(calm(55_000), from, to)) == "cchcc"
 }
 
 test "a wave over a cycle's first flash also hides where the cycle before it ends" {
-  expect kinds(behind_wave(calm(), 21_000, 23_000)) == "chhcc"
-  expect kinds(behind_wave(calm(), 21_000, 23_000 - 700)) == "chhcc"
+  expect kinds(behind_wave(calm(55_000), 21_000, 23_000)) == "chhcc"
+  expect kinds(behind_wave(calm(55_000), 21_000, 23_000 - 700)) == "chhcc"
 }
 
 test "cycles are hidden at the start and the end of a recording too" {
-  expect kinds(behind_wave(calm(), 0, 14_000)) == "hhccc"
-  expect kinds(behind_wave(calm(), 35_000, 55_000)) == "ccchh"
+  expect kinds(behind_wave(calm(55_000), 0, 14_000)) == "hhccc"
+  expect kinds(behind_wave(calm(55_000), 35_000, 55_000)) == "ccchh"
 }
 
 test "an extra flash makes its cycle irregular, even if a wave hides another" {
   start = each(22_800, 27_000, 31_500)
-  expect kinds(with_extra(calm(), start, start + 200)) == "ccicc"
-  expect kinds(with_extra(behind_wave(calm(), 23_300, 24_200), start, start + 200)) == "ccicc"
+  expect kinds(with_extra(calm(55_000), start, start + 200)) == "ccicc"
+  expect kinds(with_extra(behind_wave(calm(55_000), 23_300, 24_200), start, start + 200)) == "ccicc"
 }
 
 test "an extra flash counts in a cycle that the recording cuts short" {
-  expect kinds(with_extra(calm(), 500, 700)) == "iccccc"
+  expect kinds(with_extra(calm(55_000), 500, 700)) == "iccccc"
 }
 
 test "a flash that's too long makes its cycle irregular" {
-  var flashes = calm()
+  var flashes = calm(55_000)
   flashes[7].end += 101
   expect kinds(flashes) == "ccicc"
 }
 
 test "a light that loses time behind a wave is irregular" {
-  flashes = shine(three_flashes, 2000, 23_000) + shine(three_flashes, 33_000, 55_000)
+  flashes = calm(23_000) + shine(three_flashes, 33_000, 55_000)
   expect kinds(flashes) == "ccicc"
 }
 
 test "a pattern has to be seen twice" {
-  expect kinds(behind_wave(calm(), 23_000, 55_000)) == "cchhh"
-  expect kinds(behind_wave(calm(), 21_000, 55_000)) == "none"
+  expect kinds(behind_wave(calm(55_000), 23_000, 55_000)) == "cchhh"
+  expect kinds(behind_wave(calm(55_000), 21_000, 55_000)) == "none"
   expect kinds([]) == "none"
 }
 
 test "a wave that grazes the first complete cycle doesn't put the ones before it out of place" {
-  var flashes = behind_wave(behind_wave(calm(), 13_000, 14_500), 21_000, 22_095)
-  flashes = behind_wave(flashes, 3000, 4500)
+  var flashes = behind_waves(calm(55_000), [(3000, 4500), (13_000, 14_500), (21_000, 22_095)])
   flashes[0] = Flash { start: 1990, end: 2490 }
   expect kinds(flashes) == "hhccc"
 }
@@ -92,7 +90,7 @@ test "a gap interrupts its cycle, or hides it if it takes a flash" {
     (0, 3000, "hcccc"),
   )
   gaps = gaps_at([(from, to)])
-  expect kinds(clear_of(calm(), gaps), gaps) == expected
+  expect kinds(clear_of(calm(55_000), gaps), gaps) == expected
 }
 
 test "a flash is lost if it's due within 0.2 s and the tolerance of a gap, and else it's missed" {
@@ -104,7 +102,7 @@ test "a flash is lost if it's due within 0.2 s and the tolerance of a gap, and e
     (24_300, 24_500, Sighting.missed),
   )
   order = order_for(three_flashes)
-  flashes = behind_wave(calm(), 23_500, 24_000)
+  flashes = behind_wave(calm(55_000), 23_500, 24_000)
   found = survey(flashes, 55_000, order.listed, order, gaps_at([(from, to)])) else panic("none")
   expect found.slots.find_where(slot => slot.start == 23_500).map(at => found.sightings[at])
     == expected
@@ -115,7 +113,7 @@ test "a flash is lost if it's due within 0.2 s and the tolerance of a gap, and e
 test "the flashes on both sides of a long gap fix their own timing, with or without a run" {
   (from, until) = each((0, 1_026_000), (0, 1_050_000), (23_000, 1_050_000))
   gaps = gaps_at([(26_000, 1_022_000)])
-  real = shine(three_flashes, 2000, 26_000) + shine(three_flashes, 1_022_900, until)
+  real = calm(26_000) + shine(three_flashes, 1_022_900, until)
   flashes = behind_wave(real, 0, from)
   order = order_for(three_flashes)
   found = survey(flashes, until, order.listed, order, gaps) else panic("no survey")

@@ -1,8 +1,8 @@
-import ./helpers { order_for, quick_flashes, shine, three_flashes }
+import ./helpers { order_for, quick_flashes, shine, three_flashes, without }
 
 // Surveys a minute of a light, whose flashes are hidden if they start in one of these seconds.
 fn hidden_in(light: Str, seconds: [Int]) -> Survey {
-  flashes = shine(light, 100, 60_000).filter(flash => not seconds.has(flash.start / 1000))
+  flashes = without(shine(light, 100, 60_000), seconds)
   order = order_for(light)
   survey.survey(flashes, 60_000, order.listed, order) else panic("no survey")
 }

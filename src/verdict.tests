@@ -1,8 +1,8 @@
 import random
 import ./grading { Grade }
 import ./helpers {
-  behind_wave, clear_of, gaps_at, in_swell, lights, nine_quick_flashes, order_for, quick_flashes,
-  rhythm_of, shine, three_flashes, with_extra,
+  behind_wave, behind_waves, calm, clear_of, gaps_at, in_swell, lights, nine_quick_flashes,
+  order_for, quick_flashes, rhythm_of, shine, three_flashes, west_cardinal, with_extra, without,
 }
 import ./order { Tolerance }
 import ./reply
@@ -35,7 +35,7 @@ test "its other verdicts don't wait for that minute" {
 }
 
 test "a hidden cycle doesn't count toward a pass, or against one" {
-  flashes = behind_wave(shine(three_flashes, 2000, 44_000), 13_000, 14_500)
+  flashes = behind_wave(calm(44_000), 13_000, 14_500)
   expect verdict_on(three_flashes, flashes[..9], 34_000) == :unclear(:too_few_cycles)
   expect verdict_on(three_flashes, flashes, 44_000) == :passed
 }
@@ -123,8 +123,7 @@ test "a group of quick flashes never passes as continuous, from any start or at 
 
 test "if a wave breaks up every group of nine, the light neither passes as continuous nor fails" {
   waves = [4, 16, 23, 37, 45, 58, 64, 77]
-  flashes =
-    shine(nine_quick_flashes, 2000, 80_000).filter(flash => not waves.has(flash.start / 1000))
+  flashes = without(shine(nine_quick_flashes, 2000, 80_000), waves)
   expect verdict_on(quick_flashes, flashes, 80_000) == :unclear(:regular_gap(10_000))
   expect verdict_on(nine_quick_flashes, flashes, 80_000) is :unclear(:unconfirmed(_))
 }
@@ -144,7 +143,7 @@ test "a light that never flashes fails, once it has had time for the agreed cycl
 }
 
 test "a light that dies, or that is hidden most of the time, doesn't pass" {
-  flashes = shine(three_flashes, 2000, 200_000)
+  flashes = calm(200_000)
   expect verdict_on(three_flashes, flashes, 230_000) == :unclear(:gone_dark(195_500))
   expect verdict_on(three_flashes, behind_wave(flashes, 50_000, 190_000), 200_000)
     == :unclear(:mostly_hidden)
@@ -225,7 +224,7 @@ test "a row of misses is named before a recording that's too brief" {
 }
 
 test "one faulty cycle in ten is forgiven, and the agreed number of them fails a light" {
-  var flashes = with_extra(shine(three_flashes, 2000, 103_000), 18_000, 18_300)
+  var flashes = with_extra(calm(103_000), 18_000, 18_300)
   expect verdict_on(three_flashes, flashes, 103_000) == :passed
   expect verdict_on(three_flashes, flashes[..29], 93_000) == :unclear(:some_faulty)
 
@@ -336,7 +335,7 @@ test "glints that stand in for a missing flash in the agreed cycles don't make u
 }
 
 test "a lamp that sticks on for eight periods isn't hidden by a wave, and doesn't pass" {
-  flashes = behind_wave(shine(three_flashes, 2000, 225_000), 62_000, 142_500)
+  flashes = behind_wave(calm(225_000), 62_000, 142_500)
   expect verdict_on(three_flashes, with_extra(flashes, 62_000, 142_500), 225_000)
     == :failed(:erratic)
 }
@@ -449,7 +448,7 @@ test "no cycle of a perfect light is faulty, however waves graze it" (seed: u64)
 }
 
 test "a graze at the end of a calm spell doesn't put the hidden cycles after it out of step" {
-  var flashes = shine(three_flashes, 2000, 142_000)
+  var flashes = calm(142_000)
   flashes[9].start += 90
   for number in reverse [10, 14, 17, 19, 22, 26, 28, 32, 35, 38, 40] { flashes.remove(number) }
 
@@ -460,7 +459,7 @@ test "a graze at the end of a calm spell doesn't put the hidden cycles after it 
 // In the last cycle or the first, each length is within tolerance, but the errors add up.
 test "a cycle that the recording cuts short isn't faulty while its lengths are within tolerance" {
   slow_start = shine("0.58+(1.08)", 32_000, 36_000)
-  flashes = shine(three_flashes, 2000, 31_000) + slow_start
+  flashes = calm(31_000) + slow_start
   expect verdict_on(three_flashes, flashes, 36_000) == :passed
 
   slow_end = shine("0.58+(1.08)", 500, 3000)
@@ -480,7 +479,7 @@ fn every_ten_seconds(from: Int, to: Int, count: Int) -> List<(Int, Int)> {
 }
 
 test "a cycle that lost one sample isn't good, though all of its flashes were seen" {
-  flashes = shine(three_flashes, 2000, 64_000)
+  flashes = calm(64_000)
   report = through_gaps(three_flashes, flashes, 64_000, every_ten_seconds(8000, 8010, 6))
   expect report.cycles.count(cycle => cycle.grade is :hidden) == 6
   expect report.verdict == :unclear(:too_few_cycles)
@@ -488,13 +487,13 @@ test "a cycle that lost one sample isn't good, though all of its flashes were se
 
 test "a gap doesn't excuse a period that's measured across it" {
   (late, lost) = each((150, (28_000, 29_000)), (300, (28_000, 29_000)), (300, (23_000, 26_000)))
-  flashes = shine(three_flashes, 2000, 30_000) + shine(three_flashes, 32_000 + late, 55_000)
+  flashes = calm(30_000) + shine(three_flashes, 32_000 + late, 55_000)
   report = through_gaps(three_flashes, flashes, 55_000, [lost])
   expect report.cycles.filter(cycle => cycle.grade is :faulty).map(cycle => cycle.start) == [22_000]
 }
 
 test "a flash may be lost more often than it's seen, and many times in a row" {
-  flashes = shine(three_flashes, 2000, 144_000)
+  flashes = calm(144_000)
   report = through_gaps(three_flashes, flashes, 144_000, every_ten_seconds(34_900, 35_100, 10))
   expect report.verdict == :passed and good_count(report.cycles) == 4
 }
@@ -503,7 +502,7 @@ test "a lost flash neither adds to a row of misses, nor begins it, nor ends it" 
   lost = [(54_900, 55_100), (84_900, 85_100)]
   (until, expected) =
     each((110_000, Verdict.passed), (120_000, Verdict.unclear(:outage(5, 65_000))))
-  flashes = shine(three_flashes, 2000, 200_000)
+  flashes = calm(200_000)
     .filter(flash => not (50_000 < flash.start < until and flash.start % 10_000 == 5000))
   expect through_gaps(three_flashes, flashes, 200_000, lost).verdict == expected
 }
@@ -516,7 +515,7 @@ test "lost time isn't part of the minute that a light of one flash needs" {
 }
 
 test "a light hasn't gone dark for the time that was lost, and has for the rest" {
-  flashes = shine(three_flashes, 2000, 200_000)
+  flashes = calm(200_000)
   lost = [(210_000, 270_000)]
   expect through_gaps(three_flashes, flashes, 285_500, lost).verdict == :passed
   expect through_gaps(three_flashes, flashes, 285_501, lost).verdict
@@ -541,7 +540,7 @@ test "a light with no flash only fails on stretches that would have shown one" {
 }
 
 test "gaps that take the same flash of every cycle don't make another pattern" {
-  flashes = shine(three_flashes, 2000, 104_000)
+  flashes = calm(104_000)
   report = through_gaps(three_flashes, flashes, 104_000, every_ten_seconds(4900, 5100, each(9, 10)))
   expect report == Report { pattern: none, cycles: [], verdict: :unclear(:no_pattern) }
 }
@@ -574,7 +573,7 @@ test "a period that's out of tolerance fails through a gap, though each length i
 
 // Each gap takes one flash, and only one of the groups is whole.
 test "if gaps break up the groups of a west cardinal, it doesn't pass as a north one" {
-  west = shine("0.3+(0.7)+".repeat(8) + "0.3+(6.7)", 2000, 75_000)
+  west = shine(west_cardinal, 2000, 75_000)
   lost = [(5100, 5120), (19_100, 19_120), (53_100, 53_120), (65_100, 65_120)]
   expect through_gaps(quick_flashes, west, 75_000, lost).verdict == :unclear(:regular_gap(15_000))
 }
@@ -662,22 +661,22 @@ test "two waves that happen to split flashes alike don't make a longer pattern" 
   var order = order_for("4.5+(0.5)")
   order.tolerance.timing = 500
   order.cycles = each(2, 3)
-  flashes = behind_wave(shine("4.5+(0.5)", 2000, 70_000), 28_600, 29_060)
-  report = judge(order, behind_wave(flashes, 58_160, 58_580), 70_000)
+  flashes = behind_waves(shine("4.5+(0.5)", 2000, 70_000), [(28_600, 29_060), (58_160, 58_580)])
+  report = judge(order, flashes, 70_000)
   expect report.verdict == :passed and faulty_count(report.cycles) == 0
 }
 
 test "but a third that comes on time is more than waves are blamed for" {
   duration = each(93_000, 100_000)
-  var flashes = shine("4.5+(0.5)", 2000, duration)
-  for start in [28_600, 58_600, 88_600] { flashes = behind_wave(flashes, start, start + 400) }
+  waves = [(28_600, 29_000), (58_600, 59_000), (88_600, 89_000)]
+  flashes = behind_waves(shine("4.5+(0.5)", 2000, duration), waves)
   expect verdict_on("4.5+(0.5)", flashes, duration) is not :passed
 }
 
 // A drawn test found these.
 test "grazes that happen to be alike don't make a longer pattern" {
   expect_no_fault_for_grazes("0.3+(0.7)+".repeat(6) + "2+(7)", 265603359701061658)
-  expect_no_fault_for_grazes("0.3+(0.7)+".repeat(8) + "0.3+(1.7)", 21474836680)
+  expect_no_fault_for_grazes(nine_quick_flashes, 21474836680)
   expect_no_fault_for_grazes("4.5+(1.5)", 9818915549042735393)
 }
 
@@ -696,32 +695,23 @@ test "no cycle is faulty for two waves in the same place in a flash" (seed: u64)
   from = rng.between(flash.start + 30, flash.end - 60)
   to = rng.between(from + 30, flash.end - 30)
   duration = from + 2 * apart
-  flashes = behind_wave(shine(light, start, duration), from, to)
-  report = judge(order, behind_wave(flashes, from + apart, to + apart), duration)
+  flashes = behind_waves(shine(light, start, duration), [(from, to), (from + apart, to + apart)])
+  report = judge(order, flashes, duration)
   expect faulty_count(report.cycles) == 0
 }
 
 test "a cycle that ends with a piece of a flash doesn't lengthen the measured period" {
   var order = order_for("4.5+(1.5)")
   order.tolerance = Tolerance { timing: 840, period: 40 }
-  flashes = behind_wave(shine("4.5+(1.5)", 2400, 74_000), 8400, 8940)
-  expect judge(order, behind_wave(flashes, 12_520, 12_640), 74_000).verdict == :passed
+  flashes = behind_waves(shine("4.5+(1.5)", 2400, 74_000), [(8400, 8940), (12_520, 12_640)])
+  expect judge(order, flashes, 74_000).verdict == :passed
 }
 
 test "the pieces of split flashes don't make a graze a fault" {
   var order = order_for("4.5+(0.5)")
   order.tolerance.timing = 2000
-  var flashes = shine("4.5+(0.5)", 3880, 70_000)
-  for (from, to) in [
-    (13_060, 14_980),
-    (19_040, 20_820),
-    (36_660, 38_180),
-    (42_420, 44_180),
-    (54_380, 56_100),
-  ] {
-    flashes = behind_wave(flashes, from, to)
-  }
-
+  waves = [(13_060, 14_980), (19_040, 20_820), (36_660, 38_180), (42_420, 44_180), (54_380, 56_100)]
+  flashes = behind_waves(shine("4.5+(0.5)", 3880, 70_000), waves)
   expect faulty_count(judge(order, flashes, 70_000).cycles) == 0
 }
 
@@ -757,8 +747,7 @@ test "no cycle of the listed pattern is faulty, however many flashes are split" 
 test "the first piece of a split flash doesn't put the cycle before it out of step" {
   var order = order_for("4.5+(1.5)")
   order.tolerance.timing = 1616
-  var flashes = shine("4.5+(1.5)", 2000, 123_500)
-  for (from, to) in [
+  waves = [
     (26_000, 26_351),
     (50_095, 50_179),
     (56_000, 56_634),
@@ -770,9 +759,7 @@ test "the first piece of a split flash doesn't put the cycle before it out of st
     (104_093, 104_823),
     (110_160, 110_226),
     (116_195, 116_570),
-  ] {
-    flashes = behind_wave(flashes, from, to)
-  }
-
+  ]
+  flashes = behind_waves(shine("4.5+(1.5)", 2000, 123_500), waves)
   expect faulty_count(judge(order, flashes, 123_500).cycles) == 0
 }
