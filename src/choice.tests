@@ -1,19 +1,13 @@
 import random
 import ./detector { Flash }
-import ./helpers { behind_wave, in_swell, lights, rhythm_of, samples_of, shine, three_flashes }
+import ./helpers {
+  behind_wave, in_swell, lights, rhythm_of, samples_of, shine, three_flashes, with_flashes,
+}
 import ./order { max_brightness }
 import ./rhythm { period }
 
 // Twenty seconds of darkness.
 fn dark(rate: Rate) -> List<Int> { List.filled(20 * rate, 3000) }
-
-fn with_flashes(take levels: List<Int>, flashes: [Flash], height: Int, rate: Rate) -> List<Int> {
-  for at, sample in samples_of(flashes, 20_000, rate) {
-    if sample > 1000 { levels[at] += height }
-  }
-
-  levels
-}
 
 // Twenty seconds of a light whose first cycle begins at 2 s.
 fn lit(light: Str, height: Int, rate: Rate) -> List<Int> {

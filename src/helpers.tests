@@ -70,6 +70,15 @@ pub fn samples_of(flashes: [Flash], duration: Int, rate: Int) -> List<Brightness
   samples
 }
 
+// Returns the levels, with `height` added to those that are in a flash.
+pub fn with_flashes(take levels: List<Int>, flashes: [Flash], height: Int, rate: Int) -> List<Int> {
+  for at, sample in samples_of(flashes, levels.size * 1000 / rate, rate) {
+    if sample > 1000 { levels[at] += height }
+  }
+
+  levels
+}
+
 // Returns a slow lamp's light at each sample. Each time, it moves this share of the way to `height`
 // in a flash, or to nothing in an eclipse.
 pub fn slow_lamp(flashes: [Flash], duration: Int, rate: Int, height: F64, share: F64) -> List<Int> {
