@@ -120,6 +120,8 @@ fn expect_faultless_pass(reply: Str) {
   expect not reply.contains("faulty") and last_line(reply).starts_with("verdict pass ")
 }
 
+// Beginning a check.
+
 test "a check is accepted" with scenarios {
   with_server(() => { expect send("crew", usual.line()) == ready_line })
 }
@@ -136,6 +138,49 @@ test "a bad first line closes the connection" with scenarios {
   })
 }
 
+test "a timing tolerance of over half a flash is refused" with scenarios {
+  with_server(() => {
+    expect send("half", Check { timing: "0.25" }.line()) == ready_line
+    expect_last_reply(
+      "more",
+      Check { timing: each("0.251", "0.45") }.line(),
+      "error timing may be at most half of the shortest flash\n",
+    )
+    expect_last_reply(
+      "repeats",
+      Check { rhythm: "0.5+(1)+0.5+(1.2)", timing: "0.3" }.line(),
+      "error within this timing tolerance the rhythm repeats a shorter one\n",
+    )
+  })
+}
+
+test "the server only chooses for a period of up to a minute, and other refusals come first"
+    with scenarios {
+  with_server(() => {
+    expect send("minute", Check { ..auto, rhythm: "1+(59)" }.line())
+      == "ready one flash every 60 seconds\n"
+    expect send("given", Check { rhythm: "1+(59.1)" }.line())
+      == "ready one flash every 60.1 seconds\n"
+    expect_last_reply(
+      "longer",
+      Check { ..auto, rhythm: "1+(59.1)" }.line(),
+      "error contrast=auto takes a period of at most 60 s\n",
+    )
+    expect_last_reply(
+      "wide",
+      Check { ..auto, rhythm: "1+(59.1)", timing: "0.6" }.line(),
+      "error timing may be at most half of the shortest flash\n",
+    )
+    expect_last_reply(
+      "high",
+      Check { contrast: "high" }.line(),
+      "error contrast must be a whole number or auto\n",
+    )
+  })
+}
+
+// Samples, and the flashes that are measured in them.
+
 test "each flash is sent as soon as it has ended" with scenarios {
   samples = sensed(calm(13_000), 13)
   with_server(() => {
@@ -150,34 +195,6 @@ test "each flash is sent as soon as it has ended" with scenarios {
     next = during(samples, 6, 13)
     expect send("crew", during(samples, 4, 6) + next[..7]) == "flash 3.5 0.5\nflash 5 0.5\n"
     expect send("crew", next[7..]) == "flash 12 0.5\n"
-  })
-}
-
-test "the recording goes on after a report, which leaves no mark on it" with scenarios {
-  samples = sensed(calm(34_000), 34)
-  with_server(() => {
-    begin_check("crew")
-    expect send("crew", "report\n") == no_pattern
-    _ = send("crew", during(samples, 0, 24))
-
-    // This is asked for while the flash at 23.5 s is still being measured.
-    so_far = "cycle 2 good\ncycle 12 good\n{pattern_lines}"
-      + "verdict unclear only 2 cycles within tolerance, of 3 needed\n"
-    expect send("crew", "report\nreport\n") == so_far + so_far
-
-    expect send("crew", during(samples, 24, 34)) == "flash 23.5 0.5\nflash 25 0.5\nflash 32 0.5\n"
-    expect send("crew", "report\n") == passing_report
-    expect_last_reply("crew", "end\nreport\n", passing_report)
-  })
-}
-
-test "a report names each cycle's grade" with scenarios {
-  flashes = with_extra(behind_wave(calm(44_000), 13_000, 14_500), 28_000, 28_300)
-  rate = each(20, 50)
-  with_server(() => {
-    expect without_flashes(run_check(sensed(flashes, 44, rate: rate), Check { rate }))
-      == "cycle 2 good\ncycle 12 hidden\ncycle 22 faulty\ncycle 32 good\n{pattern_lines}"
-        + "verdict unclear 1 of 3 cycles out of tolerance\n"
   })
 }
 
@@ -225,6 +242,49 @@ test "a line of samples may have 64 KiB, and no more" with scenarios {
     expect_last_reply("crew", "{longest}7\n", "error a line may have at most 65536 bytes\n")
   })
 }
+
+test "a filament lamp passes in daylight that's steady, rising or falling" with scenarios {
+  pace = each(0, 2, -2)
+  light = slow_lamp(calm(54_000), 54_000, 50, 400.0, share: 1.0 / 8.0)
+  samples = List.filled_by(light.size, at => 30_000 + pace * at + light[at])
+  with_server(() => {
+    replies = run_check(samples)
+    expect lines_that_begin("flash ", replies).size == 16
+    expect replies.ends_with("\npattern three flashes every 10 seconds\n{passes(5)}\n")
+  })
+}
+
+// Reports.
+
+test "the recording goes on after a report, which leaves no mark on it" with scenarios {
+  samples = sensed(calm(34_000), 34)
+  with_server(() => {
+    begin_check("crew")
+    expect send("crew", "report\n") == no_pattern
+    _ = send("crew", during(samples, 0, 24))
+
+    // This is asked for while the flash at 23.5 s is still being measured.
+    so_far = "cycle 2 good\ncycle 12 good\n{pattern_lines}"
+      + "verdict unclear only 2 cycles within tolerance, of 3 needed\n"
+    expect send("crew", "report\nreport\n") == so_far + so_far
+
+    expect send("crew", during(samples, 24, 34)) == "flash 23.5 0.5\nflash 25 0.5\nflash 32 0.5\n"
+    expect send("crew", "report\n") == passing_report
+    expect_last_reply("crew", "end\nreport\n", passing_report)
+  })
+}
+
+test "a report names each cycle's grade" with scenarios {
+  flashes = with_extra(behind_wave(calm(44_000), 13_000, 14_500), 28_000, 28_300)
+  rate = each(20, 50)
+  with_server(() => {
+    expect without_flashes(run_check(sensed(flashes, 44, rate: rate), Check { rate }))
+      == "cycle 2 good\ncycle 12 hidden\ncycle 22 faulty\ncycle 32 good\n{pattern_lines}"
+        + "verdict unclear 1 of 3 cycles out of tolerance\n"
+  })
+}
+
+// Connections, and crews that check at once.
 
 test "a minute's silence ends a check, at any stage" with scenarios {
   said = each("", "check ", usual.line(), "{usual.line()}1000 1000\n", "{usual.line()}1000 10")
@@ -292,6 +352,21 @@ test "crews that record at once get their own flashes and verdicts" with scenari
   })
 }
 
+test "crews that listen at once get their own contrasts" with scenarios {
+  with_server(() => {
+    chosen = tasks.map([400, 0, 100], height => {
+      var replies = send("crew {height}", auto.line())
+      for second in sensed(calm(20_000), 20, height: height).chunks(50) {
+        replies.add(send("crew {height}", lines(second)))
+      }
+
+      lines_that_begin("contrast ", replies).join(", ")
+    })
+
+    expect chosen == ["contrast 200", "contrast none", "contrast 50"]
+  })
+}
+
 test "a crew that hangs up leaves nothing for the next one" with scenarios {
   with_server(() => {
     _ = send("crew", "{usual.line()}{lines(sensed(calm(34_000), 34))}1000 14")
@@ -300,21 +375,99 @@ test "a crew that hangs up leaves nothing for the next one" with scenarios {
   })
 }
 
-test "half a minute of a west cardinal doesn't pass as a north one" with scenarios {
-  west = shine(west_cardinal, 2000, 32_000)
+// Waves don't count against a good light.
+
+test "an eclipse that a wave lengthens isn't a fault" with scenarios {
+  flashes = behind_waves(calm(54_000), [(23_500, 23_660), (24_800, 26_000)])
   with_server(() => {
-    expect last_line(run_check(sensed(west, 32), quick)) == too_brief
+    expect without_flashes(run_check(sensed(flashes, 54)))
+      == four_good("good good hidden good good")
   })
 }
 
-test "a light of one flash needs a minute, and a light of more doesn't" with scenarios {
-  samples = sensed(shine(quick_flashes, 2000, 63_000), 63)
+test "a short wave in a long flash makes no cycle faulty, though the timing is wide"
+    with scenarios {
+  occulting = behind_wave(shine("4.5+(0.5)", 2000, 70_000), 16_000, 16_200)
+  twice = behind_waves(shine("3+(1)", 2000, 70_000), [(12_000, 12_600), (40_000, 40_600)])
   with_server(() => {
-    expect last_line(send("quick", "{quick.line()}{during(samples, 0, 61)}report\n")) == too_brief
-    expect last_line(send("quick", "{during(samples, 61, 63)}end\n")) == passes(60)
-    expect last_line(run_check(sensed(calm(34_000), 34))) == passes(3)
+    replies =
+      run_check(sensed(occulting, 66), Check { rhythm: "4.5+(0.5)", timing: "0.5", cycles: 2 })
+    expect_faultless_pass(replies)
+    expect replies.contains("pattern a steady light with one eclipse every 5 seconds\n")
+
+    expect_faultless_pass(run_check(sensed(twice, 66), Check { rhythm: "3+(1)", timing: "1" }))
   })
 }
+
+test "a wave just after a flash begins makes no cycle faulty" with scenarios {
+  samples = sensed(behind_wave(shine("2+(8)", 2000, 70_000), 22_060, 22_200), 66)
+  with_server(() => {
+    expect_faultless_pass(run_check(samples, Check { rhythm: "2+(8)", timing: "0.2" }))
+  })
+}
+
+// Three flashes from 2 s on, in cycles whose last eclipses are this much longer than listed.
+fn running_late(delays: [Int]) -> List<Flash> {
+  var flashes = List<Flash>(), start = 2000
+  for delay in delays {
+    flashes.append(shine(three_flashes, start, start + 10_000))
+    start += 10_000 + delay
+  }
+
+  flashes
+}
+
+test "a wave doesn't stop a light from drifting through a gap" with scenarios {
+  steady = behind_waves(running_late(List.filled(128, 2)), [(3000, 4500), (13_000, 14_500)])
+  delays = [0, 0, 0, 60, 60, 60, 60, 60, 60, 0, 0, 0, 0, 0, 0]
+  slow = behind_wave(running_late(delays), 13_000, 14_500)
+  with_server(() => {
+    twenty_minutes = (30_000, 1_230_000, "lost 3000\n".repeat(20))
+    expect_faultless_pass(run_check(sensed(steady, 1280), lost: twenty_minutes))
+    expect_faultless_pass(run_check(sensed(slow, 144), lost: (30_000, 90_000, "lost 3000")))
+  })
+}
+
+test "a light may run a little slow in the cycles that a wave hides" with scenarios {
+  slow = running_late([0, 0, 0, 0, 80, 80, 80, 0, 0, 0, 0])
+  samples = sensed(behind_waves(slow, [(43_000, 44_500), (61_900, 62_800)]), 104)
+  with_server(() => { expect_faultless_pass(run_check(samples)) })
+}
+
+// Neither a wave nor a gap excuses a fault.
+
+test "a gap doesn't excuse an extra flash in its cycle" with scenarios {
+  samples = sensed(with_extra(calm(54_000), 28_000, 28_500), 54)
+  with_server(() => {
+    expect without_flashes(run_check(samples, lost: (30_000, 31_000, "lost 50")))
+      == cycle_lines("good good faulty good good")
+        + pattern_lines
+        + "verdict unclear 1 of 5 cycles out of tolerance\n"
+  })
+}
+
+test "a short eclipse is a fault, though a gap or a wave takes another flash" with scenarios {
+  flashes = with_extra(without(calm(54_000), [23]), 23_340, 23_840)
+  expected = cycle_lines("good good faulty good good")
+    + pattern_lines
+    + "verdict unclear 1 of 5 cycles out of tolerance\n"
+  with_server(() => {
+    expect without_flashes(run_check(sensed(flashes, 54), lost: (24_800, 26_000, "lost 60")))
+      == expected
+    expect without_flashes(run_check(sensed(behind_wave(flashes, 24_800, 26_000), 54))) == expected
+  })
+}
+
+test "a light that lacks a flash still fails through a gap" with scenarios {
+  samples = sensed(shine("0.5+(1)+0.5+(8)", 2000, 64_000), 64)
+  with_server(() => {
+    expect run_check(samples, lost: (23_000, 26_000, "lost 150")).ends_with(
+      "pattern two flashes every 10 seconds\nverdict fail a cycle has 2 flashes, not 3\n"
+    )
+  })
+}
+
+// A flash that's missed for too long.
 
 test "a light that loses a flash for good doesn't pass, and fails if it never had it"
     with scenarios {
@@ -355,21 +508,156 @@ test "a quick light may be hidden for 29 s, and not for 30" with scenarios {
   })
 }
 
-test "a timing tolerance of over half a flash is refused" with scenarios {
+test "a lost minute isn't held against a light, as a dark one is" with scenarios {
+  flashes = calm(114_000)
   with_server(() => {
-    expect send("half", Check { timing: "0.25" }.line()) == ready_line
+    expect without_flashes(run_check(sensed(flashes, 114), lost: (30_000, 90_000, "lost 3000")))
+      == four_good("good good {"hidden ".repeat(7)}good good")
+    expect last_line(run_check(sensed(behind_wave(flashes, 30_000, 90_000), 114)))
+      == "verdict unclear a flash was hidden more often than it was seen"
+  })
+}
+
+// A light of one flash needs a minute, and no steady pause.
+
+test "half a minute of a west cardinal doesn't pass as a north one" with scenarios {
+  west = shine(west_cardinal, 2000, 32_000)
+  with_server(() => {
+    expect last_line(run_check(sensed(west, 32), quick)) == too_brief
+  })
+}
+
+test "a light of one flash needs a minute, and a light of more doesn't" with scenarios {
+  samples = sensed(shine(quick_flashes, 2000, 63_000), 63)
+  with_server(() => {
+    expect last_line(send("quick", "{quick.line()}{during(samples, 0, 61)}report\n")) == too_brief
+    expect last_line(send("quick", "{during(samples, 61, 63)}end\n")) == passes(60)
+    expect last_line(run_check(sensed(calm(34_000), 34))) == passes(3)
+  })
+}
+
+test "waves don't pass a west cardinal as a north one" with scenarios {
+  with_server(() => {
+    one_wave = behind_wave(shine(west_cardinal, -6000, 66_000), 23_900, 24_500)
+    expect last_line(run_check(sensed(one_wave, 66), quick)) == steady_pause
+
+    three_waves = without(shine(west_cardinal, 2000, 72_000), [6, 19, 38])
+    expect last_line(run_check(sensed(three_waves, 72), quick)) == steady_pause
+  })
+}
+
+test "a group that's too long to be a pattern doesn't pass as continuous" with scenarios {
+  check = Check { rhythm: "0.1+(0.1)", timing: "0.04", period: "0.04" }
+  groups = shine("0.1+(0.1)", 2000, 66_000).filter(flash => (flash.start - 2000) % 15_000 < 13_000)
+  with_server(() => {
+    expect last_line(run_check(sensed(groups, 66), check)) == steady_pause
+  })
+}
+
+test "waves that kept time aren't a pause once its flashes have been seen" with scenarios {
+  waves = [(10_900, 13_900), (25_900, 28_900), (40_900, 43_900)]
+  flashes = behind_waves(shine(quick_flashes, 2000, 72_000), waves)
+  with_server(() => {
+    expect last_line(run_check(sensed(flashes, 72), quick)) == passes(57)
+  })
+}
+
+// Marking lost samples.
+
+test "a gap gets no reply, hides its cycle, and leaves later times as they were" with scenarios {
+  samples = sensed(calm(54_000), 54)
+  with_server(() => {
+    expect send("live", usual.line() + lines(samples[..1150])).ends_with("flash 22 0.5\n")
+    expect send("live", "lost 150\n") == ""
+    expect send("live", lines(samples[1300..1650])) == "flash 32 0.5\n"
+
+    replies = run_check(samples, lost: (23_000, 26_000, "lost 150"))
+    expect replies.contains("flash 22 0.5\nflash 32 0.5\n")
+    expect without_flashes(replies) == four_good("good good hidden good good")
+    expect run_check(samples, lost: (23_000, 26_000, "lost 100\nlost 50")) == replies
+    expect run_check(samples, lost: (23_000, 26_000, " lost  100 \r\n\nlost 50")) == replies
+    expect run_check(samples, auto, (23_000, 26_000, "lost 150")) == "contrast 200\n{replies}"
+
+    unmarked = run_check(samples, lost: (23_000, 26_000, ""))
+    expect unmarked.contains("cycle 22 faulty\n") and not unmarked.contains("verdict pass")
+  })
+}
+
+test "the brightness may be different after a gap" with scenarios {
+  steady = sensed(calm(54_000), 54)
+  samples = steady[..1450] + steady[1450..].map(sample => sample + 1000)
+  with_server(() => {
+    replies = run_check(samples, lost: (28_000, 29_000, "lost 50"))
+    expect lines_that_begin("flash ", replies) == lines_that_begin("flash ", run_check(steady))
+    expect without_flashes(replies) == four_good("good good hidden good good")
+  })
+}
+
+test "a gap from one flash into the next leaves both out" with scenarios {
+  with_server(() => {
+    replies = run_check(sensed(calm(64_000), 64), lost: (22_200, 23_700, "lost 75"))
+    expect replies.contains("flash 15 0.5\nflash 25 0.5\n")
+    expect without_flashes(replies) == four_good("good hidden hidden good good good")
+  })
+}
+
+test "a flash that ended in time for a gap is sent in reply to it" with scenarios {
+  with_server(() => {
+    expect send("crew", usual.line() + lines(sensed(calm(3000), 3)[..131])) == ready_line
+    expect send("crew", "lost 1\n") == "flash 2 0.5\n"
+  })
+}
+
+test "a gap is of one sample to a minute's worth, with either kind of contrast" with scenarios {
+  bad = each(
+    "lost",
+    "lost 0",
+    "lost 3001",
+    "lost 1.5",
+    "lost 5 5",
+    "lost -1",
+    "lost {"9".repeat(30)}",
+  )
+  check = each(usual.line(), auto.line())
+  with_server(() => {
     expect_last_reply(
-      "more",
-      Check { timing: each("0.251", "0.45") }.line(),
-      "error timing may be at most half of the shortest flash\n",
-    )
-    expect_last_reply(
-      "repeats",
-      Check { rhythm: "0.5+(1)+0.5+(1.2)", timing: "0.3" }.line(),
-      "error within this timing tolerance the rhythm repeats a shorter one\n",
+      "crew",
+      "{check}{bad}\nend\n",
+      "{ready_line}error lost takes from 1 to 3000 samples\n",
     )
   })
 }
+
+test "the longest gap goes by the rate, and a check may be nothing but gaps" with scenarios {
+  with_server(() => {
+    begin_check("crew", Check { rate: 20 })
+    expect send("crew", "lost 1200\nreport\n") == no_pattern
+    expect_last_reply("crew", "lost 1201\n", "error lost takes from 1 to 1200 samples\n")
+
+    begin_check("all day", Check { rate: 20 })
+    expect send("all day", "1000\n" + "lost 1200\n".repeat(1439)) == ""
+    expect_last_reply(
+      "all day",
+      "lost 1200\n",
+      "full the recording has reached its limit\n{no_pattern}",
+    )
+  })
+}
+
+test "no sample may be lost until the contrast is chosen" with scenarios {
+  samples = sensed(calm(20_000), 20)
+  with_server(() => {
+    expect_last_reply(
+      "early",
+      "{auto.line()}{lines(samples[..each(0, 999)])}lost 50\nend\n",
+      "{ready_line}error samples were lost before a contrast was chosen\n",
+    )
+    expect send("in time", auto.line() + lines(samples)).contains("contrast 200\n")
+    expect send("in time", "lost 50\nreport\n").starts_with("pattern none\n")
+  })
+}
+
+// When the server chooses a contrast.
 
 test "the sample that completes a round brings the contrast, and the flashes so far"
     with scenarios {
@@ -381,53 +669,6 @@ test "the sample that completes a round brings the contrast, and the flashes so 
         + "flash 12 0.5\nflash 13.5 0.5\nflash 15 0.5\n"
     expect without_flashes(send("crew", "{lines(samples[1000..])}end\n")) == passing_report
   })
-}
-
-fn expect_choice(samples: [Int], contrast: Int, verdict: Str) {
-  replies = run_check(samples, auto)
-  expect replies.starts_with("contrast {contrast}\n") and last_line(replies) == verdict
-}
-
-test "a faint light passes, where a guess at the contrast fails it" with scenarios {
-  samples = sensed(calm(34_000), 34, height: 100)
-  with_server(() => {
-    expect_choice(samples, 50, passes(3))
-    expect last_line(run_check(samples)) == "verdict fail no flash was seen"
-  })
-}
-
-test "a bright light passes through noise and a steep dawn" (seed: u64) with scenarios {
-  var rng = random.new(seed), samples = sensed(calm(64_000), 64, height: 20_000)
-  for at in 0..samples.size { samples[at] += 20 * at + rng.between(-500, 500) }
-
-  with_server(() => {
-    (choice, some(rest)) = run_check(samples, auto).cut('\n') else panic("no reply")
-    contrast = choice.strip_prefix("contrast ") else panic("no choice")
-    expect contrast.to_int() is some(number) and 6667 <= number <= 13_333
-    expect last_line(rest) == passes(6)
-    expect rest == run_check(samples, Check { contrast })
-  })
-}
-
-test "a faint extra flash is measured, and fails the light" with scenarios {
-  samples = with_flashes(sensed(calm(64_000), 64), shine("0.5+(9.5)", 8000, 64_000), 100, 50)
-  with_server(() => {
-    expect_choice(samples, 50, "verdict fail a cycle has 4 flashes, not 3")
-    expect last_line(run_check(samples)) == passes(6)
-  })
-}
-
-test "a weak listed flash is measured, and the light passes" with scenarios {
-  samples = with_flashes(sensed(calm(64_000), 64), shine("0.5+(9.5)", 5000, 64_000), -300, 50)
-  with_server(() => {
-    expect_choice(samples, 50, passes(6))
-    expect last_line(run_check(samples)) == "verdict fail a cycle has 2 flashes, not 3"
-  })
-}
-
-test "a faint glint doesn't lower the contrast" with scenarios {
-  samples = with_flashes(sensed(calm(34_000), 34), [Flash { start: 8000, end: 8060 }], 100, 50)
-  with_server(() => { expect_choice(samples, 200, passes(3)) })
 }
 
 test "the server listens on until the light appears" with scenarios {
@@ -486,30 +727,56 @@ test "a quick light's round is ten seconds, which count toward its minute" with 
   })
 }
 
-test "the server only chooses for a period of up to a minute, and other refusals come first"
-    with scenarios {
+// Which contrast it chooses.
+
+fn expect_choice(samples: [Int], contrast: Int, verdict: Str) {
+  replies = run_check(samples, auto)
+  expect replies.starts_with("contrast {contrast}\n") and last_line(replies) == verdict
+}
+
+test "a faint light passes, where a guess at the contrast fails it" with scenarios {
+  samples = sensed(calm(34_000), 34, height: 100)
   with_server(() => {
-    expect send("minute", Check { ..auto, rhythm: "1+(59)" }.line())
-      == "ready one flash every 60 seconds\n"
-    expect send("given", Check { rhythm: "1+(59.1)" }.line())
-      == "ready one flash every 60.1 seconds\n"
-    expect_last_reply(
-      "longer",
-      Check { ..auto, rhythm: "1+(59.1)" }.line(),
-      "error contrast=auto takes a period of at most 60 s\n",
-    )
-    expect_last_reply(
-      "wide",
-      Check { ..auto, rhythm: "1+(59.1)", timing: "0.6" }.line(),
-      "error timing may be at most half of the shortest flash\n",
-    )
-    expect_last_reply(
-      "high",
-      Check { contrast: "high" }.line(),
-      "error contrast must be a whole number or auto\n",
-    )
+    expect_choice(samples, 50, passes(3))
+    expect last_line(run_check(samples)) == "verdict fail no flash was seen"
   })
 }
+
+test "a bright light passes through noise and a steep dawn" (seed: u64) with scenarios {
+  var rng = random.new(seed), samples = sensed(calm(64_000), 64, height: 20_000)
+  for at in 0..samples.size { samples[at] += 20 * at + rng.between(-500, 500) }
+
+  with_server(() => {
+    (choice, some(rest)) = run_check(samples, auto).cut('\n') else panic("no reply")
+    contrast = choice.strip_prefix("contrast ") else panic("no choice")
+    expect contrast.to_int() is some(number) and 6667 <= number <= 13_333
+    expect last_line(rest) == passes(6)
+    expect rest == run_check(samples, Check { contrast })
+  })
+}
+
+test "a faint extra flash is measured, and fails the light" with scenarios {
+  samples = with_flashes(sensed(calm(64_000), 64), shine("0.5+(9.5)", 8000, 64_000), 100, 50)
+  with_server(() => {
+    expect_choice(samples, 50, "verdict fail a cycle has 4 flashes, not 3")
+    expect last_line(run_check(samples)) == passes(6)
+  })
+}
+
+test "a weak listed flash is measured, and the light passes" with scenarios {
+  samples = with_flashes(sensed(calm(64_000), 64), shine("0.5+(9.5)", 5000, 64_000), -300, 50)
+  with_server(() => {
+    expect_choice(samples, 50, passes(6))
+    expect last_line(run_check(samples)) == "verdict fail a cycle has 2 flashes, not 3"
+  })
+}
+
+test "a faint glint doesn't lower the contrast" with scenarios {
+  samples = with_flashes(sensed(calm(34_000), 34), [Flash { start: 8000, end: 8060 }], 100, 50)
+  with_server(() => { expect_choice(samples, 200, passes(3)) })
+}
+
+// A chosen contrast is as good as a given one.
 
 // Two minutes of a noisy light in a swell. It appears in any round, or too late for all five.
 fn rough_samples(edit rng: random.Rng) -> List<Int> {
@@ -564,247 +831,4 @@ test "a chosen contrast gives the flashes and reports of a given one, and none c
     expect without_flashes(given).ends_with(without_flashes(rest))
     expect lines_that_begin("verdict ", reply).size == lines_that_begin("verdict ", given).size
   })
-}
-
-test "crews that listen at once get their own contrasts" with scenarios {
-  with_server(() => {
-    chosen = tasks.map([400, 0, 100], height => {
-      var replies = send("crew {height}", auto.line())
-      for second in sensed(calm(20_000), 20, height: height).chunks(50) {
-        replies.add(send("crew {height}", lines(second)))
-      }
-
-      lines_that_begin("contrast ", replies).join(", ")
-    })
-
-    expect chosen == ["contrast 200", "contrast none", "contrast 50"]
-  })
-}
-
-test "a gap gets no reply, hides its cycle, and leaves later times as they were" with scenarios {
-  samples = sensed(calm(54_000), 54)
-  with_server(() => {
-    expect send("live", usual.line() + lines(samples[..1150])).ends_with("flash 22 0.5\n")
-    expect send("live", "lost 150\n") == ""
-    expect send("live", lines(samples[1300..1650])) == "flash 32 0.5\n"
-
-    replies = run_check(samples, lost: (23_000, 26_000, "lost 150"))
-    expect replies.contains("flash 22 0.5\nflash 32 0.5\n")
-    expect without_flashes(replies) == four_good("good good hidden good good")
-    expect run_check(samples, lost: (23_000, 26_000, "lost 100\nlost 50")) == replies
-    expect run_check(samples, lost: (23_000, 26_000, " lost  100 \r\n\nlost 50")) == replies
-    expect run_check(samples, auto, (23_000, 26_000, "lost 150")) == "contrast 200\n{replies}"
-
-    unmarked = run_check(samples, lost: (23_000, 26_000, ""))
-    expect unmarked.contains("cycle 22 faulty\n") and not unmarked.contains("verdict pass")
-  })
-}
-
-test "the brightness may be different after a gap" with scenarios {
-  steady = sensed(calm(54_000), 54)
-  samples = steady[..1450] + steady[1450..].map(sample => sample + 1000)
-  with_server(() => {
-    replies = run_check(samples, lost: (28_000, 29_000, "lost 50"))
-    expect lines_that_begin("flash ", replies) == lines_that_begin("flash ", run_check(steady))
-    expect without_flashes(replies) == four_good("good good hidden good good")
-  })
-}
-
-test "a gap from one flash into the next leaves both out" with scenarios {
-  with_server(() => {
-    replies = run_check(sensed(calm(64_000), 64), lost: (22_200, 23_700, "lost 75"))
-    expect replies.contains("flash 15 0.5\nflash 25 0.5\n")
-    expect without_flashes(replies) == four_good("good hidden hidden good good good")
-  })
-}
-
-test "a flash that ended in time for a gap is sent in reply to it" with scenarios {
-  with_server(() => {
-    expect send("crew", usual.line() + lines(sensed(calm(3000), 3)[..131])) == ready_line
-    expect send("crew", "lost 1\n") == "flash 2 0.5\n"
-  })
-}
-
-test "a lost minute isn't held against a light, as a dark one is" with scenarios {
-  flashes = calm(114_000)
-  with_server(() => {
-    expect without_flashes(run_check(sensed(flashes, 114), lost: (30_000, 90_000, "lost 3000")))
-      == four_good("good good {"hidden ".repeat(7)}good good")
-    expect last_line(run_check(sensed(behind_wave(flashes, 30_000, 90_000), 114)))
-      == "verdict unclear a flash was hidden more often than it was seen"
-  })
-}
-
-test "a gap doesn't excuse an extra flash in its cycle" with scenarios {
-  samples = sensed(with_extra(calm(54_000), 28_000, 28_500), 54)
-  with_server(() => {
-    expect without_flashes(run_check(samples, lost: (30_000, 31_000, "lost 50")))
-      == cycle_lines("good good faulty good good")
-        + pattern_lines
-        + "verdict unclear 1 of 5 cycles out of tolerance\n"
-  })
-}
-
-test "a light that lacks a flash still fails through a gap" with scenarios {
-  samples = sensed(shine("0.5+(1)+0.5+(8)", 2000, 64_000), 64)
-  with_server(() => {
-    expect run_check(samples, lost: (23_000, 26_000, "lost 150")).ends_with(
-      "pattern two flashes every 10 seconds\nverdict fail a cycle has 2 flashes, not 3\n"
-    )
-  })
-}
-
-test "a gap is of one sample to a minute's worth, with either kind of contrast" with scenarios {
-  bad = each(
-    "lost",
-    "lost 0",
-    "lost 3001",
-    "lost 1.5",
-    "lost 5 5",
-    "lost -1",
-    "lost {"9".repeat(30)}",
-  )
-  check = each(usual.line(), auto.line())
-  with_server(() => {
-    expect_last_reply(
-      "crew",
-      "{check}{bad}\nend\n",
-      "{ready_line}error lost takes from 1 to 3000 samples\n",
-    )
-  })
-}
-
-test "the longest gap goes by the rate, and a check may be nothing but gaps" with scenarios {
-  with_server(() => {
-    begin_check("crew", Check { rate: 20 })
-    expect send("crew", "lost 1200\nreport\n") == no_pattern
-    expect_last_reply("crew", "lost 1201\n", "error lost takes from 1 to 1200 samples\n")
-
-    begin_check("all day", Check { rate: 20 })
-    expect send("all day", "1000\n" + "lost 1200\n".repeat(1439)) == ""
-    expect_last_reply(
-      "all day",
-      "lost 1200\n",
-      "full the recording has reached its limit\n{no_pattern}",
-    )
-  })
-}
-
-test "no sample may be lost until the contrast is chosen" with scenarios {
-  samples = sensed(calm(20_000), 20)
-  with_server(() => {
-    expect_last_reply(
-      "early",
-      "{auto.line()}{lines(samples[..each(0, 999)])}lost 50\nend\n",
-      "{ready_line}error samples were lost before a contrast was chosen\n",
-    )
-    expect send("in time", auto.line() + lines(samples)).contains("contrast 200\n")
-    expect send("in time", "lost 50\nreport\n").starts_with("pattern none\n")
-  })
-}
-
-test "waves don't pass a west cardinal as a north one" with scenarios {
-  with_server(() => {
-    one_wave = behind_wave(shine(west_cardinal, -6000, 66_000), 23_900, 24_500)
-    expect last_line(run_check(sensed(one_wave, 66), quick)) == steady_pause
-
-    three_waves = without(shine(west_cardinal, 2000, 72_000), [6, 19, 38])
-    expect last_line(run_check(sensed(three_waves, 72), quick)) == steady_pause
-  })
-}
-
-test "a group that's too long to be a pattern doesn't pass as continuous" with scenarios {
-  check = Check { rhythm: "0.1+(0.1)", timing: "0.04", period: "0.04" }
-  groups = shine("0.1+(0.1)", 2000, 66_000).filter(flash => (flash.start - 2000) % 15_000 < 13_000)
-  with_server(() => {
-    expect last_line(run_check(sensed(groups, 66), check)) == steady_pause
-  })
-}
-
-test "waves that kept time aren't a pause once its flashes have been seen" with scenarios {
-  waves = [(10_900, 13_900), (25_900, 28_900), (40_900, 43_900)]
-  flashes = behind_waves(shine(quick_flashes, 2000, 72_000), waves)
-  with_server(() => {
-    expect last_line(run_check(sensed(flashes, 72), quick)) == passes(57)
-  })
-}
-
-test "a short eclipse is a fault, though a gap or a wave takes another flash" with scenarios {
-  flashes = with_extra(without(calm(54_000), [23]), 23_340, 23_840)
-  expected = cycle_lines("good good faulty good good")
-    + pattern_lines
-    + "verdict unclear 1 of 5 cycles out of tolerance\n"
-  with_server(() => {
-    expect without_flashes(run_check(sensed(flashes, 54), lost: (24_800, 26_000, "lost 60")))
-      == expected
-    expect without_flashes(run_check(sensed(behind_wave(flashes, 24_800, 26_000), 54))) == expected
-  })
-}
-
-test "an eclipse that a wave lengthens isn't a fault" with scenarios {
-  flashes = behind_waves(calm(54_000), [(23_500, 23_660), (24_800, 26_000)])
-  with_server(() => {
-    expect without_flashes(run_check(sensed(flashes, 54)))
-      == four_good("good good hidden good good")
-  })
-}
-
-test "a filament lamp passes in daylight that's steady, rising or falling" with scenarios {
-  pace = each(0, 2, -2)
-  light = slow_lamp(calm(54_000), 54_000, 50, 400.0, share: 1.0 / 8.0)
-  samples = List.filled_by(light.size, at => 30_000 + pace * at + light[at])
-  with_server(() => {
-    replies = run_check(samples)
-    expect lines_that_begin("flash ", replies).size == 16
-    expect replies.ends_with("\npattern three flashes every 10 seconds\n{passes(5)}\n")
-  })
-}
-
-test "a short wave in a long flash makes no cycle faulty, though the timing is wide"
-    with scenarios {
-  occulting = behind_wave(shine("4.5+(0.5)", 2000, 70_000), 16_000, 16_200)
-  twice = behind_waves(shine("3+(1)", 2000, 70_000), [(12_000, 12_600), (40_000, 40_600)])
-  with_server(() => {
-    replies =
-      run_check(sensed(occulting, 66), Check { rhythm: "4.5+(0.5)", timing: "0.5", cycles: 2 })
-    expect_faultless_pass(replies)
-    expect replies.contains("pattern a steady light with one eclipse every 5 seconds\n")
-
-    expect_faultless_pass(run_check(sensed(twice, 66), Check { rhythm: "3+(1)", timing: "1" }))
-  })
-}
-
-test "nor does a wave just after a flash begins" with scenarios {
-  samples = sensed(behind_wave(shine("2+(8)", 2000, 70_000), 22_060, 22_200), 66)
-  with_server(() => {
-    expect_faultless_pass(run_check(samples, Check { rhythm: "2+(8)", timing: "0.2" }))
-  })
-}
-
-// Three flashes from 2 s on, in cycles whose last eclipses are this much longer than listed.
-fn running_late(delays: [Int]) -> List<Flash> {
-  var flashes = List<Flash>(), start = 2000
-  for delay in delays {
-    flashes.append(shine(three_flashes, start, start + 10_000))
-    start += 10_000 + delay
-  }
-
-  flashes
-}
-
-test "a wave doesn't stop a light from drifting through a gap" with scenarios {
-  steady = behind_waves(running_late(List.filled(128, 2)), [(3000, 4500), (13_000, 14_500)])
-  delays = [0, 0, 0, 60, 60, 60, 60, 60, 60, 0, 0, 0, 0, 0, 0]
-  slow = behind_wave(running_late(delays), 13_000, 14_500)
-  with_server(() => {
-    twenty_minutes = (30_000, 1_230_000, "lost 3000\n".repeat(20))
-    expect_faultless_pass(run_check(sensed(steady, 1280), lost: twenty_minutes))
-    expect_faultless_pass(run_check(sensed(slow, 144), lost: (30_000, 90_000, "lost 3000")))
-  })
-}
-
-test "nor from running a little slow in the cycles that it hides" with scenarios {
-  slow = running_late([0, 0, 0, 0, 80, 80, 80, 0, 0, 0, 0])
-  samples = sensed(behind_waves(slow, [(43_000, 44_500), (61_900, 62_800)]), 104)
-  with_server(() => { expect_faultless_pass(run_check(samples)) })
 }
