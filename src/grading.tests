@@ -42,7 +42,7 @@ test "a wave that grazes a flash doesn't make two periods faulty" {
   expect grades(behind_wave(calm(55_000), 21_000, 22_080)) == "ghhgg"
 }
 
-test "a flash that is late by as much, and has lost nothing, does" {
+test "a flash that is late, and has lost nothing, makes two periods faulty" {
   var flashes = calm(55_000)
   flashes[6] = Flash { start: 22_080, end: 22_580 }
   expect grades(flashes) == "gffgg"
@@ -69,7 +69,7 @@ test "a flash in a hidden cycle is held to its listed length, and not to the lig
   expect grades(behind_wave(flashes, 25_200, 25_400), generous) == "ggfgg"
 }
 
-test "so is a flash in a cycle that the recording cuts short" {
+test "a flash in a cycle that the recording cuts short is held to its listed length" {
   var flashes = shine(generous, 2000, 55_000)
   flashes[16].end = 54_101
   expect grades(flashes, generous) == "gggggf"

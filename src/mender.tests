@@ -31,7 +31,7 @@ test "a light may drift by its tolerance for each cycle that's lost, and no more
   expect (places_of(three_flashes, flashes, [(30_000, 90_000)]) is not none) == (late == 700)
 }
 
-test "behind a wave it keeps its own time" {
+test "behind a wave a light keeps its own time" {
   late = each(150, 151)
   flashes = calm(33_000)[..9] + shine(three_flashes, 92_000 + late, 94_000)
   expect (places_of(three_flashes, flashes, []) is not none) == (late == 150)

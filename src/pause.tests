@@ -23,7 +23,7 @@ test "a pause takes three flashes, three times, at an interval of up to 20 s" {
   expect interval_in(62, pauses(3, [10, 29, 49])) is none
 }
 
-test "one of its flashes that's seen ends it, even at either end of the recording" {
+test "a pause is cleared once one of its flashes is seen, even at either end of the recording" {
   expect interval_in(62, pauses(3, [-2, 13, 28, 43, 58])) == 15_000
   expect interval_in(62, pauses(3, [13, 28, 43, 58])) is none
   expect interval_in(59, pauses(3, [-2, 13, 28, 43])) is none

@@ -152,7 +152,9 @@ test "any light that's as listed has its own pattern, at any rate and from any s
   )
 }
 
-test "so has any other light of round lengths, at 50 samples a second or more" (seed: u64) {
+test "an unlisted light of round lengths has its own pattern, at 50 samples a second or more" (
+  seed: u64,
+) {
   var rng = random.new(seed)
   light = random_light(edit rng, 50)
   rate: Rate = rng.between(50, 120)
