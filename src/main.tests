@@ -254,6 +254,15 @@ test "a filament lamp passes in daylight that's steady, rising or falling" with 
   })
 }
 
+test "a lamp that's too slow for the contrast isn't seen, and passes with a smaller one"
+    with scenarios {
+  samples = slow_lamp(calm(74_000), 74_000, 50, 400.0, share: 1.0 / 16.0).map(glow => 3000 + glow)
+  with_server(() => {
+    expect last_line(run_check(samples)) == "verdict fail no flash was seen"
+    expect last_line(run_check(samples, Check { contrast: "100" })) == passes(7)
+  })
+}
+
 // Reports.
 
 test "the recording goes on after a report, which leaves no mark on it" with scenarios {
@@ -281,6 +290,35 @@ test "a report names each cycle's grade" with scenarios {
     expect without_flashes(run_check(sensed(flashes, 44, rate: rate), Check { rate }))
       == "cycle 2 good\ncycle 12 hidden\ncycle 22 faulty\ncycle 32 good\n{pattern_lines}"
         + "verdict unclear 1 of 3 cycles out of tolerance\n"
+  })
+}
+
+test "a report is the same from whichever flash the rhythm is listed" with scenarios {
+  samples = sensed(behind_wave(calm(54_000), 23_000, 24_500), 54)
+  with_server(() => {
+    replies = run_check(samples)
+    expect without_flashes(replies) == four_good("good good hidden good good")
+    expect run_check(samples, Check { rhythm: "0.5+(1)+0.5+(6.5)+0.5+(1)" }) == replies
+  })
+}
+
+test "another pattern is unclear until it has the agreed number of cycles" with scenarios {
+  samples = sensed(shine("0.5+(1)+0.5+(8)", 2000, 24_000), 24)
+  with_server(() => {
+    expect without_flashes(run_check(samples))
+      == cycle_lines("faulty faulty")
+        + "measured 0.5+(1)+0.5+(8) period 10\npattern two flashes every 10 seconds\n"
+        + "verdict unclear so far a cycle has 2 flashes, not 3\n"
+  })
+}
+
+test "a light fails for an eclipse that's wrong in every cycle" with scenarios {
+  real = "0.5+(1.2)+0.5+(1)+0.5+(6.3)"
+  with_server(() => {
+    expect without_flashes(run_check(sensed(shine(real, 2000, 54_000), 54)))
+      == cycle_lines("faulty ".repeat(5))
+        + "measured {real} period 10\npattern three flashes every 10 seconds\n"
+        + "verdict fail an eclipse lasts 1.2 s, not 1 s\n"
   })
 }
 
@@ -469,6 +507,13 @@ test "a light that lacks a flash still fails through a gap" with scenarios {
 
 // A flash that's missed for too long.
 
+test "a lamp that dies doesn't pass on its earlier cycles" with scenarios {
+  with_server(() => {
+    expect last_line(run_check(sensed(calm(46_000), 80)))
+      == "verdict unclear no flash was seen after 45.5 s"
+  })
+}
+
 test "a light that loses a flash for good doesn't pass, and fails if it never had it"
     with scenarios {
   light = calm(200_000)
@@ -559,6 +604,15 @@ test "waves that kept time aren't a pause once its flashes have been seen" with 
   flashes = behind_waves(shine(quick_flashes, 2000, 72_000), waves)
   with_server(() => {
     expect last_line(run_check(sensed(flashes, 72), quick)) == passes(57)
+  })
+}
+
+test "recording on clears a steady pause that waves made" with scenarios {
+  hidden = [6, 11, 12, 13, 19, 26, 27, 28, 38, 41, 42, 43, 50, 56, 57, 58]
+  samples = sensed(without(shine(quick_flashes, 2000, 80_000), hidden), 80)
+  with_server(() => {
+    expect last_line(send("crew", "{quick.line()}{during(samples, 0, 66)}report\n")) == steady_pause
+    expect last_line(send("crew", "{during(samples, 66, 80)}end\n")) == passes(53)
   })
 }
 
