@@ -12,8 +12,9 @@ const least_height = 15
 // The same goes for four times the noise and twice. Few samples tend to understate the noise.
 fn least_height_in(noise: Int) -> Int { max(least_height, noise * 10 / 3) }
 
-// A lamp makes most of its change within this time. Anything slower is daylight, or a wave.
-const switching_time = 200
+// A lamp makes most of its change within this time. Anything slower is daylight, or a wave. The
+// detector's `longest_run_up` differs because it's set by the daylight's pace, and not the lamp's.
+const edge_time = 200
 
 // The light and the darkness are measured for up to this long on each side of an edge.
 const measuring_time = 400
@@ -122,7 +123,7 @@ fn percentile(levels: [Int], percent: Int) -> Int {
 
 // Returns each quick change of `least` or more, in order.
 fn find_edges(levels: [Int], least: Int, rate: Rate) -> List<Edge> {
-  span = samples_in(switching_time, rate)
+  span = samples_in(edge_time, rate)
   var edges = List<Edge>(), from = 0
   for end in 1..=levels.size {
     direction = (levels[end - 1] - levels[from]).sign()

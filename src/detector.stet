@@ -23,8 +23,9 @@ pub fn Flash.length(self) -> Int { @end - @start }
 // The fastest change of daylight that is followed, in contrasts per second.
 const daylight_pace = 2
 
-// A slow lamp has this long to change by a whole contrast. That's twice as fast as any daylight.
-const switching_time = 250
+// A slow lamp has this long to change by a whole contrast. It's half of the time that this takes at
+// `daylight_pace`, so no daylight that's followed comes near it.
+const longest_run_up = 250
 
 // A step is over when it hasn't gained half a contrast for this long, or has lasted `longest_step`.
 const settling_time = 100
@@ -50,7 +51,7 @@ pub type Detector {
   last_two: (Brightness, Brightness) = (0, 0),
   level: Int = 0,                 // the brightness that is being followed, times `rate`
   set_out_from: Int = 0,          // what `level` was when the brightness last began to outrun it
-  run_up: List<Brightness> = [],  // the samples since then, as far as `switching_time`
+  run_up: List<Brightness> = [],  // the samples since then, as far as `longest_run_up`
   step: Step? = none,
   lit_since: Time? = none,
 }
@@ -117,7 +118,7 @@ fn Detector.follow(edit self, brightness: Brightness, sample_number: Size) {
     @run_up.clear()
   }
 
-  if @run_up.size * 1000 < switching_time * @rate {
+  if @run_up.size * 1000 < longest_run_up * @rate {
     @run_up.push(brightness)
     if (brightness * @rate - @set_out_from).abs() >= @contrast * @rate {
       return @begin_step(@set_out_from, @run_up, sample_number)

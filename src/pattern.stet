@@ -184,7 +184,8 @@ fn first_flashes(found: Survey) -> List<Size> {
 }
 
 // How many bits it takes to describe the recording by this pattern. The pattern's own share is
-// small, so that a gap which returns on time three times is part of the rhythm and not three waves.
+// small, so that a miss which returns on time three times is part of the rhythm and not three
+// waves.
 fn surprise(found: Survey, misfit_count: Size) -> F64 {
   missed = found.sightings.count(sighting => sighting is :missed)
   whole = found.sightings.count(sighting => sighting is :whole(_))

@@ -44,16 +44,16 @@ pub fn steady_interval(found: Survey, duration: Time) -> Int? {
 
 // Whether no three flashes in a row were missed three times and never seen, every `span` slots.
 pub spec fn is_never_paused(found: Survey, span: Int) -> Bool {
-  every last in 0..span { times_missed(found.sightings, last, span) < 3 }
+  every last in 0..span { times_trio_missed(found.sightings, last, span) < 3 }
 }
 
 // How often the three flashes that end with `last` were all missed, there and every `span` slots
 // later. It's -1 if any of them was ever seen.
-pub spec fn times_missed(sightings: [Sighting], last: Int, span: Int) -> Int {
+pub spec fn times_trio_missed(sightings: [Sighting], last: Int, span: Int) -> Int {
   decreases sightings.size + 2 - last
 
   if span < 1 or last - 2 >= sightings.size { return 0 }
-  later = times_missed(sightings, last + span, span)
+  later = times_trio_missed(sightings, last + span, span)
   if later < 0 or is_any_seen(sightings, last) { return -1 }
   if are_all_missed(sightings, last) { later + 1 } else { later }
 }
@@ -98,7 +98,7 @@ fn has_pause(trios: [Trio], span: Size, found: Survey) -> Bool {
   var times = List.filled(trios.size + span, 0)
   for at, kind in reverse trios {
     invariant every last in at..times.size {
-      times[last] >= times_missed(found.sightings, last, span)
+      times[last] >= times_trio_missed(found.sightings, last, span)
     }
 
     next = at + span

@@ -64,7 +64,7 @@ fn verdict_line(outcome: Report, order: Order) -> Text {
     :unclear(:some_faulty) => "verdict unclear {faults}"
     :unclear(:unconfirmed(difference)) => "verdict unclear so far {explain(difference)}"
     :unclear(:mostly_hidden) => "verdict unclear a flash was hidden more often than it was seen"
-    :unclear(:regular_gap(time)) => "verdict unclear a flash goes missing every {seconds(time)} s"
+    :unclear(:regular_miss(time)) => "verdict unclear a flash goes missing every {seconds(time)} s"
     :unclear(:gone_dark(time)) => "verdict unclear no flash was seen after {seconds(time)} s"
     :unclear(:outage(misses, from)) => {
       "verdict unclear a flash was missed {misses} times in a row from {seconds(from)} s"

@@ -46,16 +46,16 @@ pub fn first_turn(beats: Rhythm) -> Size {
   best
 }
 
-// The outline comes first, so that a few milliseconds of measuring error don't choose between
+// The ranking comes first, so that a few milliseconds of measuring error don't choose between
 // eclipses that are meant to be equal. The exact lengths only break a tie.
 fn is_preferred(beats: Rhythm, other: Rhythm) -> Bool {
-  ours = outline(beats)
-  theirs = outline(other)
+  ours = ranking(beats)
+  theirs = ranking(other)
   ours > theirs or (ours == theirs and beats > other)
 }
 
 // The rank of each eclipse, from the last to the first, and then of each flash, from the first.
-fn outline(beats: Rhythm) -> List<Int> {
+fn ranking(beats: Rhythm) -> List<Int> {
   claim never panics
 
   ranks(beats.map(beat => beat.eclipse)).reversed() + ranks(beats.map(beat => beat.flash))

@@ -70,8 +70,8 @@ pub spec fn share_no_flash(cycles: [Cycle], size: Int) -> Bool {
 }
 
 // Whether each flash is a piece of a slot, or else makes the cycle that it ends in irregular.
-pub spec fn accounts_for(found: Survey, flashes: [Flash], slack: Int) -> Bool {
-  are_placed(found.pieces, found.slots, flashes, slack)
+pub spec fn accounts_for(found: Survey, flashes: [Flash], timing: Int) -> Bool {
+  are_placed(found.pieces, found.slots, flashes, timing)
     and found.pieces.size == flashes.size
     and strays_are_blamed(found.pieces, found.cycles, flashes)
 }
@@ -84,33 +84,33 @@ pub spec fn are_sighted(
   flashes: [Flash],
   duration: Int,
   gaps: Gaps,
-  slack: Int,
+  timing: Int,
 ) -> Bool {
   sightings.size == slots.size and every at in 0..slots.size {
     match sightings[at] {
-      :whole(_) => is_filled(slots[at], flashes, slack)
-      :missed => not is_near_gap(slots[at], gaps, slack)
-      :lost => is_near_gap(slots[at], gaps, slack)
-      :out_of_view => not is_in_view(slots[at], duration, slack)
+      :whole(_) => is_filled(slots[at], flashes, timing)
+      :missed => not is_near_gap(slots[at], gaps, timing)
+      :lost => is_near_gap(slots[at], gaps, timing)
+      :out_of_view => not is_in_view(slots[at], duration, timing)
     }
   }
 }
 
 // Whether some flash is where the slot expects one, and is nearly as long.
-pub spec fn is_filled(slot: Slot, flashes: [Flash], slack: Int) -> Bool {
+pub spec fn is_filled(slot: Slot, flashes: [Flash], timing: Int) -> Bool {
   any flash in flashes {
-    slot.start - 2 * slack <= flash.start
-      and flash.end <= slot.end + 2 * slack
-      and flash.end - flash.start >= slot.end - slot.start - slack
+    slot.start - 2 * timing <= flash.start
+      and flash.end <= slot.end + 2 * timing
+      and flash.end - flash.start >= slot.end - slot.start - timing
   }
 }
 
-pub spec fn is_in_view(slot: Slot, duration: Int, slack: Int) -> Bool {
-  slot.start >= 1000 + slack and slot.end <= duration - 1000 - slack
+pub spec fn is_in_view(slot: Slot, duration: Int, timing: Int) -> Bool {
+  slot.start >= 1000 + timing and slot.end <= duration - 1000 - timing
 }
 
-pub spec fn is_near_gap(slot: Slot, gaps: Gaps, slack: Int) -> Bool {
-  not are_clear_of(gaps, slot.start - 200 - slack, slot.end + 200 + slack)
+pub spec fn is_near_gap(slot: Slot, gaps: Gaps, timing: Int) -> Bool {
+  not are_clear_of(gaps, slot.start - 200 - timing, slot.end + 200 + timing)
 }
 
 // Whether no sample was lost from the first flash of any complete cycle to the one that closes it.
@@ -126,12 +126,12 @@ pub spec fn is_unbroken(first: Int, size: Int, flashes: [Flash], gaps: Gaps) -> 
     and are_clear_of(gaps, opening.start, closing.end)
 }
 
-pub spec fn are_placed(pieces: [Piece?], slots: [Slot], flashes: [Flash], slack: Int) -> Bool {
+pub spec fn are_placed(pieces: [Piece?], slots: [Slot], flashes: [Flash], timing: Int) -> Bool {
   pieces.size <= flashes.size and every number in 0..pieces.size {
     if pieces[number] is some(piece) {
       piece.slot < slots.size
-        and slots[piece.slot].start - 2 * slack <= flashes[number].start
-        and flashes[number].end <= slots[piece.slot].end + 2 * slack
+        and slots[piece.slot].start - 2 * timing <= flashes[number].start
+        and flashes[number].end <= slots[piece.slot].end + 2 * timing
         and every earlier in 0..=number {
           if pieces[earlier] is some(other) and other.slot == piece.slot {
             flashes[number].end - flashes[earlier].start <= piece.lit
@@ -198,30 +198,30 @@ fn beat_of(flashes: [Flash], at: Size) -> Beat {
 
 // What counts as a beat of a pattern. A light whose average is near one end of the tolerance may
 // have a cycle near the other. So if the pattern is within tolerance, a length may be like either
-// the pattern's or the listed one.
+// the pattern's or the listed one. `is_listed` says whether it is.
 pub type Gauge {
   pattern: Rhythm,
-  listed: Rhythm,  // or the pattern again, if that isn't within tolerance
-  slack: Length,
+  reference: Rhythm,  // the listed rhythm, lined up with the pattern, or else the pattern again
+  timing: Length,
   pub readonly is_listed: Bool,
-} where pattern.size == listed.size
+} where pattern.size == reference.size
 
 pub fn Gauge.new(pattern: Rhythm, order: Order) -> Gauge {
-  slack = order.tolerance.timing
+  timing = order.tolerance.timing
   if pattern.size == order.listed.size {
     listed = rotated(order.listed, best_turn(pattern, order.listed))
-    if worst_error(pattern, listed) <= slack {
-      return Gauge { pattern, listed, slack, is_listed: true }
+    if worst_error(pattern, listed) <= timing {
+      return Gauge { pattern, reference: listed, timing, is_listed: true }
     }
   }
 
-  Gauge { pattern, listed: pattern, slack, is_listed: false }
+  Gauge { pattern, reference: pattern, timing, is_listed: false }
 }
 
 // Whether the beat could be the pattern's beat at this position.
 pub fn Gauge.admits(self, beat: Beat, at: Size) -> Bool {
-  @is_near(beat.flash, @pattern[at].flash, @listed[at].flash)
-    and @is_near(beat.eclipse, @pattern[at].eclipse, @listed[at].eclipse)
+  @is_near(beat.flash, @pattern[at].flash, @reference[at].flash)
+    and @is_near(beat.eclipse, @pattern[at].eclipse, @reference[at].eclipse)
 }
 
 // The same for flash number `at`, but the listed light's eclipse may also be longer by what waves
@@ -237,14 +237,14 @@ pub fn Gauge.admits_grazed(self, flashes: [Flash], at: Size, turn: Size) -> Bool
   @admits(beat, turn)
 }
 
-fn Gauge.is_near(self, length: Length, usual: Length, listed: Length) -> Bool {
-  min(usual, listed) - @slack <= length <= max(usual, listed) + @slack
+fn Gauge.is_near(self, length: Length, usual: Length, reference: Length) -> Bool {
+  min(usual, reference) - @timing <= length <= max(usual, reference) + @timing
 }
 
 // Whether flash number `at` and the one before or after it may be pieces of the pattern's flash at
 // this turn. With a wide tolerance, a piece can be like a whole flash, and a wave like an eclipse.
 fn Gauge.may_be_split(self, flashes: [Flash], at: Size, turn: Size) -> Bool {
-  longest = max(@pattern[turn].flash, @listed[turn].flash) + @slack
+  longest = max(@pattern[turn].flash, @reference[turn].flash) + @timing
   @is_listed
     and ((at > 0 and flashes[at].end - flashes[at - 1].start <= longest)
       or flashes[at + 1].end - flashes[at].start <= longest)
@@ -336,7 +336,7 @@ pub fn survey(
   // The listed light may only seem odd because it drifted while it was partly hidden.
   if grid.oddities > 0 and gauge.is_listed {
     grid = Grid(flashes, runs, gauge, order)
-    grid.mender = Mender(pattern, gauge.listed, order.tolerance, grid.wander)
+    grid.mender = Mender(pattern, gauge.reference, order.tolerance, grid.wander)
     grid.lay_out(flashes, runs, gauge, gaps, duration)
     pieces = grid.place(flashes)
   }
@@ -359,8 +359,8 @@ fn Slot.overhang(self, flash: Flash) -> Int { max(@start - flash.start, flash.en
 
 type Grid {
   pattern: Rhythm,
-  listed: Rhythm,  // as in Gauge
-  slack: Length,
+  reference: Rhythm,  // as in Gauge
+  timing: Length,
   wander: Int,
   tracer: Tracer?,  // Tracing is slow, so it's only for the listed number of flashes.
   mender: Mender? = none,
@@ -372,11 +372,11 @@ type Grid {
 fn Grid.new(flashes: [Flash], runs: [Size], gauge: Gauge, order: Order) -> Grid {
   Grid {
     pattern: gauge.pattern,
-    listed: gauge.listed,
-    slack: order.tolerance.timing,
+    reference: gauge.reference,
+    timing: order.tolerance.timing,
     wander: wander(flashes, runs, gauge.pattern, order.sample_time()),
     tracer: if gauge.pattern.size == order.listed.size {
-      Tracer(gauge.listed, order.tolerance)
+      Tracer(gauge.reference, order.tolerance)
     } else {
       none
     },
@@ -465,7 +465,7 @@ fn Grid.lay_out_after(edit self, flashes: [Flash], first: Size, nearest: [Beat],
 // Returns when a cycle began that was due at `start`. A wave only takes light away, so a flash that
 // sticks out of its slot shows which way the period's error has taken the timing.
 fn Grid.in_step(self, flashes: [Flash], start: Int) -> Int {
-  reach = 2 * @slack
+  reach = 2 * @timing
   near = within(flashes, start - reach, start + period(@pattern) + reach)
   var early = 0, late = 0, due = start, before = @pattern[@pattern.size - 1].eclipse
   for beat in @pattern {
@@ -484,7 +484,7 @@ fn Grid.in_step(self, flashes: [Flash], start: Int) -> Int {
   }
 
   // One cycle's slots must stay clear of the next one's.
-  limit = min(@slack, @pattern[@pattern.size - 1].eclipse / 2)
+  limit = min(@timing, @pattern[@pattern.size - 1].eclipse / 2)
   start + (late - early).clamp(-limit, limit)
 }
 
@@ -504,7 +504,7 @@ fn Grid.fill_stretch(edit self, start: Int, stretch: Int) {
 
   // A light keeps time behind a wave, so the stretch should be a whole number of cycles. Its ends
   // are flashes that a wave may have grazed.
-  allowed = count * @wander + 3 * @slack / 2
+  allowed = count * @wander + 3 * @timing / 2
   if (stretch - count * length).abs() > allowed { @blame(@cycles.size - count) }
 }
 
@@ -535,7 +535,7 @@ fn Grid.add_cycle(edit self, beats: [Beat], start: Int, length: Int) {
 // Matches each flash with the slot that fits it best. A wave may leave several pieces in one slot.
 fn Grid.place(edit self, flashes: [Flash]) -> List<Piece?> {
   claim result.size == flashes.size and pieces_are_in_order(result)
-  claim are_placed(result, @slots, flashes, @slack)
+  claim are_placed(result, @slots, flashes, @timing)
   claim strays_are_blamed(result, @cycles, flashes)
 
   var pieces = List<Piece?>(), at: Size = 0, first_start: Time = max_time
@@ -554,11 +554,11 @@ fn Grid.place(edit self, flashes: [Flash]) -> List<Piece?> {
 
     slot = @slots[at]
     lit_from = min(first_start, flash.start)
-    expected = max(slot.end - slot.start, @listed[at % @listed.size].flash)
-    is_too_long = flash.end - lit_from > expected + @slack
+    expected = max(slot.end - slot.start, @reference[at % @reference.size].flash)
+    is_too_long = flash.end - lit_from > expected + @timing
 
-    // The slot was timed from another flash, which may itself be out by the slack.
-    if is_too_long or slot.overhang(flash) > 2 * @slack {
+    // The slot was timed from another flash, which may itself be out by the tolerance.
+    if is_too_long or slot.overhang(flash) > 2 * @timing {
       @blame(cycle_of(flash, @cycles))
       pieces.push(none)
     } else {
@@ -579,12 +579,12 @@ fn Grid.sightings(
   gaps: Gaps,
 ) -> List<Sighting> {
   proved require pieces_are_in_order(pieces)
-  proved require are_placed(pieces, @slots, flashes, @slack)
+  proved require are_placed(pieces, @slots, flashes, @timing)
   claim are_in_order(result)
-  claim are_sighted(result, @slots, flashes, duration, gaps, @slack)
+  claim are_sighted(result, @slots, flashes, duration, gaps, @timing)
 
-  margin = @slack + longest_step
-  reach = @slack + blind_time
+  margin = @timing + longest_step
+  reach = @timing + blind_time
   var sightings: List<Sighting> = @slots.map(slot => {
     is_recorded = slot.start >= 0 and slot.end <= duration
     if is_recorded and gaps.overlap(slot.start - reach, slot.end + reach) { return :lost }
@@ -600,7 +600,7 @@ fn Grid.sightings(
 
     piece = placed else continue
     slot = @slots[piece.slot]
-    if flashes[number].length() >= slot.end - slot.start - @slack {
+    if flashes[number].length() >= slot.end - slot.start - @timing {
       sightings[piece.slot] = :whole(number)
     }
   }

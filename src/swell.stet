@@ -4,7 +4,7 @@ import ./gaps { Gaps }
 import ./rhythm { max_beats, period }
 import ./survey { Sighting, Survey }
 
-// A gap is looked for in rhythms of up to this many flashes, counting the missing ones.
+// A regular miss is looked for in rhythms of up to this many flashes, counting the missing ones.
 const max_span = 2 * max_beats
 
 // Whether some flash of the pattern was missed more often than it was seen whole.
@@ -24,7 +24,7 @@ pub fn is_mostly_hidden(found: Survey) -> Bool {
 
 // Returns how often a flash goes missing, if it does so on time and too often to be chance. The
 // light may then have a longer rhythm, of which the swell never let a complete cycle through.
-pub fn regular_gap(found: Survey) -> Int? {
+pub fn regular_miss(found: Survey) -> Int? {
   all = tally(found.sightings, 0, 1)
   has_lost_flashes = found.sightings.has(:lost)
   for cycles in 2..=max_span / found.pattern.size {

@@ -13,14 +13,14 @@ test "each flash has to be seen at least half of the time" {
   expect not is_mostly_hidden(hidden_in(three_flashes, [21, 33, 41, 53]))
 }
 
-test "a gap that keeps time is noticed among those that waves make" {
+test "a miss that keeps time is noticed among those that waves make" {
   waves = [3, 4, 12, 21, 22, 34, 45, 46, 53]
-  expect regular_gap(hidden_in(quick_flashes, waves)) is none
-  expect regular_gap(hidden_in(quick_flashes, waves + [7, 17, 27, 37, 47, 57])) == 10_000
+  expect regular_miss(hidden_in(quick_flashes, waves)) is none
+  expect regular_miss(hidden_in(quick_flashes, waves + [7, 17, 27, 37, 47, 57])) == 10_000
 }
 
-test "a flash that shows once in a gap's place makes it a matter of waves" {
-  expect regular_gap(hidden_in(quick_flashes, [7, 17, 37, 47])) is none
+test "a miss isn't regular if its flash shows once" {
+  expect regular_miss(hidden_in(quick_flashes, [7, 17, 37, 47])) is none
 }
 
 test "a wave ends a clear view" {

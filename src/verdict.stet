@@ -35,7 +35,7 @@ pub type Doubt =
   | some_faulty
   | unconfirmed(Difference)
   | mostly_hidden
-  | regular_gap(every_ms: Int)
+  | regular_miss(every_ms: Int)
   | gone_dark(since: Time)
   | outage(misses: Size, from: Int)
   | too_brief
@@ -399,7 +399,7 @@ fn swell_doubt(found: Survey, flashes: [Flash], duration: Time, gaps: Gaps) -> D
   dark = swell.time_dark(found, last.end, duration, gaps)
   if swell.is_too_long_dark(found, dark) { return :gone_dark(last.end) }
   if swell.is_mostly_hidden(found) { return :mostly_hidden }
-  :regular_gap(try swell.regular_gap(found))
+  :regular_miss(try swell.regular_miss(found))
 }
 
 // Returns a reason to hold back a pass that the cycles have earned, if there is one.

@@ -616,7 +616,7 @@ test "a light that skips every second or tenth flash isn't the listed one behind
 test "if a wave breaks up every group of nine, the light neither passes as continuous nor fails" {
   waves = [4, 16, 23, 37, 45, 58, 64, 77]
   flashes = without(shine(nine_quick_flashes, 2000, 80_000), waves)
-  expect verdict_on(quick_flashes, flashes, 80_000) == :unclear(:regular_gap(10_000))
+  expect verdict_on(quick_flashes, flashes, 80_000) == :unclear(:regular_miss(10_000))
   expect verdict_on(nine_quick_flashes, flashes, 80_000) is :unclear(:unconfirmed(_))
 }
 
@@ -624,7 +624,7 @@ test "if a wave breaks up every group of nine, the light neither passes as conti
 test "if gaps break up the groups of a west cardinal, it doesn't pass as a north one" {
   west = shine(west_cardinal, 2000, 75_000)
   lost = [(5100, 5120), (19_100, 19_120), (53_100, 53_120), (65_100, 65_120)]
-  expect through_gaps(quick_flashes, west, 75_000, lost).verdict == :unclear(:regular_gap(15_000))
+  expect through_gaps(quick_flashes, west, 75_000, lost).verdict == :unclear(:regular_miss(15_000))
 }
 
 // Misses in a row.

@@ -115,7 +115,7 @@ proof fn sightings_show_every_pause(
     every step in 1..=20_000 {
       every last in 0..step {
         if times_paused(last, step, found, flashes, duration, gaps, timing) is some(times) {
-          times <= pause.times_missed(found.sightings, last, step)
+          times <= pause.times_trio_missed(found.sightings, last, step)
         }
       }
     }
@@ -123,7 +123,7 @@ proof fn sightings_show_every_pause(
     prove every step in 1..=20_000 {
       every last in 0..step {
         if times_paused(last, step, found, flashes, duration, gaps, timing) is some(times) {
-          times <= pause.times_missed(found.sightings, last, step)
+          times <= pause.times_trio_missed(found.sightings, last, step)
         }
       }
     } by {
@@ -144,7 +144,7 @@ proof fn sightings_show_a_pause(
   require are_sighted(found.sightings, found.slots, flashes, duration, gaps, timing)
 
   claim if times_paused(last, step, found, flashes, duration, gaps, timing) is some(times) {
-    0 <= times <= pause.times_missed(found.sightings, last, step)
+    0 <= times <= pause.times_trio_missed(found.sightings, last, step)
   }
 
   decreases found.slots.size + 2 - last
