@@ -1,53 +1,43 @@
 // Follows the listed rhythm through flashes that waves have hidden, clipped or split, with or
 // without gaps among them.
 //
-// Each flash is given a place in the endless rhythm, as in the tracer. But what's left of a flash
+// Each flash is given a place in the timetable, as in the tracer. But what's left of a flash
 // only shows roughly when it began, so each way of placing it has a window for that.
 import ./detector { Flash }
 import ./gaps { Gaps }
 import ./order { Tolerance }
-import ./rhythm { Beat, Rhythm, max_beats, period }
-import ./survey { Slot }
-import ./tracer { Ends, filled_in }
+import ./rhythm { Beat, Rhythm, max_beats }
+import ./timetable { Ends, Opening, Slot, Timetable, Window, filled_in }
 
 // Only this many of the best ways to place each flash are followed up.
 const max_fits = 2 * max_beats
 
 pub type Mender {
-  pattern: Rhythm,
-  listed: Rhythm,  // turned to line up with the pattern
+  usual: Timetable,   // the pattern that was measured
+  listed: Timetable,  // turned to line up with it
   tolerance: Tolerance,
-  wander: Int,              // how far this light's cycles were seen to differ from its period
-  usual_starts: List<Int>,  // of each flash in the cycle, and then of the next cycle
-  listed_starts: List<Int>,
+  wander: Int,  // how far this light's cycles were seen to differ from its period
 }
 
 pub fn Mender.new(pattern: Rhythm, listed: Rhythm, tolerance: Tolerance, wander: Int) -> Mender {
   require pattern.size == listed.size
 
-  Mender {
-    pattern,
-    listed,
-    tolerance,
-    wander,
-    usual_starts: List.filled_by(pattern.size + 1, at => period(pattern[..at])),
-    listed_starts: List.filled_by(listed.size + 1, at => period(listed[..at])),
-  }
+  Mender { usual: Timetable(pattern), listed: Timetable(listed), tolerance, wander }
 }
 
-// The earliest and the latest that a flash may have begun.
-data Window { from: Int, to: Int }
-
-fn Window.after(self, time: Int) -> Window { Window { from: @from + time, to: @to + time } }
-
-fn Window.distance(self, other: Window) -> Int { max(max(@from - other.to, other.from - @to), 0) }
-
-// The latest flash that was seen to begin a cycle.
-data Opening { start: Window, beats_ago: Size = 0 }
+fn Mender.size(self) -> Size { @usual.rhythm.size }
 
 // One way to place a measured flash. The pieces of a flash have the same place. `error` is how far
-// all the flashes so far are off.
+// all the flashes so far are off, and `opening` is the latest of them that began a cycle.
 type Fit { place: Size, start: Window, opening: Opening?, error: Int = 0 }
+
+// All that the later flashes go by: a fit's turn and start, and its opening's start and how many
+// beats ago that was. Only the best fit with each outlook is followed up.
+type Outlook = (Size, Window, (Window, Size)?)
+
+fn Fit.outlook(self, size: Size) -> Outlook {
+  (@place % size, @start, @opening.map(opening => (opening.start, Size(@place - opening.place))))
+}
 
 // How a fit was reached: from which fit of the flash before, and by how many beats more than the
 // fewest that were tried. It's small because there may be a million of them.
@@ -63,11 +53,11 @@ pub fn Mender.restore(self, flashes: [Flash], gaps: Gaps, ends: Ends) -> List<Be
   for at, start in @starts(flashes, fits, ends) {
     place = fits[at].place
     if places.last() == place { continue }
-    slots.push(Slot { start, end: start + @pattern[place % @pattern.size].flash })
+    slots.push(Slot { start, end: start + @usual.rhythm[place % @size()].flash })
     places.push(place)
   }
 
-  filled_in(slots, places, ends, @pattern)
+  filled_in(slots, places, ends, @usual.rhythm)
 }
 
 // Returns a fit for each flash, by the way that keeps best time.
@@ -81,7 +71,7 @@ fn Mender.best_fits(self, flashes: [Flash], gaps: Gaps, ends: Ends) -> List<Fit>
     steps.push(ways.map(way => way.1))
   }
 
-  var number = try latest.find_where(fit => not ends.last or fit.place % @pattern.size == 0)
+  var number = try latest.find_where(fit => not ends.last or fit.place % @size() == 0)
   var extra_beats = List.filled(steps.size, Size(0))
   for at, each in reverse steps {
     extra_beats[at] = Int(each[number].extra_beats)
@@ -101,7 +91,7 @@ fn Mender.best_fits(self, flashes: [Flash], gaps: Gaps, ends: Ends) -> List<Fit>
 
 fn Mender.first_fits(self, flash: Flash, ends: Ends) -> List<Fit> {
   var fits = List<Fit>()
-  for place in 0..if ends.first { 1 } else { @pattern.size } {
+  for place in 0..if ends.first { 1 } else { @size() } {
     var start = @window(flash, place) else continue
 
     // The flash that closes a run came about on time, or that would be no run.
@@ -109,7 +99,11 @@ fn Mender.first_fits(self, flash: Flash, ends: Ends) -> List<Fit> {
       start.from = max(start.from, flash.start - 2 * @tolerance.timing)
     }
 
-    fits.push(Fit { place, start, opening: if place == 0 { Opening { start } } else { none } })
+    fits.push(Fit {
+      place,
+      start,
+      opening: if place == 0 { Opening { place, start } } else { none },
+    })
   }
 
   fits
@@ -125,17 +119,17 @@ fn Mender.next_fits(
 ) -> List<(Fit, Step)> {
   has_gap = gaps.overlap(before.end, after.start)
   fewest = @fewest_beats(before, after)
-  var best = Map<(Size, Window, Opening?), (Fit, Step)>()
+  var best = Map<Outlook, (Fit, Step)>()
   for earlier, so_far in fits {
-    for extra in 0..=3 * @pattern.size {
+    for extra in 0..=3 * @size() {
       beats = fewest + extra
 
       // A listed flash is at least twice the tolerance, so if these beats don't fit, no more will.
-      shortest = time_of(@listed_starts, so_far.place, beats) - 2 * beats * @tolerance.timing
+      shortest = @listed.time_of(so_far.place, beats) - 2 * beats * @tolerance.timing
       if shortest > after.start - so_far.start.from + @tolerance.timing { break }
 
       fit = @next_fit(so_far, beats, after, has_gap) else continue
-      key = (fit.place % @pattern.size, fit.start, fit.opening)
+      key = fit.outlook(@size())
       if best.get(key) is not some((other, _)) or fit.error < other.error {
         best[key] = (fit, Step { earlier: u8(earlier), extra_beats: u8(extra) })
       }
@@ -149,22 +143,25 @@ fn Mender.next_fits(
 
 // The numbers of beats that are tried between two flashes begin a cycle short of the time.
 fn Mender.fewest_beats(self, before: Flash, after: Flash) -> Size {
-  max((after.start - before.start) / @usual_starts[@pattern.size] - 1, 0) * @pattern.size
+  max((after.start - before.start) / @usual.period - 1, 0) * @size()
 }
 
 // Returns how a flash fits, if it can come this many beats after the one before.
 fn Mender.next_fit(self, before: Fit, beats: Size, flash: Flash, has_gap: Bool) -> Fit? {
   place = before.place + beats
-  turn = place % @pattern.size
+  turn = place % @size()
   own = try @window(flash, turn)
-  (time, leeway) = @time_allowed(before.place % @pattern.size, beats, has_gap)
+  (time, leeway) = @time_allowed(before.place % @size(), beats, has_gap)
   due = before.start.after(time)
   error = due.distance(own)
-  opening = before.opening.map(its => Opening { ..its, beats_ago: its.beats_ago + beats })
-  if error > leeway or (turn == 0 and not @keeps_period(opening, own)) { return none }
+  if error > leeway { return none }
+  if turn == 0
+      and not @listed.keeps_period(before.opening, Opening { place, start: own }, @tolerance) {
+    return none
+  }
 
   // A whole flash sets the timing afresh.
-  start = if flash.length() >= @pattern[turn].flash - @tolerance.timing {
+  start = if flash.length() >= @usual.rhythm[turn].flash - @tolerance.timing {
     own
   } else {
     Window { from: max(own.from, due.from - leeway), to: min(own.to, due.to + leeway) }
@@ -173,16 +170,16 @@ fn Mender.next_fit(self, before: Fit, beats: Size, flash: Flash, has_gap: Bool) 
   Fit {
     place,
     start,
-    opening: if turn == 0 { Opening { start } } else { opening },
+    opening: if turn == 0 { Opening { place, start } } else { before.opening },
     error: before.error + error,
   }
 }
 
 // Returns when the pattern's flash at this turn may have begun, if this is what was seen of it.
 fn Mender.window(self, flash: Flash, turn: Size) -> Window? {
-  if flash.length() > @listed[turn].flash + @tolerance.timing { return none }
+  if flash.length() > @listed.rhythm[turn].flash + @tolerance.timing { return none }
 
-  by_its_end = flash.end - @pattern[turn].flash
+  by_its_end = flash.end - @usual.rhythm[turn].flash
   Window { from: min(flash.start, by_its_end), to: max(flash.start, by_its_end) }
 }
 
@@ -193,32 +190,14 @@ fn Mender.time_allowed(self, turn: Size, beats: Size, has_gap: Bool) -> (Int, In
 
   // The eclipse may be off by the tolerance, and a slight graze may go unnoticed.
   if beats == 1 {
-    return (@pattern[turn].flash + @listed[turn].eclipse, 3 * timing / 2)
+    return (@usual.rhythm[turn].flash + @listed.rhythm[turn].eclipse, 3 * timing / 2)
   }
 
   // Through a gap, each length may be off by the tolerance.
-  if has_gap {
-    return (time_of(@listed_starts, turn, beats), 2 * beats * timing)
-  }
+  if has_gap { return (@listed.time_of(turn, beats), 2 * beats * timing) }
 
   // Behind a wave the light keeps its own time.
-  (time_of(@usual_starts, turn, beats), beats.ceil_div(@pattern.size) * @wander + 3 * timing / 2)
-}
-
-// How long these beats take from this place on.
-fn time_of(starts: [Int], from: Size, beats: Size) -> Int {
-  size = starts.size - 1
-  to = from + beats
-  (to / size - from / size) * starts[size] + starts[to % size] - starts[from % size]
-}
-
-// Whether a flash that begins a cycle may be on time, give or take the tolerance for each cycle
-// since the last such flash.
-fn Mender.keeps_period(self, opening: Opening?, start: Window) -> Bool {
-  last = opening else return true
-  cycles = last.beats_ago / @pattern.size
-  due = last.start.after(cycles * @listed_starts[@pattern.size])
-  cycles == 0 or due.distance(start) <= cycles * @tolerance.period
+  (@usual.time_of(turn, beats), beats.ceil_div(@size()) * @wander + 3 * timing / 2)
 }
 
 // Returns the time in each flash's window that's most in step with the flash after it. The ends
@@ -228,7 +207,7 @@ fn Mender.starts(self, flashes: [Flash], fits: [Fit], ends: Ends) -> List<Int> {
   var starts = List.filled(flashes.size, 0), due: Int = flashes[last].start
   for at, fit in reverse fits {
     if at < last {
-      due = starts[at + 1] - time_of(@usual_starts, fit.place, fits[at + 1].place - fit.place)
+      due = starts[at + 1] - @usual.time_of(fit.place, fits[at + 1].place - fit.place)
     }
 
     starts[at] = due.clamp(fit.start.from, fit.start.to)

@@ -12,7 +12,8 @@ import ./mender { Mender }
 import ./order { Order }
 import ./rhythm { Beat, Length, Rhythm, max_time, period }
 import ./rotation { best_turn, rotated, worst_error }
-import ./tracer { Ends, Tracer }
+import ./timetable { Ends, Slot }
+import ./tracer { Tracer }
 
 // A pattern that expects more flashes than this is nearly all missing from any recording.
 const max_slots = 100_000
@@ -32,9 +33,6 @@ pub type CycleKind =
 
 // A cycle lasts until the next one starts.
 pub data Cycle { start: Int, kind: CycleKind }
-
-// When a flash is expected.
-pub data Slot { start: Int, end: Int }
 
 // A flash that may be all or part of what a slot expects. `lit` is the time to its end from the
 // start of the slot's first piece.
@@ -353,9 +351,6 @@ fn wander(flashes: [Flash], runs: [Size], pattern: Rhythm, sample_time: Length) 
   total = runs.sum(run => (flashes[run + pattern.size].start - flashes[run].start - length).abs())
   (2 * (total + sample_time)).ceil_div(runs.size)
 }
-
-// How far the flash sticks out of the slot, at whichever end is worse.
-fn Slot.overhang(self, flash: Flash) -> Int { max(@start - flash.start, flash.end - @end) }
 
 type Grid {
   pattern: Rhythm,

@@ -5,9 +5,9 @@
 import ./detector { Flash }
 import ./gaps { Gap, Gaps, blind_time }
 import ./order { Order, Tolerance }
-import ./rhythm { Beat, Length, Rhythm, period }
+import ./rhythm { Beat, Rhythm }
 import ./rotation { canonical }
-import ./survey { Slot }
+import ./timetable { Ends, Opening, Slot, Timetable, Window, filled_in }
 
 // Whether samples were lost, and the listed light could have given these flashes with no help from
 // a wave.
@@ -16,18 +16,11 @@ pub fn is_listed_through_gaps(flashes: [Flash], gaps: Gaps, order: Order) -> Boo
   Tracer(canonical(order.listed), order.tolerance).trace(flashes, gaps) is not none
 }
 
-pub type Tracer {
-  rhythm: Rhythm,
-  tolerance: Tolerance,
-  starts: List<Int>,  // of each flash in the cycle, and then of the next cycle
-}
+pub type Tracer { timetable: Timetable, tolerance: Tolerance }
 
 pub fn Tracer.new(rhythm: Rhythm, tolerance: Tolerance) -> Tracer {
-  Tracer { rhythm, tolerance, starts: List.filled_by(rhythm.size + 1, at => period(rhythm[..at])) }
+  Tracer { timetable: Timetable(rhythm), tolerance }
 }
-
-// Which ends of some flashes are known to be the first of a cycle.
-pub data Ends { first: Bool = false, last: Bool = false }
 
 // Returns the beats of these flashes with the lost ones put back, if there's a gap among them and
 // it explains all that's missing. They're filled out from `pattern` to whole cycles.
@@ -38,7 +31,7 @@ pub fn Tracer.restore(
   ends: Ends,
   pattern: Rhythm,
 ) -> List<Beat>? {
-  require not flashes.is_empty(), pattern.size == @rhythm.size
+  require not flashes.is_empty(), pattern.size == @timetable.rhythm.size
 
   if not gaps.overlap(flashes[0].end, flashes[flashes.size - 1].start) { return none }
   places = try @trace(flashes, gaps, ends)
@@ -50,52 +43,17 @@ pub fn Tracer.restore(
   )
 }
 
-// Returns the beats of slots that have these places, with the pattern's in the places between.
-pub fn filled_in(slots: [Slot], places: [Size], ends: Ends, pattern: Rhythm) -> List<Beat>? {
-  var beats = copy pattern[..places[0]]
-  for at in 1..slots.size {
-    due = List.filled_by(
-      places[at] - places[at - 1],
-      beat => pattern[(places[at - 1] + beat) % pattern.size],
-    )
-    beats.append(try stretched(due, slots[at - 1], slots[at]))
-  }
-
-  if not ends.last { beats.extend(pattern[beats.size % pattern.size..]) }
-  beats
-}
-
-// Fits the beats from the one slot to the other, which keeps the first's length.
-fn stretched(beats: [Beat], first: Slot, next: Slot) -> List<Beat>? {
-  dark = next.start - first.end
-  natural = period(beats) - beats[0].flash
-  var fitted = List<Beat>(), start = first.start, offset = -beats[0].flash
-  for beat in beats {
-    end = first.end + (offset + beat.flash) * dark / natural
-    offset += beat.flash + beat.eclipse
-    next_start = first.end + offset * dark / natural
-    fitted.push(Beat {
-      flash: try Length.of(end - start),
-      eclipse: try Length.of(next_start - end),
-    })
-
-    start = next_start
-  }
-
-  fitted
-}
-
 // The way from one measured flash to the next. `error` is how far the time between them is off.
 type Link { beats: Size, error: Int }
 
-// Returns each flash's place in the endless rhythm, whose first cycle has the first of them.
+// Returns each flash's place in the timetable, whose first cycle has the first of them.
 // Returns none if a length is out of tolerance, or a flash is missing where no gap is.
 fn Tracer.trace(self, flashes: [Flash], gaps: Gaps, ends: Ends = Ends {}) -> List<Size>? {
   require not flashes.is_empty()
 
   // For each turn that the latest flash may have, this is the least error in all the lengths so
   // far.
-  size = @rhythm.size
+  size = @timetable.rhythm.size
   var errors: List<Int?> = List.filled_by(size, turn => {
     if ends.first and turn > 0 { none } else { @flash_error(flashes[0], turn) }
   })
@@ -124,7 +82,7 @@ fn Tracer.trace(self, flashes: [Flash], gaps: Gaps, ends: Ends = Ends {}) -> Lis
 
   turns.reverse()
   places = @places(flashes, turns, gaps)
-  if @keeps_period(flashes, places) { places } else { none }
+  if @are_on_time(flashes, places) { places } else { none }
 }
 
 // Returns the best turn for `before` if `after` has this one, and the error in all the lengths.
@@ -142,7 +100,7 @@ fn Tracer.best_way(
     from = (turn - back).floor_mod(errors.size)
 
     // A listed flash is at least twice the tolerance, so if these beats don't fit, no more will.
-    shortest = @time_between(from, turn) - (2 * back - 1) * @tolerance.timing
+    shortest = @time_after(from, back) - (2 * back - 1) * @tolerance.timing
     if shortest > after.start - before.end { break }
 
     so_far = errors[from] else continue
@@ -155,22 +113,22 @@ fn Tracer.best_way(
 }
 
 fn Tracer.flash_error(self, flash: Flash, turn: Size) -> Int? {
-  error = (flash.length() - @rhythm[turn].flash).abs()
+  error = (flash.length() - @timetable.rhythm[turn].flash).abs()
   if error <= @tolerance.timing { error } else { none }
 }
 
-// From the end of the flash at one turn until the other turn next comes.
-fn Tracer.time_between(self, from: Size, to: Size) -> Int {
-  wrap = if to > from { 0 } else { @starts[@rhythm.size] }
-  @starts[to] + wrap - @starts[from] - @rhythm[from].flash
+// From the end of the flash at this turn until the one that's this many beats later begins.
+fn Tracer.time_after(self, turn: Size, beats: Size) -> Int {
+  @timetable.time_of(turn, beats) - @timetable.rhythm[turn].flash
 }
 
 // `lost` runs from the start of the first gap between the two flashes to the end of the last.
 fn Tracer.link(self, before: Flash, from: Size, after: Flash, to: Size, lost: Gap?) -> Link? {
-  size = @rhythm.size
-  length = @starts[size]
+  rhythm = @timetable.rhythm
+  size = rhythm.size
+  length = @timetable.period
   least_beats = if to > from { to - from } else { to + size - from }
-  excess = after.start - before.end - @time_between(from, to)
+  excess = after.start - before.end - @time_after(from, least_beats)
   cycles = max((excess + length / 2) / length, 0)
   link = Link { beats: least_beats + cycles * size, error: (excess - cycles * length).abs() }
   if link.error > (2 * link.beats - 1) * @tolerance.timing { return none }
@@ -179,8 +137,8 @@ fn Tracer.link(self, before: Flash, from: Size, after: Flash, to: Size, lost: Ga
   // The first and the last of the flashes in between have to be near enough to be left out.
   span = try lost
   reach = blind_time + 2 * @tolerance.timing
-  first_end = before.end + @rhythm[from].eclipse + @rhythm[(from + 1) % size].flash
-  last = @rhythm[(to + size - 1) % size]
+  first_end = before.end + rhythm[from].eclipse + rhythm[(from + 1) % size].flash
+  last = rhythm[(to + size - 1) % size]
   last_start = after.start - last.eclipse - last.flash
   if span.start <= first_end + reach and last_start - reach <= span.end { link } else { none }
 }
@@ -197,20 +155,14 @@ fn Tracer.places(self, flashes: [Flash], turns: [Size], gaps: Gaps) -> List<Size
   places
 }
 
-// Whether the cycles whose first flashes were measured begin on time, give or take the tolerance
-// for each cycle between them.
-fn Tracer.keeps_period(self, flashes: [Flash], places: [Size]) -> Bool {
-  size = @rhythm.size
-  var previous: Size? = none
+// Whether the cycles whose first flashes were measured begin on time.
+fn Tracer.are_on_time(self, flashes: [Flash], places: [Size]) -> Bool {
+  var last: Opening? = none
   for at, place in places {
-    if place % size != 0 { continue }
-    if previous is some(before) {
-      cycles = (place - places[before]) / size
-      error = flashes[at].start - flashes[before].start - cycles * @starts[size]
-      if error.abs() > cycles * @tolerance.period { return false }
-    }
-
-    previous = at
+    if place % @timetable.rhythm.size != 0 { continue }
+    opening = Opening { place, start: Window.at(flashes[at].start) }
+    if not @timetable.keeps_period(last, opening, @tolerance) { return false }
+    last = opening
   }
 
   true
