@@ -1,6 +1,7 @@
 // Compares the pattern that was found, and each of its cycles, with the listed rhythm.
 import ./detector { Flash }
 import ./gaps { Gaps }
+import ./leeway
 import ./order { Order, Tolerance }
 import ./rhythm { Length, Rhythm, period }
 import ./rotation { rotated }
@@ -299,7 +300,8 @@ fn blame_extra_light(
 
   for number, placed in found.pieces {
     if is_extra(placed, listed, timing) {
-      blame_throughout(edit graded, flashes[number].start + 2 * timing, flashes[number].end)
+      from = flashes[number].start + leeway.around_slot(timing)
+      blame_throughout(edit graded, from, flashes[number].end)
     }
   }
 }

@@ -5,6 +5,7 @@
 // only shows roughly when it began, so each way of placing it has a window for that.
 import ./detector { Flash }
 import ./gaps { Gaps }
+import ./leeway
 import ./order { Tolerance }
 import ./rhythm { Beat, Rhythm, max_beats }
 import ./timetable { Ends, Opening, Slot, Timetable, Window, filled_in }
@@ -96,7 +97,7 @@ fn Mender.first_fits(self, flash: Flash, ends: Ends) -> List<Fit> {
 
     // The flash that closes a run came about on time, or that would be no run.
     if ends.first {
-      start.from = max(start.from, flash.start - 2 * @tolerance.timing)
+      start.from = max(start.from, flash.start - leeway.around_slot(@tolerance.timing))
     }
 
     fits.push(Fit {
@@ -125,7 +126,7 @@ fn Mender.next_fits(
       beats = fewest + extra
 
       // A listed flash is at least twice the tolerance, so if these beats don't fit, no more will.
-      shortest = @listed.time_of(so_far.place, beats) - 2 * beats * @tolerance.timing
+      shortest = @listed.time_of(so_far.place, beats) - leeway.for_beats(beats, @tolerance.timing)
       if shortest > after.start - so_far.start.from + @tolerance.timing { break }
 
       fit = @next_fit(so_far, beats, after, has_gap) else continue
@@ -151,10 +152,10 @@ fn Mender.next_fit(self, before: Fit, beats: Size, flash: Flash, has_gap: Bool) 
   place = before.place + beats
   turn = place % @size()
   own = try @window(flash, turn)
-  (time, leeway) = @time_allowed(before.place % @size(), beats, has_gap)
+  (time, allowed) = @time_allowed(before.place % @size(), beats, has_gap)
   due = before.start.after(time)
   error = due.distance(own)
-  if error > leeway { return none }
+  if error > allowed { return none }
   if turn == 0
       and not @listed.keeps_period(before.opening, Opening { place, start: own }, @tolerance) {
     return none
@@ -164,7 +165,7 @@ fn Mender.next_fit(self, before: Fit, beats: Size, flash: Flash, has_gap: Bool) 
   start = if flash.length() >= @usual.rhythm[turn].flash - @tolerance.timing {
     own
   } else {
-    Window { from: max(own.from, due.from - leeway), to: min(own.to, due.to + leeway) }
+    Window { from: max(own.from, due.from - allowed), to: min(own.to, due.to + allowed) }
   }
 
   Fit {
@@ -187,17 +188,16 @@ fn Mender.window(self, flash: Flash, turn: Size) -> Window? {
 fn Mender.time_allowed(self, turn: Size, beats: Size, has_gap: Bool) -> (Int, Int) {
   timing = @tolerance.timing
   if beats == 0 { return (0, timing) }
-
-  // The eclipse may be off by the tolerance, and a slight graze may go unnoticed.
   if beats == 1 {
-    return (@usual.rhythm[turn].flash + @listed.rhythm[turn].eclipse, 3 * timing / 2)
+    return (@usual.rhythm[turn].flash + @listed.rhythm[turn].eclipse, leeway.with_graze(timing))
   }
 
-  // Through a gap, each length may be off by the tolerance.
-  if has_gap { return (@listed.time_of(turn, beats), 2 * beats * timing) }
+  // Through a gap the light may drift, but behind a wave it keeps its own time.
+  if has_gap {
+    return (@listed.time_of(turn, beats), leeway.for_beats(beats, timing))
+  }
 
-  // Behind a wave the light keeps its own time.
-  (@usual.time_of(turn, beats), beats.ceil_div(@size()) * @wander + 3 * timing / 2)
+  (@usual.time_of(turn, beats), leeway.behind_wave(beats.ceil_div(@size()), @wander, timing))
 }
 
 // Returns the time in each flash's window that's most in step with the flash after it. The ends

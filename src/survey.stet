@@ -6,8 +6,9 @@
 // run and after the last, so errors don't add up in a long recording. Where only gaps keep the
 // flashes from being runs, each of them fixes the timing too, since a gap may last for hours. If
 // that leaves anything odd about the listed light, so does whatever the waves left of its flashes.
-import ./detector { Flash, Time, longest_step }
-import ./gaps { Gaps, are_clear_of, blind_time }
+import ./detector { Flash, Time }
+import ./gaps { Gaps, are_clear_of }
+import ./leeway
 import ./mender { Mender }
 import ./order { Order }
 import ./rhythm { Beat, Length, Rhythm, max_time, period }
@@ -460,7 +461,7 @@ fn Grid.lay_out_after(edit self, flashes: [Flash], first: Size, nearest: [Beat],
 // Returns when a cycle began that was due at `start`. A wave only takes light away, so a flash that
 // sticks out of its slot shows which way the period's error has taken the timing.
 fn Grid.in_step(self, flashes: [Flash], start: Int) -> Int {
-  reach = 2 * @timing
+  reach = leeway.around_slot(@timing)
   near = within(flashes, start - reach, start + period(@pattern) + reach)
   var early = 0, late = 0, due = start, before = @pattern[@pattern.size - 1].eclipse
   for beat in @pattern {
@@ -497,9 +498,8 @@ fn Grid.fill_stretch(edit self, start: Int, stretch: Int) {
     @add_cycle(@pattern, start + at * stretch / count, stretch / count)
   }
 
-  // A light keeps time behind a wave, so the stretch should be a whole number of cycles. Its ends
-  // are flashes that a wave may have grazed.
-  allowed = count * @wander + 3 * @timing / 2
+  // A light keeps time behind a wave, so the stretch should be a whole number of cycles.
+  allowed = leeway.behind_wave(count, @wander, @timing)
   if (stretch - count * length).abs() > allowed { @blame(@cycles.size - count) }
 }
 
@@ -551,9 +551,7 @@ fn Grid.place(edit self, flashes: [Flash]) -> List<Piece?> {
     lit_from = min(first_start, flash.start)
     expected = max(slot.end - slot.start, @reference[at % @reference.size].flash)
     is_too_long = flash.end - lit_from > expected + @timing
-
-    // The slot was timed from another flash, which may itself be out by the tolerance.
-    if is_too_long or slot.overhang(flash) > 2 * @timing {
+    if is_too_long or slot.overhang(flash) > leeway.around_slot(@timing) {
       @blame(cycle_of(flash, @cycles))
       pieces.push(none)
     } else {
@@ -578,8 +576,8 @@ fn Grid.sightings(
   claim are_in_order(result)
   claim are_sighted(result, @slots, flashes, duration, gaps, @timing)
 
-  margin = @timing + longest_step
-  reach = @timing + blind_time
+  margin = leeway.near_end(@timing)
+  reach = leeway.near_gap(@timing)
   var sightings: List<Sighting> = @slots.map(slot => {
     is_recorded = slot.start >= 0 and slot.end <= duration
     if is_recorded and gaps.overlap(slot.start - reach, slot.end + reach) { return :lost }

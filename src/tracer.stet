@@ -4,6 +4,7 @@
 // as each of the rhythm's, and the numbering that keeps best time wins.
 import ./detector { Flash }
 import ./gaps { Gap, Gaps, blind_time }
+import ./leeway
 import ./order { Order, Tolerance }
 import ./rhythm { Beat, Rhythm }
 import ./rotation { canonical }
@@ -100,7 +101,7 @@ fn Tracer.best_way(
     from = (turn - back).floor_mod(errors.size)
 
     // A listed flash is at least twice the tolerance, so if these beats don't fit, no more will.
-    shortest = @time_after(from, back) - (2 * back - 1) * @tolerance.timing
+    shortest = @time_after(from, back) - leeway.after_flash(back, @tolerance.timing)
     if shortest > after.start - before.end { break }
 
     so_far = errors[from] else continue
@@ -131,12 +132,12 @@ fn Tracer.link(self, before: Flash, from: Size, after: Flash, to: Size, lost: Ga
   excess = after.start - before.end - @time_after(from, least_beats)
   cycles = max((excess + length / 2) / length, 0)
   link = Link { beats: least_beats + cycles * size, error: (excess - cycles * length).abs() }
-  if link.error > (2 * link.beats - 1) * @tolerance.timing { return none }
+  if link.error > leeway.after_flash(link.beats, @tolerance.timing) { return none }
   if link.beats == 1 { return link }
 
   // The first and the last of the flashes in between have to be near enough to be left out.
   span = try lost
-  reach = blind_time + 2 * @tolerance.timing
+  reach = blind_time + leeway.for_beats(1, @tolerance.timing)
   first_end = before.end + rhythm[from].eclipse + rhythm[(from + 1) % size].flash
   last = rhythm[(to + size - 1) % size]
   last_start = after.start - last.eclipse - last.flash
