@@ -4,12 +4,11 @@
 // beat that waves keep hiding, so the winner is the candidate that leaves the least to chance.
 import ./detector { Flash, Time }
 import ./gaps { Gaps }
+import ./gauge { Gauge, beats_of, find_runs }
 import ./order { Order }
 import ./rhythm { Beat, Length, Rhythm, max_beats, repeats_itself }
 import ./rotation { canonical }
-import ./survey {
-  Gauge, Survey, accounts_for, are_sighted, are_unbroken, beats_of, find_runs, survey,
-}
+import ./survey { Survey, accounts_for, are_sighted, are_unbroken, survey }
 import ./tracer { is_listed_through_gaps }
 
 // These bound the search in a long recording. For each number of beats, runs from `max_starts`
