@@ -204,21 +204,28 @@ pub fn survey(
   runs = gauge.sure_runs(flashes)
   if runs.size < 2 or duration / period(pattern) * pattern.size > max_slots { return none }
 
-  var grid = Grid(flashes, runs, gauge, order)
-  grid.lay_out(flashes, runs, gauge, gaps, duration)
-  var pieces = grid.place(flashes)
-
-  // The listed light may only seem odd because it drifted while it was partly hidden.
-  if grid.oddities > 0 and gauge.is_listed {
-    grid = Grid(flashes, runs, gauge, order)
-    grid.mender = Mender(pattern, gauge.reference, order.tolerance, grid.wander)
-    grid.lay_out(flashes, runs, gauge, gaps, duration)
-    pieces = grid.place(flashes)
-  }
-
-  sightings = grid.sightings(pieces, flashes, duration, gaps)
+  grid = best_grid(flashes, runs, gauge, order, gaps, duration)
+  sightings = grid.sightings(grid.pieces, flashes, duration, gaps)
   cycles = grid.classified_cycles(sightings, flashes, gaps)
-  Survey { pattern, cycles, slots: take grid.slots, sightings, pieces, oddities: grid.oddities }
+  Grid { slots, pieces, oddities, .. } = take grid
+  Survey { pattern, cycles, slots, sightings, pieces, oddities }
+}
+
+// Allowing for waves is slow and forgiving, so it's only done if the listed light seems odd without
+// it. That may just be because it drifted while it was partly hidden.
+fn best_grid(
+  flashes: [Flash],
+  runs: [Size],
+  gauge: Gauge,
+  order: Order,
+  gaps: Gaps,
+  duration: Time,
+) -> Grid {
+  strict = Grid(flashes, runs, gauge, order, gaps, duration, allowing: :gaps)
+  if strict.oddities == 0 or not gauge.is_listed { return strict }
+
+  _ = take strict  // A day's grid takes a good part of a connection's memory.
+  Grid(flashes, runs, gauge, order, gaps, duration, allowing: :gaps_and_waves)
 }
 
 // How far one of this light's cycles may differ from its period, judging by the runs. Even if
@@ -229,30 +236,55 @@ fn wander(flashes: [Flash], runs: [Size], pattern: Rhythm, sample_time: Length) 
   (2 * (total + sample_time)).ceil_div(runs.size)
 }
 
+// What may have kept the flashes between two runs from being runs themselves, if they're still to
+// fix their own timing.
+type Hindrance = gaps | gaps_and_waves
+
 type Grid {
-  pattern: Rhythm,
-  reference: Rhythm,  // as in Gauge
-  timing: Length,
+  gauge: Gauge,
   wander: Int,
-  tracer: Tracer?,  // Tracing is slow, so it's only for the listed number of flashes.
-  mender: Mender? = none,
+  tracer: Tracer?,
+  mender: Mender?,
   slots: List<Slot> = [],
   cycles: List<Cycle> = [],  // each is :hidden until it's blamed for something
+  pieces: List<Piece?> = [],
   oddities: Size = 0,
 }
 
-fn Grid.new(flashes: [Flash], runs: [Size], gauge: Gauge, order: Order) -> Grid {
-  Grid {
-    pattern: gauge.pattern,
-    reference: gauge.reference,
-    timing: order.tolerance.timing,
-    wander: wander(flashes, runs, gauge.pattern, order.sample_time()),
+// Covers the recording with cycles, and matches each flash with a slot.
+fn Grid.new(
+  flashes: [Flash],
+  runs: [Size],
+  gauge: Gauge,
+  order: Order,
+  gaps: Gaps,
+  duration: Time,
+  allowing: Hindrance,
+) -> Grid {
+  claim result.pieces.size == flashes.size and pieces_are_in_order(result.pieces)
+  claim are_placed(result.pieces, result.slots, flashes, gauge.timing)
+  claim strays_are_blamed(result.pieces, result.cycles, flashes)
+
+  light_wander = wander(flashes, runs, gauge.pattern, order.sample_time())
+  var grid = Grid {
+    gauge,
+    wander: light_wander,
+
+    // Tracing is slow, so it's only for the listed number of flashes.
     tracer: if gauge.pattern.size == order.listed.size {
       Tracer(gauge.reference, order.tolerance)
     } else {
       none
     },
+    mender: match allowing {
+      :gaps => none
+      :gaps_and_waves => Mender(gauge.pattern, gauge.reference, order.tolerance, light_wander)
+    },
   }
+
+  grid.lay_out(flashes, runs, gaps, duration)
+  grid.pieces = grid.match_slots(flashes)
+  grid
 }
 
 fn Grid.begin_cycle(edit self, start: Int) {
@@ -264,33 +296,31 @@ fn Grid.blame(edit self, cycle: Size) {
   @oddities += 1
 }
 
+// Returns the beats of these flashes with the missing ones put back, if that can be done.
+//
+// The tracer goes first, since it's exact: it takes each flash as whole, and leaves it where it was
+// measured. But it gives up on anything that a gap doesn't explain. The mender allows for waves
+// too, so it can only estimate when each flash began.
 fn Grid.restore(self, flashes: [Flash], gaps: Gaps, ends: Ends) -> List<Beat>? {
-  (try @tracer).restore(flashes, gaps, ends, @pattern)
+  (try @tracer).restore(flashes, gaps, ends, @gauge.pattern)
     else (try @mender).restore(flashes, gaps, ends)
 }
 
 // Covers the whole recording with cycles.
-fn Grid.lay_out(
-  edit self,
-  flashes: [Flash],
-  runs: [Size],
-  gauge: Gauge,
-  gaps: Gaps,
-  duration: Time,
-) {
+fn Grid.lay_out(edit self, flashes: [Flash], runs: [Size], gaps: Gaps, duration: Time) {
   before = @restore(flashes[..=runs[0]], gaps, Ends { last: true })
-  @lay_out_before(flashes, runs[0], before else gauge.ended_with(flashes, runs[0]))
+  @lay_out_before(flashes, runs[0], before else @gauge.ended_with(flashes, runs[0]))
   @lay_out_runs(flashes, runs, gaps)
-  closing = runs[runs.size - 1] + @pattern.size
+  closing = runs[runs.size - 1] + @gauge.pattern.size
   after = @restore(flashes[closing..], gaps, Ends { first: true })
-  @lay_out_after(flashes, closing, after else gauge.begun_with(flashes, closing), duration)
+  @lay_out_after(flashes, closing, after else @gauge.begun_with(flashes, closing), duration)
 }
 
 // Covers the recording with cycles up to flash number `first`. The last of them are `nearest`.
 fn Grid.lay_out_before(edit self, flashes: [Flash], first: Size, nearest: [Beat]) {
   if flashes[first].start == 0 { return }
 
-  length = period(@pattern)
+  length = period(@gauge.pattern)
   nearest_start = flashes[first].start - period(nearest)
   var time = nearest_start, earlier = List<Int>()
   while time > 0 {
@@ -298,7 +328,7 @@ fn Grid.lay_out_before(edit self, flashes: [Flash], first: Size, nearest: [Beat]
     earlier.push(time)
   }
 
-  for _, start in reverse earlier { @add_cycle(@pattern, start, length) }
+  for _, start in reverse earlier { @add_cycle(@gauge.pattern, start, length) }
   @add_cycles(nearest, nearest_start)
 }
 
@@ -314,11 +344,11 @@ fn Grid.lay_out_runs(edit self, flashes: [Flash], runs: [Size], gaps: Gaps) {
     }
 
     @begin_cycle(flashes[run].start)
-    for flash in flashes[run..run + @pattern.size] {
+    for flash in flashes[run..run + @gauge.pattern.size] {
       @slots.push(Slot { start: flash.start, end: flash.end })
     }
 
-    closing = run + @pattern.size
+    closing = run + @gauge.pattern.size
   }
 }
 
@@ -326,10 +356,10 @@ fn Grid.lay_out_runs(edit self, flashes: [Flash], runs: [Size], gaps: Gaps) {
 fn Grid.lay_out_after(edit self, flashes: [Flash], first: Size, nearest: [Beat], duration: Time) {
   @add_cycles(nearest, flashes[first].start)
 
-  length = period(@pattern)
+  length = period(@gauge.pattern)
   var time = @in_step(flashes, flashes[first].start + period(nearest))
   while time < duration {
-    @add_cycle(@pattern, time, length)
+    @add_cycle(@gauge.pattern, time, length)
     time = @in_step(flashes, time + length)
   }
 }
@@ -337,10 +367,10 @@ fn Grid.lay_out_after(edit self, flashes: [Flash], first: Size, nearest: [Beat],
 // Returns when a cycle began that was due at `start`. A wave only takes light away, so a flash that
 // sticks out of its slot shows which way the period's error has taken the timing.
 fn Grid.in_step(self, flashes: [Flash], start: Int) -> Int {
-  reach = leeway.around_slot(@timing)
-  near = within(flashes, start - reach, start + period(@pattern) + reach)
-  var early = 0, late = 0, due = start, before = @pattern[@pattern.size - 1].eclipse
-  for beat in @pattern {
+  reach = leeway.around_slot(@gauge.timing)
+  near = within(flashes, start - reach, start + period(@gauge.pattern) + reach)
+  var early = 0, late = 0, due = start, before = @gauge.pattern[@gauge.pattern.size - 1].eclipse
+  for beat in @gauge.pattern {
     for flash in within(near, due - reach, due + beat.flash + reach) {
       // Light past the middle of an eclipse is a piece of the flash on its other side.
       if flash.end < due - before / 2 or flash.start > due + beat.flash + beat.eclipse / 2 {
@@ -356,7 +386,7 @@ fn Grid.in_step(self, flashes: [Flash], start: Int) -> Int {
   }
 
   // One cycle's slots must stay clear of the next one's.
-  limit = min(@timing, @pattern[@pattern.size - 1].eclipse / 2)
+  limit = min(@gauge.timing, @gauge.pattern[@gauge.pattern.size - 1].eclipse / 2)
   start + (late - early).clamp(-limit, limit)
 }
 
@@ -368,21 +398,21 @@ fn within(flashes: [Flash], from: Int, to: Int) -> [Flash] {
 
 // Divides the time between two runs into cycles.
 fn Grid.fill_stretch(edit self, start: Int, stretch: Int) {
-  length = period(@pattern)
+  length = period(@gauge.pattern)
   count = max((stretch + length / 2) / length, 1)
   for at in 0..count {
-    @add_cycle(@pattern, start + at * stretch / count, stretch / count)
+    @add_cycle(@gauge.pattern, start + at * stretch / count, stretch / count)
   }
 
   // A light keeps time behind a wave, so the stretch should be a whole number of cycles.
-  allowed = leeway.behind_wave(count, @wander, @timing)
+  allowed = leeway.behind_wave(count, @wander, @gauge.timing)
   if (stretch - count * length).abs() > allowed { @blame(@cycles.size - count) }
 }
 
 // Adds whole cycles of these beats, at their own lengths.
 fn Grid.add_cycles(edit self, beats: [Beat], start: Int) {
   var time = start
-  for cycle in beats.chunks(@pattern.size) {
+  for cycle in beats.chunks(@gauge.pattern.size) {
     @add_cycle(cycle, time, period(cycle))
     time += period(cycle)
   }
@@ -404,9 +434,9 @@ fn Grid.add_cycle(edit self, beats: [Beat], start: Int, length: Int) {
 }
 
 // Matches each flash with the slot that fits it best. A wave may leave several pieces in one slot.
-fn Grid.place(edit self, flashes: [Flash]) -> List<Piece?> {
+fn Grid.match_slots(edit self, flashes: [Flash]) -> List<Piece?> {
   claim result.size == flashes.size and pieces_are_in_order(result)
-  claim are_placed(result, @slots, flashes, @timing)
+  claim are_placed(result, @slots, flashes, @gauge.timing)
   claim strays_are_blamed(result, @cycles, flashes)
 
   var pieces = List<Piece?>(), at: Size = 0, first_start: Time = max_time
@@ -425,9 +455,9 @@ fn Grid.place(edit self, flashes: [Flash]) -> List<Piece?> {
 
     slot = @slots[at]
     lit_from = min(first_start, flash.start)
-    expected = max(slot.end - slot.start, @reference[at % @reference.size].flash)
-    is_too_long = flash.end - lit_from > expected + @timing
-    if is_too_long or slot.overhang(flash) > leeway.around_slot(@timing) {
+    expected = max(slot.end - slot.start, @gauge.reference[at % @gauge.reference.size].flash)
+    is_too_long = flash.end - lit_from > expected + @gauge.timing
+    if is_too_long or slot.overhang(flash) > leeway.around_slot(@gauge.timing) {
       @blame(cycle_of(flash, @cycles))
       pieces.push(none)
     } else {
@@ -448,12 +478,12 @@ fn Grid.sightings(
   gaps: Gaps,
 ) -> List<Sighting> {
   proved require pieces_are_in_order(pieces)
-  proved require are_placed(pieces, @slots, flashes, @timing)
+  proved require are_placed(pieces, @slots, flashes, @gauge.timing)
   claim are_in_order(result)
-  claim are_sighted(result, @slots, flashes, duration, gaps, @timing)
+  claim are_sighted(result, @slots, flashes, duration, gaps, @gauge.timing)
 
-  margin = leeway.near_end(@timing)
-  reach = leeway.near_gap(@timing)
+  margin = leeway.near_end(@gauge.timing)
+  reach = leeway.near_gap(@gauge.timing)
   var sightings: List<Sighting> = @slots.map(slot => {
     is_recorded = slot.start >= 0 and slot.end <= duration
     if is_recorded and gaps.overlap(slot.start - reach, slot.end + reach) { return :lost }
@@ -469,7 +499,7 @@ fn Grid.sightings(
 
     piece = placed else continue
     slot = @slots[piece.slot]
-    if flashes[number].length() >= slot.end - slot.start - @timing {
+    if flashes[number].length() >= slot.end - slot.start - @gauge.timing {
       sightings[piece.slot] = :whole(number)
     }
   }
@@ -485,7 +515,8 @@ fn Grid.classified_cycles(
   gaps: Gaps,
 ) -> List<Cycle> {
   proved require are_in_order(sightings)
-  claim share_no_flash(result, @pattern.size) and are_unbroken(result, @pattern.size, flashes, gaps)
+  claim share_no_flash(result, @gauge.pattern.size)
+    and are_unbroken(result, @gauge.pattern.size, flashes, gaps)
   claim result.size == @cycles.size and every at, cycle in result {
     cycle.start == @cycles[at].start
       and (cycle.kind is :irregular) == (@cycles[at].kind is :irregular)
@@ -495,17 +526,17 @@ fn Grid.classified_cycles(
   for number, cycle in @cycles {
     invariant every earlier in cycles {
       if earlier.kind is :complete(first) {
-        every at in number * @pattern.size..sightings.size {
-          if sightings[at] is :whole(flash) { first + @pattern.size <= flash }
+        every at in number * @gauge.pattern.size..sightings.size {
+          if sightings[at] is :whole(flash) { first + @gauge.pattern.size <= flash }
         }
       }
     }
 
     // What was seen in the cycle's own slots, and in the one that closes it.
-    seen = sightings[number * @pattern.size..].first_items(@pattern.size + 1)
+    seen = sightings[number * @gauge.pattern.size..].first_items(@gauge.pattern.size + 1)
     kind: CycleKind = if cycle.kind is :irregular {
       :irregular
-    } else if seen.size <= @pattern.size or seen.has(:out_of_view) {
+    } else if seen.size <= @gauge.pattern.size or seen.has(:out_of_view) {
       :cut_short
     } else {
       kind_in_view(seen, flashes, gaps)
