@@ -1,11 +1,12 @@
 // Compares the pattern that was found, and each of its cycles, with the listed rhythm.
 import ./detector { Flash }
 import ./gaps { Gaps }
+import ./grid { Piece }
 import ./leeway
 import ./order { Order, Tolerance }
 import ./rhythm { Length, Rhythm, period }
 import ./rotation { rotated }
-import ./survey { Piece, Survey, accounts_for }
+import ./survey { Survey, accounts_for }
 import ./swell
 import ./tracer { is_listed_through_gaps }
 
