@@ -32,8 +32,7 @@ pub data Cycle { start: Int, kind: CycleKind }
 // start of the slot's first piece.
 pub data Piece { slot: Size, lit: Int }
 
-// What may have kept the flashes between two runs from being runs themselves, if they're still to
-// fix their own timing.
+// What a grid allows for when it follows the light from one run to the next.
 pub type Hindrance = gaps | gaps_and_waves
 
 pub type Grid {

@@ -8,7 +8,7 @@ import ./gauge { Gauge, beats_of, find_runs }
 import ./order { Order }
 import ./rhythm { Beat, Length, Rhythm, max_beats, repeats_itself }
 import ./rotation { canonical }
-import ./survey { Survey, accounts_for, are_sighted, are_unbroken, survey }
+import ./survey { Survey, is_faithful, survey }
 import ./tracer { is_listed_through_gaps }
 
 // These bound the search in a long recording. For each number of beats, runs from `max_starts`
@@ -29,9 +29,7 @@ const bits_per_misfit = 2.0
 // the same.
 pub fn find(flashes: [Flash], duration: Time, order: Order, gaps: Gaps = Gaps()) -> Survey? {
   claim if result is some(found) {
-    accounts_for(found, flashes, order.tolerance.timing)
-      and are_sighted(found.sightings, found.slots, flashes, duration, gaps, order.tolerance.timing)
-      and are_unbroken(found.cycles, found.pattern.size, flashes, gaps)
+    is_faithful(found, flashes, duration, gaps, order.tolerance.timing)
   }
 
   // The listed rhythm is always tried, since cycles that are each within tolerance of it needn't be
@@ -135,9 +133,7 @@ fn refined_survey(
   gaps: Gaps = Gaps(),
 ) -> Survey? {
   claim if result is some(found) {
-    accounts_for(found, flashes, order.tolerance.timing)
-      and are_sighted(found.sightings, found.slots, flashes, duration, gaps, order.tolerance.timing)
-      and are_unbroken(found.cycles, found.pattern.size, flashes, gaps)
+    is_faithful(found, flashes, duration, gaps, order.tolerance.timing)
   }
 
   beats = beats_of(flashes)

@@ -4,7 +4,8 @@
 // rough the sea is, as the limits in swell.stet do.
 import ./detector { Time }
 import ./rhythm { period }
-import ./survey { Sighting, Survey }
+import ./sighting { Sighting }
+import ./survey { Survey }
 
 const longest_interval = 20_000
 const least_times = 3

@@ -2,7 +2,8 @@
 import ./detector { Flash, Time }
 import ./gaps { Gaps }
 import ./rhythm { max_beats, period }
-import ./survey { Sighting, Survey }
+import ./sighting { Sighting }
+import ./survey { Survey }
 
 // A regular miss is looked for in rhythms of up to this many flashes, counting the missing ones.
 const max_span = 2 * max_beats

@@ -13,7 +13,8 @@ import ./pattern
 import ./pause
 import ./rhythm { period }
 import ./rotation { best_turn, rotated }
-import ./survey { Survey, are_sighted, is_filled, is_in_view, is_near_gap, is_unbroken }
+import ./sighting { are_sighted, is_filled, is_in_view, is_near_gap, is_unbroken }
+import ./survey { Survey }
 import ./swell
 import ./tracer { is_listed_through_gaps }
 
