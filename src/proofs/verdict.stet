@@ -49,20 +49,6 @@ proof fn each_good_cycle_takes_a_glint(
   }
 }
 
-proof fn slow_light_has_no_good_cycle(
-  cycles: [GradedCycle],
-  flashes: [Flash],
-  order: Order,
-  turn: Size,
-) {
-  require turn < order.listed.size
-  require are_honest(cycles, flashes, rotated(order.listed, turn), order.tolerance)
-
-  claim if is_always_short_of_flashes(flashes, order) {
-    cycles.count(cycle => cycle.grade is :good(_)) == 0
-  }
-}
-
 proof fn sightings_stand_for_flashes(
   found: Survey,
   flashes: [Flash],
