@@ -1,4 +1,8 @@
 // Decides whether a light passes.
+//
+// `judge` states what a report promises, and sends it one of three ways: `without_pattern`,
+// `with_other_pattern` or `with_listed_pattern`. Only the last can pass a light, and it gives the
+// order in which the reasons against that win.
 part proofs/verdict, specs/verdict
 
 import ./detector { Flash, Time }
@@ -30,19 +34,20 @@ const outage_time = 30_000
 
 pub type Fault = no_flashes | differs(Difference) | erratic
 
+// If several of these apply, the first is the one that's reported.
 pub type Doubt =
+  | no_contrast_yet
+  | no_light
   | no_pattern
-  | too_few_cycles
-  | some_faulty
   | unconfirmed(Difference)
+  | gone_dark(since: Time)
   | mostly_hidden
   | regular_miss(every_ms: Int)
-  | gone_dark(since: Time)
+  | some_faulty
+  | too_few_cycles
   | outage(misses: Size, from: Int)
   | too_brief
   | steady_pause(every_ms: Int)
-  | no_contrast_yet
-  | no_light
 
 pub type Verdict = passed | failed(Fault) | unclear(Doubt)
 
@@ -148,14 +153,11 @@ pub fn judge(order: Order, flashes: [Flash], duration: Time, gaps: Gaps = Gaps()
 
   var verdict = match grading.difference(found.pattern, listed, order.tolerance) {
     some(difference) => with_other_pattern(order, found, cycles, difference)
-    none => with_listed_pattern(order, cycles, swell_doubt(found, flashes, duration, gaps))
+    none => with_listed_pattern(order, found, cycles, flashes, duration, gaps)
   }
 
-  if verdict is :passed and doubt_about_pass(order, found, flashes, duration, gaps) is some(doubt) {
-    verdict = :unclear(doubt)
-  }
-
-  // With wide tolerances, the runs on the two sides of a gap may begin at different flashes.
+  // No failure stands if gaps explain it. With wide tolerances, the runs on the two sides of a gap
+  // may begin at different flashes.
   if verdict is :failed(_) and is_listed_through_gaps(flashes, gaps, order) {
     verdict = :unclear(:some_faulty)
   }
@@ -203,16 +205,43 @@ fn with_other_pattern(
   if is_confirmed { :failed(:differs(difference)) } else { :unclear(:unconfirmed(difference)) }
 }
 
-fn with_listed_pattern(order: Order, cycles: [GradedCycle], doubt: Doubt?) -> Verdict {
+fn are_few(bad: Size, others: Size) -> Bool { bad * cycles_per_fault <= bad + others }
+
+// This takes three steps, and the first reason against a pass that they find is the verdict.
+fn with_listed_pattern(
+  order: Order,
+  found: Survey,
+  cycles: [GradedCycle],
+  flashes: [Flash],
+  duration: Time,
+  gaps: Gaps,
+) -> Verdict {
+  claim if result is :passed { reason_not_to_count(found, flashes, duration, gaps) is none }
+
+  if reason_not_to_count(found, flashes, duration, gaps) is some(doubt) { return :unclear(doubt) }
+
+  verdict = by_counting(order, cycles)
+  if verdict is not :passed { return verdict }
+
+  doubt = reason_not_to_pass(order, found, flashes, duration, gaps) else return :passed
+  :unclear(doubt)
+}
+
+// Returns the first reason not to go by the cycles at all, for a pass or for a failure. Too much
+// light is missing to blame on waves, and far from any complete cycle the timing is a guess.
+fn reason_not_to_count(found: Survey, flashes: [Flash], duration: Time, gaps: Gaps) -> Doubt? {
+  last = flashes.last() else panic("a pattern is made of flashes")
+  dark = swell.time_dark(found, last.end, duration, gaps)
+  if swell.is_too_long_dark(found, dark) { return :gone_dark(last.end) }
+  if swell.is_mostly_hidden(found) { return :mostly_hidden }
+  :regular_miss(try swell.regular_miss(found))
+}
+
+fn by_counting(order: Order, cycles: [GradedCycle]) -> Verdict {
   claim (result is :passed)
-    == (good_count(cycles) >= order.cycles
-      and 9 * faulty_count(cycles) <= good_count(cycles)
-      and doubt is none)
+    == (good_count(cycles) >= order.cycles and 9 * faulty_count(cycles) <= good_count(cycles))
 
   claim if result is :failed(_) { faulty_count(cycles) >= order.cycles }
-
-  // Far from any complete cycle the timing is a guess, so a doubt about the swell comes first.
-  if doubt is some(reason) { return :unclear(reason) }
 
   good = good_count(cycles)
   faulty = faulty_count(cycles)
@@ -223,37 +252,27 @@ fn with_listed_pattern(order: Order, cycles: [GradedCycle], doubt: Doubt?) -> Ve
   if good >= order.cycles { :passed } else { :unclear(:too_few_cycles) }
 }
 
-fn are_few(bad: Size, others: Size) -> Bool { bad * cycles_per_fault <= bad + others }
-
-// Returns a reason not to blame the missing light on waves, if there is one.
-fn swell_doubt(found: Survey, flashes: [Flash], duration: Time, gaps: Gaps) -> Doubt? {
-  last = flashes.last() else panic("a pattern is made of flashes")
-  dark = swell.time_dark(found, last.end, duration, gaps)
-  if swell.is_too_long_dark(found, dark) { return :gone_dark(last.end) }
-  if swell.is_mostly_hidden(found) { return :mostly_hidden }
-  :regular_miss(try swell.regular_miss(found))
-}
-
-// Returns a reason to hold back a pass that the cycles have earned, if there is one.
-fn doubt_about_pass(
+// Returns the first reason to hold back a pass that the cycles have earned. These never replace
+// another verdict.
+fn reason_not_to_pass(
   order: Order,
   found: Survey,
   flashes: [Flash],
   duration: Time,
   gaps: Gaps,
 ) -> Doubt? {
-  claim if result is none and order.listed.size == 1 {
-    flashes.first() is some(first) and duration - first.start - time_in(gaps, first.start) >= 60_000
-  }
+  outage(order, found, flashes, duration, gaps)
+    else too_brief(order, flashes, duration, gaps)
+    else steady_pause(order, found, flashes, duration, gaps)
+}
 
+// Names the longest row of misses, or the earliest of the longest, if it's too long for waves.
+fn outage(order: Order, found: Survey, flashes: [Flash], duration: Time, gaps: Gaps) -> Doubt? {
   claim if result is none
       and are_sighted(
         found.sightings, found.slots, flashes, duration, gaps, order.tolerance.timing,
       ) {
     has_no_outage(found, flashes, duration, gaps, order)
-      and if order.listed.size == 1 {
-        has_no_steady_pause(found, flashes, duration, gaps, order.tolerance.timing)
-      }
   }
 
   first = flashes.first() else panic("a pattern is made of flashes")
@@ -267,20 +286,45 @@ fn doubt_about_pass(
   }
 
   longest = rows.max() else panic("each flash of a pattern has a slot")
-  if longest >= outage_misses and longest * period(order.listed) >= outage_time {
-    for at, misses in rows {
-      if misses == longest and found.sightings[at] is :missed {
-        return :outage(longest, found.slots[at].start)
-      }
-    }
+  if longest < outage_misses or longest * period(order.listed) < outage_time { return none }
 
-    panic("a row has a first miss")
+  for at, misses in rows {
+    if misses == longest and found.sightings[at] is :missed {
+      return :outage(longest, found.slots[at].start)
+    }
+  }
+
+  panic("a row has a first miss")
+}
+
+fn too_brief(order: Order, flashes: [Flash], duration: Time, gaps: Gaps) -> Doubt? {
+  claim if result is none and order.listed.size == 1 {
+    flashes.first() is some(first) and duration - first.start - time_in(gaps, first.start) >= 60_000
   }
 
   if order.listed.size > 1 { return none }
 
+  first = flashes.first() else panic("a pattern is made of flashes")
   watched = duration - first.start - gaps.time_lost_since(first.start)
-  if watched < least_time_for_one_flash { return :too_brief }
+  if watched < least_time_for_one_flash { :too_brief } else { none }
+}
+
+fn steady_pause(
+  order: Order,
+  found: Survey,
+  flashes: [Flash],
+  duration: Time,
+  gaps: Gaps,
+) -> Doubt? {
+  claim if result is none
+      and order.listed.size == 1
+      and are_sighted(
+        found.sightings, found.slots, flashes, duration, gaps, order.tolerance.timing,
+      ) {
+    has_no_steady_pause(found, flashes, duration, gaps, order.tolerance.timing)
+  }
+
+  if order.listed.size > 1 { return none }
 
   proof sightings_show_every_pause(found, flashes, duration, gaps, order.tolerance.timing)
   :steady_pause(try pause.steady_interval(found, duration))

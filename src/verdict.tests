@@ -706,12 +706,6 @@ test "a lost flash neither adds to a row of misses, nor begins it, nor ends it" 
   expect through_gaps(three_flashes, flashes, 200_000, lost).verdict == expected
 }
 
-// This light runs fast, so that over half of its flashes are still seen within the minute.
-test "a row of misses is named before a recording that's too brief" {
-  flashes = behind_wave(shine("0.3+(0.61)", 500, 60_000), 9600, 36_900)
-  expect verdict_on(quick_flashes, flashes, 60_000) == :unclear(:outage(30, 9600))
-}
-
 // A light of one flash needs a minute, and no steady pause.
 
 test "a light of one flash passes a minute after the first that was measured, and not before" {
@@ -784,4 +778,26 @@ test "a light with a steady pause never passes, whatever else waves hid or gaps 
   }
 
   expect judge(order, flashes, duration, gaps).verdict is not :passed
+}
+
+// Which reason wins.
+
+test "a light that has gone dark is unclear for that, though it's faulty and mostly hidden" {
+  var flashes = calm(103_000)
+  for start in [18_000, 37_000, 80_500] { flashes = with_extra(flashes, start, start + 300) }
+  expect verdict_on(three_flashes, flashes, 103_000) == :failed(:erratic)
+  expect verdict_on(three_flashes, flashes, 300_000) == :unclear(:gone_dark(102_500))
+}
+
+// This light runs fast, so that over half of its flashes are still seen within the minute.
+test "a row of misses is named before a recording that's too brief" {
+  flashes = behind_wave(shine("0.3+(0.61)", 500, 60_000), 9600, 36_900)
+  expect verdict_on(quick_flashes, flashes, 60_000) == :unclear(:outage(30, 9600))
+}
+
+test "a recording that's too brief is named before a steady pause" {
+  hidden = [6, 11, 12, 13, 19, 26, 27, 28, 38, 41, 42, 43, 50, 56, 57, 58]
+  flashes = without(shine(quick_flashes, 2000, 61_999), hidden)
+  expect verdict_on(quick_flashes, flashes, 61_999) == :unclear(:too_brief)
+  expect verdict_on(quick_flashes, flashes, 62_000) == :unclear(:steady_pause(15_000))
 }
