@@ -22,7 +22,7 @@ pub fn Timetable.new(rhythm: Rhythm) -> Timetable {
 }
 
 // How long this many beats take from this place on.
-pub fn Timetable.time_of(self, place: Size, beats: Size) -> Int {
+pub inline fn Timetable.time_of(self, place: Size, beats: Size) -> Int {
   @start_of(place + beats) - @start_of(place)
 }
 

@@ -123,8 +123,16 @@ fn Tracer.time_after(self, turn: Size, beats: Size) -> Int {
   @timetable.time_of(turn, beats) - @timetable.rhythm[turn].flash
 }
 
-// `lost` runs from the start of the first gap between the two flashes to the end of the last.
-fn Tracer.link(self, before: Flash, from: Size, after: Flash, to: Size, lost: Gap?) -> Link? {
+// `lost` runs from the start of the first gap between the two flashes to the end of the last. This
+// is inline because it's the inner loop of the slowest reports.
+inline fn Tracer.link(
+  self,
+  before: Flash,
+  from: Size,
+  after: Flash,
+  to: Size,
+  lost: Gap?,
+) -> Link? {
   rhythm = @timetable.rhythm
   size = rhythm.size
   length = @timetable.period
