@@ -14,6 +14,9 @@ import sys
 LISTED = "0.5+(1)+0.5+(1)+0.5+(6.5)"
 RATE = 50
 
+# The noise is the same in every run, so that the replies are those that README.md shows.
+NOISE = random.Random(1)
+
 
 def is_lit(rhythm, time):
     lengths = [float(part.strip("()")) for part in rhythm.split("+")]
@@ -29,7 +32,7 @@ def brightness(rhythm, time):
     daylight = 3000 + 800 * math.sin(time / 8)
     is_behind_wave = 23.2 < time < 24.4
     light = 400 if is_lit(rhythm, time - 1.99) and not is_behind_wave else 0
-    return round(daylight + light + random.uniform(-30, 30))
+    return round(daylight + light + NOISE.uniform(-30, 30))
 
 
 def main():
