@@ -25,7 +25,7 @@ None.
 ### Checks and flashes
 
 - A check is refused if a tolerance is under two samples, if a listed flash or eclipse is under three, or if the rhythm repeats a shorter one to within twice the timing tolerance and two samples. Those reasons come first, then half of the shortest flash, and then the longest period for `contrast=auto`.
-- Daylight is followed at up to twice the `contrast` per second. A faster change can cost a cycle, and so can a slower one if the noise is over about a quarter of the `contrast` from peak to peak.
+- Daylight that's slow enough to be followed can still cost a cycle, if the noise is over about a quarter of the `contrast` from peak to peak.
 - A change of a whole `contrast` within 0.25 s is the lamp's, and so is one that gets that far ahead of the daylight. A fast rise that's followed by a fast fall is a flash, and it's timed at half its height. A glint or a dropout of a single sample is ignored.
 - A flash isn't reported if the recording starts in it, or if it ends in about the last tenth of a second.
 
@@ -38,8 +38,6 @@ None.
 
 ### Cycles
 
-- A cycle begins after the pattern's longest eclipse. It's complete when each of its flashes, and the first of the next cycle, was seen whole. So three cycles can take over four periods to record.
-- A flash is seen whole if it's no more than `timing` shorter than this light's own average one, whatever is listed.
 - A cycle that the recording cuts short isn't reported, unless it has a fault.
 - However wide the tolerances are, a cycle is faulty if its flashes take a whole listed period or more, from the start of the first to the end of the last.
 - Light within twice the timing tolerance of where a flash is expected is taken for a piece of that flash. Two measured flashes that together span no more than one listed flash and `timing` may be pieces of it, so neither sets where a cycle begins.
@@ -50,21 +48,22 @@ None.
 
 - The good cycles needn't be consecutive, or within tolerance of each other.
 - A light fails for its pattern only after the agreed number of complete cycles of that other pattern, and as many faulty ones, with a clear view for one whole listed period. A cycle with a lost sample is neither complete nor in clear view.
-- A light with the listed pattern fails once the agreed number of its cycles are faulty, if that's more than one in ten. But it's `unclear` while it has gone dark, is mostly hidden, or has a flash that goes missing on time. A flash that's too long counts there as not seen whole.
+- However many of its cycles are faulty, a light with the listed pattern is `unclear` while it has gone dark, is mostly hidden, or has a flash that goes missing on time. A flash that's too long counts there as not seen whole.
 - A light has gone dark if the recording ends with no flash for two periods and ten seconds. Lost time doesn't count, and nor does any of it if gaps took every flash that was due.
-- A flash goes missing on time if the same one of every few periods is missed at least three times running, and more regularly than the other waves make likely. It stops doing so once it's seen, and the light fails if that longer rhythm is confirmed. Once a gap has taken a flash, the misses of a whole pause are left out of how rough the sea is taken to be.
+- A flash goes missing on time if the same one of every few periods is missed at least three times running, and more regularly than the other waves make likely. The samples are then those of a longer rhythm, as they are for a flash that's clipped on time, and the light fails if that rhythm is confirmed. Once a gap has taken a flash, the misses of a whole pause are left out of how rough the sea is taken to be.
 - A light that shows no flash at all, as when it's stuck on, fails once it has had time for the agreed cycles. A stretch between gaps only counts if the listed light would have had to show a whole flash in it.
-- If the first measured flash is too short to be whole, it counts as a miss, and can begin a row of them.
+- A row of misses is named by when its first miss was due. The time before the first measured flash doesn't count, but if that flash is too short to be whole, it's a miss and can begin a row.
 - For a steady pause, a flash is missing if it wasn't seen whole, even before the first that was measured. A pause that a gap or an end of the recording cuts isn't one of the three times, but a whole flash in it still clears the light. The 20 s is taken to the nearest flash. The interval may be a flash longer or shorter each time that the pause is lost, or the flashes come back off the beat.
 
 ### Lost samples
 
 - Gaps that are under 0.4 s apart count as one, and the samples between them as lost.
-- A flash is left out if it starts under 0.2 s after a gap, or ends under about 0.1 s before one.
+- A flash is left out if it starts under 0.2 s after a gap, or ends under about 0.1 s before one. One that had ended in time, and wasn't yet sent, is sent in reply to `lost`, which gets no other reply.
 - A light may drift through a gap as far as the tolerances allow, from the last light that was seen before it to the first after, even if waves hid or clipped the flashes next to it.
 
 ### Choosing the contrast
 
+- The `contrast` line is sent at the sample that completes a round. A report before the choice has `pattern none`, and so does the one that follows the fifth `contrast none`.
 - The contrast is from a third to two thirds of the height of the dimmest flash that counts. Without noise or changing daylight it's half, rounded up.
 - Noise and slowly changing daylight never count as a flash. Glints and dropouts aren't noise, unless they're in most stretches of 0.1 s or eight samples, whichever is longer. A dropout of one or two samples isn't an eclipse.
 - A flash that a wave dims for part of its length has the height of its brighter end. One that's dimmed throughout is a dim flash. So is a patch of sunshine that comes and goes within about a third of a second each way.
